@@ -1,0 +1,73 @@
+// Cuts a garment into cells, layer by layer.
+import shading { Vec2, vec2 }
+import ./shapes { Kind }
+
+// The layers are listed from the front of the garment to the back.
+pub table Layer | label: Str {
+  front         | "Front"
+  pocket        | "Pockets"
+  back          | "Back"
+}
+
+// `percent` is how much water the part holds, compared with plain cloth.
+pub table Part | words: Str          | percent: Size {
+  middle       | "in the middle"     | 100
+  top          | "where the pegs go" | 105
+  seam         | "along a seam"      | 165
+  hem          | "at the hem"        | 135
+  pocket       | "in a pocket"       | 125
+}
+
+// `right` and `below` are the cells that this one's threads run on into, if there are any.
+pub data Cell {
+  column: Size,
+  row: Size,
+  layer: Layer,
+  part: Part,
+  right: Size? = none,
+  below: Size? = none,
+}
+
+pub fn Cell.center(self) -> Vec2 { vec2(F32(@column) + 0.5, F32(@row) + 0.5) }
+
+pub fn cells_of(kind: Kind) -> List<Cell> {
+  var cells = List<Cell>()
+  for layer in Layer.all {
+    for row in 0..kind.height {
+      for column in 0..kind.width {
+        at = vec2(F32(column) + 0.5, F32(row) + 0.5)
+        if has_cloth(kind, layer, at) {
+          cells.push(Cell { column, row, layer, part: part_at(kind, layer, at) })
+        }
+      }
+    }
+  }
+
+  weave(edit cells)
+  cells
+}
+
+fn has_cloth(kind: Kind, layer: Layer, at: Vec2) -> Bool {
+  kind.to_outline(at) < 0.2 and match layer {
+    :front => true
+    :pocket => kind.to_pocket(at) < 0
+    :back => kind.plies > 1
+  }
+}
+
+fn part_at(kind: Kind, layer: Layer, at: Vec2) -> Part {
+  if layer == :pocket { return :pocket }
+  if kind.above_hem(at) < 1 { return :hem }
+  if kind.to_seam(at) < 0.55 { return :seam }
+  if at.y < 3 { :top } else { :middle }
+}
+
+// Joins each cell to its neighbors in the same layer.
+fn weave(edit cells: List<Cell>) {
+  var numbers = Map<(Layer, Int, Int), Size>()
+  for number, cell in cells { numbers[(cell.layer, cell.column, cell.row)] = number }
+  for edit cell in cells {
+    cell.right = numbers.get((cell.layer, cell.column + 1, cell.row))
+    cell.below = numbers.get((cell.layer, cell.column, cell.row + 1))
+  }
+}

@@ -1,0 +1,33 @@
+fn layers_at(kind: Kind, column: Int, row: Int) -> List<Layer> {
+  cells_of(kind).filter(cell => cell.column == column and cell.row == row).map(cell => cell.layer)
+}
+
+test "a pocket is a layer between the front and the back" {
+  expect layers_at(:jeans, 2, 4) == [Layer.front, Layer.pocket, Layer.back]
+  expect layers_at(:jeans, 2, 14) == [Layer.front, Layer.back]
+  expect layers_at(:sheet, 2, 4) == [Layer.front]
+}
+
+test "there's no cloth between the legs of jeans, or under the sleeves of a shirt" {
+  expect layers_at(:jeans, 5, 21).is_empty() and layers_at(:shirt, 1, 12).is_empty()
+}
+
+test "threads join each cell to the ones beside and below it" (kind: Kind) {
+  cells = cells_of(kind)
+  for cell in cells {
+    if cell.right is some(next) {
+      expect (cells[next].column, cells[next].row) == (cell.column + 1, cell.row)
+      expect cells[next].layer == cell.layer
+    }
+
+    if cell.below is some(next) {
+      expect (cells[next].column, cells[next].row) == (cell.column, cell.row + 1)
+      expect cells[next].layer == cell.layer
+    }
+  }
+
+  expect cells.count(cell => cell.below is not none) > cells.size * 3 / 4
+  expect cells.any(cell => cell.part == :hem) and cells.any(cell => cell.part == :seam)
+}
+
+expect Kind.all.all(kind => kind.width % 6 == 0)
