@@ -1,0 +1,89 @@
+// One garment: what it is, where it is and how it's folded. Its water is in the garden's ledger.
+import shading
+import ./cut { Cell }
+import ./garden { Line }
+import ./shapes { Kind }
+import ./wardrobe { Item }
+import ./water { Patch }
+
+pub table Fold | panels: Size | words: Str {
+  open         | 1            | "spread out"
+  in_two       | 2            | "folded in two"
+  in_three     | 3            | "folded in three"
+}
+
+pub table Fold.next(self) -> Fold {
+  :open     => :in_two
+  :in_two   => :in_three
+  :in_three => :open
+}
+
+// The cloth between the two creases stays where it is, and the rest is turned over in front of it.
+pub fn Fold.creases(self, kind: Kind) -> (Int, Int) {
+  match self {
+    :open => (0, kind.width)
+    :in_two => (0, kind.width / 2)
+    :in_three => (kind.width / 3, kind.width / 3 * 2)
+  }
+}
+
+// How much of a line a garment takes up.
+pub fn Fold.span(self, kind: Kind) -> Int { kind.width / @panels }
+
+// Where the two pegs go, measured from the left edge of the folded garment.
+pub fn Fold.pegs(self, kind: Kind) -> (F32, F32) {
+  (left, right) = @creases(kind)
+  first = max(kind.shoulder, left + 1) - left
+  last = min(kind.width - kind.shoulder, right - 1) - left
+  (F32(first), F32(last))
+}
+
+// `left` is where the garment's left edge is along the line.
+pub type Place = basket | hung(line: Line, left: Int) | indoors
+
+// The cells' water is in the ledger's cloth, in the same order, starting at `first_patch`.
+pub type Garment {
+  pub readonly item: Item,
+  pub readonly cells: List<Cell>,
+  pub readonly first_patch: Size,
+  pub readonly place: Place = :basket,
+  pub readonly fold: Fold = :open,
+}
+  // Nothing ever hangs past the end of a line.
+  claim if @place is :hung(_, left) {
+    garden.line_start <= left and left + @fold.span(@item.kind) <= garden.line_end
+  }
+
+pub fn Garment.new(item: Item, first_patch: Size) -> Garment {
+  Garment { item, cells: cut.cells_of(item.kind), first_patch }
+}
+
+pub fn Garment.span(self) -> Int { @fold.span(@item.kind) }
+
+// This garment's part of the ledger's cloth, which has a patch for each of its cells.
+pub fn Garment.patches(self, cloth: [Patch]) -> [Patch] {
+  cloth[@first_patch..@first_patch + @cells.size]
+}
+
+pub fn Garment.move_to(edit self, place: Place) { @place = fitted(place, @span()) }
+
+pub fn Garment.refold(edit self, fold: Fold) {
+  @fold = fold
+  @place = fitted(@place, fold.span(@item.kind))
+}
+
+// Slides a place along its line until there's room before the post.
+pub fn fitted(place: Place, span: Int) -> Place {
+  :hung(line, left) = place else return place
+  :hung(line, left.clamp(garden.line_start, garden.line_end - span))
+}
+
+// The garment as it comes out of the wash. The weave is uneven, so that it dries in blotches.
+pub fn Garment.washed_patches(self) -> List<Patch> {
+  @cells.map(cell => {
+    blotch = shading.noise(cell.center() * 0.3 + F32(Int(@item) * 7 + Int(cell.layer) * 3))
+    unevenness = (88 + blotch * 24).to_int_clamped(88, 112)
+    capacity = @item.kind.thickness * cell.part.percent * unevenness / 10_000
+    Patch { water: capacity * 85 / 100, capacity }
+  })
+}
