@@ -1,0 +1,22 @@
+test "no rain falls before four, and then it pours" (weekday: Weekday) {
+  for minute in day_starts..=rain_starts { expect Weather(weekday, F32(minute)).rain == 0 }
+  expect Weather(weekday, rain_starts + 5).rain == 1 and Weather(weekday, rain_starts).sun == 0
+}
+
+test "the wind and the sun stay in their ranges" (weekday: Weekday) {
+  for minute in day_starts..=day_ends {
+    weather = Weather(weekday, F32(minute))
+    expect weather.wind.abs() <= 1 and 0 <= weather.sun <= 1
+  }
+}
+
+fn sunshine(weekday: Weekday) -> F64 {
+  var total = 0.0
+  for minute in day_starts..rain_starts { total += Weather(weekday, F32(minute)).sun }
+  total
+}
+
+test "the forecasts come true" {
+  expect Weather(:wednesday, 11 * 60).wind > 0.4 and Weather(:wednesday, 14 * 60).wind < -0.4
+  expect sunshine(:thursday) < sunshine(:tuesday) * 0.7
+}
