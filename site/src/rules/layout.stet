@@ -1,0 +1,111 @@
+// What covers what on the lines. A garment's own layers, its folds and the garments that overlap it
+// all make one stack of cloth at each point, so the drying needn't tell them apart. This is only
+// worked out again when something is moved.
+import shading { smoothstep, vec2 }
+import ./cut { Cell }
+import ./garden
+import ./garment { Garment }
+
+// How much of the breeze and the sun reach a patch, where 1.0 is all that reach one bare side.
+pub data Exposure { patch: Size, x: Size, y: Size, breeze: F32, sun: F32, is_in_front: Bool }
+
+// Two patches that are pressed together.
+pub data Contact { front: Size, back: Size }
+
+// A bottom edge, whose drips fall to `lands_at`. That's on a patch, or else on the lawn.
+pub data Edge { patch: Size, x: Size, y: Size, lands_at: Size, lands_on: Size? }
+
+pub data Layout {
+  exposures: List<Exposure> = [],
+  contacts: List<Contact> = [],
+  edges: List<Edge> = [],
+}
+
+// One cell in a stack. `unpegged` falls from 1.0 to nearly nothing under a peg.
+data Ply { patch: Size, unpegged: F32, is_edge: Bool }
+
+// The garments come in order from front to back.
+pub fn Layout.of(garments: [Garment], order: [Size]) -> Layout {
+  var stacks = List.filled(garden.width * garden.lawn, List<Ply>())
+  for number in order { add_plies(edit stacks, garments[number]) }
+
+  var layout = Layout {}
+  for at, stack in stacks {
+    (x, y) = (at % garden.width, at / garden.width)
+    for depth, ply in stack {
+      layout.exposures.push(exposure_of(ply, x, y, depth, stack.size - 1 - depth))
+      if depth > 0 {
+        layout.contacts.push(Contact { front: stack[depth - 1].patch, back: ply.patch })
+      }
+
+      if ply.is_edge { layout.edges.push(edge_of(stacks, ply.patch, x, y)) }
+    }
+  }
+
+  layout
+}
+
+fn add_plies(edit stacks: List<List<Ply>>, garment: Garment) {
+  :hung(line, left) = garment.place else return
+  (first_peg, last_peg) = garment.fold.pegs(garment.item.kind)
+  front_to_back = List
+    .filled_by(garment.cells.size, k => k)
+    .sorted_by(k => folded(garment, garment.cells[k]).depth)
+  for k in front_to_back {
+    cell = garment.cells[k]
+    across = folded(garment, cell).across
+    at = vec2(F32(across) + 0.5, F32(cell.row) + 0.5)
+    to_peg = min((at - vec2(first_peg, 0.6)).length(), (at - vec2(last_peg, 0.6)).length())
+    stacks[(line.y + cell.row) * garden.width + left + across].push(Ply {
+      patch: garment.first_patch + k,
+      unpegged: 0.12 + 0.88 * smoothstep(0.8, 3.2, to_peg),
+      is_edge: cell.below is none and cell.layer != :pocket,
+    })
+  }
+}
+
+// `across` counts from the folded garment's left edge, and a lower `depth` is nearer the front.
+data Folded { across: Int, depth: Int }
+
+// A flap that's turned over shows its back, and the right flap lies on top of the left one.
+fn folded(garment: Garment, cell: Cell) -> Folded {
+  (left, right) = garment.fold.creases(garment.item.kind)
+  layer = Int(cell.layer)
+  if cell.column >= right {
+    Folded { across: 2 * right - 1 - cell.column - left, depth: -20 - layer }
+  } else if cell.column < left {
+    Folded { across: left - 1 - cell.column, depth: -10 - layer }
+  } else {
+    Folded { across: cell.column - left, depth: layer }
+  }
+}
+
+fn exposure_of(ply: Ply, x: Size, y: Size, in_front: Size, behind: Size) -> Exposure {
+  Exposure {
+    patch: ply.patch,
+    x,
+    y,
+    breeze: (let_through(in_front) + let_through(behind)) * ply.unpegged,
+    sun: let_through(in_front) * ply.unpegged,
+    is_in_front: in_front == 0,
+  }
+}
+
+// How much air and warmth get through this many layers of cloth.
+table let_through(layers: Size) -> F32 {
+  0    => 1
+  1    => 0.24
+  2    => 0.1
+  3    => 0.04
+  else => 0.015
+}
+
+fn edge_of(stacks: [List<Ply>], patch: Size, x: Size, y: Size) -> Edge {
+  for below in y + 1..garden.lawn {
+    if stacks[below * garden.width + x].first() is some(ply) {
+      return Edge { patch, x, y, lands_at: below, lands_on: ply.patch }
+    }
+  }
+
+  Edge { patch, x, y, lands_at: garden.lawn, lands_on: none }
+}
