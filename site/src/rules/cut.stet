@@ -9,13 +9,14 @@ pub table Layer | label: Str {
   back          | "Back"
 }
 
-// `percent` is how much water the part holds, compared with plain cloth.
-pub table Part | words: Str          | percent: Size {
-  middle       | "in the middle"     | 100
-  top          | "where the pegs go" | 105
-  seam         | "along a seam"      | 165
-  hem          | "at the hem"        | 135
-  pocket       | "in a pocket"       | 125
+// `percent` is how much water the part holds, compared with plain cloth. Its fibers cling to the
+// first `clinging` thousandths of that, and only the rest can sink.
+pub table Part | words: Str          | percent: Size | clinging: Size {
+  middle       | "in the middle"     | 100           | 200
+  top          | "where the pegs go" | 105           | 200
+  seam         | "along a seam"      | 145           | 560
+  hem          | "at the hem"        | 130           | 200
+  pocket       | "in a pocket"       | 190           | 800
 }
 
 // `right` and `below` are the cells that this one's threads run on into, if there are any.

@@ -84,6 +84,6 @@ pub fn Garment.washed_patches(self) -> List<Patch> {
     blotch = shading.noise(cell.center() * 0.3 + F32(Int(@item) * 7 + Int(cell.layer) * 3))
     unevenness = (88 + blotch * 24).to_int_clamped(88, 112)
     capacity = @item.kind.thickness * cell.part.percent * unevenness / 10_000
-    Patch { water: capacity * 85 / 100, capacity }
+    Patch { water: capacity * 96 / 100, capacity }
   })
 }

@@ -17,5 +17,5 @@ test "a garment that's opened out by the post slides back along the line" {
 }
 
 test "every cell comes out of the wash wet" (item: Item) {
-  expect Garment.new(item, 0).washed_patches().all(patch => patch.wetness() > 800)
+  expect Garment.new(item, 0).washed_patches().all(patch => patch.wetness() > 950)
 }

@@ -21,7 +21,7 @@ pub data Layout {
   edges: List<Edge> = [],
 }
 
-// One cell in a stack. `unpegged` falls from 1.0 to nearly nothing under a peg.
+// One cell in a stack. `unpegged` falls from 1.0 to about a quarter under a peg.
 data Ply { patch: Size, unpegged: F32, is_edge: Bool }
 
 // The garments come in order from front to back.
@@ -58,7 +58,7 @@ fn add_plies(edit stacks: List<List<Ply>>, garment: Garment) {
     to_peg = min((at - vec2(first_peg, 0.6)).length(), (at - vec2(last_peg, 0.6)).length())
     stacks[(line.y + cell.row) * garden.width + left + across].push(Ply {
       patch: garment.first_patch + k,
-      unpegged: 0.12 + 0.88 * smoothstep(0.8, 3.2, to_peg),
+      unpegged: 0.24 + 0.76 * smoothstep(0.8, 3.2, to_peg),
       is_edge: cell.below is none and cell.layer != :pocket,
     })
   }

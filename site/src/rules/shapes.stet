@@ -6,12 +6,12 @@ import shading { Vec2, abs, saturate, vec2 }
 // Every width is a multiple of six, so that a garment folds evenly in two or in three. `thickness`
 // is the water that a cell of plain cloth can hold, and `shoulder` is how far in the pegs go.
 pub table Kind | width: Size | height: Size | plies: Size | thickness: Size | shoulder: Size {
-  shirt        | 18          | 16           | 2           | 62_000          | 5
-  dress        | 18          | 21           | 2           | 52_000          | 6
-  towel        | 12          | 20           | 2           | 115_000         | 1
-  jeans        | 12          | 23           | 2           | 128_000         | 1
-  sock         | 6           | 10           | 2           | 120_000         | 2
-  sheet        | 30          | 19           | 1           | 90_000          | 1
+  shirt        | 18          | 16           | 2           | 72_000          | 5
+  dress        | 18          | 21           | 2           | 68_000          | 6
+  towel        | 12          | 20           | 2           | 144_000         | 1
+  jeans        | 12          | 23           | 2           | 155_000         | 1
+  sock         | 6           | 10           | 2           | 125_000         | 2
+  sheet        | 30          | 19           | 1           | 112_000         | 1
 }
 
 const nowhere: F32 = 99

@@ -1,0 +1,115 @@
+import ./cut { Cell }
+import ./water { saturation }
+
+// A day on which each item hangs on the high line, with its left edge at the point given.
+fn pegged(weekday: Weekday, pegging: List<(Item, Int)>) -> Day {
+  var day = Day.new(weekday, pegging.map(it => it.0))
+  for number, (_, left) in pegging { day.move(number, :hung(:high, left)) }
+  day
+}
+
+fn Day.pass(edit self, minutes: Int) {
+  for _ in 0..minutes * ticks_per_minute { @step() }
+}
+
+fn minutes_to_dry(take day: Day, number: Size) -> Int {
+  while not day.is_dry(number) and not day.is_over() { day.pass(1) }
+  day.minute() - weather.day_starts
+}
+
+// How wet some of a garment's cells are, in thousandths.
+fn Day.wetness(self, number: Size, counts: fn(Cell) -> Bool) -> Int {
+  garment = @garments[number]
+  var held = 0, capacity = 0
+  for k, patch in garment.patches(@water.cloth) {
+    if counts(garment.cells[k]) {
+      (held, capacity) = (held + patch.water, capacity + patch.capacity)
+    }
+  }
+
+  held * 1000 / capacity
+}
+
+test "water sinks to the hem, and drips on the lawn below it" {
+  var day = pegged(:monday, [(:pink_towel, 40)])
+  day.pass(40)
+  expect day.wetness(0, cell => cell.row == 19) > 800
+  expect day.wetness(0, cell => cell.row == 4) < 500
+  for x, puddle in day.water.ground { expect (puddle > 0) == (40 <= x < 52) }
+}
+
+test "the cloth under a peg and along a seam stays damp after the cloth around it" {
+  var day = pegged(:monday, [(:white_sheet, 20), (:lilac_dress, 80)])
+  day.pass(60)
+  expect day.wetness(0, cell => cell.row == 1 and cell.column == 1)
+    > day.wetness(0, cell => cell.row == 1 and cell.column == 15) + 100
+  expect day.wetness(1, cell => cell.row == 7 and cell.part == :seam)
+    > day.wetness(1, cell => cell.row is 5 | 9) + 50
+}
+
+test "a garment slows the drying of one that's downwind, and not of one that's upwind" {
+  alone = minutes_to_dry(pegged(:monday, [(:red_shirt, 55)]), 0)
+  expect minutes_to_dry(pegged(:monday, [(:red_shirt, 55), (:white_sheet, 24)]), 0) > alone + 10
+  expect minutes_to_dry(pegged(:monday, [(:red_shirt, 55), (:white_sheet, 74)]), 0) == alone
+}
+
+test "when the wind is from the right, the garment on the right dries first" {
+  day = pegged(:thursday, [(:red_shirt, 40), (:yellow_shirt, 58)])
+  expect minutes_to_dry(day, 1) < minutes_to_dry(day, 0)
+}
+
+test "folding or overlapping a garment slows it" {
+  var day = pegged(:monday, [(:red_shirt, 55)])
+  spread_out = minutes_to_dry(day, 0)
+  day.fold(0, :in_two)
+  expect minutes_to_dry(day, 0) > spread_out + 40
+  expect minutes_to_dry(pegged(:monday, [(:red_shirt, 55), (:pink_towel, 64)]), 0) > spread_out + 40
+}
+
+test "a wet garment soaks a dry one that it overlaps" {
+  var day = Day.new(:monday, [:red_shirt, :pink_towel])
+  day.move(0, :hung(:high, 30))
+  day.pass(180)
+  expect day.is_dry(0)
+  day.move(1, :hung(:high, 33))
+  day.pass(15)
+  expect not day.is_dry(0)
+}
+
+test "nothing dries in the basket" {
+  var day = Day.new(:tuesday, [:red_shirt])
+  washed = copy day.water.cloth
+  day.pass(60)
+  expect day.water.cloth == washed
+}
+
+test "the rain wets what's left out, and not what was brought in" {
+  var day = pegged(:monday, [(:red_shirt, 20), (:green_shirt, 60)])
+  day.pass(7 * 60)
+  expect day.is_dry(0) and day.is_dry(1) and day.water.rained == 0
+  day.move(1, :indoors)
+  day.pass(30)
+  expect not day.is_dry(0) and day.is_dry(1)
+  expect day.is_over() and day.minute() == 16 * 60 + 20
+}
+
+type Number = Int where 0 <= it < 3
+type Move = put(Number, Place) | fold(Number, Fold) | wait
+
+test "whatever is moved or folded, the water adds up" (moves: List<Move>, is_raining: Bool) {
+  var day = Day.new(:wednesday, [:blue_jeans, :odd_sock, :red_shirt])
+  if is_raining { day.tick = last_tick - 90 }
+  for move in moves[..min(moves.size, 12)] {
+    match move {
+      :put(number, place) => day.move(number, place)
+      :fold(number, fold) => day.fold(number, fold)
+      :wait => day.pass(1)
+    }
+  }
+
+  day.pass(1)
+  Water { cloth, air, ground, blown_away, washed, rained } = day.water
+  expect cloth.sum(it => it.water) + air.sum() + ground.sum() + blown_away == washed + rained
+  expect air.all(vapor => vapor <= saturation)
+  expect day.order.sorted() == [0, 1, 2]
+}

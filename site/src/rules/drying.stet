@@ -1,0 +1,90 @@
+// What happens to the hanging cloth in one tick: water spreads, sinks, drips and evaporates.
+import shading { abs, random }
+import ./breeze
+import ./cut { Part }
+import ./garden
+import ./garment { Garment }
+import ./layout { Layout }
+import ./water { Amount, Patch, Share, Water, saturation }
+import ./weather { Weather }
+
+// How quickly wetness evens out along the threads, and between layers that touch.
+const thread_wicking: Share = 7
+const contact_wicking: Share = 7
+
+// Water sinks until each row is this much wetter than the one above, in thousandths.
+const gravity = 42
+
+// The units that dry air lifts from one bare side of a patch in a tick.
+const still_pull: F32 = 44
+const wind_pull: F32 = 120
+const sun_pull: F32 = 88
+
+pub fn spread(edit water: Water, garment: Garment) {
+  first = garment.first_patch
+  for k, cell in garment.cells {
+    if cell.right is some(right) { water.wick(first + k, first + right, thread_wicking) }
+    if cell.below is some(below) {
+      water.wick(first + k, first + below, thread_wicking)
+      amount = sinking(cell.part, water.cloth[first + k], water.cloth[first + below])
+      water.trickle(first + k, first + below, amount)
+    }
+  }
+}
+
+fn sinking(part: Part, upper: Patch, lower: Patch) -> Amount {
+  loose = upper.water - upper.capacity * part.clinging / 1000
+  slope = min(upper.wetness() + gravity - lower.wetness(), gravity)
+  if loose <= 0 or slope <= 0 { 0 } else { loose * slope / 1400 }
+}
+
+pub fn seep(edit water: Water, layout: Layout) {
+  for contact in layout.contacts { water.wick(contact.front, contact.back, contact_wicking) }
+}
+
+// What a bottom edge lets go of in a tick, which is nothing until it's nearly full.
+pub fn dripping(patch: Patch) -> Amount { max(patch.water - patch.capacity * 88 / 100, 0) / 12 }
+
+pub fn drip(edit water: Water, layout: Layout) {
+  for edge in layout.edges {
+    amount = dripping(water.cloth[edge.patch])
+    if edge.lands_on is some(below) {
+      water.trickle(edge.patch, below, amount)
+    } else {
+      water.drip(edge.patch, edge.x, amount)
+    }
+  }
+}
+
+pub fn evaporate(edit water: Water, layout: Layout, weather: Weather) {
+  for exposure in layout.exposures {
+    airing = still_pull + wind_pull * abs(weather.wind) * breeze.strength_at(F32(exposure.y))
+    pull = airing * exposure.breeze + sun_pull * weather.sun * exposure.sun
+    water.evaporate(
+      exposure.patch,
+      garden.air_cell_at(exposure.x, exposure.y),
+      pull.to_int_clamped(0, saturation),
+    )
+  }
+
+  puddle_pull = (still_pull + sun_pull * weather.sun * 3).to_int_clamped(0, saturation)
+  for x in 0..garden.width {
+    water.evaporate_puddle(x, garden.air_cell_at(x, garden.lawn - 1), puddle_pull)
+  }
+}
+
+const raindrop: Amount = 45_000
+
+// The rain slants in, so it spots the whole front of the washing.
+pub fn rain(edit water: Water, layout: Layout, weather: Weather, tick: Size) {
+  if weather.rain == 0 { return }
+  for exposure in layout.exposures {
+    if exposure.is_in_front and random(tick * 20_000 + exposure.patch) < weather.rain * 0.012 {
+      water.rain_on_cloth(exposure.patch, exposure.x, raindrop)
+    }
+  }
+
+  for x in 0..garden.width {
+    if random(-(tick * garden.width + x)) < weather.rain * 0.3 { water.rain_on_ground(x, raindrop) }
+  }
+}
