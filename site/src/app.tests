@@ -1,0 +1,19 @@
+import test_tabs { open_tab, wait }
+import ./looking { brightness, color, is_blue, is_green, look, open_garden }
+
+with test_tabs
+
+test "a browser with no GPU is told so" {
+  tab = open_tab("/")
+  wait(1s)
+  expect tab.is_visible("This page needs WebGPU.")
+}
+
+test "the morning has a sun in a blue sky, over a hedge and a lawn" {
+  set_time_limit(2m)
+  tab = open_garden()
+  look(tab)
+  expect brightness(color(tab, 22.0, 10.5)) > 250 and is_blue(color(tab, 4.0, 30.0))
+  (hedge, lawn) = (color(tab, 4.0, 63.0), color(tab, 42.0, 78.0))
+  expect is_green(hedge) and is_green(lawn) and brightness(hedge) < brightness(lawn)
+}
