@@ -1,5 +1,5 @@
 import test_tabs { open_tab, wait }
-import ./looking { brightness, color, is_blue, is_green, look, open_garden }
+import ./looking { brightness, color, is_blue, is_green, is_red, look, open_garden }
 
 with test_tabs
 
@@ -16,4 +16,13 @@ test "the morning has a sun in a blue sky, over a hedge and a lawn" {
   expect brightness(color(tab, 22.0, 10.5)) > 250 and is_blue(color(tab, 4.0, 30.0))
   (hedge, lawn) = (color(tab, 4.0, 63.0), color(tab, 42.0, 78.0))
   expect is_green(hedge) and is_green(lawn) and brightness(hedge) < brightness(lawn)
+}
+
+test "two lines run between the posts, and the windsock points downwind" {
+  set_time_limit(2m)
+  tab = open_garden()
+  look(tab)
+  for x in [13.5, 114.5] { expect color(tab, x, 50.0).r > color(tab, x, 50.0).g + 15 }
+  for y in [15.6, 40.6] { expect color(tab, 64.0, y).r > color(tab, 64.0, y).b }
+  expect is_red(color(tab, 15.4, 27.2)) and is_blue(color(tab, 11.6, 27.2))
 }

@@ -3,6 +3,7 @@ import browser
 import graphics { Frame }
 import shading { black }
 import ./picture/land
+import ./picture/lines
 import ./picture/scene { Scene }
 import ./rules/day { Day }
 import ./rules/week { Weekday }
@@ -39,5 +40,6 @@ pub fn World.draw(self, canvas: HTMLCanvasElement) {
   frame.render_to_screen(black, (edit pass) => {
     pass.camera = view
     pass.fill(pixel => land.color_at(now, pixel.position_2d()))
+    lines.draw(edit pass, now)
   })
 }

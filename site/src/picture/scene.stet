@@ -1,6 +1,6 @@
 // The view, the light and the wind at one moment. Everything that's drawn is lit and blown by
 // these, which is what makes the parts look like one place.
-import shading { Camera2d, Rgb, Vec2, noise, rgb, saturate, sin, smoothstep, vec2 }
+import shading { Camera2d, Rgb, Rgba, Vec2, noise, rgb, saturate, sin, smoothstep, vec2 }
 import ../rules/garden
 import ../rules/weather { Weather }
 
@@ -34,3 +34,10 @@ pub fn Scene.gust(self, x: F32) -> F32 {
 
 // Noise at two scales, from 0.0 to 1.0. The second is turned, to hide the grid.
 pub fn mottle(at: Vec2) -> F32 { noise(at) * 0.65 + noise(at.rotate(vec2(2.1, 1.2))) * 0.35 }
+
+// One color laid over another, where either may be partly clear.
+pub fn over(top: Rgba, under: Rgba) -> Rgba {
+  showing = under.a * (1 - top.a)
+  alpha = top.a + showing
+  ((top.rgb() * top.a + under.rgb() * showing) / max(alpha, 0.0001)).with_alpha(alpha)
+}
