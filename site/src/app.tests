@@ -24,5 +24,20 @@ test "two lines run between the posts, and the windsock points downwind" {
   look(tab)
   for x in [13.5, 114.5] { expect color(tab, x, 50.0).r > color(tab, x, 50.0).g + 15 }
   for y in [15.6, 40.6] { expect color(tab, 64.0, y).r > color(tab, 64.0, y).b }
-  expect is_red(color(tab, 15.4, 27.2)) and is_blue(color(tab, 11.6, 27.2))
+  expect is_red(color(tab, 15.0, 9.0)) and is_blue(color(tab, 12.0, 9.0))
+}
+
+test "a sheet hangs dark and wet, dries from the top, and keeps its damp at the hem" {
+  set_time_limit(2m)
+  tab = open_garden()
+  look(tab)
+  expect brightness(color(tab, 66.0, 22.0)) < 170
+  expect color(tab, 58.3, 14.8).r > 200  // This is a peg.
+
+  // Its shadow.
+  expect brightness(color(tab, 80.0, 76.5)) < brightness(color(tab, 57.0, 79.5)) - 10
+
+  wait(50s)
+  look(tab)
+  expect brightness(color(tab, 66.0, 22.0)) > 225 and brightness(color(tab, 82.0, 32.5)) < 205
 }

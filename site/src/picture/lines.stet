@@ -33,7 +33,7 @@ pub fn draw(edit pass: RenderPass, scene: Scene) {
     (pixel, y) => rope(scene, pixel.position_2d() - vec2(0, y)),
   )
   pass.draw_quads(
-    Buffer.of([vec2(left_post, post_top + 15)]),
+    Buffer.of([vec2(left_post, post_top - 3.6)]),
     :alpha,
     ring => Quad.square(ring, 10),
     (pixel, ring) => windsock(scene, pixel.position_2d() - ring),
@@ -71,6 +71,7 @@ fn windsock(scene: Scene, at: Vec2) -> Rgba {
   outside = max(abs(across) - mix(1.25, 0.55, along), (abs(along - 0.5) - 0.5) * 7.5)
   stripes = rgb(0.9, 0.16, 0.04).mix(rgb(0.95, 0.92, 0.85), step(0.5, fract(along * 2.5)))
   cords = max(abs(abs(across) - at.dot(axis)) - 0.07, along * 7.5)
+  rod = to_box(at - vec2(0, 1), vec2(0.14, 1.3), 0.1)
   sock = (stripes * (1 - across * across * 0.25) * scene.light()).with_alpha(scene.inside(outside))
-  over(sock, rgb(0.1, 0.07, 0.05).with_alpha(scene.inside(cords)))
+  over(sock, rgb(0.1, 0.07, 0.05).with_alpha(scene.inside(min(cords, rod))))
 }

@@ -10,7 +10,7 @@ pub table Kind | width: Size | height: Size | plies: Size | thickness: Size | sh
   dress        | 18          | 21           | 2           | 68_000          | 6
   towel        | 12          | 20           | 2           | 144_000         | 1
   jeans        | 12          | 23           | 2           | 155_000         | 1
-  sock         | 6           | 10           | 2           | 125_000         | 2
+  sock         | 6           | 10           | 2           | 125_000         | 3
   sheet        | 30          | 19           | 1           | 112_000         | 1
 }
 
@@ -54,8 +54,8 @@ fn to_jeans(at: Vec2) -> F32 {
 }
 
 fn to_sock(at: Vec2) -> F32 {
-  leg = to_line(at, vec2(1.9, -2), vec2(1.9, 6.6))
-  foot = to_line(at, vec2(1.9, 6.6), vec2(4.2, 8.3))
+  leg = to_line(at, vec2(3.5, -2), vec2(3.5, 6.6))
+  foot = to_line(at, vec2(3.5, 6.6), vec2(1.7, 8.3))
   max(min(leg, foot) - 1.65, -at.y)
 }
 

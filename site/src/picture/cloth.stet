@@ -1,0 +1,109 @@
+// Draws a garment: blown by the wind, folded at its creases, and dark where it's damp.
+import graphics { Texture }
+import shading {
+  Quad, Rgb, Rgba, Vec2, abs, black, cos, direction, exp, noise, rgb, saturate, sin, smoothstep,
+  vec2,
+}
+import ./damp_map
+import ./fabric { Fabric }
+import ./lines
+import ./pose { Pose }
+import ./scene { Scene, mottle, over }
+
+// `number` says which tile of the damp map is this garment's.
+pub data Cloth { number: F32, fabric: Fabric, pose: Pose }
+
+// The quad leaves room for the hem to swing.
+pub fn Cloth.quad(self) -> Quad {
+  size = vec2(@pose.span(), F32(@fabric.kind.height))
+  center = @pose.at + vec2(0, size.y / 2 * @pose.scale).rotate(direction(@pose.tilt))
+  Quad.rectangle(center, (size + vec2(13, 6)) * @pose.scale, @pose.tilt)
+}
+
+pub fn Cloth.color_at(self, scene: Scene, damp: Texture, on_screen: Vec2) -> Rgba? {
+  still = @pose.to_cloth(on_screen - vec2(0, lines.sag(on_screen.x) * @pose.hanging))
+  (at, slope) = @unblown(scene, still)
+  panel = @panel_at(at)
+  if panel.outside > 1.2 { return none }
+
+  blur = scene.pixel / @pose.scale
+  dry_color = @fabric.color_at(panel.at, blur, panel.is_front)
+  rim = smoothstep(-0.22 - blur, 0, panel.outside) * 0.3
+  lit = @dampened(dry_color, damp, panel) * scene.light() * (@shading(at, slope) - rim)
+    * panel.shade
+  shadow = black.with_alpha(smoothstep(1.2, -0.6, panel.outside) * 0.2)
+  over(lit.with_alpha(saturate(0.5 - panel.outside / blur)), shadow)
+}
+
+// Undoes the wind, to find which point of the hanging cloth has been blown to this one. The second
+// result is the slope of the ripples there.
+fn Cloth.unblown(self, scene: Scene, at: Vec2) -> (Vec2, F32) {
+  down = max(at.y, 0) / 20
+  x = @pose.at.x + at.x
+  freedom = @pose.hanging * @pose.lightness
+  gust = scene.gust(@pose.at.x + at.x * 0.3 - @pose.span() * 0.15) * freedom
+  wave =
+    (x - scene.travel * 1.1) * 0.5 - at.y * 0.16 * gust + @number * 2.4 + sin(x * 0.21 + scene.time)
+  sway = gust * (down * 1.6 + down * down * 1.9 + sin(wave) * down * 0.5)
+  lift = gust * gust * down * 0.9 + (cos(wave) * 0.55 + 0.3) * abs(gust) * down * 1.4
+  (vec2(at.x - sway, at.y + lift), sin(wave) * (0.25 + abs(gust)) * saturate(down * 1.4 + 0.1))
+}
+
+// Besides the ripples, creases fan out downward from the pegs.
+fn Cloth.shading(self, at: Vec2, slope: F32) -> F32 {
+  from_peg = min(abs(at.x - @pose.pegs.x), abs(at.x - @pose.pegs.y))
+  fan = noise(vec2(from_peg / (max(at.y, 0) + 2.5) * 7, @number * 5 + at.x * 0.1)) - 0.5
+  0.95 + slope * 0.15 + fan * 0.3 * exp(-max(at.y, 0) * 0.13) * @pose.hanging
+}
+
+// How far a point of the hanging cloth is beyond its edge.
+pub fn Cloth.outside(self, at: Vec2) -> F32 { @panel_at(at).outside }
+
+// The topmost cloth at a point. `at` is where that is on the garment when it's spread out, and
+// `outside` is how far the point is beyond its edge.
+data Panel { at: Vec2, outside: F32, is_front: Bool = true, shade: F32 = 1 }
+
+fn Cloth.panel_at(self, at: Vec2) -> Panel {
+  (left, right) = (@pose.creases.x, @pose.creases.y)
+  x = left + at.x
+  past_crease = max(left - x, x - right)
+  var panel = Panel {
+    at: vec2(x, at.y),
+    outside: max(@fabric.kind.to_outline(vec2(x, at.y)), past_crease),
+  }
+
+  for side in 0..2 {
+    flap_at = vec2(2 * (if side == 0 { left } else { right }) - x, at.y)
+    outside = max(@fabric.kind.to_outline(flap_at), past_crease)
+    flap_width = if side == 0 { left } else { F32(@fabric.kind.width) - right }
+    if flap_width < 0.3 { continue }
+    if outside < 0 or (panel.outside > 0 and outside < panel.outside) {
+      panel = Panel { at: flap_at, outside, is_front: false, shade: 1 - exp(past_crease) * 0.2 }
+    } else {
+      panel.shade *= 1 - exp(-outside * 1.3) * 0.45
+    }
+  }
+
+  panel
+}
+
+// Damp darkens the cloth in three washes, so that tide lines can be seen to move down it. The last
+// to go is the one between damp and dry. Water in a hidden layer shows through faintly.
+fn Cloth.dampened(self, color: Rgb, map: Texture, panel: Panel) -> Rgb {
+  damp = damp_map.damp_at(map, @number, panel.at)
+  raggedness = 0.8 + mottle(panel.at * 1.1 + @number * 3) * 0.4
+  showing = (if panel.is_front { damp.front } else { damp.back }) * raggedness
+  wet = smoothstep(0.04, 0.06, showing) * 0.48
+    + smoothstep(0.27, 0.33, showing) * 0.17
+    + smoothstep(0.56, 0.66, showing) * 0.16
+    + showing * 0.13
+  hidden = smoothstep(0.04, 0.07, damp.wettest * raggedness) * 0.16
+  soaked(color, max(wet, hidden))
+}
+
+// Wet colors get deeper. Wet white would only look dirty, so it leans toward the blue of the sky.
+fn soaked(color: Rgb, wet: F32) -> Rgb {
+  whiteness = min(min(color.r, color.g), color.b)
+  tint = rgb(0.4, 0.4, 0.46).mix(rgb(0.2, 0.31, 0.5), whiteness)
+  color.map(channel => channel.pow(1 + wet * 0.55)) * tint.map(channel => channel.pow(wet))
+}
