@@ -41,3 +41,16 @@ test "a sheet hangs dark and wet, dries from the top, and keeps its damp at the 
   look(tab)
   expect brightness(color(tab, 66.0, 22.0)) > 225 and brightness(color(tab, 82.0, 32.5)) < 205
 }
+
+test "damp air drifts downwind of the washing, and drips make a puddle under it" {
+  set_time_limit(2m)
+  tab = open_garden()
+  look(tab)
+  (upwind, downwind) = (color(tab, 8.0, 26.0), color(tab, 96.0, 26.0))
+
+  wait(12s)
+  look(tab)
+  expect color(tab, 96.0, 26.0).r > downwind.r + 20
+    and (color(tab, 8.0, 26.0).r - upwind.r).abs() < 8
+  expect is_blue(color(tab, 24.0, 69.6)) and is_green(color(tab, 106.0, 69.6))
+}

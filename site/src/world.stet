@@ -1,14 +1,11 @@
 // A wash day as it's played: the rules' Day, the real time that passes, and the picture of it.
 import browser
 import graphics { Frame }
-import shading { black, vec2 }
+import shading { vec2 }
 import ./picture/cloth { Cloth }
-import ./picture/damp_map
 import ./picture/fabric { Fabric }
+import ./picture/picture
 import ./picture/pose { Pose }
-import ./picture/washing
-import ./picture/land
-import ./picture/lines
 import ./picture/scene { Scene }
 import ./rules/day { Day }
 import ./rules/garment { Place }
@@ -65,14 +62,7 @@ pub fn World.draw(self, canvas: HTMLCanvasElement) {
     travel: F32(@travel),
   }
 
-  (damp, cloths) = (damp_map.texture_of(@day), @cloths())
-  frame.render_to_screen(black, (edit pass) => {
-    pass.camera = view
-    pass.fill(pixel => land.color_at(now, pixel.position_2d()))
-    washing.draw_shadows(edit pass, now, cloths)
-    lines.draw(edit pass, now)
-    washing.draw(edit pass, now, damp, cloths)
-  })
+  picture.draw(frame, now, @day, @cloths())
 }
 
 // What's on the lines, from back to front.

@@ -1,0 +1,32 @@
+// Puts the whole picture together, from far to near.
+import graphics { Frame }
+import shading { black }
+import ../rules/day { Day }
+import ./cloth { Cloth }
+import ./damp_map
+import ./drops
+import ./land
+import ./lines
+import ./mist
+import ./scene { Scene }
+import ./washing
+
+// The cloths come in order from back to front.
+pub fn draw(take frame: Frame, scene: Scene, day: Day, cloths: [Cloth]) {
+  damp = damp_map.texture_of(day)
+  air = mist.texture_of(day.water)
+  puddles = drops.puddles_of(day)
+  frame.render_to_screen(black, (edit pass) => {
+    pass.camera = scene.view
+    pass.fill(pixel => land.color_at(scene, pixel.position_2d()))
+    drops.draw_puddles(edit pass, scene, puddles)
+    washing.draw_shadows(edit pass, scene, cloths)
+    mist.draw_haze(edit pass, scene, air, 1)
+    lines.draw(edit pass, scene)
+    washing.draw(edit pass, scene, damp, cloths)
+    drops.draw_drips(edit pass, scene, day)
+    mist.draw_haze(edit pass, scene, air, 0.1)
+    mist.draw_motes(edit pass, scene, air)
+    drops.draw_rain(edit pass, scene)
+  })
+}
