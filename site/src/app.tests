@@ -54,3 +54,12 @@ test "damp air drifts downwind of the washing, and drips make a puddle under it"
     and (color(tab, 8.0, 26.0).r - upwind.r).abs() < 8
   expect is_blue(color(tab, 24.0, 69.6)) and is_green(color(tab, 106.0, 69.6))
 }
+
+test "the washing that isn't out yet stands in the blue basket" {
+  set_time_limit(2m)
+  tab = open_garden()
+  look(tab)
+  expect is_blue(color(tab, 18.0, 73.1))
+    and color(tab, 110.0, 73.1).r > color(tab, 110.0, 73.1).g + 15
+  expect is_red(color(tab, 8.5, 70.5)) and is_green(color(tab, 100.5, 69.0))
+}

@@ -1,12 +1,12 @@
 // A wash day as it's played: the rules' Day, the real time that passes, and the picture of it.
 import browser
 import graphics { Frame }
-import shading { vec2 }
 import ./picture/cloth { Cloth }
 import ./picture/fabric { Fabric }
 import ./picture/picture
 import ./picture/pose { Pose }
 import ./picture/scene { Scene }
+import ./picture/staging
 import ./rules/day { Day }
 import ./rules/garment { Place }
 import ./rules/shapes { Kind }
@@ -16,12 +16,21 @@ import ./rules/week { Weekday }
 const ticks_per_second: F32 = 12
 
 // `unspent` is the part of a tick that has passed since the last one.
-pub type World { pub readonly day: Day, unspent: F32 = 0, time: F64 = 0, travel: F64 = 0 }
+pub type World {
+  pub readonly day: Day,
+  poses: List<Pose>,
+  unspent: F32 = 0,
+  time: F64 = 0,
+  travel: F64 = 0,
+}
 
 pub fn World.new(weekday: Weekday) -> World {
   var day = Day.new(weekday, weekday.washing())
   make_a_start(edit day)
-  World { day }
+  World {
+    day,
+    poses: List.filled_by(day.garments.size, number => staging.resting_pose(day, number)),
+  }
 }
 
 // The day opens with one garment of each kind already out.
@@ -49,6 +58,10 @@ pub fn World.step(edit self, seconds: F32) {
     @day.step()
     @unspent -= 1
   }
+
+  for number, edit pose in @poses {
+    pose.ease_toward(staging.resting_pose(@day, number), seconds)
+  }
 }
 
 pub fn World.draw(self, canvas: HTMLCanvasElement) {
@@ -62,19 +75,15 @@ pub fn World.draw(self, canvas: HTMLCanvasElement) {
     travel: F32(@travel),
   }
 
-  picture.draw(frame, now, @day, @cloths())
+  picture.draw(frame, now, @day, @back_to_front().map(number => @cloth(number)))
 }
 
-// What's on the lines, from back to front.
-fn World.cloths(self) -> List<Cloth> {
-  @day.order.reversed().filter_map(number => {
-    garment = @day.garments[number]
-    :hung(line, left) = garment.place else return none
-    pose = Pose.of(garment, vec2(F32(left) + F32(garment.span()) / 2, F32(line.y)))
-    Cloth {
-      number: F32(number),
-      fabric: Fabric.of(garment.item),
-      pose: Pose { ..pose, hanging: 1 },
-    }
-  })
+// The garments on the lines are behind those in the baskets.
+fn World.back_to_front(self) -> List<Size> {
+  hung = @day.order.reversed().filter(number => @day.garments[number].is_hung())
+  hung + @day.order.sorted().filter(number => not @day.garments[number].is_hung())
+}
+
+fn World.cloth(self, number: Size) -> Cloth {
+  Cloth { number: F32(number), fabric: Fabric.of(@day.garments[number].item), pose: @poses[number] }
 }

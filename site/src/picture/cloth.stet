@@ -104,6 +104,6 @@ fn Cloth.dampened(self, color: Rgb, map: Texture, panel: Panel) -> Rgb {
 // Wet colors get deeper. Wet white would only look dirty, so it leans toward the blue of the sky.
 fn soaked(color: Rgb, wet: F32) -> Rgb {
   whiteness = min(min(color.r, color.g), color.b)
-  tint = rgb(0.4, 0.4, 0.46).mix(rgb(0.2, 0.33, 0.62), whiteness)
+  tint = rgb(0.4, 0.4, 0.46).mix(rgb(0.19, 0.35, 0.8), smoothstep(0.15, 0.8, whiteness))
   color.map(channel => channel.pow(1 + wet * 0.55)) * tint.map(channel => channel.pow(wet))
 }

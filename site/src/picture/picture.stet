@@ -2,6 +2,7 @@
 import graphics { Frame }
 import shading { black }
 import ../rules/day { Day }
+import ./baskets
 import ./cloth { Cloth }
 import ./damp_map
 import ./drops
@@ -23,7 +24,10 @@ pub fn draw(take frame: Frame, scene: Scene, day: Day, cloths: [Cloth]) {
     washing.draw_shadows(edit pass, scene, cloths)
     mist.draw_haze(edit pass, scene, air, 1)
     lines.draw(edit pass, scene)
+    baskets.draw_backs(edit pass, scene)
     washing.draw(edit pass, scene, damp, cloths)
+    baskets.draw_umbrella(edit pass, scene)
+    baskets.draw_fronts(edit pass, scene)
     drops.draw_drips(edit pass, scene, day)
     mist.draw_haze(edit pass, scene, air, 0.1)
     mist.draw_motes(edit pass, scene, air)

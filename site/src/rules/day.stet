@@ -66,12 +66,12 @@ pub fn Day.fold(edit self, number: Size, fold: Fold) {
   @layout = Layout.of(@garments, @order)
 }
 
-// Only what's on a line changes. Nothing dries in a heap, and it doesn't rain indoors.
+// Only what's on a line changes. Nothing dries in a heap, and what's brought in is under cover.
 pub fn Day.step(edit self) {
   if @is_over() { return }
   now = @weather()
   for garment in @garments {
-    if garment.place is :hung(_, _) { drying.spread(edit @water, garment) }
+    if garment.is_hung() { drying.spread(edit @water, garment) }
   }
 
   drying.seep(edit @water, @layout)

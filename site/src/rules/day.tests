@@ -87,7 +87,7 @@ test "the rain wets what's left out, and not what was brought in" {
   var day = pegged(:monday, [(:red_shirt, 20), (:green_shirt, 60)])
   day.pass(7 * 60)
   expect day.is_dry(0) and day.is_dry(1) and day.water.rained == 0
-  day.move(1, :indoors)
+  day.move(1, :brought_in)
   day.pass(30)
   expect not day.is_dry(0) and day.is_dry(1)
   expect day.is_over() and day.minute() == 16 * 60 + 20

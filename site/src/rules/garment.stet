@@ -39,7 +39,7 @@ pub fn Fold.pegs(self, kind: Kind) -> (F32, F32) {
 }
 
 // `left` is where the garment's left edge is along the line.
-pub type Place = basket | hung(line: Line, left: Int) | indoors
+pub type Place = basket | hung(line: Line, left: Int) | brought_in
 
 // The cells' water is in the ledger's cloth, in the same order, starting at `first_patch`.
 pub type Garment {
@@ -57,6 +57,8 @@ pub type Garment {
 pub fn Garment.new(item: Item, first_patch: Size) -> Garment {
   Garment { item, cells: cut.cells_of(item.kind), first_patch }
 }
+
+pub fn Garment.is_hung(self) -> Bool { @place is :hung(_, _) }
 
 pub fn Garment.span(self) -> Int { @fold.span(@item.kind) }
 
