@@ -1,51 +1,48 @@
-// The page: a canvas that the world is drawn on at each frame.
+// The page: a canvas that fills the window, and passes the pointer to the world.
 import browser
-import gpu
-import graphics
-import ./world { World }
+import shading { Vec2, vec2 }
+import ./picture/scene
+import ./play
 
-var screen: HTMLCanvasElement? = none
-var has_gpu: Bool? = none
-
-// A browser may take its GPU away, as after a long sleep, and then have none for a while.
-task find_gpu {
-  loop {
-    @has_gpu = await gpu.start()
-    if @has_gpu == true {
-      await gpu.lost()
-      @has_gpu = none
-    }
-
-    await sleep(2s)
-  }
-}
-
-// The world keeps nothing on the GPU, so if that goes, the day just waits for it to come back.
-task play {
-  run while @screen is some(canvas)
-
-  var world = World.new(:monday)
-  var last_frame = await Window.next_frame()
-  loop {
-    now = await Window.next_frame()
-
-    // A hidden tab gets no frames, so the gap is limited.
-    seconds = F32(min(now - last_frame, 250.0) / 1000.0)
-    last_frame = now
-    if @has_gpu != true { continue }
-    graphics.resize_to_display(canvas)
-    world.step(seconds)
-    world.draw(canvas)
-  }
+fn in_garden(event: PointerEvent) -> Vec2 {
+  size = vec2(F32(max(event.width, 1.0)), F32(max(event.height, 1.0)))
+  camera = scene.view_for(size.x / size.y)
+  camera.top_left + vec2(F32(event.x), F32(event.y)) / size * camera.size
 }
 
 view Page() {
   <main>
-    <canvas
-      role="img"
-      aria-label="A garden with two washing lines."
-      on.mount={@screen = element}
-    ></canvas>
-    if @has_gpu == false { <p class="no-gpu">"This page needs WebGPU."</p> }
+    <Garden/>
+    if play.has_gpu == false { <p class="no-gpu">"This page needs WebGPU."</p> }
   </main>
+}
+
+view Garden() {
+  // Only one pointer holds the washing at a time, so a second finger can't snatch it.
+  var pressed: Int? = none
+
+  <canvas
+    role="img"
+    aria-label="A garden with two washing lines."
+    on.mount={play.draw_on(element)}
+    on.pointerdown={
+      if @pressed is none and event.button == 0 {
+        @pressed = event.id
+        play.send(:press(in_garden(event)))
+      }
+    }
+    on.pointermove={if (@pressed else event.id) == event.id { play.send(:point(in_garden(event))) }}
+    on.pointerup={
+      if @pressed == event.id {
+        @pressed = none
+        play.send(:release)
+      }
+    }
+    on.pointercancel={
+      if @pressed == event.id {
+        @pressed = none
+        play.send(:cancel)
+      }
+    }
+  ></canvas>
 }

@@ -1,5 +1,5 @@
 import test_tabs { open_tab, wait }
-import ./looking { brightness, color, is_blue, is_green, is_red, look, open_garden }
+import ./looking { brightness, color, is_blue, is_green, is_red, look, open_garden, point, tap }
 
 with test_tabs
 
@@ -62,4 +62,27 @@ test "the washing that isn't out yet stands in the blue basket" {
   expect is_blue(color(tab, 18.0, 73.1))
     and color(tab, 110.0, 73.1).r > color(tab, 110.0, 73.1).g + 15
   expect is_red(color(tab, 8.5, 70.5)) and is_green(color(tab, 100.5, 69.0))
+}
+
+test "a shirt is dragged from the basket to the line, and tapped to fold it" {
+  set_time_limit(2m)
+  tab = open_garden()
+  point(tab, 7.0, 69.5)
+  tab.pointer_down()
+  point(tab, 100.0, 48.0)
+  wait(1s)
+  look(tab)
+  expect is_red(color(tab, 100.0, 59.0))
+  expect color(tab, 100.0, 40.0).r > 240 and color(tab, 100.0, 40.0).b < 170  // The line lights up.
+
+  tab.pointer_up()
+  wait(1s)
+  look(tab)
+  expect is_red(color(tab, 98.0, 50.0)) and is_red(color(tab, 103.5, 50.0))
+  expect not is_red(color(tab, 100.0, 59.0))
+
+  tap(tab, 100.0, 48.0)
+  wait(1s)
+  look(tab)
+  expect is_red(color(tab, 98.0, 50.0)) and not is_red(color(tab, 103.5, 50.0))
 }

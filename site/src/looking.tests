@@ -25,6 +25,17 @@ pub fn color(tab: BrowserTab, x: F64, y: F64) -> TestColor {
   tab.color_at(css("canvas"), x * pixels_per_unit, y * pixels_per_unit)
 }
 
+pub fn point(tab: BrowserTab, x: F64, y: F64) {
+  tab.point_at(css("canvas"), x * pixels_per_unit, y * pixels_per_unit)
+}
+
+pub fn tap(tab: BrowserTab, x: F64, y: F64) {
+  point(tab, x, y)
+  tab.pointer_down()
+  tab.pointer_up()
+  wait(200ms)
+}
+
 pub fn brightness(color: TestColor) -> Int { (color.r + color.g + color.b) / 3 }
 
 pub fn is_red(color: TestColor) -> Bool { color.r > color.g + 40 and color.r > color.b + 40 }

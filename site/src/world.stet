@@ -1,9 +1,11 @@
 // A wash day as it's played: the rules' Day, the real time that passes, and the picture of it.
 import browser
 import graphics { Frame }
+import shading { Vec2 }
+import ./hand { Hand }
 import ./picture/cloth { Cloth }
 import ./picture/fabric { Fabric }
-import ./picture/picture
+import ./picture/picture { Carrying }
 import ./picture/pose { Pose }
 import ./picture/scene { Scene }
 import ./picture/staging
@@ -15,10 +17,16 @@ import ./rules/week { Weekday }
 // At the usual speed, an hour passes in half a minute.
 const ticks_per_second: F32 = 12
 
-// `unspent` is the part of a tick that has passed since the last one.
+// Points are in the garden's units.
+pub type Input = point(Vec2) | press(Vec2) | release | cancel
+
+// `chosen` is the garment that was last touched. `unspent` is the part of a tick that has passed
+// since the last one.
 pub type World {
   pub readonly day: Day,
   poses: List<Pose>,
+  hand: Hand = Hand(),
+  chosen: Size? = none,
   unspent: F32 = 0,
   time: F64 = 0,
   travel: F64 = 0,
@@ -50,6 +58,46 @@ fn make_a_start(edit day: Day) {
   }
 }
 
+pub fn World.hear(edit self, input: Input) {
+  match input {
+    :point(at) => @hand.move(edit @day, at)
+    :press(at) => @press(at)
+    :release => @release()
+    :cancel => @hand.put_back(edit @day)
+  }
+}
+
+fn World.press(edit self, at: Vec2) {
+  @hand.move(edit @day, at)
+  if @garment_at(at) is some(number) {
+    @hand.grasp(@day, number, @poses[number])
+  } else {
+    @chosen = none
+  }
+}
+
+// The first tap chooses a garment, and each one after that folds it.
+fn World.release(edit self) {
+  carried = @hand.carried()
+  tapped = @hand.release(edit @day)
+  if tapped is some(number) and @chosen == number and @day.garments[number].is_hung() {
+    @day.fold(number, @day.garments[number].fold.next())
+  }
+
+  @chosen = if carried is none { tapped } else { carried }
+}
+
+// A near miss counts too, but only if nothing is right under the point.
+fn World.garment_at(self, at: Vec2) -> Size? {
+  order = @back_to_front()
+  if order.last_where(number => @cloth(number).distance_to(at) < 0.3) is some(number) {
+    return number
+  }
+
+  nearest = try order.min_by(number => @cloth(number).distance_to(at))
+  if @cloth(nearest).distance_to(at) < 2.5 { nearest } else { none }
+}
+
 pub fn World.step(edit self, seconds: F32) {
   @time += seconds
   @travel += @day.weather().wind * seconds * 14
@@ -60,7 +108,13 @@ pub fn World.step(edit self, seconds: F32) {
   }
 
   for number, edit pose in @poses {
-    pose.ease_toward(staging.resting_pose(@day, number), seconds)
+    goal = if @hand.carried() == number {
+      @hand.pose_of(@day.garments[number])
+    } else {
+      staging.resting_pose(@day, number)
+    }
+
+    pose.ease_toward(goal, seconds)
   }
 }
 
@@ -75,15 +129,26 @@ pub fn World.draw(self, canvas: HTMLCanvasElement) {
     travel: F32(@travel),
   }
 
-  picture.draw(frame, now, @day, @back_to_front().map(number => @cloth(number)))
+  picture.draw(frame, now, @day, @back_to_front().map(number => @cloth(number)), @carrying())
 }
 
-// The garments on the lines are behind those in the baskets.
+fn World.carrying(self) -> Carrying? {
+  number = try @hand.carried()
+  Carrying { cloth: @cloth(number), destination: @hand.destination(@day.garments[number]) }
+}
+
+// The garments that are at rest. Those on the lines are behind those in the baskets.
 fn World.back_to_front(self) -> List<Size> {
   hung = @day.order.reversed().filter(number => @day.garments[number].is_hung())
-  hung + @day.order.sorted().filter(number => not @day.garments[number].is_hung())
+  in_baskets = @day.order.sorted().filter(number => not @day.garments[number].is_hung())
+  hung + in_baskets.filter(number => @hand.carried() != number)
 }
 
 fn World.cloth(self, number: Size) -> Cloth {
-  Cloth { number: F32(number), fabric: Fabric.of(@day.garments[number].item), pose: @poses[number] }
+  Cloth {
+    number: F32(number),
+    fabric: Fabric.of(@day.garments[number].item),
+    pose: @poses[number],
+    is_chosen: @chosen == number,
+  }
 }

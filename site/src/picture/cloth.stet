@@ -11,7 +11,7 @@ import ./pose { Pose }
 import ./scene { Scene, mottle, over }
 
 // `number` says which tile of the damp map is this garment's.
-pub data Cloth { number: F32, fabric: Fabric, pose: Pose }
+pub data Cloth { number: F32, fabric: Fabric, pose: Pose, is_chosen: Bool }
 
 // The quad leaves room for the hem to swing.
 pub fn Cloth.quad(self) -> Quad {
@@ -20,9 +20,15 @@ pub fn Cloth.quad(self) -> Quad {
   Quad.rectangle(center, (size + vec2(13, 6)) * @pose.scale, @pose.tilt)
 }
 
-pub fn Cloth.color_at(self, scene: Scene, damp: Texture, on_screen: Vec2) -> Rgba? {
-  still = @pose.to_cloth(on_screen - vec2(0, lines.sag(on_screen.x) * @pose.hanging))
-  (at, slope) = @unblown(scene, still)
+// How far a point of the garden is from the garment, as it would hang in still air.
+pub fn Cloth.distance_to(self, point: Vec2) -> F32 { @outside(@locate(point)) * @pose.scale }
+
+fn Cloth.locate(self, point: Vec2) -> Vec2 {
+  @pose.to_cloth(point - vec2(0, lines.sag(point.x) * @pose.hanging))
+}
+
+pub fn Cloth.color_at(self, scene: Scene, damp: Texture, point: Vec2) -> Rgba? {
+  (at, slope) = @unblown(scene, @locate(point))
   panel = @panel_at(at)
   if panel.outside > 1.2 { return none }
 
@@ -31,8 +37,16 @@ pub fn Cloth.color_at(self, scene: Scene, damp: Texture, on_screen: Vec2) -> Rgb
   rim = smoothstep(-0.22 - blur, 0, panel.outside) * 0.3
   lit = @dampened(dry_color, damp, panel) * scene.light() * (@shading(at, slope) - rim)
     * panel.shade
-  shadow = black.with_alpha(smoothstep(1.2, -0.6, panel.outside) * 0.2)
-  over(lit.with_alpha(saturate(0.5 - panel.outside / blur)), shadow)
+  over(lit.with_alpha(saturate(0.5 - panel.outside / blur)), @halo(panel.outside))
+}
+
+// A soft shadow sets a garment off from those behind it, and the chosen one has a golden edge.
+fn Cloth.halo(self, outside: F32) -> Rgba {
+  if @is_chosen {
+    return rgb(1, 0.85, 0.3).with_alpha(smoothstep(0.5, 0.3, outside * @pose.scale))
+  }
+
+  black.with_alpha(smoothstep(1.2, -0.6, outside) * 0.2)
 }
 
 // Undoes the wind, to find which point of the hanging cloth has been blown to this one. The second
@@ -59,32 +73,33 @@ fn Cloth.shading(self, at: Vec2, slope: F32) -> F32 {
 // How far a point of the hanging cloth is beyond its edge.
 pub fn Cloth.outside(self, at: Vec2) -> F32 { @panel_at(at).outside }
 
-// The topmost cloth at a point. `at` is where that is on the garment when it's spread out, and
-// `outside` is how far the point is beyond its edge.
+// The topmost cloth at a point. `at` is where that is on the garment when it's spread out.
+// `outside` is how far the point is beyond the whole garment, and `shade` has the flaps' shadows.
 data Panel { at: Vec2, outside: F32, is_front: Bool = true, shade: F32 = 1 }
 
 fn Cloth.panel_at(self, at: Vec2) -> Panel {
-  (left, right) = (@pose.creases.x, @pose.creases.y)
-  x = left + at.x
-  past_crease = max(left - x, x - right)
-  var panel = Panel {
-    at: vec2(x, at.y),
-    outside: max(@fabric.kind.to_outline(vec2(x, at.y)), past_crease),
-  }
-
-  for side in 0..2 {
-    flap_at = vec2(2 * (if side == 0 { left } else { right }) - x, at.y)
-    outside = max(@fabric.kind.to_outline(flap_at), past_crease)
-    flap_width = if side == 0 { left } else { F32(@fabric.kind.width) - right }
-    if flap_width < 0.3 { continue }
-    if outside < 0 or (panel.outside > 0 and outside < panel.outside) {
-      panel = Panel { at: flap_at, outside, is_front: false, shade: 1 - exp(past_crease) * 0.2 }
-    } else {
-      panel.shade *= 1 - exp(-outside * 1.3) * 0.45
+  (kind, left, right) = (@fabric.kind, @pose.creases.x, @pose.creases.y)
+  unfolded = vec2(left + at.x, at.y)
+  past_crease = max(left - unfolded.x, unfolded.x - right)
+  var panel = Panel { at: unfolded, outside: kind.to_outline(unfolded) }
+  for crease in [left, right] {
+    if crease < 0.3 or crease > F32(kind.width) - 0.3 { continue }
+    on_flap = vec2(2 * crease - unfolded.x, at.y)
+    outside = kind.to_outline(on_flap)
+    if outside < max(panel.outside, 0) {
+      curl = exp(-abs(unfolded.x - crease) * 0.9) * 0.3
+      panel = Panel {
+        at: on_flap,
+        outside: min(outside, panel.outside),
+        is_front: false,
+        shade: 1 - curl,
+      }
+    } else if panel.outside < -0.3 {
+      panel.shade *= 1 - exp(-outside * 1.3) * 0.5
     }
   }
 
-  panel
+  Panel { ..panel, outside: max(panel.outside, past_crease) }
 }
 
 // Damp darkens the cloth in three washes, so that tide lines can be seen to move down it. The last
@@ -104,6 +119,6 @@ fn Cloth.dampened(self, color: Rgb, map: Texture, panel: Panel) -> Rgb {
 // Wet colors get deeper. Wet white would only look dirty, so it leans toward the blue of the sky.
 fn soaked(color: Rgb, wet: F32) -> Rgb {
   whiteness = min(min(color.r, color.g), color.b)
-  tint = rgb(0.4, 0.4, 0.46).mix(rgb(0.19, 0.35, 0.8), smoothstep(0.15, 0.8, whiteness))
+  tint = rgb(0.4, 0.4, 0.46).mix(rgb(0.14, 0.24, 0.5), smoothstep(0.15, 0.8, whiteness))
   color.map(channel => channel.pow(1 + wet * 0.55)) * tint.map(channel => channel.pow(wet))
 }

@@ -40,6 +40,19 @@ pub fn draw(edit pass: RenderPass, scene: Scene) {
   )
 }
 
+// Lights up the stretch of line that a garment is about to be pegged to.
+pub fn draw_marker(edit pass: RenderPass, scene: Scene, line: Line, left: F32, span: F32) {
+  pass.draw_quads(
+    Buffer.of([vec2(left + span / 2, F32(line.y))]),
+    :alpha,
+    middle => Quad.rectangle(middle, vec2(span + 2, 5), 0),
+    (pixel, middle) => {
+      at = pixel.position_2d() - middle - vec2(0, sag(pixel.position_2d().x))
+      rgb(1, 0.85, 0.3).with_alpha(scene.inside(to_box(at, vec2(span / 2, 0.45), 0.45)))
+    },
+  )
+}
+
 fn post(scene: Scene, at: Vec2) -> Rgba {
   pole =
     to_box(at - vec2(0, (post_top + post_foot) / 2), vec2(0.9, (post_foot - post_top) / 2), 0.3)

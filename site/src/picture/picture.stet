@@ -2,6 +2,7 @@
 import graphics { Frame }
 import shading { black }
 import ../rules/day { Day }
+import ../rules/garment { Place }
 import ./baskets
 import ./cloth { Cloth }
 import ./damp_map
@@ -12,8 +13,11 @@ import ./mist
 import ./scene { Scene }
 import ./washing
 
+// The garment that's in the player's hand, and where it would go if it were let go.
+pub data Carrying { cloth: Cloth, destination: Place }
+
 // The cloths come in order from back to front.
-pub fn draw(take frame: Frame, scene: Scene, day: Day, cloths: [Cloth]) {
+pub fn draw(take frame: Frame, scene: Scene, day: Day, cloths: [Cloth], carrying: Carrying?) {
   damp = damp_map.texture_of(day)
   air = mist.texture_of(day.water)
   puddles = drops.puddles_of(day)
@@ -31,6 +35,14 @@ pub fn draw(take frame: Frame, scene: Scene, day: Day, cloths: [Cloth]) {
     drops.draw_drips(edit pass, scene, day)
     mist.draw_haze(edit pass, scene, air, 0.1)
     mist.draw_motes(edit pass, scene, air)
+    if carrying is some(carried) {
+      if carried.destination is :hung(line, left) {
+        lines.draw_marker(edit pass, scene, line, F32(left), carried.cloth.pose.span())
+      }
+
+      washing.draw(edit pass, scene, damp, [carried.cloth])
+    }
+
     drops.draw_rain(edit pass, scene)
   })
 }

@@ -6,7 +6,7 @@ import ../rules/inspection
 import ./baskets
 import ./pose { Pose }
 
-const basket_scale: F32 = 0.5
+const basket_scale: F32 = 0.46
 
 pub fn resting_pose(day: Day, number: Size) -> Pose {
   garment = day.garments[number]

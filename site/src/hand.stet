@@ -1,0 +1,78 @@
+// The player's hand, which picks garments up, carries them and lets them go. Points are in the
+// garden's units.
+import shading { Vec2, vec2 }
+import ./picture/pose { Pose }
+import ./rules/day { Day }
+import ./rules/garden { Line }
+import ./rules/garment { Garment, Place }
+
+// A press that moves less than this is a tap.
+const tap_radius: F32 = 1.5
+
+// Below this, a garment is dropped in a basket and not pegged.
+const basket_level: F32 = 63
+
+// `offset` leads from the hand to the middle of the garment's top edge.
+pub data Grip { number: Size, from: Place, pressed_at: Vec2, offset: Vec2, is_lifted: Bool = false }
+
+pub type Hand { pub readonly at: Vec2 = Vec2.zero(), grip: Grip? = none }
+
+pub fn Hand.new() -> Hand { Hand {} }
+
+// The garment that has been taken off its line or out of its basket, if any.
+pub fn Hand.carried(self) -> Size? {
+  grip = try @grip
+  if grip.is_lifted { grip.number } else { none }
+}
+
+pub fn Hand.grasp(edit self, day: Day, number: Size, pose: Pose) {
+  garment = day.garments[number]
+  offset = if garment.is_hung() { pose.at - @at } else { vec2(0, -3) }
+  @grip = Grip { number, from: garment.place, pressed_at: @at, offset }
+}
+
+// To the rules, a garment that's being carried is in the basket, so it doesn't dry.
+pub fn Hand.move(edit self, edit day: Day, to: Vec2) {
+  @at = to
+  if edit @grip is some(grip)
+      and not grip.is_lifted
+      and (to - grip.pressed_at).length() > tap_radius {
+    grip.is_lifted = true
+    day.move(grip.number, :basket)
+  }
+}
+
+// Returns the garment that was tapped, if this press was only a tap.
+pub fn Hand.release(edit self, edit day: Day) -> Size? {
+  grip = try @grip
+  if grip.is_lifted {
+    day.move(grip.number, @destination(day.garments[grip.number]))
+  }
+
+  @grip = none
+  if grip.is_lifted { none } else { grip.number }
+}
+
+pub fn Hand.put_back(edit self, edit day: Day) {
+  if @grip.take() is some(grip) and grip.is_lifted { day.move(grip.number, grip.from) }
+}
+
+fn Hand.top_of_garment(self) -> Vec2 { @at + (@grip?.offset else Vec2.zero()) }
+
+// Where the garment would go if it were let go now.
+pub fn Hand.destination(self, carried: Garment) -> Place {
+  if @at.y > basket_level {
+    return if @at.x < garden.width / 2 { :basket } else { :brought_in }
+  }
+
+  top = @top_of_garment()
+  line = if top.y < F32(Line.high.y + Line.low.y) / 2 + 3 { Line.high } else { Line.low }
+  left = (top.x - F32(carried.span()) / 2).round().to_int_clamped(0, garden.width)
+  garment.fitted(:hung(line, left), carried.span())
+}
+
+// A garment shrinks over a basket, to show that it will go in.
+pub fn Hand.pose_of(self, carried: Garment) -> Pose {
+  pose = Pose.of(carried.item.kind, carried.fold, @top_of_garment())
+  if @at.y > basket_level { Pose { ..pose, at: @at - vec2(0, 4), scale: 0.55 } } else { pose }
+}
