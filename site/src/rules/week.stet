@@ -5,15 +5,15 @@ import ./wardrobe { Item }
 // of the sky is covered before the rain clouds come.
 pub table Weekday | label: Str  | morning_wind: F32 | afternoon_wind: F32 | cloud: F32 {
   monday          | "Monday"    | 0.7               | 0.7                 | 0.25
-  tuesday         | "Tuesday"   | -0.4              | -0.35               | 0.05
+  tuesday         | "Tuesday"   | -0.5              | -0.55               | 0.05
   wednesday       | "Wednesday" | 0.7               | -0.75               | 0.35
   thursday        | "Thursday"  | -0.9              | -0.9                | 0.7
-  friday          | "Friday"    | 0.55              | 0.85                | 0.3
+  friday          | "Friday"    | 0.7               | 0.9                 | 0.15
 }
 
 pub table Weekday.forecast(self) -> Str {
   :monday    => "Fair, with a steady breeze from the left."
-  :tuesday   => "Hot and still, so damp air will linger."
+  :tuesday   => "Hot, with little wind, so damp air will linger."
   :wednesday => "The wind will turn around after noon."
   :thursday  => "Gray, with a gale from the right."
   :friday    => "Everything you own, and a rising wind."

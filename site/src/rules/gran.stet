@@ -1,0 +1,98 @@
+// Gran, who minds the washing when the player would rather watch. She makes the same moves that a
+// player can, by a few rules of thumb, and she doesn't always get everything dry.
+import ./day { Day }
+import ./garden { Line }
+import ./garment { Fold, Garment, Place }
+import ./weather
+
+// She starts to bring everything in at this time, dry or not.
+const last_call = weather.rain_starts - 4
+
+// `overlap` is how much of the garment would be over or under another.
+pub data Spot { place: Place, overlap: Int }
+
+// The best of the least crowded places: on the high line if possible, and as far upwind as it can
+// be.
+pub fn roomiest_spot(day: Day, number: Size, fold: Fold) -> Spot {
+  span = fold.span(day.garments[number].item.kind)
+  is_from_left = day.weather().wind >= 0
+  var best = Spot { place: :basket, overlap: Int.max_value() }
+  for line in Line.all {
+    for step in 0..=garden.line_end - garden.line_start - span {
+      left = if is_from_left { garden.line_start + step } else { garden.line_end - span - step }
+      overlap = overlap_at(day, number, line, left, span)
+      if overlap < best.overlap { best = Spot { place: :hung(line, left), overlap } }
+    }
+  }
+
+  best
+}
+
+fn overlap_at(day: Day, number: Size, line: Line, left: Int, span: Int) -> Int {
+  var overlap = 0
+  for other, garment in day.garments {
+    if other != number and garment.place is :hung(its_line, its_left) and its_line == line {
+      overlap += max(min(left + span, its_left + garment.span()) - max(left, its_left), 0)
+    }
+  }
+
+  overlap
+}
+
+// Call this after each tick. She does one thing every few minutes, and hurries before the rain.
+pub fn potter(edit day: Day) {
+  if day.minute() >= last_call {
+    if day.garments.find_where(garment => garment.is_hung()) is some(number) {
+      day.move(number, :brought_in)
+    }
+  } else if day.tick % 15 == 0 {
+    _ = bring_in_dry(edit day) or peg_out(edit day) or open_out(edit day)
+  }
+}
+
+// Each of these returns false if there was nothing for it to do.
+fn bring_in_dry(edit day: Day) -> Bool {
+  for number in 0..day.garments.size {
+    if day.garments[number].is_hung() and day.is_dry(number) {
+      day.move(number, :brought_in)
+      return true
+    }
+  }
+
+  false
+}
+
+// The thickest things go out first, and only the thin ones are folded to make them fit.
+fn peg_out(edit day: Day) -> Bool {
+  waiting = day.order.filter(number => day.garments[number].place == :basket)
+  for number in waiting.sorted_by(number => (-bulk(day.garments[number]), number)) {
+    folds: List<Fold> = if bulk(day.garments[number]) < 200_000 {
+      [:open, :in_two]
+    } else {
+      [:open]
+    }
+
+    if folds.any(fold => try_to_hang(edit day, number, fold)) { return true }
+  }
+
+  false
+}
+
+fn bulk(garment: Garment) -> Int { garment.item.kind.thickness * garment.item.kind.plies }
+
+fn open_out(edit day: Day) -> Bool {
+  for number in 0..day.garments.size {
+    is_folded = day.garments[number].is_hung() and day.garments[number].fold != :open
+    if is_folded and try_to_hang(edit day, number, :open) { return true }
+  }
+
+  false
+}
+
+fn try_to_hang(edit day: Day, number: Size, fold: Fold) -> Bool {
+  spot = roomiest_spot(day, number, fold)
+  if spot.overlap > 0 { return false }
+  day.fold(number, fold)
+  day.move(number, spot.place)
+  true
+}

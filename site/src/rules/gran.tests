@@ -1,0 +1,45 @@
+import ./wardrobe { Item }
+import ./week { Weekday }
+
+fn left_wet(take day: Day) -> Int {
+  while not day.is_over() {
+    day.step()
+    potter(edit day)
+  }
+
+  expect day.garments.all(garment => not garment.is_hung())
+  day.order.count(number => not day.is_dry(number))
+}
+
+test "Gran gets everything dry and in from Monday to Thursday" {
+  set_time_limit(1m)
+  weekday = each(Weekday.monday, Weekday.tuesday, Weekday.wednesday, Weekday.thursday)
+  expect left_wet(Day.new(weekday, weekday.washing())) == 0
+}
+
+test "Friday is too much for her, unless the thin things are folded from the start" {
+  set_time_limit(1m)
+  var day = Day.new(:friday, Weekday.friday.washing())
+  expect left_wet(day) > 0
+
+  for number in day.order.sorted_by(number => -bulk(day.garments[number])) {
+    is_thin = day.garments[number].item.kind is :shirt | :dress | :sheet
+    _ = try_to_hang(edit day, number, if is_thin { :in_two } else { :open })
+  }
+
+  expect left_wet(day) == 0
+}
+
+test "the roomiest spot is the first gap from the upwind end that's wide enough" {
+  var day = Day.new(:monday, [:white_sheet, :red_shirt])
+  day.move(0, :hung(:high, 26))
+  expect roomiest_spot(day, 1, :open) == Spot { place: :hung(:high, 56), overlap: 0 }
+  expect roomiest_spot(day, 1, :in_two) == Spot { place: :hung(:high, 16), overlap: 0 }
+  expect roomiest_spot(Day.new(:thursday, [:red_shirt]), 0, :open).place == :hung(:high, 94)
+}
+
+test "on full lines, the roomiest spot overlaps as little as it can" {
+  var day = Day.new(:monday, List.filled(7, Item.white_sheet))
+  for number in 0..6 { expect try_to_hang(edit day, number, :open) }
+  expect roomiest_spot(day, 6, :in_three).overlap == 4
+}
