@@ -1,6 +1,72 @@
 @import "stet/look";
 @palette { color: #2a6fb0; gray: warm }
 
+:root { --radius: 10px; --font-heading: Georgia, "Iowan Old Style", serif; }
 html, body { margin: 0; height: 100%; overflow: hidden; }
 canvas { position: fixed; inset: 0; width: 100%; height: 100%; touch-action: none; }
 .no-gpu { position: fixed; margin: 1rem; }
+
+.pane {
+  border-radius: 14px;
+  background: #fffaf0ec;
+  box-shadow: 0 2px 10px #10305030;
+  font-variant-numeric: tabular-nums;
+}
+
+/* The bar along the top */
+
+.top-bar {
+  position: fixed;
+  inset: 8px 10px auto;
+  display: flex;
+  flex-wrap: wrap;
+  justify-content: space-between;
+  gap: 6px;
+  pointer-events: none;
+}
+
+.clock { position: relative; display: flex; align-items: center; gap: 14px; min-height: 44px; padding: 0 14px 3px; overflow: hidden; }
+.clock h1 { margin: 0; font-size: 1.2rem; }
+.clock b { min-width: 5ch; font-size: 1.1rem; }
+.clock span { display: flex; align-items: center; gap: 5px; white-space: nowrap; }
+.clock progress { position: absolute; inset: auto 0 0; width: 100%; height: 4px; border-radius: 0; }
+.is-urgent .rain { color: #b3261e; font-weight: 600; }
+
+.tools { display: flex; align-items: center; gap: 2px; padding: 4px; pointer-events: auto; }
+.tools [aria-pressed="true"] { background: var(--primary); color: var(--primary-foreground); }
+
+/* The card on the lawn, which fits between the baskets */
+
+.lawn-card {
+  position: fixed;
+  inset: auto 0 8px;
+  display: grid;
+  gap: 6px;
+  width: min(45vw, 72vh, 38rem);
+  margin: auto;
+  padding: 8px 14px;
+}
+
+.hint { margin: 0; text-align: center; line-height: 1.35; }
+
+.ledger .bar { display: flex; height: 7px; border-radius: 4px; overflow: hidden; }
+.ledger ul { display: flex; flex-wrap: wrap; justify-content: space-between; gap: 0 10px; margin: 3px 0 0; padding: 0; list-style: none; font-size: 0.78rem; }
+.ledger li { margin: 0; }
+.ledger li i { display: inline-block; width: 8px; height: 8px; margin-right: 4px; border-radius: 50%; }
+.ledger .cloth { background: #1f4f94; }
+.ledger .air { background: #58b9ee; }
+.ledger .ground { background: #5c9a32; }
+.ledger .away { background: #d3c9b6; }
+
+@media (max-aspect-ratio: 1) {
+  .top-bar { justify-content: center; }
+  .clock { gap: 10px; }
+  .lawn-card { width: min(100vw - 20px, 38rem); }
+}
+
+@media (max-height: 500px) {
+  :root { --font-size: 12px; }
+  .clock { min-height: 34px; }
+  .tools { padding: 0; }
+  .ledger ul { display: none; }
+}

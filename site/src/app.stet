@@ -1,8 +1,11 @@
 // The page: a canvas that fills the window, and passes the pointer to the world.
 import browser
 import shading { Vec2, vec2 }
+import widgets/tooltips { Tooltips }
 import ./picture/scene
 import ./play
+import ./views/ledger { Ledger }
+import ./views/top_bar { TopBar }
 
 fn in_garden(event: PointerEvent) -> Vec2 {
   size = vec2(F32(max(event.width, 1.0)), F32(max(event.height, 1.0)))
@@ -11,9 +14,18 @@ fn in_garden(event: PointerEvent) -> Vec2 {
 }
 
 view Page() {
-  <main>
+  <main class="light">
     <Garden/>
-    if play.has_gpu == false { <p class="no-gpu">"This page needs WebGPU."</p> }
+    if play.has_gpu == false {
+      <p class="no-gpu">"This page needs WebGPU."</p>
+    } else if play.shown is some(status) {
+      <TopBar status={status}/>
+      <footer class="pane lawn-card">
+        <p class="hint">{status.weekday.forecast()}</p>
+        <Ledger accounts={status.accounts}/>
+      </footer>
+    }
+    <Tooltips/>
   </main>
 }
 

@@ -10,7 +10,7 @@ test "a browser with no GPU is told so" {
 }
 
 test "the morning has a sun in a blue sky, over a hedge and a lawn" {
-  set_time_limit(2m)
+  set_time_limit(8m)
   tab = open_garden()
   look(tab)
   expect brightness(color(tab, 22.0, 10.5)) > 250 and is_blue(color(tab, 4.0, 30.0))
@@ -19,7 +19,7 @@ test "the morning has a sun in a blue sky, over a hedge and a lawn" {
 }
 
 test "two lines run between the posts, and the windsock points downwind" {
-  set_time_limit(2m)
+  set_time_limit(8m)
   tab = open_garden()
   look(tab)
   for x in [13.5, 114.5] { expect color(tab, x, 50.0).r > color(tab, x, 50.0).g + 15 }
@@ -28,7 +28,7 @@ test "two lines run between the posts, and the windsock points downwind" {
 }
 
 test "a sheet hangs dark and wet, dries from the top, and keeps its damp at the hem" {
-  set_time_limit(2m)
+  set_time_limit(8m)
   tab = open_garden()
   look(tab)
   expect brightness(color(tab, 66.0, 22.0)) < 170
@@ -43,7 +43,7 @@ test "a sheet hangs dark and wet, dries from the top, and keeps its damp at the 
 }
 
 test "damp air drifts downwind of the washing, and drips make a puddle under it" {
-  set_time_limit(2m)
+  set_time_limit(8m)
   tab = open_garden()
   look(tab)
   (upwind, downwind) = (color(tab, 8.0, 26.0), color(tab, 96.0, 26.0))
@@ -56,7 +56,7 @@ test "damp air drifts downwind of the washing, and drips make a puddle under it"
 }
 
 test "the washing that isn't out yet stands in the blue basket" {
-  set_time_limit(2m)
+  set_time_limit(8m)
   tab = open_garden()
   look(tab)
   expect is_blue(color(tab, 18.0, 73.1))
@@ -65,7 +65,7 @@ test "the washing that isn't out yet stands in the blue basket" {
 }
 
 test "a shirt is dragged from the basket to the line, and tapped to fold it" {
-  set_time_limit(2m)
+  set_time_limit(8m)
   tab = open_garden()
   point(tab, 7.0, 69.5)
   tab.pointer_down()

@@ -4,7 +4,7 @@ import test_tabs { BrowserTab, TestColor, css, open_blank_tab, wait }
 const pixels_per_unit = 8.0
 
 // Drawing in software is slow, so the tab only draws when it's looked at.
-pub fn open_garden() -> BrowserTab {
+pub fn open_with_gran() -> BrowserTab {
   tab = open_blank_tab()
   tab.add_gpu()
   tab.resize(1024, 640)
@@ -12,6 +12,13 @@ pub fn open_garden() -> BrowserTab {
   tab.set_gpu_drawing(false)
   tab.visit("/")
   wait(400ms)
+  tab
+}
+
+// Gran is sent away before she has moved anything.
+pub fn open_garden() -> BrowserTab {
+  tab = open_with_gran()
+  tab.click("Gran")
   tab
 }
 

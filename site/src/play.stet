@@ -2,9 +2,11 @@
 import browser
 import gpu
 import graphics
+import ./status { Status }
 import ./world { Input, World }
 
 pub var has_gpu: Bool? = none
+pub var shown: Status? = none
 var screen: HTMLCanvasElement? = none
 var inputs: List<Input> = []
 
@@ -43,5 +45,7 @@ task run_world {
     graphics.resize_to_display(canvas)
     world.step(seconds)
     world.draw(canvas)
+    latest = Status.of(world)
+    if @shown != latest { @shown = latest }
   }
 }

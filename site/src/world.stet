@@ -11,6 +11,7 @@ import ./picture/scene { Scene }
 import ./picture/staging
 import ./rules/day { Day }
 import ./rules/garment { Place }
+import ./rules/gran
 import ./rules/shapes { Kind }
 import ./rules/week { Weekday }
 
@@ -18,12 +19,26 @@ import ./rules/week { Weekday }
 const ticks_per_second: F32 = 12
 
 // Points are in the garden's units.
-pub type Input = point(Vec2) | press(Vec2) | release | cancel
+pub type Input = point(Vec2) | press(Vec2) | release | cancel | command(Command)
+
+pub type Command = gran | pause | hurry
+
+// Gran helps until the player picks something up, so that there's something to watch.
+pub data Settings {
+  is_gran_helping: Bool = true,
+  is_paused: Bool = false,
+  is_hurrying: Bool = false,
+}
+
+fn Settings.speed(self) -> F32 {
+  if @is_paused { 0 } else if @is_hurrying { 5 } else { 1 }
+}
 
 // `chosen` is the garment that was last touched. `unspent` is the part of a tick that has passed
 // since the last one.
 pub type World {
   pub readonly day: Day,
+  pub readonly settings: Settings,
   poses: List<Pose>,
   hand: Hand = Hand(),
   chosen: Size? = none,
@@ -32,11 +47,12 @@ pub type World {
   travel: F64 = 0,
 }
 
-pub fn World.new(weekday: Weekday) -> World {
+pub fn World.new(weekday: Weekday, settings: Settings = Settings {}) -> World {
   var day = Day.new(weekday, weekday.washing())
   make_a_start(edit day)
   World {
     day,
+    settings,
     poses: List.filled_by(day.garments.size, number => staging.resting_pose(day, number)),
   }
 }
@@ -64,6 +80,17 @@ pub fn World.hear(edit self, input: Input) {
     :press(at) => @press(at)
     :release => @release()
     :cancel => @hand.put_back(edit @day)
+    :command(command) => @obey(command)
+  }
+
+  if @hand.carried() is not none { @settings.is_gran_helping = false }
+}
+
+fn World.obey(edit self, command: Command) {
+  match command {
+    :gran => @settings.is_gran_helping = not @settings.is_gran_helping
+    :pause => @settings.is_paused = not @settings.is_paused
+    :hurry => @settings.is_hurrying = not @settings.is_hurrying
   }
 }
 
@@ -82,6 +109,7 @@ fn World.release(edit self) {
   tapped = @hand.release(edit @day)
   if tapped is some(number) and @chosen == number and @day.garments[number].is_hung() {
     @day.fold(number, @day.garments[number].fold.next())
+    @settings.is_gran_helping = false
   }
 
   @chosen = if carried is none { tapped } else { carried }
@@ -99,14 +127,24 @@ fn World.garment_at(self, at: Vec2) -> Size? {
 }
 
 pub fn World.step(edit self, seconds: F32) {
-  @time += seconds
-  @travel += @day.weather().wind * seconds * 14
-  @unspent += seconds * ticks_per_second
+  @pass_time(seconds)
+  @ease_poses(seconds)
+}
+
+// When the day is hurried, the cloth and the mist only move a little faster, or they'd be a blur.
+fn World.pass_time(edit self, seconds: F32) {
+  shown = seconds * min(@settings.speed(), 1.8)
+  @time += shown
+  @travel += @day.weather().wind * shown * 14
+  @unspent += seconds * @settings.speed() * ticks_per_second
   while @unspent >= 1 {
     @day.step()
+    if @settings.is_gran_helping { gran.potter(edit @day) }
     @unspent -= 1
   }
+}
 
+fn World.ease_poses(edit self, seconds: F32) {
   for number, edit pose in @poses {
     goal = if @hand.carried() == number {
       @hand.pose_of(@day.garments[number])

@@ -1,0 +1,55 @@
+// What the page's text says about the world. It's small, so it can be compared at every frame.
+import ./rules/water { Water, units_per_liter }
+import ./rules/weather
+import ./rules/week { Weekday }
+import ./world { Settings, World }
+
+// Where the water is, in liters.
+pub data Accounts { cloth: F64, air: F64, ground: F64, blown_away: F64 }
+
+pub data Status {
+  weekday: Weekday,
+  minute: Int,
+  garments: Size,
+  dry_garments: Size,
+  accounts: Accounts,
+  settings: Settings,
+}
+
+pub fn Status.of(world: World) -> Status {
+  day = world.day
+  Status {
+    weekday: day.weekday,
+    minute: day.minute(),
+    garments: day.garments.size,
+    dry_garments: day.order.count(number => day.is_dry(number)),
+    accounts: accounts_of(day.water),
+    settings: world.settings,
+  }
+}
+
+fn accounts_of(water: Water) -> Accounts {
+  Accounts {
+    cloth: liters(water.cloth.sum(patch => patch.water)),
+    air: liters(water.air.sum()),
+    ground: liters(water.ground.sum()),
+    blown_away: liters(water.blown_away),
+  }
+}
+
+fn liters(units: Int) -> F64 { (F64(units) / units_per_liter * 100.0).round() / 100.0 }
+
+pub fn clock_time(minute: Int) -> Text {
+  "{(minute / 60 + 11) % 12 + 1}:{(minute % 60).zero_pad(2)}"
+}
+
+pub fn rain_warning(minute: Int) -> Text {
+  left = weather.rain_starts - minute
+  if left <= 0 {
+    "It's raining!"
+  } else if left <= 60 {
+    "Rain in {left} min"
+  } else {
+    "Rain at four"
+  }
+}

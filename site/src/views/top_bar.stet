@@ -1,0 +1,52 @@
+// The clock and the score on the left, and the buttons for the whole day on the right.
+import icons { Icon }
+import ../play
+import ../rules/weather
+import ../status { Status, clock_time, rain_warning }
+
+pub view TopBar(status: Status) {
+  <header class="top-bar">
+    <div class="pane clock" class.is-urgent={status.minute >= weather.rain_starts - 30}>
+      <h1>{status.weekday.label}</h1>
+      <b role="timer">{clock_time(status.minute)}</b>
+      <span class="rain"><Icon name={icons.cloud_rain}/>{rain_warning(status.minute)}</span>
+      <span class="score">
+        <Icon name={icons.shirt}/>"{status.dry_garments} of {status.garments} dry"
+      </span>
+      <progress
+        aria-label="Time until the rain"
+        value={status.minute - weather.day_starts}
+        max={weather.rain_starts - weather.day_starts}
+      ></progress>
+    </div>
+    <div class="pane tools">
+      <button
+        class="ghost"
+        aria-pressed={status.settings.is_gran_helping}
+        data-tip="Let Gran mind the washing"
+        on.click={play.send(:command(:gran))}
+      >
+        <Icon name={icons.glasses}/>
+        "Gran"
+      </button>
+      <Toggle
+        label="Pause"
+        icon={icons.pause}
+        is_on={status.settings.is_paused}
+        on.click={play.send(:command(:pause))}
+      />
+      <Toggle
+        label="Hurry"
+        icon={icons.fast_forward}
+        is_on={status.settings.is_hurrying}
+        on.click={play.send(:command(:hurry))}
+      />
+    </div>
+  </header>
+}
+
+view Toggle(label: Str, icon: icons.Drawing, is_on: Bool, ...button) {
+  <button class="ghost icon" aria-label={label} aria-pressed={is_on} data-tip={label} ...>
+    <Icon name={icon}/>
+  </button>
+}
