@@ -49,6 +49,15 @@ canvas { position: fixed; inset: 0; width: 100%; height: 100%; touch-action: non
 
 .hint { margin: 0; text-align: center; line-height: 1.35; }
 
+.hint b { display: block; }
+
+.garment-card { display: flex; align-items: center; gap: 6px; }
+.garment-card > div { flex: 1; }
+.garment-card h2 { margin: 0; font-size: 1.05rem; line-height: 1.25; }
+.garment-card ul { display: flex; flex-wrap: wrap; gap: 0 10px; margin: 0; padding: 0; list-style: none; font-size: 0.8rem; color: #1f4f94; }
+.garment-card li { margin: 0; }
+.garment-card .is-dry { color: #2d6a12; }
+
 .ledger .bar { display: flex; height: 7px; border-radius: 4px; overflow: hidden; }
 .ledger ul { display: flex; flex-wrap: wrap; justify-content: space-between; gap: 0 10px; margin: 3px 0 0; padding: 0; list-style: none; font-size: 0.78rem; }
 .ledger li { margin: 0; }
@@ -57,6 +66,9 @@ canvas { position: fixed; inset: 0; width: 100%; height: 100%; touch-action: non
 .ledger .air { background: #58b9ee; }
 .ledger .ground { background: #5c9a32; }
 .ledger .away { background: #d3c9b6; }
+
+.help { width: min(38rem, 100vw - 20px); max-width: none; }
+.help dl.shortcuts { display: block; columns: 15rem; column-gap: 2rem; }
 
 @media (max-aspect-ratio: 1) {
   .top-bar { justify-content: center; }

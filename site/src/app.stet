@@ -1,9 +1,12 @@
 // The page: a canvas that fills the window, and passes the pointer to the world.
 import browser
 import shading { Vec2, vec2 }
+import widgets/shortcuts
 import widgets/tooltips { Tooltips }
 import ./picture/scene
 import ./play
+import ./views/garment_card { GarmentCard }
+import ./views/help { Help }
 import ./views/ledger { Ledger }
 import ./views/top_bar { TopBar }
 
@@ -14,17 +17,28 @@ fn in_garden(event: PointerEvent) -> Vec2 {
 }
 
 view Page() {
-  <main class="light">
+  var shows_help = false
+  var listener = shortcuts.Listener()
+
+  <main class="light" on.keydown={if @listener.press(event, help.keys) is some(command) { play.command(command) }}>
     <Garden/>
     if play.has_gpu == false {
       <p class="no-gpu">"This page needs WebGPU."</p>
     } else if play.shown is some(status) {
-      <TopBar status={status}/>
+      <TopBar status={status} on.help={@shows_help = true}/>
       <footer class="pane lawn-card">
-        <p class="hint">{status.weekday.forecast()}</p>
+        if status.chosen is some(chosen) {
+          <GarmentCard chosen={chosen}/>
+        } else {
+          <p class="hint">
+            <b>{status.weekday.forecast()}</b>
+            " Drag the washing about, or tap it to feel and fold it."
+          </p>
+        }
         <Ledger accounts={status.accounts}/>
       </footer>
     }
+    if @shows_help { <Help on.close={@shows_help = false}/> }
     <Tooltips/>
   </main>
 }

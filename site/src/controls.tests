@@ -1,6 +1,6 @@
 // Tests of the page's text and controls.
-import test_tabs { css, role, wait }
-import ./looking { open_garden, open_with_gran, point }
+import test_tabs { becomes_true, css, role, wait }
+import ./looking { open_garden, open_with_gran, point, tap }
 import ./status { Accounts, Status }
 import ./world { Settings, World }
 
@@ -45,4 +45,38 @@ test "Gran stops helping when the player picks something up" {
   point(tab, 80.0, 25.0)
   wait(200ms)
   expect tab.attribute("Gran", "aria-pressed") == "false"
+}
+
+test "a chosen garment's card gives each layer, and its buttons fold it and bring it in" {
+  set_time_limit(8m)
+  tab = open_garden()
+  tab.click("Hurry")
+  tap(tab, 49.0, 52.0)
+  expect tab.texts(css(".garment-card h2")) == ["Spotted dress"]
+  expect becomes_true(30s, () => tab.is_visible("Front: a damp spot"))
+  expect tab.texts(css(".garment-card li")).map(line => line.starts_with("Pockets: "))
+    == [false, true, false]
+  expect becomes_true(30s, () => tab.is_visible("1 of 13 dry"))
+  wait(4s)
+  expect tab.texts(css(".garment-card li")) == ["Front: dry", "Pockets: dry", "Back: dry"]
+
+  tab.click("Fold")
+  tab.click("Bring in")
+  wait(200ms)
+  expect tab.is_visible("Fold again") and tab.is_visible("Peg out")
+}
+
+test "the keys choose a garment and hang it, and the help lists them" {
+  set_time_limit(8m)
+  tab = open_garden()
+  for key in ["p", "n", "n"] { tab.press(key) }
+  wait(200ms)
+  expect tab.texts(css(".garment-card h2")) == ["Red shirt"] and tab.is_visible("Peg out")
+  expect tab.texts(css(".garment-card li"))
+    == ["Front: 95% wet", "Pockets: 95% wet", "Back: 95% wet"]
+  tab.press("up")
+  wait(200ms)
+  expect tab.is_visible("Bring in")
+  tab.click("How to play")
+  expect tab.is_visible("Hang it high")
 }

@@ -3,7 +3,7 @@ import browser
 import gpu
 import graphics
 import ./status { Status }
-import ./world { Input, World }
+import ./world { Command, Input, World }
 
 pub var has_gpu: Bool? = none
 pub var shown: Status? = none
@@ -14,6 +14,8 @@ pub fn draw_on(canvas: HTMLCanvasElement) { @screen = canvas }
 
 // The world hears of it at the next frame.
 pub fn send(input: Input) { @inputs.push(input) }
+
+pub fn command(command: Command) { send(:command(command)) }
 
 // A browser may take its GPU away, as after a long sleep, and then have none for a while.
 task find_gpu {

@@ -1,4 +1,7 @@
 // What the page's text says about the world. It's small, so it can be compared at every frame.
+import ./rules/garment { Fold, Garment }
+import ./rules/inspection { Feel }
+import ./rules/wardrobe { Item }
 import ./rules/water { Water, units_per_liter }
 import ./rules/weather
 import ./rules/week { Weekday }
@@ -7,6 +10,8 @@ import ./world { Settings, World }
 // Where the water is, in liters.
 pub data Accounts { cloth: F64, air: F64, ground: F64, blown_away: F64 }
 
+pub data Chosen { item: Item, fold: Fold, is_hung: Bool, layers: List<Feel> }
+
 pub data Status {
   weekday: Weekday,
   minute: Int,
@@ -14,6 +19,7 @@ pub data Status {
   dry_garments: Size,
   accounts: Accounts,
   settings: Settings,
+  chosen: Chosen?,
 }
 
 pub fn Status.of(world: World) -> Status {
@@ -25,7 +31,13 @@ pub fn Status.of(world: World) -> Status {
     dry_garments: day.order.count(number => day.is_dry(number)),
     accounts: accounts_of(day.water),
     settings: world.settings,
+    chosen: world.chosen.map(number => describe(day.garments[number], day.water)),
   }
+}
+
+fn describe(garment: Garment, water: Water) -> Chosen {
+  layers = inspection.feel(garment, water.cloth)
+  Chosen { item: garment.item, fold: garment.fold, is_hung: garment.is_hung(), layers }
 }
 
 fn accounts_of(water: Water) -> Accounts {

@@ -3,6 +3,7 @@ import browser
 import graphics { Frame }
 import shading { Vec2 }
 import ./hand { Hand }
+import ./handling { Handling }
 import ./picture/cloth { Cloth }
 import ./picture/fabric { Fabric }
 import ./picture/picture { Carrying }
@@ -21,7 +22,7 @@ const ticks_per_second: F32 = 12
 // Points are in the garden's units.
 pub type Input = point(Vec2) | press(Vec2) | release | cancel | command(Command)
 
-pub type Command = gran | pause | hurry
+pub type Command = gran | pause | hurry | choose_next | handle(Handling)
 
 // Gran helps until the player picks something up, so that there's something to watch.
 pub data Settings {
@@ -41,7 +42,7 @@ pub type World {
   pub readonly settings: Settings,
   poses: List<Pose>,
   hand: Hand = Hand(),
-  chosen: Size? = none,
+  pub readonly chosen: Size? = none,
   unspent: F32 = 0,
   time: F64 = 0,
   travel: F64 = 0,
@@ -91,7 +92,16 @@ fn World.obey(edit self, command: Command) {
     :gran => @settings.is_gran_helping = not @settings.is_gran_helping
     :pause => @settings.is_paused = not @settings.is_paused
     :hurry => @settings.is_hurrying = not @settings.is_hurrying
+    :choose_next => @chosen = ((@chosen else -1) + 1) % @day.garments.size
+    :handle(how) => @handle_chosen(how)
   }
+}
+
+fn World.handle_chosen(edit self, how: Handling) {
+  number = @chosen else return
+  @hand.put_back(edit @day)
+  handling.handle(edit @day, number, how)
+  @settings.is_gran_helping = false
 }
 
 fn World.press(edit self, at: Vec2) {
@@ -107,11 +117,7 @@ fn World.press(edit self, at: Vec2) {
 fn World.release(edit self) {
   carried = @hand.carried()
   tapped = @hand.release(edit @day)
-  if tapped is some(number) and @chosen == number and @day.garments[number].is_hung() {
-    @day.fold(number, @day.garments[number].fold.next())
-    @settings.is_gran_helping = false
-  }
-
+  if tapped is not none and tapped == @chosen { @handle_chosen(:fold) }
   @chosen = if carried is none { tapped } else { carried }
 }
 

@@ -4,7 +4,7 @@ import ../play
 import ../rules/weather
 import ../status { Status, clock_time, rain_warning }
 
-pub view TopBar(status: Status) {
+pub view TopBar(status: Status, on.help) {
   <header class="top-bar">
     <div class="pane clock" class.is-urgent={status.minute >= weather.rain_starts - 30}>
       <h1>{status.weekday.label}</h1>
@@ -24,7 +24,7 @@ pub view TopBar(status: Status) {
         class="ghost"
         aria-pressed={status.settings.is_gran_helping}
         data-tip="Let Gran mind the washing"
-        on.click={play.send(:command(:gran))}
+        on.click={play.command(:gran)}
       >
         <Icon name={icons.glasses}/>
         "Gran"
@@ -33,14 +33,22 @@ pub view TopBar(status: Status) {
         label="Pause"
         icon={icons.pause}
         is_on={status.settings.is_paused}
-        on.click={play.send(:command(:pause))}
+        on.click={play.command(:pause)}
       />
       <Toggle
         label="Hurry"
         icon={icons.fast_forward}
         is_on={status.settings.is_hurrying}
-        on.click={play.send(:command(:hurry))}
+        on.click={play.command(:hurry)}
       />
+      <button
+        class="ghost icon"
+        aria-label="How to play"
+        data-tip="How to play"
+        on.click={on.help()}
+      >
+        <Icon name={icons.circle_question_mark}/>
+      </button>
     </div>
   </header>
 }
