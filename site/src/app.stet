@@ -20,7 +20,10 @@ view Page() {
   var shows_help = false
   var listener = shortcuts.Listener()
 
-  <main class="light" on.keydown={if @listener.press(event, help.keys) is some(command) { play.command(command) }}>
+  <main
+    class="light"
+    on.keydown={if @listener.press(event, help.keys) is some(command) { play.command(command) }}
+  >
     <Garden/>
     if play.has_gpu == false {
       <p class="no-gpu">"This page needs WebGPU."</p>

@@ -39,7 +39,14 @@ test "a sheet hangs dark and wet, dries from the top, and keeps its damp at the 
 
   wait(50s)
   look(tab)
-  expect brightness(color(tab, 66.0, 22.0)) > 225 and brightness(color(tab, 82.0, 32.5)) < 205
+  expect brightness(color(tab, 66.0, 22.0)) > 225 and brightness(color(tab, 82.0, 32.5)) < 195
+
+  // When the water is shown, the shirt's pocket is blue though its sleeve is dry, and a cell of
+  // damp air has a dot in the middle and none at its corner.
+  tab.click("Show the water")
+  look(tab)
+  expect is_blue(color(tab, 46.8, 22.0)) and not is_blue(color(tab, 37.0, 18.0))
+  expect color(tab, 67.0, 51.0).b > color(tab, 66.0, 50.0).b + 40
 }
 
 test "damp air drifts downwind of the washing, and drips make a puddle under it" {

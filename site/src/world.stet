@@ -6,7 +6,7 @@ import ./hand { Hand }
 import ./handling { Handling }
 import ./picture/cloth { Cloth }
 import ./picture/fabric { Fabric }
-import ./picture/picture { Carrying }
+import ./picture/picture { Carrying, Cast }
 import ./picture/pose { Pose }
 import ./picture/scene { Scene }
 import ./picture/staging
@@ -22,13 +22,14 @@ const ticks_per_second: F32 = 12
 // Points are in the garden's units.
 pub type Input = point(Vec2) | press(Vec2) | release | cancel | command(Command)
 
-pub type Command = gran | pause | hurry | choose_next | handle(Handling)
+pub type Command = gran | pause | hurry | show_water | choose_next | handle(Handling)
 
 // Gran helps until the player picks something up, so that there's something to watch.
 pub data Settings {
   is_gran_helping: Bool = true,
   is_paused: Bool = false,
   is_hurrying: Bool = false,
+  shows_water: Bool = false,
 }
 
 fn Settings.speed(self) -> F32 {
@@ -92,6 +93,7 @@ fn World.obey(edit self, command: Command) {
     :gran => @settings.is_gran_helping = not @settings.is_gran_helping
     :pause => @settings.is_paused = not @settings.is_paused
     :hurry => @settings.is_hurrying = not @settings.is_hurrying
+    :show_water => @settings.shows_water = not @settings.shows_water
     :choose_next => @chosen = ((@chosen else -1) + 1) % @day.garments.size
     :handle(how) => @handle_chosen(how)
   }
@@ -173,7 +175,12 @@ pub fn World.draw(self, canvas: HTMLCanvasElement) {
     travel: F32(@travel),
   }
 
-  picture.draw(frame, now, @day, @back_to_front().map(number => @cloth(number)), @carrying())
+  cloths = @back_to_front().map(number => @cloth(number))
+  picture.draw(frame, now, @day, Cast {
+    cloths,
+    carrying: @carrying(),
+    shows_water: @settings.shows_water,
+  })
 }
 
 fn World.carrying(self) -> Carrying? {
@@ -194,5 +201,7 @@ fn World.cloth(self, number: Size) -> Cloth {
     fabric: Fabric.of(@day.garments[number].item),
     pose: @poses[number],
     is_chosen: @chosen == number,
+    is_dry: @day.is_dry(number),
+    shows_water: @settings.shows_water,
   }
 }

@@ -9,9 +9,18 @@ import ./fabric { Fabric }
 import ./lines
 import ./pose { Pose }
 import ./scene { Scene, mottle, over }
+import ./stain
 
-// `number` says which tile of the damp map is this garment's.
-pub data Cloth { number: F32, fabric: Fabric, pose: Pose, is_chosen: Bool }
+// `number` says which tile of the damp map is this garment's. If it `shows_water`, the water in all
+// its layers is painted on it in blue.
+pub data Cloth {
+  number: F32,
+  fabric: Fabric,
+  pose: Pose,
+  is_chosen: Bool,
+  is_dry: Bool,
+  shows_water: Bool,
+}
 
 // The quad leaves room for the hem to swing.
 pub fn Cloth.quad(self) -> Quad {
@@ -35,7 +44,7 @@ pub fn Cloth.color_at(self, scene: Scene, damp: Texture, point: Vec2) -> Rgba? {
   blur = scene.pixel / @pose.scale
   dry_color = @fabric.color_at(panel.at, blur, panel.is_front)
   rim = smoothstep(-0.22 - blur, 0, panel.outside) * 0.3
-  lit = @dampened(dry_color, damp, panel) * scene.light() * (@shading(at, slope) - rim)
+  lit = @dampened(dry_color, damp, at, panel) * scene.light() * (@shading(at, slope) - rim)
     * panel.shade
   over(lit.with_alpha(saturate(0.5 - panel.outside / blur)), @halo(panel.outside))
 }
@@ -67,7 +76,7 @@ fn Cloth.unblown(self, scene: Scene, at: Vec2) -> (Vec2, F32) {
 fn Cloth.shading(self, at: Vec2, slope: F32) -> F32 {
   from_peg = min(abs(at.x - @pose.pegs.x), abs(at.x - @pose.pegs.y))
   fan = noise(vec2(from_peg / (max(at.y, 0) + 2.5) * 7, @number * 5 + at.x * 0.1)) - 0.5
-  0.95 + slope * 0.15 + fan * 0.3 * exp(-max(at.y, 0) * 0.13) * @pose.hanging
+  0.88 + slope * 0.17 + fan * 0.3 * exp(-max(at.y, 0) * 0.13) * @pose.hanging
 }
 
 // How far a point of the hanging cloth is beyond its edge.
@@ -102,23 +111,21 @@ fn Cloth.panel_at(self, at: Vec2) -> Panel {
   Panel { ..panel, outside: max(panel.outside, past_crease) }
 }
 
-// Damp darkens the cloth in three washes, so that tide lines can be seen to move down it. The last
-// to go is the one between damp and dry. Water in a hidden layer shows through faintly.
-fn Cloth.dampened(self, color: Rgb, map: Texture, panel: Panel) -> Rgb {
+fn Cloth.dampened(self, color: Rgb, map: Texture, at: Vec2, panel: Panel) -> Rgb {
   damp = damp_map.damp_at(map, @number, panel.at)
+  wettest = @wettest_through(map, at + vec2(@pose.creases.x, 0))
+  if @shows_water { return stain.painted(color, wettest) }
   raggedness = 0.8 + mottle(panel.at * 1.1 + @number * 3) * 0.4
-  showing = (if panel.is_front { damp.front } else { damp.back }) * raggedness
-  wet = smoothstep(0.04, 0.06, showing) * 0.48
-    + smoothstep(0.27, 0.33, showing) * 0.17
-    + smoothstep(0.56, 0.66, showing) * 0.16
-    + showing * 0.13
-  hidden = smoothstep(0.04, 0.07, damp.wettest * raggedness) * 0.16
-  soaked(color, max(wet, hidden))
+  showing = if panel.is_front { damp.front } else { damp.back }
+  stain.darkened(color, showing * raggedness, wettest * raggedness)
 }
 
-// Wet colors get deeper. Wet white would only look dirty, so it leans toward the blue of the sky.
-fn soaked(color: Rgb, wet: F32) -> Rgb {
-  whiteness = min(min(color.r, color.g), color.b)
-  tint = rgb(0.4, 0.4, 0.46).mix(rgb(0.14, 0.24, 0.5), smoothstep(0.15, 0.8, whiteness))
-  color.map(channel => channel.pow(1 + wet * 0.55)) * tint.map(channel => channel.pow(wet))
+// The wettest of all the layers at a point between the creases, including those of the flaps.
+fn Cloth.wettest_through(self, map: Texture, at: Vec2) -> F32 {
+  var wettest: F32 = 0
+  for x in [at.x, 2 * @pose.creases.x - at.x, 2 * @pose.creases.y - at.x] {
+    wettest = max(wettest, damp_map.damp_at(map, @number, vec2(x, at.y)).wettest)
+  }
+
+  wettest
 }

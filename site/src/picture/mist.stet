@@ -1,7 +1,7 @@
 // The damp air: a haze that's combed into wisps, and motes that ride the wind through it.
 import gpu { Buffer }
 import graphics { RenderPass, Sampler, Texture }
-import shading { Quad, Rgba, Vec2, abs, modulo, noise, random, rgb, sin, smoothstep, vec2 }
+import shading { Quad, Rgba, Vec2, abs, floor, modulo, noise, random, rgb, sin, smoothstep, vec2 }
 import ../rules/breeze
 import ../rules/garden
 import ../rules/water { Water, saturation }
@@ -25,19 +25,38 @@ pub fn humidity_at(air: Texture, at: Vec2) -> F32 {
   air.sample(at / vec2(garden.width, garden.lawn)).r * smoothstep(margin, 0, beyond)
 }
 
-// The haze is drawn both behind the washing and, more thinly, in front of it.
-pub fn draw_haze(edit pass: RenderPass, scene: Scene, air: Texture, opacity: F32) {
-  pass.fill_with_alpha(:alpha, pixel => haze(scene, air, pixel.position_2d(), opacity))
+// The haze goes behind the washing, where it can't hide the stains. The motes go in front.
+pub fn draw_haze(edit pass: RenderPass, scene: Scene, air: Texture) {
+  pass.fill_with_alpha(:alpha, pixel => haze(scene, air, pixel.position_2d()))
 }
 
-fn haze(scene: Scene, air: Texture, at: Vec2, opacity: F32) -> Rgba {
+fn haze(scene: Scene, air: Texture, at: Vec2) -> Rgba {
   carried = vec2(at.x - scene.travel * 0.8, at.y)
   curl = noise(carried * 0.09 + vec2(0, scene.time * 0.15)) - 0.5
   humidity = humidity_at(air, at + vec2(0, curl * 4))
   strands = noise(vec2(carried.x * 0.055, at.y * 0.42 + curl * 4.5))
   wisps = smoothstep(0.35, 0.9, strands)
-  alpha = humidity * (0.16 + humidity * 0.3 + wisps * 0.62) * opacity
+  alpha = humidity * (0.16 + humidity * 0.3 + wisps * 0.62)
   (rgb(0.72, 0.9, 1.1) * scene.light()).with_alpha(min(alpha, 0.85))
+}
+
+// The air as the rules see it, over a dimmed garden. Each cell has a dot, which fills it when it's
+// saturated.
+pub fn draw_cells(edit pass: RenderPass, scene: Scene, air: Texture) {
+  pass.fill_with_alpha(:alpha, _ => rgb(0.008, 0.012, 0.03).with_alpha(0.88))
+  size = vec2(garden.width, garden.lawn)
+  pass.draw_quads(
+    Buffer.of([size]),
+    :alpha,
+    whole => Quad.rectangle(whole / 2, whole, 0),
+    (pixel, whole) => {
+      center = ((pixel.position_2d() / garden.air_scale).map(floor) + 0.5) * garden.air_scale
+      humidity = air.sample(center / whole).r
+      outside = (pixel.position_2d() - center).length() - humidity * garden.air_scale / 2
+      color = rgb(0.2, 0.42, 0.55).mix(rgb(0.85, 0.95, 1), smoothstep(0.2, 0.95, humidity))
+      color.with_alpha(scene.inside(outside) * smoothstep(0, 0.06, humidity) * 0.85)
+    },
+  )
 }
 
 pub fn draw_motes(edit pass: RenderPass, scene: Scene, air: Texture) {

@@ -1,5 +1,5 @@
 // Puts the whole picture together, from far to near.
-import graphics { Frame }
+import graphics { Frame, RenderPass, Texture }
 import shading { black }
 import ../rules/day { Day }
 import ../rules/garment { Place }
@@ -16,8 +16,10 @@ import ./washing
 // The garment that's in the player's hand, and where it would go if it were let go.
 pub data Carrying { cloth: Cloth, destination: Place }
 
-// The cloths come in order from back to front.
-pub fn draw(take frame: Frame, scene: Scene, day: Day, cloths: [Cloth], carrying: Carrying?) {
+// The garments at rest come in order from back to front.
+pub data Cast { cloths: List<Cloth>, carrying: Carrying?, shows_water: Bool }
+
+pub fn draw(take frame: Frame, scene: Scene, day: Day, cast: Cast) {
   damp = damp_map.texture_of(day)
   air = mist.texture_of(day.water)
   puddles = drops.puddles_of(day)
@@ -25,24 +27,32 @@ pub fn draw(take frame: Frame, scene: Scene, day: Day, cloths: [Cloth], carrying
     pass.camera = scene.view
     pass.fill(pixel => land.color_at(scene, pixel.position_2d()))
     drops.draw_puddles(edit pass, scene, puddles)
-    washing.draw_shadows(edit pass, scene, cloths)
-    mist.draw_haze(edit pass, scene, air, 1)
-    lines.draw(edit pass, scene)
-    baskets.draw_backs(edit pass, scene)
-    washing.draw(edit pass, scene, damp, cloths)
-    baskets.draw_umbrella(edit pass, scene)
-    baskets.draw_fronts(edit pass, scene)
-    drops.draw_drips(edit pass, scene, day)
-    mist.draw_haze(edit pass, scene, air, 0.1)
-    mist.draw_motes(edit pass, scene, air)
-    if carrying is some(carried) {
-      if carried.destination is :hung(line, left) {
-        lines.draw_marker(edit pass, scene, line, F32(left), carried.cloth.pose.span())
-      }
-
-      washing.draw(edit pass, scene, damp, [carried.cloth])
+    washing.draw_shadows(edit pass, scene, cast.cloths)
+    if cast.shows_water {
+      mist.draw_cells(edit pass, scene, air)
+    } else {
+      mist.draw_haze(edit pass, scene, air)
     }
 
+    lines.draw(edit pass, scene)
+    draw_washing(edit pass, scene, damp, cast)
+    drops.draw_drips(edit pass, scene, day)
+    mist.draw_motes(edit pass, scene, air)
     drops.draw_rain(edit pass, scene)
   })
+}
+
+fn draw_washing(edit pass: RenderPass, scene: Scene, damp: Texture, cast: Cast) {
+  baskets.draw_backs(edit pass, scene)
+  washing.draw(edit pass, scene, damp, cast.cloths)
+  washing.draw_twinkles(edit pass, scene, cast.cloths)
+  baskets.draw_umbrella(edit pass, scene)
+  baskets.draw_fronts(edit pass, scene)
+
+  carried = cast.carrying else return
+  if carried.destination is :hung(line, left) {
+    lines.draw_marker(edit pass, scene, line, F32(left), carried.cloth.pose.span())
+  }
+
+  washing.draw(edit pass, scene, damp, [carried.cloth])
 }

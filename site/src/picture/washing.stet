@@ -1,7 +1,7 @@
 // Draws the garments in order, with their pegs and the shadows that they cast on the lawn.
 import gpu { Buffer }
 import graphics { RenderPass, Texture }
-import shading { Quad, Rgb, Rgba, Vec2, abs, rgb, smoothstep, vec2, white }
+import shading { Quad, Rgb, Rgba, Vec2, abs, fract, random, rgb, smoothstep, vec2, white }
 import ../rules/garden
 import ../rules/shapes { to_box }
 import ./cloth { Cloth }
@@ -22,6 +22,32 @@ pub fn draw(edit pass: RenderPass, scene: Scene, damp: Texture, cloths: [Cloth])
     peg => Quad.rectangle(peg.at, vec2(1.6, 3.4) * peg.size, peg.lean),
     (pixel, peg) => peg.color_at(scene, (pixel.uv - 0.5) * vec2(1.6, 3.4)),
   )
+}
+
+// A garment twinkles once every one of its layers is dry.
+pub fn draw_twinkles(edit pass: RenderPass, scene: Scene, cloths: [Cloth]) {
+  dry = cloths.filter(cloth => cloth.is_dry and cloth.pose.hanging > 0.9)
+  pass.draw_quads(
+    Buffer.of(dry.flat_map(cloth => List.filled_by(5, k => twinkle_on(scene, cloth, k)))),
+    :alpha,
+    twinkle => twinkle,
+    (pixel, _) => {
+      at = (pixel.uv * 2 - 1).abs()
+      outside = at.x.sqrt() + at.y.sqrt() - 1
+      rgb(1, 0.72, 0.1)
+        .mix(white, smoothstep(-0.1, -0.45, outside))
+        .with_alpha(smoothstep(0.04, -0.06, outside))
+    },
+  )
+}
+
+// Each one swells and fades, and then starts again somewhere else.
+fn twinkle_on(scene: Scene, cloth: Cloth, k: Int) -> Quad {
+  turn = scene.time * 0.7 + F32(k) / 5 + cloth.number * 0.37
+  seed = turn.to_int_clamped(0, 1_000_000) * 10 + k * 2
+  place =
+    vec2((random(seed) - 0.5) * cloth.pose.span(), random(seed + 1) * F32(cloth.fabric.kind.height))
+  Quad.square(cloth.pose.at + place, (fract(turn) * 3.14).sin() * 1.7)
 }
 
 data Peg { at: Vec2, size: F32, lean: F32 }

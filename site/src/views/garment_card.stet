@@ -19,15 +19,18 @@ pub view GarmentCard(chosen: Chosen) {
       <Icon name={icons.fold_horizontal}/>
       {fold_label(chosen.fold.next())}
     </button>
-    <button class="small primary" on.click={play.command(:handle(if chosen.is_hung { :bring_in } else { :peg_out }))}>
+    <button
+      class="small primary"
+      on.click={play.command(:handle(if chosen.is_hung { :bring_in } else { :peg_out }))}
+    >
       if chosen.is_hung { "Bring in" } else { "Peg out" }
     </button>
   </div>
 }
 
 table fold_label(fold: Fold) -> Str {
-  :open => "Unfold"
-  :in_two => "Fold"
+  :open     => "Unfold"
+  :in_two   => "Fold"
   :in_three => "Fold again"
 }
 

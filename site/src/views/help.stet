@@ -13,6 +13,7 @@ pub const keys: List<shortcuts.Command<Command>> = [
   shortcuts.Command { id: :handle(:fold), label: "Fold it", keys: "f" },
   shortcuts.Command { id: :handle(:bring_in), label: "Bring it in", keys: "i" },
   shortcuts.Command { id: :gran, label: "Let Gran help", keys: "g" },
+  shortcuts.Command { id: :show_water, label: "Show the water", keys: "w" },
   shortcuts.Command { id: :pause, label: "Pause", keys: "p" },
   shortcuts.Command { id: :hurry, label: "Hurry", keys: "h" },
 ]
@@ -20,12 +21,16 @@ pub const keys: List<shortcuts.Command<Command>> = [
 pub view Help(on.close) {
   <Dialog class="help" aria-label="How to play" on.close={on.close()}>
     <h2>"Wash Day Wind"</h2>
-    <p>"There's too much washing for the lines. Get it dry, and into the basket on the right, before the rain comes at four."</p>
+    <p>
+      "There's too much washing for the lines. Get it dry, and into the basket on the right, before the rain comes at four."
+    </p>
     <ul>
       <li>"Drag a garment to hang it. Tap it to feel its layers, and tap again to fold it."</li>
       <li>"Folds and overlaps save room, but the hidden layers dry slowly."</li>
       <li>"Damp air drifts downwind, so the upwind end of the high line is the best place."</li>
-      <li>"The high line drips on the low one, and pockets stay wet after the outside looks dry."</li>
+      <li>
+        "The high line drips on the low one, and pockets stay wet after the outside looks dry."
+      </li>
     </ul>
     <shortcuts.Sheet commands={keys}/>
     <footer><button class="primary" on.click={on.close()}>"Back to the washing"</button></footer>

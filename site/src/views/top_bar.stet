@@ -30,6 +30,12 @@ pub view TopBar(status: Status, on.help) {
         "Gran"
       </button>
       <Toggle
+        label="Show the water"
+        icon={icons.droplets}
+        is_on={status.settings.shows_water}
+        on.click={play.command(:show_water)}
+      />
+      <Toggle
         label="Pause"
         icon={icons.pause}
         is_on={status.settings.is_paused}

@@ -1,0 +1,25 @@
+// How water changes the color of cloth. Wetness runs from 0.0 to 1.0, and the rules call cloth dry
+// at 0.05, so that's where the last stain goes.
+import shading { Rgb, rgb, smoothstep }
+
+// Damp darkens the cloth in three washes, so that tide lines can be seen to move down it. Water in
+// a hidden layer shows through faintly.
+pub fn darkened(color: Rgb, surface: F32, hidden: F32) -> Rgb {
+  washes = smoothstep(0.04, 0.06, surface) * 0.5
+    + smoothstep(0.27, 0.33, surface) * 0.17
+    + smoothstep(0.56, 0.66, surface) * 0.15
+    + surface * 0.13
+  wet = max(washes, smoothstep(0.04, 0.07, hidden) * 0.16)
+
+  // Wet colors get deeper. Wet white would only look dirty, so it leans toward the blue of the sky.
+  whiteness = smoothstep(0.15, 0.8, min(min(color.r, color.g), color.b))
+  tint = rgb(0.4, 0.4, 0.46).mix(rgb(0.14, 0.24, 0.5), whiteness)
+  color.map(channel => channel.pow(1 + wet * 0.55)) * tint.map(channel => channel.pow(wet))
+}
+
+// A chart of the water, in blue on a faded print.
+pub fn painted(color: Rgb, wetness: F32) -> Rgb {
+  faded = color.mix(rgb(1, 0.93, 0.76), 0.6)
+  water = rgb(0.06, 0.55, 0.95).mix(rgb(0, 0.06, 0.6), wetness.sqrt() * 1.25 - 0.25)
+  faded.mix(water, smoothstep(0.04, 0.052, wetness) * 0.95)
+}
