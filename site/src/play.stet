@@ -2,8 +2,10 @@
 import browser
 import gpu
 import graphics
+import ./controls { Command, Input }
+import ./showing
 import ./status { Status }
-import ./world { Command, Input, World }
+import ./world { World }
 
 pub var has_gpu: Bool? = none
 pub var shown: Status? = none
@@ -46,7 +48,7 @@ task run_world {
     if @has_gpu != true { continue }
     graphics.resize_to_display(canvas)
     world.step(seconds)
-    world.draw(canvas)
+    showing.draw(world, canvas)
     latest = Status.of(world)
     if @shown != latest { @shown = latest }
   }

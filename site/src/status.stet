@@ -1,11 +1,12 @@
 // What the page's text says about the world. It's small, so it can be compared at every frame.
+import ./controls { Settings }
 import ./rules/garment { Fold, Garment }
 import ./rules/inspection { Feel }
 import ./rules/wardrobe { Item }
 import ./rules/water { Water, units_per_liter }
 import ./rules/weather
 import ./rules/week { Weekday }
-import ./world { Settings, World }
+import ./world { World }
 
 // Where the water is, in liters.
 pub data Accounts { cloth: F64, air: F64, ground: F64, blown_away: F64 }

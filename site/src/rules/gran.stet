@@ -3,6 +3,7 @@
 import ./day { Day }
 import ./garden { Line }
 import ./garment { Fold, Garment, Place }
+import ./shapes { Kind }
 import ./weather
 
 // She starts to bring everything in at this time, dry or not.
@@ -95,4 +96,21 @@ fn try_to_hang(edit day: Day, number: Size, fold: Fold) -> Bool {
   day.fold(number, fold)
   day.move(number, spot.place)
   true
+}
+
+// Before the day begins, she pegs out one garment of each kind.
+pub fn make_a_start(edit day: Day) {
+  openers: List<(Kind, Place)> = [
+    (:jeans, :hung(:high, 19)),
+    (:shirt, :hung(:high, 35)),
+    (:sheet, :hung(:high, 57)),
+    (:towel, :hung(:low, 24)),
+    (:dress, :hung(:low, 40)),
+    (:sock, :hung(:low, 62)),
+  ]
+  for (kind, place) in openers {
+    if day.garments.find_where(garment => garment.item.kind == kind) is some(number) {
+      day.move(number, place)
+    }
+  }
 }

@@ -1,7 +1,7 @@
 // How to play, and the keys.
 import widgets/dialog { Dialog }
 import widgets/shortcuts
-import ../world { Command }
+import ../controls { Command }
 
 pub const keys: List<shortcuts.Command<Command>> = [
   shortcuts.Command { id: :choose_next, label: "Choose the next garment", keys: "n" },

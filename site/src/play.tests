@@ -1,8 +1,9 @@
 // Tests of the page's text and controls.
 import test_tabs { becomes_true, css, role, wait }
+import ./controls { Settings }
 import ./looking { open_garden, open_with_gran, point, tap }
 import ./status { Accounts, Status }
-import ./world { Settings, World }
+import ./world { World }
 
 with test_tabs
 

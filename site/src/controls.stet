@@ -1,0 +1,20 @@
+// What the player can tell the world.
+import shading { Vec2 }
+import ./handling { Handling }
+
+// Points are in the garden's units.
+pub type Input = point(Vec2) | press(Vec2) | release | cancel | command(Command)
+
+pub type Command = gran | pause | hurry | show_water | choose_next | handle(Handling)
+
+// Gran helps until the player picks something up, so that there's something to watch.
+pub data Settings {
+  is_gran_helping: Bool = true,
+  is_paused: Bool = false,
+  is_hurrying: Bool = false,
+  shows_water: Bool = false,
+}
+
+pub fn Settings.speed(self) -> F32 {
+  if @is_paused { 0 } else if @is_hurrying { 5 } else { 1 }
+}

@@ -1,0 +1,65 @@
+// Turns the world into a picture, and a point of the picture back into a garment.
+import browser
+import graphics { Frame }
+import shading { Vec2 }
+import ./picture/cloth { Cloth }
+import ./picture/fabric { Fabric }
+import ./picture/picture { Carrying, Cast }
+import ./picture/scene { Scene }
+import ./world { World }
+
+pub fn draw(world: World, canvas: HTMLCanvasElement) {
+  frame = Frame.new(canvas)
+  view = scene.view_for(F32(frame.width) / F32(frame.height))
+  now = Scene {
+    view,
+    pixel: view.size.y / F32(frame.height),
+    weather: world.day.weather(world.unspent),
+    time: F32(world.time),
+    travel: F32(world.travel),
+  }
+
+  cloths = back_to_front(world).map(number => cloth_of(world, number))
+  picture.draw(frame, now, world.day, Cast {
+    cloths,
+    carrying: carrying(world),
+    shows_water: world.settings.shows_water,
+  })
+}
+
+fn carrying(world: World) -> Carrying? {
+  number = try world.hand.carried()
+  Carrying {
+    cloth: cloth_of(world, number),
+    destination: world.hand.destination(world.day.garments[number]),
+  }
+}
+
+// The garments that are at rest. Those on the lines are behind those in the baskets.
+fn back_to_front(world: World) -> List<Size> {
+  hung = world.day.order.reversed().filter(number => world.day.garments[number].is_hung())
+  in_baskets = world.day.order.sorted().filter(number => not world.day.garments[number].is_hung())
+  hung + in_baskets.filter(number => world.hand.carried() != number)
+}
+
+fn cloth_of(world: World, number: Size) -> Cloth {
+  Cloth {
+    number: F32(number),
+    fabric: Fabric.of(world.day.garments[number].item),
+    pose: world.poses[number],
+    is_chosen: world.chosen == number,
+    is_dry: world.day.is_dry(number),
+    shows_water: world.settings.shows_water,
+  }
+}
+
+// A near miss counts too, but only if nothing is right under the point.
+pub fn garment_at(world: World, at: Vec2) -> Size? {
+  order = back_to_front(world)
+  if order.last_where(number => cloth_of(world, number).distance_to(at) < 0.3) is some(number) {
+    return number
+  }
+
+  nearest = try order.min_by(number => cloth_of(world, number).distance_to(at))
+  if cloth_of(world, nearest).distance_to(at) < 2.5 { nearest } else { none }
+}
