@@ -67,6 +67,37 @@ canvas { position: fixed; inset: 0; width: 100%; height: 100%; touch-action: non
 .ledger .ground { background: #5c9a32; }
 .ledger .away { background: #d3c9b6; }
 
+/* This list covers just the part of the window that the garden does, as scene.view_for frames it. */
+.verdicts {
+  --unit: min(100vw / 128, 100dvh / 80);
+  position: fixed;
+  left: calc(50% - 64 * var(--unit));
+  top: calc((100% - 80 * var(--unit)) * 0.58);
+  width: calc(128 * var(--unit));
+  height: calc(80 * var(--unit));
+  margin: 0;
+  padding: 0;
+  list-style: none;
+  font-size: max(8px, 1.45 * var(--unit));
+}
+
+.verdicts li {
+  position: absolute;
+  width: max-content;
+  max-width: calc(19.5 * var(--unit));
+  margin: 0;
+  padding: 0.15em 0.7em;
+  translate: -50% 0;
+  border-radius: 0.8em;
+  background: #dff3c8;
+  color: #1f4d0c;
+  font-weight: 600;
+  line-height: 1.2;
+  text-align: center;
+}
+
+.verdicts .is-wet { background: #c2261c; color: white; }
+
 .help { width: min(38rem, 100vw - 20px); max-width: none; }
 .help dl.shortcuts { display: block; columns: 15rem; column-gap: 2rem; }
 

@@ -5,9 +5,9 @@ import widgets/shortcuts
 import widgets/tooltips { Tooltips }
 import ./picture/scene
 import ./play
-import ./views/garment_card { GarmentCard }
 import ./views/help { Help }
-import ./views/ledger { Ledger }
+import ./views/lawn_card { LawnCard }
+import ./views/report { Verdicts }
 import ./views/top_bar { TopBar }
 
 fn in_garden(event: PointerEvent) -> Vec2 {
@@ -29,17 +29,8 @@ view Page() {
       <p class="no-gpu">"This page needs WebGPU."</p>
     } else if play.shown is some(status) {
       <TopBar status={status} on.help={@shows_help = true}/>
-      <footer class="pane lawn-card">
-        if status.chosen is some(chosen) {
-          <GarmentCard chosen={chosen}/>
-        } else {
-          <p class="hint">
-            <b>{status.weekday.forecast()}</b>
-            " Drag the washing about, or tap it to feel and fold it."
-          </p>
-        }
-        <Ledger accounts={status.accounts}/>
-      </footer>
+      if status.findings is some(findings) { <Verdicts findings={findings}/> }
+      <LawnCard status={status}/>
     }
     if @shows_help { <Help on.close={@shows_help = false}/> }
     <Tooltips/>

@@ -1,5 +1,7 @@
-import test_tabs { open_tab, wait }
-import ./looking { brightness, color, is_blue, is_green, is_red, look, open_garden, point, tap }
+import test_tabs { becomes_true, css, open_tab, wait }
+import ./looking {
+  brightness, color, is_blue, is_green, is_red, look, open_garden, point, scan, tap,
+}
 
 with test_tabs
 
@@ -92,4 +94,38 @@ test "a shirt is dragged from the basket to the line, and tapped to fold it" {
   wait(1s)
   look(tab)
   expect is_red(color(tab, 98.0, 50.0)) and not is_red(color(tab, 103.5, 50.0))
+}
+
+test "the rain soaks what's left out, and the inspection finds a pocket that's still wet" {
+  set_time_limit(8m)
+  tab = open_garden()
+  tap(tab, 49.0, 52.0)
+  expect becomes_true(90s, () => tab.is_visible("Front: dry") and tab.is_visible("Back: dry"))
+  tab.click("Bring in")
+  tab.click("Hurry")
+  tap(tab, 44.0, 22.0)
+  expect becomes_true(60s, () => tab.has_text(css(".rain"), "min"))
+  tab.click("Bring in")
+  expect becomes_true(60s, () => tab.is_visible("It's raining!"))
+  tab.click("Hurry")
+  wait(5s)
+  look(tab)
+  sky = scan(tab, 90.0, 110.0, 25.0).map(brightness).sorted()
+
+  // These are streaks.
+  expect sky[sky.size / 2] < 150 and sky[sky.size - 1] > sky[sky.size / 2] + 35
+  expect is_red(color(tab, 113.0, 61.0))  // This is the umbrella.
+
+  expect becomes_true(30s, () => tab.is_visible("1 dry, and 12 still wet."))
+  verdicts = tab.texts(css(".verdicts li"))
+  expect verdicts.size == 13 and verdicts[0] == "Sailor shirt: Dry"
+  expect verdicts[4] == "Spotted dress: Wet in a pocket"
+  look(tab)
+  expect color(tab, 10.0, 60.0).r > color(tab, 10.0, 60.0).b + 30  // This is the table.
+  expect is_blue(color(tab, 64.0, 55.5)) and not is_blue(color(tab, 104.0, 13.0))
+  expect scan(tab, 96.0, 112.0, 18.4).any(it => it.r > 230 and it.g < 80)  // This is the ring.
+
+  tab.click("On to Tuesday")
+  wait(200ms)
+  expect tab.is_visible("Tuesday") and tab.count(css(".verdicts li")) == 0
 }

@@ -1,11 +1,19 @@
 // What the player can tell the world.
 import shading { Vec2 }
 import ./handling { Handling }
+import ./rules/week { Weekday }
 
 // Points are in the garden's units.
 pub type Input = point(Vec2) | press(Vec2) | release | cancel | command(Command)
 
-pub type Command = gran | pause | hurry | show_water | choose_next | handle(Handling)
+pub type Command =
+  | gran
+  | pause
+  | hurry
+  | show_water
+  | choose_next
+  | handle(Handling)
+  | start(Weekday)
 
 // Gran helps until the player picks something up, so that there's something to watch.
 pub data Settings {

@@ -45,6 +45,14 @@ pub fn tap(tab: BrowserTab, x: F64, y: F64) {
 
 pub fn brightness(color: TestColor) -> Int { (color.r + color.g + color.b) / 3 }
 
+// The colors along a level line, for finding small things that move.
+pub fn scan(tab: BrowserTab, left: F64, right: F64, y: F64) -> List<TestColor> {
+  List.filled_by(
+    ((right - left) * 4.0).to_int_clamped(0, 512),
+    k => color(tab, left + F64(k) / 4.0, y),
+  )
+}
+
 pub fn is_red(color: TestColor) -> Bool { color.r > color.g + 40 and color.r > color.b + 40 }
 pub fn is_green(color: TestColor) -> Bool { color.g > color.r + 15 and color.g > color.b + 15 }
 pub fn is_blue(color: TestColor) -> Bool { color.b > color.r + 30 and color.b > color.g + 10 }

@@ -6,6 +6,8 @@ import ./picture/cloth { Cloth }
 import ./picture/fabric { Fabric }
 import ./picture/picture { Carrying, Cast }
 import ./picture/scene { Scene }
+import ./picture/table { Table }
+import ./review { Review }
 import ./world { World }
 
 pub fn draw(world: World, canvas: HTMLCanvasElement) {
@@ -23,8 +25,18 @@ pub fn draw(world: World, canvas: HTMLCanvasElement) {
   picture.draw(frame, now, world.day, Cast {
     cloths,
     carrying: carrying(world),
+    table: world.review.map(table_for),
     shows_water: world.settings.shows_water,
   })
+}
+
+fn table_for(review: Review) -> Table {
+  wet = review.findings[..review.checked()].filter(finding => finding.wet_spot is not none)
+  Table {
+    seconds: review.seconds,
+    wet_spots: wet.map(finding => finding.focus()),
+    glass: review.glass,
+  }
 }
 
 fn carrying(world: World) -> Carrying? {
@@ -43,13 +55,15 @@ fn back_to_front(world: World) -> List<Size> {
 }
 
 fn cloth_of(world: World, number: Size) -> Cloth {
+  is_dry = world.day.is_dry(number)
+  has_failed = not is_dry and number < (world.review?.checked() else 0)
   Cloth {
     number: F32(number),
     fabric: Fabric.of(world.day.garments[number].item),
     pose: world.poses[number],
     is_chosen: world.chosen == number,
-    is_dry: world.day.is_dry(number),
-    shows_water: world.settings.shows_water,
+    is_dry,
+    shows_water: world.settings.shows_water or has_failed,
   }
 }
 

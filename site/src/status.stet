@@ -1,5 +1,6 @@
 // What the page's text says about the world. It's small, so it can be compared at every frame.
 import ./controls { Settings }
+import ./review { Finding }
 import ./rules/garment { Fold, Garment }
 import ./rules/inspection { Feel }
 import ./rules/wardrobe { Item }
@@ -13,6 +14,7 @@ pub data Accounts { cloth: F64, air: F64, ground: F64, blown_away: F64 }
 
 pub data Chosen { item: Item, fold: Fold, is_hung: Bool, layers: List<Feel> }
 
+// `findings` has the verdicts that have been given so far, once the inspection has begun.
 pub data Status {
   weekday: Weekday,
   minute: Int,
@@ -21,6 +23,7 @@ pub data Status {
   accounts: Accounts,
   settings: Settings,
   chosen: Chosen?,
+  findings: List<Finding>?,
 }
 
 pub fn Status.of(world: World) -> Status {
@@ -33,6 +36,7 @@ pub fn Status.of(world: World) -> Status {
     accounts: accounts_of(day.water),
     settings: world.settings,
     chosen: world.chosen.map(number => describe(day.garments[number], day.water)),
+    findings: world.review.map(review => copy review.findings[..review.checked()]),
   }
 }
 

@@ -5,6 +5,7 @@ import ./hand { Hand }
 import ./handling { Handling }
 import ./picture/pose { Pose }
 import ./picture/staging
+import ./review { Review }
 import ./rules/day { Day }
 import ./rules/gran
 import ./rules/week { Weekday }
@@ -12,6 +13,9 @@ import ./showing
 
 // At the usual speed, an hour passes in half a minute.
 const ticks_per_second: F32 = 12
+
+// When Gran is in charge, she leaves the verdicts up for this long before she starts the next day.
+const seconds_to_read: F32 = 9
 
 // `chosen` is the garment that was last touched. `unspent` is the part of a tick that has passed
 // since the last one.
@@ -21,6 +25,7 @@ pub type World {
   pub readonly poses: List<Pose>,
   pub readonly hand: Hand = Hand(),
   pub readonly chosen: Size? = none,
+  pub readonly review: Review? = none,
   pub readonly unspent: F32 = 0,
   pub readonly time: F64 = 0,
   pub readonly travel: F64 = 0,
@@ -37,6 +42,8 @@ pub fn World.new(weekday: Weekday, settings: Settings = Settings {}) -> World {
 }
 
 pub fn World.hear(edit self, input: Input) {
+  // Nothing can be picked up once it's on the table.
+  if @review is not none and input is not :command(_) { return }
   match input {
     :point(at) => @hand.move(edit @day, at)
     :press(at) => @press(at)
@@ -54,9 +61,14 @@ fn World.obey(edit self, command: Command) {
     :pause => @settings.is_paused = not @settings.is_paused
     :hurry => @settings.is_hurrying = not @settings.is_hurrying
     :show_water => @settings.shows_water = not @settings.shows_water
-    :choose_next => @chosen = ((@chosen else -1) + 1) % @day.garments.size
+    :choose_next => if @review is none { @chosen = ((@chosen else -1) + 1) % @day.garments.size }
     :handle(how) => @handle_chosen(how)
+    :start(weekday) => @start(weekday)
   }
+}
+
+fn World.start(edit self, weekday: Weekday) {
+  self = World.new(weekday, Settings { ..@settings, is_paused: false })
 }
 
 fn World.handle_chosen(edit self, how: Handling) {
@@ -85,7 +97,22 @@ fn World.release(edit self) {
 
 pub fn World.step(edit self, seconds: F32) {
   @pass_time(seconds)
+  if @day.is_over() { @inspect(seconds) }
   @ease_poses(seconds)
+}
+
+fn World.inspect(edit self, seconds: F32) {
+  if edit @review is some(review) {
+    review.step(seconds)
+    if @settings.is_gran_helping
+        and not @settings.is_paused
+        and review.seconds_since_done() > seconds_to_read {
+      @start(@day.weekday.next())
+    }
+  } else {
+    @hand.put_back(edit @day)
+    (@review, @chosen) = (Review.of(@day), none)
+  }
 }
 
 // When the day is hurried, the cloth and the mist only move a little faster, or they'd be a blur.
@@ -96,14 +123,16 @@ fn World.pass_time(edit self, seconds: F32) {
   @unspent += seconds * @settings.speed() * ticks_per_second
   while @unspent >= 1 {
     @day.step()
-    if @settings.is_gran_helping { gran.potter(edit @day) }
+    if @settings.is_gran_helping and not @day.is_over() { gran.potter(edit @day) }
     @unspent -= 1
   }
 }
 
 fn World.ease_poses(edit self, seconds: F32) {
   for number, edit pose in @poses {
-    goal = if @hand.carried() == number {
+    goal = if @review is some(review) {
+      review.findings[number].pose()
+    } else if @hand.carried() == number {
       @hand.pose_of(@day.garments[number])
     } else {
       staging.resting_pose(@day, number)

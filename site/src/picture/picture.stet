@@ -11,13 +11,14 @@ import ./land
 import ./lines
 import ./mist
 import ./scene { Scene }
+import ./table { Table }
 import ./washing
 
 // The garment that's in the player's hand, and where it would go if it were let go.
 pub data Carrying { cloth: Cloth, destination: Place }
 
-// The garments at rest come in order from back to front.
-pub data Cast { cloths: List<Cloth>, carrying: Carrying?, shows_water: Bool }
+// The garments at rest come in order from back to front. They're on the table, if there is one.
+pub data Cast { cloths: List<Cloth>, carrying: Carrying?, table: Table?, shows_water: Bool }
 
 pub fn draw(take frame: Frame, scene: Scene, day: Day, cast: Cast) {
   damp = damp_map.texture_of(day)
@@ -35,10 +36,11 @@ pub fn draw(take frame: Frame, scene: Scene, day: Day, cast: Cast) {
     }
 
     lines.draw(edit pass, scene)
-    draw_washing(edit pass, scene, damp, cast)
+    if cast.table is none { draw_washing(edit pass, scene, damp, cast) }
     drops.draw_drips(edit pass, scene, day)
     mist.draw_motes(edit pass, scene, air)
     drops.draw_rain(edit pass, scene)
+    if cast.table is some(table) { table.draw(edit pass, scene, damp, cast.cloths) }
   })
 }
 

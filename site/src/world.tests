@@ -1,0 +1,32 @@
+import shading { vec2 }
+
+fn World.run(edit self, seconds: Int) {
+  for _ in 0..seconds * 4 { @step(0.25) }
+}
+
+test "left alone, Gran dries Monday's washing and goes on to Tuesday" {
+  set_time_limit(1m)
+  var world = World.new(:monday)
+  while world.review is none { world.run(1) }
+  expect world.day.order.all(number => world.day.is_dry(number))
+  world.run(20)
+  expect world.day.weekday == :tuesday and world.review is none
+}
+
+test "the inspection takes what's in the hand, and then nothing can be touched" {
+  set_time_limit(1m)
+  var world = World.new(:monday)
+  world.hear(:press(vec2(70, 25)))
+  world.hear(:point(vec2(60, 50)))
+  world.run(225)
+  expect world.review is not none and world.hand.carried() is none
+
+  garments = copy world.day.garments
+  inputs: List<Input> = [
+    :release, :press(vec2(24, 16)), :point(vec2(60, 50)), :release, :command(:choose_next),
+    :command(:handle(:bring_in)),
+  ]
+  for input in inputs { world.hear(input) }
+  world.run(30)
+  expect world.day.garments == garments and world.day.weekday == :monday
+}
