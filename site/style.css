@@ -32,6 +32,8 @@ canvas { position: fixed; inset: 0; width: 100%; height: 100%; touch-action: non
 .clock progress { position: absolute; inset: auto 0 0; width: 100%; height: 4px; border-radius: 0; }
 .is-urgent .rain { color: #b3261e; font-weight: 600; }
 
+.top-bar .rush { height: auto; border-radius: 14px; background: #c2261c; color: white; pointer-events: auto; }
+
 .tools { display: flex; align-items: center; gap: 2px; padding: 4px; pointer-events: auto; }
 .tools [aria-pressed="true"] { background: var(--primary); color: var(--primary-foreground); }
 

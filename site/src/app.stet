@@ -17,7 +17,6 @@ fn in_garden(event: PointerEvent) -> Vec2 {
 }
 
 view Page() {
-  var shows_help = false
   var listener = shortcuts.Listener()
 
   <main
@@ -28,11 +27,11 @@ view Page() {
     if play.has_gpu == false {
       <p class="no-gpu">"This page needs WebGPU."</p>
     } else if play.shown is some(status) {
-      <TopBar status={status} on.help={@shows_help = true}/>
+      <TopBar status={status} on.help={play.show_help(true)}/>
       if status.findings is some(findings) { <Verdicts findings={findings}/> }
       <LawnCard status={status}/>
     }
-    if @shows_help { <Help on.close={@shows_help = false}/> }
+    if play.shows_help { <Help on.close={play.show_help(false)}/> }
     <Tooltips/>
   </main>
 }

@@ -13,6 +13,7 @@ pub type Command =
   | show_water
   | choose_next
   | handle(Handling)
+  | bring_all_in
   | start(Weekday)
 
 // Gran helps until the player picks something up, so that there's something to watch.
@@ -21,8 +22,4 @@ pub data Settings {
   is_paused: Bool = false,
   is_hurrying: Bool = false,
   shows_water: Bool = false,
-}
-
-pub fn Settings.speed(self) -> F32 {
-  if @is_paused { 0 } else if @is_hurrying { 5 } else { 1 }
 }

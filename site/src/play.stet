@@ -9,6 +9,10 @@ import ./world { World }
 
 pub var has_gpu: Bool? = none
 pub var shown: Status? = none
+
+// The day waits while the help is being read.
+pub var shows_help = false
+
 var screen: HTMLCanvasElement? = none
 var inputs: List<Input> = []
 
@@ -18,6 +22,8 @@ pub fn draw_on(canvas: HTMLCanvasElement) { @screen = canvas }
 pub fn send(input: Input) { @inputs.push(input) }
 
 pub fn command(command: Command) { send(:command(command)) }
+
+pub fn show_help(is_shown: Bool) { @shows_help = is_shown }
 
 // A browser may take its GPU away, as after a long sleep, and then have none for a while.
 task find_gpu {
@@ -47,7 +53,7 @@ task run_world {
     for input in replace(edit @inputs, []) { world.hear(input) }
     if @has_gpu != true { continue }
     graphics.resize_to_display(canvas)
-    world.step(seconds)
+    if not @shows_help { world.step(seconds) }
     showing.draw(world, canvas)
     latest = Status.of(world)
     if @shown != latest { @shown = latest }

@@ -81,3 +81,29 @@ test "the keys choose a garment and hang it, and the help lists them" {
   tab.click("How to play")
   expect tab.is_visible("Hang it high")
 }
+
+test "the day waits for the help to be read, and for the GPU to come back" {
+  set_time_limit(8m)
+  tab = open_garden()
+  wait(5s)
+  tab.click("How to play")
+  wait(10s)
+  tab.click("Back to the washing")
+  expect tab.texts(role(:timer)) == ["9:10"]
+  tab.lose_gpu(missing_for: 30s)
+  expect becomes_true(10s, () => tab.is_visible("This page needs WebGPU."))
+  expect becomes_true(40s, () => tab.is_visible("Monday"))
+  expect tab.texts(role(:timer)) is ["9:10"] | ["9:11"]
+}
+
+test "in the last hour, one button brings everything in" {
+  set_time_limit(8m)
+  tab = open_garden()
+  tab.click("Hurry")
+  expect becomes_true(60s, () => tab.is_visible("Bring it all in"))
+  expect tab.texts(role(:timer))[0].starts_with("3:0")
+  tab.click("Bring it all in")
+  wait(200ms)
+  expect not tab.is_visible("Bring it all in")
+  expect becomes_true(30s, () => tab.is_visible("6 dry, and 7 still wet."))
+}

@@ -20,6 +20,7 @@ pub data Status {
   minute: Int,
   garments: Size,
   dry_garments: Size,
+  hung_garments: Size,
   accounts: Accounts,
   settings: Settings,
   chosen: Chosen?,
@@ -33,6 +34,7 @@ pub fn Status.of(world: World) -> Status {
     minute: day.minute(),
     garments: day.garments.size,
     dry_garments: day.order.count(number => day.is_dry(number)),
+    hung_garments: day.garments.count(garment => garment.is_hung()),
     accounts: accounts_of(day.water),
     settings: world.settings,
     chosen: world.chosen.map(number => describe(day.garments[number], day.water)),

@@ -8,6 +8,7 @@ import ./picture/staging
 import ./review { Review }
 import ./rules/day { Day }
 import ./rules/gran
+import ./rules/weather
 import ./rules/week { Weekday }
 import ./showing
 
@@ -63,6 +64,7 @@ fn World.obey(edit self, command: Command) {
     :show_water => @settings.shows_water = not @settings.shows_water
     :choose_next => if @review is none { @chosen = ((@chosen else -1) + 1) % @day.garments.size }
     :handle(how) => @handle_chosen(how)
+    :bring_all_in => if @review is none { @bring_all_in() }
     :start(weekday) => @start(weekday)
   }
 }
@@ -75,6 +77,15 @@ fn World.handle_chosen(edit self, how: Handling) {
   number = @chosen else return
   @hand.put_back(edit @day)
   handling.handle(edit @day, number, how)
+  @settings.is_gran_helping = false
+}
+
+fn World.bring_all_in(edit self) {
+  @hand.put_back(edit @day)
+  for number in 0..@day.garments.size {
+    if @day.garments[number].is_hung() { @day.move(number, :brought_in) }
+  }
+
   @settings.is_gran_helping = false
 }
 
@@ -115,12 +126,20 @@ fn World.inspect(edit self, seconds: F32) {
   }
 }
 
+// Once everything is in there's nothing to wait for, so the day hurries on until the rain.
+fn World.speed(self) -> F32 {
+  is_all_in = @day.garments.all(garment => garment.place == :brought_in)
+  if @settings.is_paused { return 0 }
+  if is_all_in and @day.minute() < weather.rain_starts { return 12 }
+  if @settings.is_hurrying { 5 } else { 1 }
+}
+
 // When the day is hurried, the cloth and the mist only move a little faster, or they'd be a blur.
 fn World.pass_time(edit self, seconds: F32) {
-  shown = seconds * min(@settings.speed(), 1.8)
+  shown = seconds * min(@speed(), 1.8)
   @time += shown
   @travel += @day.weather().wind * shown * 14
-  @unspent += seconds * @settings.speed() * ticks_per_second
+  @unspent += seconds * @speed() * ticks_per_second
   while @unspent >= 1 {
     @day.step()
     if @settings.is_gran_helping and not @day.is_over() { gran.potter(edit @day) }

@@ -30,3 +30,10 @@ test "the inspection takes what's in the hand, and then nothing can be touched" 
   world.run(30)
   expect world.day.garments == garments and world.day.weekday == :monday
 }
+
+test "the day hurries to the rain once everything is in" {
+  var world = World.new(:monday, Settings { is_gran_helping: false })
+  for number in 0..world.day.garments.size { world.day.move(number, :brought_in) }
+  world.run(19)
+  expect weather.rain_starts <= world.day.minute() < weather.day_ends
+}

@@ -12,6 +12,7 @@ pub const keys: List<shortcuts.Command<Command>> = [
   shortcuts.Command { id: :handle(:hang_on(:low)), label: "Hang it low", keys: "down" },
   shortcuts.Command { id: :handle(:fold), label: "Fold it", keys: "f" },
   shortcuts.Command { id: :handle(:bring_in), label: "Bring it in", keys: "i" },
+  shortcuts.Command { id: :bring_all_in, label: "Bring it all in", keys: "a" },
   shortcuts.Command { id: :gran, label: "Let Gran help", keys: "g" },
   shortcuts.Command { id: :show_water, label: "Show the water", keys: "w" },
   shortcuts.Command { id: :pause, label: "Pause", keys: "p" },

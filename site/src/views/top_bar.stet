@@ -19,6 +19,12 @@ pub view TopBar(status: Status, on.help) {
         max={weather.rain_starts - weather.day_starts}
       ></progress>
     </div>
+    if status.hung_garments > 0 and weather.rain_starts - 60 <= status.minute < weather.day_ends {
+      <button class="danger rush" on.click={play.command(:bring_all_in)}>
+        <Icon name={icons.umbrella}/>
+        "Bring it all in"
+      </button>
+    }
     <div class="pane tools">
       <button
         class="ghost"
