@@ -26,6 +26,7 @@ pub fn draw(world: World, canvas: HTMLCanvasElement) {
     cloths,
     carrying: carrying(world),
     table: world.review.map(table_for),
+    robin: world.robin,
     shows_water: world.settings.shows_water,
   })
 }

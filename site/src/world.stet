@@ -4,6 +4,7 @@ import ./controls { Command, Input, Settings }
 import ./hand { Hand }
 import ./handling { Handling }
 import ./picture/pose { Pose }
+import ./picture/robin { Robin }
 import ./picture/staging
 import ./review { Review }
 import ./rules/day { Day }
@@ -27,6 +28,7 @@ pub type World {
   pub readonly hand: Hand = Hand(),
   pub readonly chosen: Size? = none,
   pub readonly review: Review? = none,
+  pub readonly robin: Robin = Robin {},
   pub readonly unspent: F32 = 0,
   pub readonly time: F64 = 0,
   pub readonly travel: F64 = 0,
@@ -139,6 +141,7 @@ fn World.pass_time(edit self, seconds: F32) {
   shown = seconds * min(@speed(), 1.8)
   @time += shown
   @travel += @day.weather().wind * shown * 14
+  @robin.step(@day, @hand.at, shown)
   @unspent += seconds * @speed() * ticks_per_second
   while @unspent >= 1 {
     @day.step()

@@ -68,5 +68,15 @@ fn lawn(scene: Scene, at: Vec2) -> Rgb {
   stripe = smoothstep(-0.25, 0.25, sin((at.x - 64) / (depth + 22) * 9))
   tufts = mottle(at * vec2(1.6, 0.9)) * 0.3 + noise(at * vec2(0.08, 0.3)) * 0.45
   green = rgb(0.09, 0.27, 0.035).mix(rgb(0.27, 0.46, 0.06), tufts + stripe * 0.18)
-  green * scene.light() * (0.45 + 0.55 * smoothstep(-0.5, 3, depth))
+  daisied = green.mix(rgb(0.95, 0.95, 0.8), scene.inside(to_daisy(at)))
+  daisied * scene.light() * (0.45 + 0.55 * smoothstep(-0.5, 3, depth))
+}
+
+// The lawn is divided into squares, and a few of those have a daisy somewhere in them.
+fn to_daisy(at: Vec2) -> F32 {
+  square = (at / 2).map(floor)
+  seed = (square.x + square.y * 400).to_int_clamped(-1_000_000, 1_000_000) * 3
+  if random(seed) > noise(square * 0.2) * 0.5 - 0.12 { return 1 }
+  center = (square + 0.2 + vec2(random(seed + 1), random(seed + 2)) * 0.6) * 2
+  ((at - center) * vec2(1, 1.5)).length() - 0.24
 }

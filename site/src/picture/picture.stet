@@ -7,9 +7,11 @@ import ./baskets
 import ./cloth { Cloth }
 import ./damp_map
 import ./drops
+import ./flowers
 import ./land
 import ./lines
 import ./mist
+import ./robin { Robin }
 import ./scene { Scene }
 import ./table { Table }
 import ./washing
@@ -18,7 +20,13 @@ import ./washing
 pub data Carrying { cloth: Cloth, destination: Place }
 
 // The garments at rest come in order from back to front. They're on the table, if there is one.
-pub data Cast { cloths: List<Cloth>, carrying: Carrying?, table: Table?, shows_water: Bool }
+pub data Cast {
+  cloths: List<Cloth>,
+  carrying: Carrying?,
+  table: Table?,
+  robin: Robin,
+  shows_water: Bool,
+}
 
 pub fn draw(take frame: Frame, scene: Scene, day: Day, cast: Cast) {
   damp = damp_map.texture_of(day)
@@ -27,6 +35,7 @@ pub fn draw(take frame: Frame, scene: Scene, day: Day, cast: Cast) {
   frame.render_to_screen(black, (edit pass) => {
     pass.camera = scene.view
     pass.fill(pixel => land.color_at(scene, pixel.position_2d()))
+    flowers.draw(edit pass, scene)
     drops.draw_puddles(edit pass, scene, puddles)
     washing.draw_shadows(edit pass, scene, cast.cloths)
     if cast.shows_water {
@@ -37,6 +46,7 @@ pub fn draw(take frame: Frame, scene: Scene, day: Day, cast: Cast) {
 
     lines.draw(edit pass, scene)
     if cast.table is none { draw_washing(edit pass, scene, damp, cast) }
+    cast.robin.draw(edit pass, scene)
     drops.draw_drips(edit pass, scene, day)
     mist.draw_motes(edit pass, scene, air)
     drops.draw_rain(edit pass, scene)
