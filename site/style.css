@@ -4,6 +4,8 @@
 :root { --radius: 10px; --font-heading: Georgia, "Iowan Old Style", serif; }
 html, body { margin: 0; height: 100%; overflow: hidden; }
 canvas { position: fixed; inset: 0; width: 100%; height: 100%; touch-action: none; }
+canvas.can-grab { cursor: grab; }
+canvas.is-pressed { cursor: grabbing; }
 .no-gpu { position: fixed; margin: 1rem; }
 
 .pane {
@@ -105,7 +107,9 @@ canvas { position: fixed; inset: 0; width: 100%; height: 100%; touch-action: non
 
 @media (max-aspect-ratio: 1) {
   .top-bar { justify-content: center; }
-  .clock { gap: 10px; }
+  .clock { gap: 8px; padding-inline: 10px; font-size: min(1rem, 3.3vw); }
+  .clock h1, .clock b { font-size: 1.2em; }
+  .ledger ul { font-size: min(0.78rem, 2.8vw); }
   .lawn-card { width: min(100vw - 20px, 38rem); }
 }
 
@@ -113,5 +117,8 @@ canvas { position: fixed; inset: 0; width: 100%; height: 100%; touch-action: non
   :root { --font-size: 12px; }
   .clock { min-height: 34px; }
   .tools { padding: 0; }
-  .ledger ul { display: none; }
+  .ledger ul, .hint b { display: none; }
+  .garment-card h2 { font-size: 13px; }
+  .garment-card ul { gap: 0 6px; font-size: 10px; line-height: 1.2; }
+  .lawn-card { bottom: 3px; gap: 3px; padding: 4px 8px; }
 }

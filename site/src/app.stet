@@ -41,8 +41,10 @@ view Garden() {
   var pressed: Int? = none
 
   <canvas
+    class.can-grab={play.shown?.is_over_garment == true}
+    class.is-pressed={@pressed is not none}
     role="img"
-    aria-label="A garden with two washing lines."
+    aria-label="Washing on two lines in a windy garden. Press N to choose a garment, and see How to play for the other keys."
     on.mount={play.draw_on(element)}
     on.pointerdown={
       if @pressed is none and event.button == 0 {

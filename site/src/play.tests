@@ -40,8 +40,10 @@ test "the ledger under the lines gives the water in each place" {
 test "Gran stops helping when the player picks something up" {
   set_time_limit(8m)
   tab = open_with_gran()
-  expect tab.attribute("Gran", "aria-pressed") == "true"
+  expect tab.attribute("Gran", "aria-pressed") == "true" and tab.count(css(".can-grab")) == 0
   point(tab, 70.0, 25.0)
+  wait(200ms)
+  expect tab.count(css(".can-grab")) == 1
   tab.pointer_down()
   point(tab, 80.0, 25.0)
   wait(200ms)
@@ -106,4 +108,18 @@ test "in the last hour, one button brings everything in" {
   wait(200ms)
   expect not tab.is_visible("Bring it all in")
   expect becomes_true(30s, () => tab.is_visible("6 dry, and 7 still wet."))
+}
+
+test "the clock, the buttons and the card fit a phone, and keep clear of each other" {
+  set_time_limit(8m)
+  tab = open_garden()
+  tab.press("n")
+  for (width, height) in [(360, 740), (800, 390)] {
+    tab.resize(width, height)
+    wait(200ms)
+    panes = tab.bounding_boxes(css(".pane"))
+    expect panes.size == 3 and not tab.overflows_horizontally(css(".clock"))
+    expect panes.all(pane => pane.x >= 0.0 and pane.x + pane.width <= F64(width))
+    expect panes.all(pane => panes.count(other => other.overlaps(pane)) == 1)
+  }
 }

@@ -7,6 +7,7 @@ import ./rules/wardrobe { Item }
 import ./rules/water { Water, units_per_liter }
 import ./rules/weather
 import ./rules/week { Weekday }
+import ./showing
 import ./world { World }
 
 // Where the water is, in liters.
@@ -23,6 +24,7 @@ pub data Status {
   hung_garments: Size,
   accounts: Accounts,
   settings: Settings,
+  is_over_garment: Bool,
   chosen: Chosen?,
   findings: List<Finding>?,
 }
@@ -37,6 +39,7 @@ pub fn Status.of(world: World) -> Status {
     hung_garments: day.garments.count(garment => garment.is_hung()),
     accounts: accounts_of(day.water),
     settings: world.settings,
+    is_over_garment: world.review is none and showing.garment_at(world, world.hand.at) is not none,
     chosen: world.chosen.map(number => describe(day.garments[number], day.water)),
     findings: world.review.map(review => copy review.findings[..review.checked()]),
   }

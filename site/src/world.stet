@@ -143,9 +143,11 @@ fn World.pass_time(edit self, seconds: F32) {
   @travel += @day.weather().wind * shown * 14
   @robin.step(@day, @hand.at, shown)
   @unspent += seconds * @speed() * ticks_per_second
-  while @unspent >= 1 {
+
+  // After the last tick, the time is left to mount up, which keeps the clouds moving.
+  while @unspent >= 1 and not @day.is_over() {
     @day.step()
-    if @settings.is_gran_helping and not @day.is_over() { gran.potter(edit @day) }
+    if @settings.is_gran_helping { gran.potter(edit @day) }
     @unspent -= 1
   }
 }

@@ -115,7 +115,7 @@ fn Cloth.dampened(self, color: Rgb, map: Texture, at: Vec2, panel: Panel) -> Rgb
   damp = damp_map.damp_at(map, @number, panel.at)
   wettest = @wettest_through(map, at + vec2(@pose.creases.x, 0))
   if @shows_water { return stain.painted(color, wettest) }
-  raggedness = 0.8 + mottle(panel.at * 1.1 + @number * 3) * 0.4
+  raggedness = 0.9 + mottle(panel.at * vec2(1.1, 0.5) + @number * 3) * 0.2
   showing = if panel.is_front { damp.front } else { damp.back }
   stain.darkened(color, showing * raggedness, wettest * raggedness)
 }

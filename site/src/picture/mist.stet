@@ -7,7 +7,7 @@ import ../rules/garden
 import ../rules/water { Water, saturation }
 import ./scene { Scene }
 
-const mote_count = 2600
+const mote_count = 1800
 
 // How far past the edge of the garden the mist can still be seen, as it's blown away.
 const margin: F32 = 16

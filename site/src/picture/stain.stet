@@ -2,18 +2,18 @@
 // at 0.05, so that's where the last stain goes.
 import shading { Rgb, rgb, smoothstep }
 
-// Damp darkens the cloth in three washes, so that tide lines can be seen to move down it. Water in
+// Damp darkens the cloth in four washes, so that tide lines can be seen to move down it. Water in
 // a hidden layer shows through faintly.
 pub fn darkened(color: Rgb, surface: F32, hidden: F32) -> Rgb {
-  washes = smoothstep(0.04, 0.06, surface) * 0.5
-    + smoothstep(0.27, 0.33, surface) * 0.17
-    + smoothstep(0.56, 0.66, surface) * 0.15
-    + surface * 0.13
+  washes = smoothstep(0.04, 0.06, surface) * 0.44
+    + smoothstep(0.28, 0.32, surface) * 0.14
+    + smoothstep(0.53, 0.58, surface) * 0.2
+    + smoothstep(0.72, 0.79, surface) * 0.2
   wet = max(washes, smoothstep(0.04, 0.07, hidden) * 0.16)
 
   // Wet colors get deeper. Wet white would only look dirty, so it leans toward the blue of the sky.
   whiteness = smoothstep(0.15, 0.8, min(min(color.r, color.g), color.b))
-  tint = rgb(0.4, 0.4, 0.46).mix(rgb(0.14, 0.24, 0.5), whiteness)
+  tint = rgb(0.42, 0.42, 0.48).mix(rgb(0.15, 0.28, 0.6), whiteness)
   color.map(channel => channel.pow(1 + wet * 0.55)) * tint.map(channel => channel.pow(wet))
 }
 

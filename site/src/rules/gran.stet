@@ -16,11 +16,10 @@ pub data Spot { place: Place, overlap: Int }
 // be.
 pub fn roomiest_spot(day: Day, number: Size, fold: Fold) -> Spot {
   span = fold.span(day.garments[number].item.kind)
-  is_from_left = day.weather().wind >= 0
   var best = Spot { place: :basket, overlap: Int.max_value() }
   for line in Line.all {
     for step in 0..=garden.line_end - garden.line_start - span {
-      left = if is_from_left { garden.line_start + step } else { garden.line_end - span - step }
+      left = from_upwind(day, step, span)
       overlap = overlap_at(day, number, line, left, span)
       if overlap < best.overlap { best = Spot { place: :hung(line, left), overlap } }
     }
@@ -46,7 +45,7 @@ pub fn potter(edit day: Day) {
     if day.garments.find_where(garment => garment.is_hung()) is some(number) {
       day.move(number, :brought_in)
     }
-  } else if day.tick % 15 == 0 {
+  } else if day.tick % 24 == 0 {
     _ = bring_in_dry(edit day) or peg_out(edit day) or open_out(edit day)
   }
 }
@@ -98,19 +97,28 @@ fn try_to_hang(edit day: Day, number: Size, fold: Fold) -> Bool {
   true
 }
 
-// Before the day begins, she pegs out one garment of each kind.
+// Before the day begins, she pegs out one garment of each kind, this far from the upwind post.
+const openers: List<(Kind, Line, Int)> = [
+  (:jeans, :high, 3),
+  (:shirt, :high, 19),
+  (:sheet, :high, 41),
+  (:towel, :low, 8),
+  (:dress, :low, 24),
+  (:sock, :low, 46),
+]
+
 pub fn make_a_start(edit day: Day) {
-  openers: List<(Kind, Place)> = [
-    (:jeans, :hung(:high, 19)),
-    (:shirt, :hung(:high, 35)),
-    (:sheet, :hung(:high, 57)),
-    (:towel, :hung(:low, 24)),
-    (:dress, :hung(:low, 40)),
-    (:sock, :hung(:low, 62)),
-  ]
-  for (kind, place) in openers {
-    if day.garments.find_where(garment => garment.item.kind == kind) is some(number) {
-      day.move(number, place)
-    }
+  for (kind, line, distance) in openers {
+    number = day.garments.find_where(garment => garment.item.kind == kind) else continue
+    day.move(number, :hung(line, from_upwind(day, distance, kind.width)))
+  }
+}
+
+// Where a garment's left edge is when it hangs this far from the upwind end of a line.
+fn from_upwind(day: Day, distance: Int, span: Int) -> Int {
+  if day.weather().wind >= 0 {
+    garden.line_start + distance
+  } else {
+    garden.line_end - span - distance
   }
 }

@@ -1,6 +1,12 @@
 import ./wardrobe { Item }
 import ./week { Weekday }
 
+fn as_it_opens(weekday: Weekday) -> Day {
+  var day = Day.new(weekday, weekday.washing())
+  make_a_start(edit day)
+  day
+}
+
 fn left_wet(take day: Day) -> Int {
   while not day.is_over() {
     day.step()
@@ -14,14 +20,14 @@ fn left_wet(take day: Day) -> Int {
 test "Gran gets everything dry and in from Monday to Thursday" {
   set_time_limit(1m)
   weekday = each(Weekday.monday, Weekday.tuesday, Weekday.wednesday, Weekday.thursday)
-  expect left_wet(Day.new(weekday, weekday.washing())) == 0
+  expect left_wet(as_it_opens(weekday)) == 0
 }
 
 test "Friday is too much for her, unless the thin things are folded from the start" {
   set_time_limit(1m)
-  var day = Day.new(:friday, Weekday.friday.washing())
-  expect left_wet(day) > 0
+  expect left_wet(as_it_opens(:friday)) > 0
 
+  var day = Day.new(:friday, Weekday.friday.washing())
   for number in day.order.sorted_by(number => -bulk(day.garments[number])) {
     is_thin = day.garments[number].item.kind is :shirt | :dress | :sheet
     _ = try_to_hang(edit day, number, if is_thin { :in_two } else { :open })

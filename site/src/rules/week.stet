@@ -5,7 +5,7 @@ import ./wardrobe { Item }
 // of the sky is covered before the rain clouds come.
 pub table Weekday | label: Str  | morning_wind: F32 | afternoon_wind: F32 | cloud: F32 {
   monday          | "Monday"    | 0.7               | 0.7                 | 0.25
-  tuesday         | "Tuesday"   | -0.5              | -0.55               | 0.05
+  tuesday         | "Tuesday"   | -0.56             | -0.62               | 0.05
   wednesday       | "Wednesday" | 0.7               | -0.75               | 0.35
   thursday        | "Thursday"  | -0.9              | -0.9                | 0.7
   friday          | "Friday"    | 0.7               | 0.9                 | 0.15
@@ -13,7 +13,7 @@ pub table Weekday | label: Str  | morning_wind: F32 | afternoon_wind: F32 | clou
 
 pub table Weekday.forecast(self) -> Str {
   :monday    => "Fair, with a steady breeze from the left."
-  :tuesday   => "Hot, with little wind, so damp air will linger."
+  :tuesday   => "Hot, with a light wind from the right."
   :wednesday => "The wind will turn around after noon."
   :thursday  => "Gray, with a gale from the right."
   :friday    => "Everything you own, and a rising wind."

@@ -13,7 +13,11 @@ pub view LawnCard(status: Status) {
     } else {
       <p class="hint">
         <b>{status.weekday.forecast()}</b>
-        " Drag the washing about, or tap it to feel and fold it."
+        if status.settings.is_gran_helping {
+          " Gran is racing the rain. Drag some washing to take over."
+        } else {
+          " Drag to hang, tap to fold, and fill the right-hand basket by four."
+        }
       </p>
     }
     <Ledger accounts={status.accounts}/>
