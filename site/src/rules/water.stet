@@ -1,5 +1,8 @@
 // All the water in the garden, in whole units. Other modules decide where it should go and how
 // fast, but only these methods can move it, so the rules here hold whatever those modules ask for.
+//
+// The limits on cloth and air are in their types. Where a move claims that it never panics, it's
+// proved to keep within them, and isn't merely stopped when it doesn't.
 
 pub const units_per_liter = 100_000_000
 
@@ -49,6 +52,7 @@ pub fn Water.new(take cloth: List<Patch>, air_cells: Size, ground_cells: Size) -
 // Moves `share` of the water that would leave two patches equally wet.
 pub fn Water.wick(edit self, a: Size, b: Size, share: Share) {
   require a < @cloth.size and b < @cloth.size
+  claim never panics
 
   // Water only goes toward the drier patch, and never so far that it becomes the wetter one.
   claim if old lead(@cloth[a], @cloth[b]) >= 0 {
@@ -57,6 +61,11 @@ pub fn Water.wick(edit self, a: Size, b: Size, share: Share) {
 
   claim if old lead(@cloth[b], @cloth[a]) >= 0 {
     @cloth[b].water <= old @cloth[b].water and lead(@cloth[b], @cloth[a]) >= 0
+  }
+
+  // Asked for all of it, it leaves the two as level as whole units allow.
+  claim if share == 1000 {
+    lead(@cloth[a], @cloth[b]).abs() < @cloth[a].capacity + @cloth[b].capacity
   }
 
   (from, to) = if lead(@cloth[a], @cloth[b]) >= 0 { (a, b) } else { (b, a) }
@@ -68,6 +77,9 @@ pub fn Water.wick(edit self, a: Size, b: Size, share: Share) {
 fn leveling(wetter: Patch, drier: Patch, share: Share) -> Amount {
   proved require lead(wetter, drier) >= 0
   claim result * (wetter.capacity + drier.capacity) <= lead(wetter, drier)
+  claim if share == 1000 {
+    lead(wetter, drier) < (result + 1) * (wetter.capacity + drier.capacity)
+  }
 
   lead(wetter, drier) / (wetter.capacity + drier.capacity) * share / 1000
 }
@@ -78,6 +90,7 @@ fn lead(a: Patch, b: Patch) -> Int { a.water * b.capacity - b.water * a.capacity
 // Moves as much of `wanted` as the one patch has and the other has room for.
 pub fn Water.trickle(edit self, from: Size, to: Size, wanted: Amount) {
   require from < @cloth.size and to < @cloth.size
+  claim never panics
 
   claim if from != to {
     @cloth[to].water
@@ -115,6 +128,7 @@ pub proof fn damper_air_never_dries_faster(pull: Vapor, drier: Vapor, damper: Va
 
 pub fn Water.evaporate(edit self, from: Size, into: Size, pull: Vapor) {
   require from < @cloth.size and into < @air.size
+  claim never panics
 
   // Saturated air takes no more moisture.
   claim if old @air[into] == saturation { @cloth == old @cloth and @air == old @air }
@@ -127,6 +141,7 @@ pub fn Water.evaporate(edit self, from: Size, into: Size, pull: Vapor) {
 
 pub fn Water.evaporate_puddle(edit self, puddle: Size, into: Size, pull: Vapor) {
   require puddle < @ground.size and into < @air.size
+  claim never panics
 
   claim if old @air[into] == saturation { @ground == old @ground and @air == old @air }
 
@@ -140,8 +155,12 @@ pub fn Water.evaporate_puddle(edit self, puddle: Size, into: Size, pull: Vapor) 
 // Moves `share` of one cell's vapor to another, or as much of that as fits.
 pub fn Water.drift(edit self, from: Size, to: Size, share: Share) {
   require from < @air.size and to < @air.size
+  claim never panics
 
   claim if old @air[to] == saturation { @air == old @air }
+  claim if from != to {
+    @air[to] == old min(@air[to] + part_of(@air[from], share), saturation)
+  }
 
   amount = min(part_of(@air[from], share), saturation - @air[to])
   @air[from] -= amount
