@@ -1,4 +1,4 @@
-import test_tabs { becomes_true, css, open_tab, wait }
+import test_tabs { BrowserTab, becomes_true, css, open_tab, wait }
 import ./looking {
   brightness, color, is_blue, is_green, is_red, look, open_garden, point, scan, tap,
 }
@@ -130,4 +130,26 @@ test "the rain soaks what's left out, and the inspection finds a pocket that's s
   tab.click("On to Tuesday")
   wait(200ms)
   expect tab.is_visible("Tuesday") and tab.count(css(".verdicts li")) == 0
+}
+
+// A drip is the only bright blue thing in front of the hills under the sheet.
+fn shows_drip(tab: BrowserTab) -> Bool {
+  List
+    .filled_by(20, row => 48.0 + F64(row) / 2.0)
+    .any(y => scan(tab, 69.0, 88.0, y).any(it => it.b > 245))
+}
+
+test "wet hems drip, and a garment twinkles once it's dry" {
+  set_time_limit(8m)
+  tab = open_garden()
+  look(tab)
+  expect shows_drip(tab)
+
+  tab.click("Hurry")
+  expect becomes_true(60s, () => tab.is_visible("3 of 13 dry"))
+  wait(2s)
+  look(tab)
+  expect [18.0, 21.0, 24.0, 27.0, 30.0, 33.0].any(
+    y => scan(tab, 57.0, 87.0, y).any(it => it.r > it.b + 70)
+  )
 }
