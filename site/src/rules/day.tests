@@ -76,6 +76,16 @@ test "a wet garment soaks a dry one that it overlaps" {
   expect not day.is_dry(0)
 }
 
+test "a wet towel on the high line drips on a dry sheet below it, and not on the lawn" {
+  var day = Day.new(:monday, [:white_sheet, :pink_towel])
+  day.move(0, :hung(:low, 30))
+  day.pass(240)
+  expect day.is_dry(0) and day.water.ground.sum() == 0
+  day.move(1, :hung(:high, 40))
+  day.pass(10)
+  expect not day.is_dry(0) and day.water.ground.sum() == 0
+}
+
 test "nothing dries in the basket" {
   var day = Day.new(:tuesday, [:red_shirt])
   washed = copy day.water.cloth
