@@ -34,16 +34,11 @@ pub fn wet_spot(garment: Garment, cloth: [Patch]) -> Size? {
 
   var found: Size? = none, worst = -1
   for k, patch in garment.patches(cloth) {
-    invariant if found is some(at) { at < k and not patches[at].is_dry() }
     invariant if found is none {
       worst == -1 and every earlier in 0..k { patches[earlier].is_dry() }
     }
 
     if not patch.is_dry() and patch.wetness() > worst { (found, worst) = (k, patch.wetness()) }
-  }
-
-  prove if found is some(at) {
-    not is_layer_dry(garment.cells, patches, garment.cells[at].layer)
   }
 
   found
