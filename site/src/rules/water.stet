@@ -42,6 +42,7 @@ pub type Water {
 
 pub fn Water.new(take cloth: List<Patch>, air_cells: Size, ground_cells: Size) -> Water {
   claim result.cloth == cloth and result.rained == 0
+  claim result.washed == cloth.sum(patch => patch.water)
 
   washed = cloth.sum(patch => patch.water)
   Water { cloth, air: List.filled(air_cells, 0), ground: List.filled(ground_cells, 0), washed }
