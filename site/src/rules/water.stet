@@ -39,10 +39,24 @@ pub type Water {
   // No move can balance the books by changing how much there was to begin with.
   claim every method { @washed == old @washed }
   claim every method except [rain_on_cloth, rain_on_ground] { @rained == old @rained }
+  // What's blown away never comes back, and no cloth is made, lost or thickened.
+  claim every method { @blown_away >= old @blown_away }
+  claim every method { is_same_cloth(@cloth, old @cloth) }
+
+pub spec fn is_same_cloth(now: [Patch], was: [Patch]) -> Bool {
+  now.size == was.size and every k in 0..was.size { now[k].capacity == was[k].capacity }
+}
+
+// Each move claims that it changes only the cells that it's given.
+spec fn differs_only_at<T>(now: [T], was: [T], first: Int, second: Int) -> Bool {
+  now.size == was.size
+    and every k in 0..was.size { k == first or k == second or identical(now[k], was[k]) }
+}
 
 pub fn Water.new(take cloth: List<Patch>, air_cells: Size, ground_cells: Size) -> Water {
   claim result.cloth == cloth and result.rained == 0
   claim result.washed == cloth.sum(patch => patch.water)
+  claim result.air.size == air_cells and result.ground.size == ground_cells
 
   washed = cloth.sum(patch => patch.water)
   Water { cloth, air: List.filled(air_cells, 0), ground: List.filled(ground_cells, 0), washed }
@@ -54,6 +68,8 @@ pub fn Water.new(take cloth: List<Patch>, air_cells: Size, ground_cells: Size) -
 pub fn Water.wick(edit self, a: Size, b: Size, share: Share) {
   require a < @cloth.size and b < @cloth.size
   claim never panics
+  claim identical(self, Water { ..old self, cloth: @cloth })
+  claim differs_only_at(@cloth, old @cloth, a, b)
 
   // Water only goes toward the drier patch, and never so far that it becomes the wetter one.
   claim if old lead(@cloth[a], @cloth[b]) >= 0 {
@@ -86,12 +102,20 @@ fn leveling(wetter: Patch, drier: Patch, share: Share) -> Amount {
 }
 
 // This is positive if the first patch is the wetter, and negative if the second is.
-fn lead(a: Patch, b: Patch) -> Int { a.water * b.capacity - b.water * a.capacity }
+fn lead(a: Patch, b: Patch) -> Int {
+  // The claims on `wick` rest on this, so it's tied to the wetness that the player is shown.
+  claim if a.wetness() > b.wetness() { result > 0 }
+  claim if a.wetness() < b.wetness() { result < 0 }
+
+  a.water * b.capacity - b.water * a.capacity
+}
 
 // Moves as much of `wanted` as the one patch has and the other has room for.
 pub fn Water.trickle(edit self, from: Size, to: Size, wanted: Amount) {
   require from < @cloth.size and to < @cloth.size
   claim never panics
+  claim identical(self, Water { ..old self, cloth: @cloth })
+  claim differs_only_at(@cloth, old @cloth, from, to)
 
   claim if from != to {
     @cloth[to].water
@@ -105,6 +129,9 @@ pub fn Water.trickle(edit self, from: Size, to: Size, wanted: Amount) {
 
 pub fn Water.drip(edit self, from: Size, puddle: Size, wanted: Amount) {
   require from < @cloth.size and puddle < @ground.size
+  claim identical(self, Water { ..old self, cloth: @cloth, ground: @ground })
+  claim differs_only_at(@cloth, old @cloth, from, from)
+  claim differs_only_at(@ground, old @ground, puddle, puddle)
 
   claim @ground[puddle] == old (@ground[puddle] + min(wanted, @cloth[from].water))
 
@@ -130,6 +157,9 @@ pub proof fn damper_air_never_dries_faster(pull: Vapor, drier: Vapor, damper: Va
 pub fn Water.evaporate(edit self, from: Size, into: Size, pull: Vapor) {
   require from < @cloth.size and into < @air.size
   claim never panics
+  claim identical(self, Water { ..old self, cloth: @cloth, air: @air })
+  claim differs_only_at(@cloth, old @cloth, from, from)
+  claim differs_only_at(@air, old @air, into, into)
 
   // Saturated air takes no more moisture.
   claim if old @air[into] == saturation { @cloth == old @cloth and @air == old @air }
@@ -143,8 +173,12 @@ pub fn Water.evaporate(edit self, from: Size, into: Size, pull: Vapor) {
 pub fn Water.evaporate_puddle(edit self, puddle: Size, into: Size, pull: Vapor) {
   require puddle < @ground.size and into < @air.size
   claim never panics
+  claim identical(self, Water { ..old self, ground: @ground, air: @air })
+  claim differs_only_at(@ground, old @ground, puddle, puddle)
+  claim differs_only_at(@air, old @air, into, into)
 
   claim if old @air[into] == saturation { @ground == old @ground and @air == old @air }
+  claim @air[into] == old (@air[into] + min(uptake(pull, @air[into]), @ground[puddle]))
 
   amount = min(uptake(pull, @air[into]), @ground[puddle])
   @ground[puddle] -= amount
@@ -157,6 +191,8 @@ pub fn Water.evaporate_puddle(edit self, puddle: Size, into: Size, pull: Vapor) 
 pub fn Water.drift(edit self, from: Size, to: Size, share: Share) {
   require from < @air.size and to < @air.size
   claim never panics
+  claim identical(self, Water { ..old self, air: @air })
+  claim differs_only_at(@air, old @air, from, to)
 
   claim if old @air[to] == saturation { @air == old @air }
   claim if from != to {
@@ -170,6 +206,10 @@ pub fn Water.drift(edit self, from: Size, to: Size, share: Share) {
 
 pub fn Water.blow_away(edit self, from: Size, share: Share) {
   require from < @air.size
+  claim identical(self, Water { ..old self, air: @air, blown_away: @blown_away })
+  claim differs_only_at(@air, old @air, from, from)
+
+  claim @blown_away == old (@blown_away + part_of(@air[from], share))
 
   amount = part_of(@air[from], share)
   @air[from] -= amount
@@ -177,15 +217,23 @@ pub fn Water.blow_away(edit self, from: Size, share: Share) {
 }
 
 // This rounds up, so that the last few units don't hang in the air for ever.
-fn part_of(vapor: Vapor, share: Share) -> Vapor { (vapor * share + 999) / 1000 }
+fn part_of(vapor: Vapor, share: Share) -> Vapor {
+  claim (result - 1) * 1000 < vapor * share <= result * 1000
+
+  (vapor * share + 999) / 1000
+}
 
 // ## From the sky
 
 // What the patch has no room for runs off into the puddle.
 pub fn Water.rain_on_cloth(edit self, onto: Size, puddle: Size, amount: Amount) {
   require onto < @cloth.size and puddle < @ground.size
+  claim identical(self, Water { ..old self, cloth: @cloth, ground: @ground, rained: @rained })
+  claim differs_only_at(@cloth, old @cloth, onto, onto)
+  claim differs_only_at(@ground, old @ground, puddle, puddle)
 
   claim @rained == old @rained + amount
+  claim @cloth[onto].water == old min(@cloth[onto].water + amount, @cloth[onto].capacity)
 
   soaked_up = min(amount, @cloth[onto].capacity - @cloth[onto].water)
   @cloth[onto].water += soaked_up
@@ -195,6 +243,8 @@ pub fn Water.rain_on_cloth(edit self, onto: Size, puddle: Size, amount: Amount) 
 
 pub fn Water.rain_on_ground(edit self, puddle: Size, amount: Amount) {
   require puddle < @ground.size
+  claim identical(self, Water { ..old self, ground: @ground, rained: @rained })
+  claim differs_only_at(@ground, old @ground, puddle, puddle)
 
   claim @rained == old @rained + amount
 
