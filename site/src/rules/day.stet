@@ -10,6 +10,8 @@ import ./water { Patch, Water }
 import ./weather { Weather }
 import ./week { Weekday }
 
+part lemmas/day
+
 pub const ticks_per_minute = 6
 const last_tick = (weather.day_ends - weather.day_starts) * ticks_per_minute
 
@@ -24,11 +26,29 @@ pub type Day {
 }
   // However the day is played, the ledger is never swapped for one that began with other water.
   claim every method { @water.washed == old @water.washed }
+  // Every patch of cloth in the ledger belongs to one garment, and to no other.
+  claim share_out(@garments, @water.cloth.size)
+  // No garment is left out of the order, or is in it twice.
+  claim is_permutation(@order, range_list(0, @garments.size))
+
+// The garments' patches follow one another from the start of the cloth to its end.
+spec fn share_out(garments: [Garment], patches: Int) -> Bool {
+  (every number, garment in garments {
+    garment.first_patch == if number == 0 { 0 } else { garments[number - 1].end_patch() }
+      and garment.end_patch() <= patches
+      and every earlier in 0..number { garments[earlier].end_patch() <= garment.first_patch }
+  }) and patches == if garments.is_empty() { 0 } else { garments[garments.size - 1].end_patch() }
+}
 
 // Everything starts in the basket.
 pub fn Day.new(weekday: Weekday, washing: [Item]) -> Day {
+  claim result.garments.map(garment => garment.item) == washing
+  claim every garment in result.garments { garment.place == :basket }
+
   var garments = List<Garment>(), cloth = List<Patch>()
   for item in washing {
+    invariant share_out(garments, cloth.size)
+
     garment = Garment.new(item, cloth.size)
     cloth.append(garment.washed_patches())
     garments.push(garment)
@@ -53,11 +73,17 @@ pub fn Day.is_over(self) -> Bool { @tick >= last_tick }
 
 pub fn Day.is_dry(self, number: Size) -> Bool { inspection.is_dry(@garments[number], @water.cloth) }
 
-// Whatever was moved last is in front.
 pub fn Day.move(edit self, number: Size, place: Place) {
+  require number < @garments.size
+
+  // Whatever was moved last is in front, and the rest keep their order.
+  claim @order == [number] + (old @order).filter(other => other != number)
+
+  proof keeps_everyone(@order, @garments.size, number)
   @garments[number].move_to(place)
   @order.retain(other => other != number)
   @order.insert(0, number)
+  prove @order == [number] + (old @order).filter(other => other != number)
   @layout = Layout.of(@garments, @order)
 }
 

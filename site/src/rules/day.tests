@@ -86,6 +86,22 @@ test "a wet towel on the high line drips on a dry sheet below it, and not on the
   expect not day.is_dry(0) and day.water.ground.sum() == 0
 }
 
+// Which garment has the sun at this point of the high line.
+fn Day.in_front_at(self, x: Int) -> Int? {
+  lit = try @layout.exposures.first_where(it => it.x == x and it.y == 25 and it.is_in_front)
+  @garments.find_last_where(garment => garment.first_patch <= lit.patch)
+}
+
+test "whatever was moved last is in front, and folding doesn't bring it forward" {
+  var day = pegged(:monday, [(:white_sheet, 20), (:pink_towel, 30), (:teal_towel, 34)])
+  expect day.order == [2, 1, 0]
+  expect [25, 32, 35].map(x => day.in_front_at(x)) == [0, 1, 2]
+  day.move(0, :hung(:high, 21))
+  expect day.order == [0, 2, 1] and day.in_front_at(35) == 0
+  day.fold(2, :in_two)
+  expect day.order == [0, 2, 1] and day.in_front_at(35) == 0
+}
+
 test "nothing dries in the basket" {
   var day = Day.new(:tuesday, [:red_shirt])
   washed = copy day.water.cloth

@@ -53,8 +53,14 @@ pub type Garment {
   claim if @place is :hung(_, left) {
     garden.line_start <= left and left + @fold.span(@item.kind) <= garden.line_end
   }
+  // Moving or folding a garment never changes what it is, or which water is its own.
+  claim every method {
+    identical(self, Garment { ..old self, place: @place, fold: @fold })
+  }
 
 pub fn Garment.new(item: Item, first_patch: Size) -> Garment {
+  claim result.item == item and result.first_patch == first_patch and result.place == :basket
+
   Garment { item, cells: cut.cells_of(item.kind), first_patch }
 }
 
@@ -62,8 +68,14 @@ pub fn Garment.is_hung(self) -> Bool { @place is :hung(_, _) }
 
 pub fn Garment.span(self) -> Int { @fold.span(@item.kind) }
 
+// Where the next garment's patches start.
+pub spec fn Garment.end_patch(self) -> Int { @first_patch + @cells.size }
+
 // This garment's part of the ledger's cloth, which has a patch for each of its cells.
 pub fn Garment.patches(self, cloth: [Patch]) -> [Patch] {
+  claim result.size == @cells.size
+  claim every k in 0..@cells.size { result[k] == cloth[@first_patch + k] }
+
   cloth[@first_patch..@first_patch + @cells.size]
 }
 
@@ -82,6 +94,8 @@ pub fn fitted(place: Place, span: Int) -> Place {
 
 // The garment as it comes out of the wash. The weave is uneven, so that it dries in blotches.
 pub fn Garment.washed_patches(self) -> List<Patch> {
+  claim result.size == @cells.size
+
   @cells.map(cell => {
     blotch = shading.noise(cell.center() * 0.3 + F32(Int(@item) * 7 + Int(cell.layer) * 3))
     unevenness = (88 + blotch * 24).to_int_clamped(88, 112)

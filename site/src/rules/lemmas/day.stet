@@ -1,0 +1,23 @@
+// Lemmas for the claims in ../day.stet.
+part of day
+
+// Bringing one garment to the front neither loses nor repeats any.
+proof fn keeps_everyone(order: [Size], count: Size, number: Size) {
+  require number < count and is_permutation(order, range_list(0, count))
+
+  spec rest = order.filter(other => other != number)
+  claim is_permutation([number] + rest, range_list(0, count))
+
+  permutation_partition(order, other => other == number, other => other != number)
+  is_counted_once(number, count)
+  prove order.count_of(number) == 1
+  prove order.filter(other => other == number) == [number]
+  prove is_permutation([number] + rest, order)
+  permutation_transitive([number] + rest, order, range_list(0, count))
+}
+
+proof fn is_counted_once(number: Int, count: Size) {
+  claim range_list(0, count).count_of(number) == if 0 <= number < count { 1 } else { 0 }
+
+  if count > 0 { is_counted_once(number, count - 1) }
+}
