@@ -5,8 +5,10 @@ import ./picture/pose { Pose }
 import ./rules/cut { Cell }
 import ./rules/day { Day }
 import ./rules/garden
-import ./rules/inspection
+import ./rules/garment { Garment }
+import ./rules/inspection { is_dry_through, is_wet_at }
 import ./rules/wardrobe { Item }
+import ./rules/water { Patch }
 
 const seconds_to_lay_out: F32 = 1
 const seconds_for_each: F32 = 0.55
@@ -23,8 +25,26 @@ pub type Review {
   pub readonly seconds: F32 = 0,
   pub readonly glass: Vec2,
 }
+  // A verdict is never changed once it's been reached.
+  claim every method { identical(@findings, old @findings) }
+
+// A garment passes exactly when it's dry through, and any spot that's ringed is wet.
+spec fn Finding.is_true_of(self, garment: Garment, cloth: [Patch]) -> Bool {
+  @item == garment.item and match @wet_spot {
+    none => is_dry_through(garment, cloth)
+    some(spot) => any k, cell in garment.cells { cell == spot and is_wet_at(garment, cloth, k) }
+  }
+}
+
+pub spec fn are_true(findings: [Finding], day: Day) -> Bool {
+  findings.size == day.garments.size and every number, finding in findings {
+    finding.is_true_of(day.garments[number], day.water.cloth)
+  }
+}
 
 pub fn Review.of(day: Day) -> Review {
+  claim are_true(result.findings, day)
+
   findings = List.filled_by(day.garments.size, number => {
     garment = day.garments[number]
     wet_spot = inspection.wet_spot(garment, day.water.cloth).map(k => garment.cells[k])
@@ -70,6 +90,8 @@ pub fn Finding.focus(self) -> Vec2 {
 }
 
 pub fn Finding.verdict(self) -> Text {
+  claim (result == "Dry") == (@wet_spot is none)
+
   cell = @wet_spot else return "Dry"
   "Wet {cell.part.words}"
 }

@@ -1,3 +1,17 @@
+import ./rules/cut { Layer }
+import ./rules/day { with_one_wet_cell }
+
+test "the verdict names the one wet cell, whichever layer it's in" {
+  (layer, verdict) = each(
+    (Layer.front, "Wet at the hem"),
+    (Layer.pocket, "Wet in a pocket"),
+    (Layer.back, "Wet at the hem"),
+  )
+  findings = Review.of(with_one_wet_cell(layer)).findings
+  expect findings.map(finding => finding.verdict()) == ["Dry", verdict, "Dry"]
+  expect findings[1].wet_spot?.layer == layer
+}
+
 test "each garment has a place of its own on the table" {
   for count in [13, 15, 18] {
     slots = List.filled_by(count, number => slot_of(number, count))

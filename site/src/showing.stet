@@ -8,6 +8,7 @@ import ./picture/picture { Carrying, Cast }
 import ./picture/scene { Scene }
 import ./picture/table { Table }
 import ./review { Review }
+import ./rules/inspection { is_dry_through }
 import ./world { World }
 
 pub fn draw(world: World, canvas: HTMLCanvasElement) {
@@ -56,6 +57,9 @@ fn back_to_front(world: World) -> List<Size> {
 }
 
 fn cloth_of(world: World, number: Size) -> Cloth {
+  // This is what makes a garment twinkle.
+  claim result.is_dry == is_dry_through(world.day.garments[number], world.day.water.cloth)
+
   is_dry = world.day.is_dry(number)
   has_failed = not is_dry and number < (world.review?.checked() else 0)
   Cloth {

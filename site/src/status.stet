@@ -2,7 +2,7 @@
 import ./controls { Settings }
 import ./review { Finding }
 import ./rules/garment { Fold, Garment }
-import ./rules/inspection { Feel }
+import ./rules/inspection { Feel, is_dry_through }
 import ./rules/wardrobe { Item }
 import ./rules/water { Water, units_per_liter }
 import ./rules/weather
@@ -30,6 +30,11 @@ pub data Status {
 }
 
 pub fn Status.of(world: World) -> Status {
+  // The score counts the garments that are dry through, out of all of them.
+  claim result.dry_garments
+    == world.day.garments.count(garment => is_dry_through(garment, world.day.water.cloth))
+  claim result.garments == world.day.garments.size
+
   day = world.day
   Status {
     weekday: day.weekday,

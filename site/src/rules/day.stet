@@ -3,7 +3,7 @@ import ./breeze
 import ./drying
 import ./garden
 import ./garment { Fold, Garment, Place }
-import ./inspection
+import ./inspection { is_dry_through }
 import ./layout { Layout }
 import ./wardrobe { Item }
 import ./water { Patch, Water }
@@ -71,7 +71,11 @@ pub fn Day.weather(self, part: F32 = 0) -> Weather {
 
 pub fn Day.is_over(self) -> Bool { @tick >= last_tick }
 
-pub fn Day.is_dry(self, number: Size) -> Bool { inspection.is_dry(@garments[number], @water.cloth) }
+pub fn Day.is_dry(self, number: Size) -> Bool {
+  claim result == is_dry_through(@garments[number], @water.cloth)
+
+  inspection.is_dry(@garments[number], @water.cloth)
+}
 
 pub fn Day.move(edit self, number: Size, place: Place) {
   require number < @garments.size

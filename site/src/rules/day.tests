@@ -1,4 +1,4 @@
-import ./cut { Cell }
+import ./cut { Cell, Layer }
 import ./water { saturation }
 
 // A day on which each item hangs on the high line, with its left edge at the point given.
@@ -84,6 +84,23 @@ test "a wet towel on the high line drips on a dry sheet below it, and not on the
   day.move(1, :hung(:high, 40))
   day.pass(10)
   expect not day.is_dry(0) and day.water.ground.sum() == 0
+}
+
+// A bone-dry sock and shirt on either side of jeans that have one cell just too wet to pass.
+pub fn with_one_wet_cell(layer: Layer) -> Day {
+  var day = Day.new(:monday, [:odd_sock, :blue_jeans, :red_shirt])
+  var cloth = day.water.cloth.map(patch => Patch { ..patch, water: 0 })
+  jeans = day.garments[1]
+  k = jeans.cells.find_last_where(cell => cell.layer == layer) else panic("jeans have every layer")
+  edit patch = cloth[jeans.first_patch + k]
+  patch.water = patch.capacity / 20 + 1
+  day.water = Water.new(cloth, day.water.air.size, day.water.ground.size)
+  day
+}
+
+test "one wet cell in any layer keeps its own garment from being dry, and no other" {
+  day = with_one_wet_cell(each(Layer.front, Layer.pocket, Layer.back))
+  expect day.is_dry(0) and not day.is_dry(1) and day.is_dry(2)
 }
 
 // Which garment has the sun at this point of the high line.

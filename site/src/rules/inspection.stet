@@ -3,6 +3,17 @@ import ./cut { Cell, Layer }
 import ./garment { Garment }
 import ./water { Patch, Share }
 
+// What a dry garment is, for the claims here and wherever one is counted, shown or brought in: no
+// cell of any layer is more than a twentieth full. It shares no helper with the code that it
+// judges.
+pub spec fn is_dry_through(garment: Garment, cloth: [Patch]) -> Bool {
+  every k in 0..garment.cells.size { not is_wet_at(garment, cloth, k) }
+}
+
+pub spec fn is_wet_at(garment: Garment, cloth: [Patch], k: Int) -> Bool {
+  cloth.get(garment.first_patch + k) is some(patch) and patch.water * 20 > patch.capacity
+}
+
 pub fn is_layer_dry(cells: [Cell], patches: [Patch], layer: Layer) -> Bool {
   require cells.size == patches.size
   claim result == every k in 0..cells.size {
@@ -32,10 +43,23 @@ pub fn wet_spot(garment: Garment, cloth: [Patch]) -> Size? {
     k < patches.size and patches[k].water * 20 > patches[k].capacity
   }
 
+  claim (result is none) == is_dry_through(garment, cloth)
+
+  // No wet cell is wetter than the one that's reported.
+  claim if result is some(k) {
+    is_wet_at(garment, cloth, k)
+      and every patch in patches { patch.is_dry() or patch.wetness() <= patches[k].wetness() }
+  }
+
   var found: Size? = none, worst = -1
   for k, patch in garment.patches(cloth) {
     invariant if found is none {
       worst == -1 and every earlier in 0..k { patches[earlier].is_dry() }
+    }
+
+    invariant if found is some(spot) { spot < k and worst == patches[spot].wetness() }
+    invariant every earlier in 0..k {
+      patches[earlier].is_dry() or patches[earlier].wetness() <= worst
     }
 
     if not patch.is_dry() and patch.wetness() > worst { (found, worst) = (k, patch.wetness()) }
@@ -46,6 +70,7 @@ pub fn wet_spot(garment: Garment, cloth: [Patch]) -> Size? {
 
 pub fn is_dry(garment: Garment, cloth: [Patch]) -> Bool {
   claim result == every layer: Layer { is_layer_dry(garment.cells, garment.patches(cloth), layer) }
+  claim result == is_dry_through(garment, cloth)
 
   wet_spot(garment, cloth) is none
 }
@@ -54,21 +79,34 @@ pub fn is_dry(garment: Garment, cloth: [Patch]) -> Bool {
 pub data Feel { layer: Layer, wetness: Share, is_dry: Bool }
 
 pub fn feel(garment: Garment, cloth: [Patch]) -> List<Feel> {
-  patches = garment.patches(cloth)
-  Layer.all.filter_map(layer => {
-    var held = 0, capacity = 0
-    for k, cell in garment.cells {
-      if cell.layer == layer {
-        held += patches[k].water
-        capacity += patches[k].capacity
-      }
-    }
+  // The card calls a layer dry only if it is, and never leaves out one that's wet.
+  claim every feel in result {
+    feel.is_dry == is_layer_dry(garment.cells, garment.patches(cloth), feel.layer)
+  }
 
-    if capacity == 0 { return none }
-    Feel {
-      layer,
-      wetness: held * 1000 / capacity,
-      is_dry: is_layer_dry(garment.cells, patches, layer),
+  claim result.all(feel => feel.is_dry) == is_dry_through(garment, cloth)
+
+  Layer.all.filter_map(layer => feel_layer(garment.cells, garment.patches(cloth), layer))
+}
+
+fn feel_layer(cells: [Cell], patches: [Patch], layer: Layer) -> Feel? {
+  require cells.size == patches.size
+  claim (result is none) == every cell in cells { cell.layer != layer }
+  claim if result is some(feel) {
+    feel.layer == layer and feel.is_dry == is_layer_dry(cells, patches, layer)
+  }
+
+  var held = 0, capacity = 0
+  for k, cell in cells {
+    invariant capacity >= 0
+    invariant (capacity == 0) == every earlier in 0..k { cells[earlier].layer != layer }
+
+    if cell.layer == layer {
+      held += patches[k].water
+      capacity += patches[k].capacity
     }
-  })
+  }
+
+  if capacity == 0 { return none }
+  Feel { layer, wetness: held * 1000 / capacity, is_dry: is_layer_dry(cells, patches, layer) }
 }
