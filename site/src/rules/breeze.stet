@@ -10,7 +10,18 @@ const mixing: F32 = 0.035
 // The hedge shelters the bottom of the garden.
 pub fn strength_at(y: F32) -> F32 { mix(1, 0.55, y / garden.lawn) }
 
+// The wind brings no water in, and takes none straight from the cloth or the ground.
+spec fn moves_only_air(now: Water, was: Water) -> Bool {
+  identical(now.cloth, was.cloth)
+    and identical(now.ground, was.ground)
+    and now.washed == was.washed
+    and now.rained == was.rained
+    and now.blown_away >= was.blown_away
+}
+
 pub fn blow(edit water: Water, weather: Weather) {
+  claim moves_only_air(water, old water)
+
   blow_across(edit water, weather.wind)
   stir(edit water, weather)
 }

@@ -31,7 +31,18 @@ pub data Cell {
 
 pub fn Cell.center(self) -> Vec2 { vec2(F32(@column) + 0.5, F32(@row) + 0.5) }
 
+// No thread runs out of one garment and into another's cells.
+pub spec fn is_self_contained(cells: [Cell]) -> Bool {
+  every cell in cells { stays_within(cell, cells.size) }
+}
+
+spec fn stays_within(cell: Cell, count: Int) -> Bool {
+  (cell.right else 0) < count and (cell.below else 0) < count
+}
+
 pub fn cells_of(kind: Kind) -> List<Cell> {
+  claim is_self_contained(result)
+
   var cells = List<Cell>()
   for layer in Layer.all {
     for row in 0..kind.height {
@@ -65,9 +76,18 @@ fn part_at(kind: Kind, layer: Layer, at: Vec2) -> Part {
 
 // Joins each cell to its neighbors in the same layer.
 fn weave(edit cells: List<Cell>) {
+  claim is_self_contained(cells)
+
   var numbers = Map<(Layer, Int, Int), Size>()
-  for number, cell in cells { numbers[(cell.layer, cell.column, cell.row)] = number }
-  for edit cell in cells {
+  for number, cell in cells {
+    invariant every _, found in numbers { found < cells.size }
+
+    numbers[(cell.layer, cell.column, cell.row)] = number
+  }
+
+  for k, edit cell in cells {
+    invariant every done in 0..k { stays_within(cells[done], cells.size) }
+
     cell.right = numbers.get((cell.layer, cell.column + 1, cell.row))
     cell.below = numbers.get((cell.layer, cell.column, cell.row + 1))
   }

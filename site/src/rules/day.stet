@@ -6,7 +6,7 @@ import ./garment { Fold, Garment, Place }
 import ./inspection { is_dry_through }
 import ./layout { Layout }
 import ./wardrobe { Item }
-import ./water { Patch, Water }
+import ./water { Patch, Water, is_later }
 import ./weather { Weather }
 import ./week { Weekday }
 
@@ -21,15 +21,33 @@ pub type Day {
   pub readonly garments: List<Garment>,
   pub readonly order: List<Size>,
   pub readonly water: Water,
-  pub readonly layout: Layout = Layout {},
+  pub readonly layout: Layout,
   pub readonly tick: Size = 0,
 }
   // However the day is played, the ledger is never swapped for one that began with other water.
   claim every method { @water.washed == old @water.washed }
+  claim every method { is_later(@water, old @water) }
+  // Moving and folding take no time, and shake no water out.
+  claim every method except [step] { identical(@water, old @water) and @tick == old @tick }
   // Every patch of cloth in the ledger belongs to one garment, and to no other.
   claim share_out(@garments, @water.cloth.size)
   // No garment is left out of the order, or is in it twice.
   claim is_permutation(@order, range_list(0, @garments.size))
+  // The layout is never out of date.
+  claim identical(@layout, Layout.of(@garments, @order))
+  claim @layout.has_only_hanging_cloth(@garments)
+  // Water stands still in a garment that isn't on a line.
+  claim every method {
+    every garment in old @garments {
+      garment.is_hung() or holds_the_same(garment, @water, old @water)
+    }
+  }
+
+pub spec fn holds_the_same(garment: Garment, now: Water, was: Water) -> Bool {
+  every patch in garment.first_patch..garment.end_patch() {
+    now.cloth.get(patch) == was.cloth.get(patch)
+  }
+}
 
 // The garments' patches follow one another from the start of the cloth to its end.
 spec fn share_out(garments: [Garment], patches: Int) -> Bool {
@@ -54,10 +72,12 @@ pub fn Day.new(weekday: Weekday, washing: [Item]) -> Day {
     garments.push(garment)
   }
 
+  order: List<Size> = List.filled_by(washing.size, number => number)
   Day {
     weekday,
+    layout: Layout.of(garments, order),
     garments,
-    order: List.filled_by(washing.size, number => number),
+    order,
     water: Water.new(cloth, garden.air_columns * garden.air_rows, garden.width),
   }
 }
@@ -101,6 +121,11 @@ pub fn Day.step(edit self) {
   if @is_over() { return }
   now = @weather()
   for garment in @garments {
+    invariant is_later(@water, old @water)
+    invariant every patch in 0..@water.cloth.size {
+      layout.is_on_a_line(@garments, patch) or @water.cloth[patch] == (old @water).cloth[patch]
+    }
+
     if garment.is_hung() { drying.spread(edit @water, garment) }
   }
 
@@ -110,4 +135,10 @@ pub fn Day.step(edit self) {
   drying.rain(edit @water, @layout, now, @tick)
   breeze.blow(edit @water, now)
   @tick += 1
+
+  prove every patch in 0..@water.cloth.size {
+    layout.is_on_a_line(@garments, patch) or @water.cloth[patch] == (old @water).cloth[patch]
+  }
+
+  proof has_one_owner(@garments, @water.cloth.size)
 }

@@ -126,6 +126,18 @@ test "nothing dries in the basket" {
   expect day.water.cloth == washed
 }
 
+test "a half-dry garment stays just as it is in either basket, in sun and in rain" {
+  var day = pegged(:monday, [(:odd_sock, 20), (:red_shirt, 30), (:pink_towel, 40)])
+  day.pass(30)
+  day.move(1, each(Place.basket, Place.brought_in))
+  half_dry = copy day.garments[1].patches(day.water.cloth)
+  day.pass(5)
+  day.fold(1, :in_two)
+  day.tick = last_tick - 25 * ticks_per_minute
+  day.pass(25)
+  expect day.water.rained > 0 and day.garments[1].patches(day.water.cloth) == half_dry
+}
+
 test "the rain wets what's left out, and not what was brought in" {
   var day = pegged(:monday, [(:red_shirt, 20), (:green_shirt, 60)])
   day.pass(7 * 60)

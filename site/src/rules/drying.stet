@@ -5,7 +5,7 @@ import ./cut { Part }
 import ./garden
 import ./garment { Garment }
 import ./layout { Layout }
-import ./water { Amount, Patch, Share, Water, saturation }
+import ./water { Amount, Patch, Share, Water, is_later, saturation }
 import ./weather { Weather }
 
 // How quickly wetness evens out along the threads, and between layers that touch.
@@ -20,9 +20,26 @@ const still_pull: F32 = 44
 const wind_pull: F32 = 120
 const sun_pull: F32 = 88
 
+// The same cloth as before, with any patch that the layout doesn't name just as it was.
+spec fn keeps_to(layout: Layout, now: Water, was: Water) -> Bool {
+  is_later(now, was) and every patch in 0..was.cloth.size {
+    layout.names(patch) or now.cloth[patch] == was.cloth[patch]
+  }
+}
+
+spec fn keeps_within(garment: Garment, now: Water, was: Water) -> Bool {
+  is_later(now, was) and every patch in 0..was.cloth.size {
+    garment.owns(patch) or now.cloth[patch] == was.cloth[patch]
+  }
+}
+
 pub fn spread(edit water: Water, garment: Garment) {
+  claim keeps_within(garment, water, old water) and water.rained == old water.rained
+
   first = garment.first_patch
   for k, cell in garment.cells {
+    invariant keeps_within(garment, water, old water)
+
     if cell.right is some(right) { water.wick(first + k, first + right, thread_wicking) }
     if cell.below is some(below) {
       water.wick(first + k, first + below, thread_wicking)
@@ -39,6 +56,8 @@ fn sinking(part: Part, upper: Patch, lower: Patch) -> Amount {
 }
 
 pub fn seep(edit water: Water, layout: Layout) {
+  claim keeps_to(layout, water, old water) and water.rained == old water.rained
+
   for contact in layout.contacts { water.wick(contact.front, contact.back, contact_wicking) }
 }
 
@@ -46,6 +65,8 @@ pub fn seep(edit water: Water, layout: Layout) {
 pub fn dripping(patch: Patch) -> Amount { max(patch.water - patch.capacity * 88 / 100, 0) / 12 }
 
 pub fn drip(edit water: Water, layout: Layout) {
+  claim keeps_to(layout, water, old water) and water.rained == old water.rained
+
   for edge in layout.edges {
     amount = dripping(water.cloth[edge.patch])
     if edge.lands_on is some(below) {
@@ -57,6 +78,8 @@ pub fn drip(edit water: Water, layout: Layout) {
 }
 
 pub fn evaporate(edit water: Water, layout: Layout, weather: Weather) {
+  claim keeps_to(layout, water, old water) and water.rained == old water.rained
+
   for exposure in layout.exposures {
     airing = still_pull + wind_pull * abs(weather.wind) * breeze.strength_at(F32(exposure.y))
     pull = airing * exposure.breeze + sun_pull * weather.sun * exposure.sun
@@ -77,6 +100,9 @@ const raindrop: Amount = 45_000
 
 // The rain slants in, so it spots the whole front of the washing.
 pub fn rain(edit water: Water, layout: Layout, weather: Weather, tick: Size) {
+  claim keeps_to(layout, water, old water)
+  claim if weather.rain == 0 { identical(water, old water) }
+
   if weather.rain == 0 { return }
   for exposure in layout.exposures {
     if exposure.is_in_front and random(tick * 20_000 + exposure.patch) < weather.rain * 0.012 {

@@ -53,6 +53,7 @@ pub type Garment {
   claim if @place is :hung(_, left) {
     garden.line_start <= left and left + @fold.span(@item.kind) <= garden.line_end
   }
+  claim cut.is_self_contained(@cells)
   // Moving or folding a garment never changes what it is, or which water is its own.
   claim every method {
     identical(self, Garment { ..old self, place: @place, fold: @fold })
@@ -70,6 +71,8 @@ pub fn Garment.span(self) -> Int { @fold.span(@item.kind) }
 
 // Where the next garment's patches start.
 pub spec fn Garment.end_patch(self) -> Int { @first_patch + @cells.size }
+
+pub spec fn Garment.owns(self, patch: Int) -> Bool { @first_patch <= patch < @end_patch() }
 
 // This garment's part of the ledger's cloth, which has a patch for each of its cells.
 pub fn Garment.patches(self, cloth: [Patch]) -> [Patch] {

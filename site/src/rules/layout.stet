@@ -21,18 +21,56 @@ pub data Layout {
   edges: List<Edge> = [],
 }
 
+pub spec fn is_on_a_line(garments: [Garment], patch: Int) -> Bool {
+  any garment in garments { garment.is_hung() and garment.owns(patch) }
+}
+
+// Whether the drying could reach this patch in any way.
+pub spec fn Layout.names(self, patch: Int) -> Bool {
+  (any exposure in @exposures { exposure.patch == patch })
+    or (any contact in @contacts { contact.front == patch or contact.back == patch })
+    or (any edge in @edges { edge.patch == patch or edge.lands_on == some(patch) })
+}
+
+pub spec fn Layout.has_only_hanging_cloth(self, garments: [Garment]) -> Bool {
+  (every exposure in @exposures { is_on_a_line(garments, exposure.patch) })
+    and (every contact in @contacts {
+      is_on_a_line(garments, contact.front) and is_on_a_line(garments, contact.back)
+    })
+    and (every edge in @edges {
+      is_on_a_line(garments, edge.patch)
+        and if edge.lands_on is some(below) { is_on_a_line(garments, below) }
+    })
+}
+
+spec fn are_all_hanging(stacks: [List<Ply>], garments: [Garment]) -> Bool {
+  every stack in stacks {
+    every ply in stack { is_on_a_line(garments, ply.patch) }
+  }
+}
+
 // One cell in a stack. `unpegged` falls from 1.0 to about a quarter under a peg.
 data Ply { patch: Size, unpegged: F32, is_edge: Bool }
 
 // The garments come in order from front to back.
 pub fn Layout.of(garments: [Garment], order: [Size]) -> Layout {
+  claim result.has_only_hanging_cloth(garments)
+
   var stacks = List.filled(garden.width * garden.lawn, List<Ply>())
-  for number in order { add_plies(edit stacks, garments[number]) }
+  for number in order {
+    invariant are_all_hanging(stacks, garments)
+
+    add_plies(edit stacks, garments[number])
+  }
 
   var layout = Layout {}
   for at, stack in stacks {
+    invariant layout.has_only_hanging_cloth(garments)
+
     (x, y) = (at % garden.width, at / garden.width)
     for depth, ply in stack {
+      invariant layout.has_only_hanging_cloth(garments)
+
       layout.exposures.push(exposure_of(ply, x, y, depth, stack.size - 1 - depth))
       if depth > 0 {
         layout.contacts.push(Contact { front: stack[depth - 1].patch, back: ply.patch })
@@ -45,13 +83,26 @@ pub fn Layout.of(garments: [Garment], order: [Size]) -> Layout {
   layout
 }
 
+spec fn adds_only_its_own(now: [List<Ply>], was: [List<Ply>], garment: Garment) -> Bool {
+  now.size == was.size and every at, stack in now {
+    every depth, ply in stack {
+      (depth < was[at].size and ply.patch == was[at][depth].patch)
+        or (garment.is_hung() and garment.owns(ply.patch))
+    }
+  }
+}
+
 fn add_plies(edit stacks: List<List<Ply>>, garment: Garment) {
+  claim adds_only_its_own(stacks, old stacks, garment)
+
   :hung(line, left) = garment.place else return
   (first_peg, last_peg) = garment.fold.pegs(garment.item.kind)
   front_to_back = List
     .filled_by(garment.cells.size, k => k)
     .sorted_by(k => folded(garment, garment.cells[k]).depth)
   for k in front_to_back {
+    invariant adds_only_its_own(stacks, old stacks, garment)
+
     cell = garment.cells[k]
     across = folded(garment, cell).across
     at = vec2(F32(across) + 0.5, F32(cell.row) + 0.5)
@@ -101,6 +152,11 @@ table let_through(layers: Size) -> F32 {
 }
 
 fn edge_of(stacks: [List<Ply>], patch: Size, x: Size, y: Size) -> Edge {
+  claim result.patch == patch
+  claim if result.lands_on is some(below) {
+    any stack in stacks { stack.size > 0 and stack[0].patch == below }
+  }
+
   for below in y + 1..garden.lawn {
     if stacks[below * garden.width + x].first() is some(ply) {
       return Edge { patch, x, y, lands_at: below, lands_on: ply.patch }

@@ -39,12 +39,16 @@ pub type Water {
   // No move can balance the books by changing how much there was to begin with.
   claim every method { @washed == old @washed }
   claim every method except [rain_on_cloth, rain_on_ground] { @rained == old @rained }
-  // What's blown away never comes back, and no cloth is made, lost or thickened.
-  claim every method { @blown_away >= old @blown_away }
-  claim every method { is_same_cloth(@cloth, old @cloth) }
+  claim every method { is_later(self, old self) }
 
-pub spec fn is_same_cloth(now: [Patch], was: [Patch]) -> Bool {
-  now.size == was.size and every k in 0..was.size { now[k].capacity == was[k].capacity }
+// The same ledger, further on. What's blown away never comes back, no rain is taken off the books,
+// and no cloth is made, lost or thickened.
+pub spec fn is_later(now: Water, was: Water) -> Bool {
+  now.washed == was.washed
+    and now.rained >= was.rained
+    and now.blown_away >= was.blown_away
+    and now.cloth.size == was.cloth.size
+    and every k in 0..was.cloth.size { now.cloth[k].capacity == was.cloth[k].capacity }
 }
 
 // Each move claims that it changes only the cells that it's given.

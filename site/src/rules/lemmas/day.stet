@@ -21,3 +21,19 @@ proof fn is_counted_once(number: Int, count: Size) {
 
   if count > 0 { is_counted_once(number, count - 1) }
 }
+
+// A patch of a garment that isn't hung can't also be part of one that is.
+proof fn has_one_owner(garments: [Garment], patches: Size) {
+  require share_out(garments, patches)
+  claim every garment in garments {
+    garment.is_hung() or every patch in garment.first_patch..garment.end_patch() {
+      not layout.is_on_a_line(garments, patch)
+    }
+  }
+
+  prove every a, first in garments {
+    every b, second in garments {
+      a == b or first.end_patch() <= second.first_patch or second.end_patch() <= first.first_patch
+    }
+  }
+}
