@@ -27,8 +27,9 @@ pub type Day {
   // However the day is played, the ledger is never swapped for one that began with other water.
   claim every method { @water.washed == old @water.washed }
   claim every method { is_later(@water, old @water) }
+  claim every method { has_the_same_washing(self, old self) }
   // Moving and folding take no time, and shake no water out.
-  claim every method except [step] { identical(@water, old @water) and @tick == old @tick }
+  claim every method except [step] { is_only_rearranged(self, old self) }
   // Every patch of cloth in the ledger belongs to one garment, and to no other.
   claim share_out(@garments, @water.cloth.size)
   // No garment is left out of the order, or is in it twice.
@@ -42,6 +43,19 @@ pub type Day {
       garment.is_hung() or holds_the_same(garment, @water, old @water)
     }
   }
+
+pub spec fn has_the_same_washing(now: Day, was: Day) -> Bool {
+  now.garments.size == was.garments.size and every number, garment in was.garments {
+    now.garments[number].item == garment.item
+      and now.garments[number].first_patch == garment.first_patch
+      and identical(now.garments[number].cells, garment.cells)
+  }
+}
+
+// The washing may have been moved or folded, and nothing else has happened.
+pub spec fn is_only_rearranged(now: Day, was: Day) -> Bool {
+  has_the_same_washing(now, was) and identical(now.water, was.water) and now.tick == was.tick
+}
 
 pub spec fn holds_the_same(garment: Garment, now: Water, was: Water) -> Bool {
   every patch in garment.first_patch..garment.end_patch() {
@@ -97,11 +111,17 @@ pub fn Day.is_dry(self, number: Size) -> Bool {
   inspection.is_dry(@garments[number], @water.cloth)
 }
 
+spec fn changes_only(number: Size, now: [Garment], was: [Garment]) -> Bool {
+  every other, garment in was { other == number or identical(now[other], garment) }
+}
+
 pub fn Day.move(edit self, number: Size, place: Place) {
   require number < @garments.size
 
   // Whatever was moved last is in front, and the rest keep their order.
   claim @order == [number] + (old @order).filter(other => other != number)
+  claim @garments[number].place == garment.fitted(place, @garments[number].span())
+  claim changes_only(number, @garments, old @garments)
 
   proof keeps_everyone(@order, @garments.size, number)
   @garments[number].move_to(place)
@@ -112,12 +132,19 @@ pub fn Day.move(edit self, number: Size, place: Place) {
 }
 
 pub fn Day.fold(edit self, number: Size, fold: Fold) {
+  require number < @garments.size
+  claim @order == old @order and @garments[number].fold == fold
+  claim changes_only(number, @garments, old @garments)
+
   @garments[number].refold(fold)
   @layout = Layout.of(@garments, @order)
 }
 
 // Only what's on a line changes. Nothing dries in a heap, and what's brought in is under cover.
 pub fn Day.step(edit self) {
+  claim identical(@garments, old @garments) and @order == old @order
+  claim if old @is_over() { identical(self, old self) } else { @tick == old @tick + 1 }
+
   if @is_over() { return }
   now = @weather()
   for garment in @garments {

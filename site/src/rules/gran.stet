@@ -1,8 +1,9 @@
 // Gran, who minds the washing when the player would rather watch. She makes the same moves that a
 // player can, by a few rules of thumb, and she doesn't always get everything dry.
-import ./day { Day }
+import ./day { Day, is_only_rearranged }
 import ./garden { Line }
 import ./garment { Fold, Garment, Place }
+import ./inspection { is_dry_through }
 import ./shapes { Kind }
 import ./weather
 
@@ -15,6 +16,8 @@ pub data Spot { place: Place, overlap: Int }
 // The best of the least crowded places: on the high line if possible, and as far upwind as it can
 // be.
 pub fn roomiest_spot(day: Day, number: Size, fold: Fold) -> Spot {
+  claim result.place != :brought_in
+
   span = fold.span(day.garments[number].item.kind)
   var best = Spot { place: :basket, overlap: Int.max_value() }
   for line in Line.all {
@@ -39,8 +42,22 @@ fn overlap_at(day: Day, number: Size, line: Line, left: Int, span: Int) -> Int {
   overlap
 }
 
+spec fn brings_in_only_dry(now: Day, was: Day) -> Bool {
+  is_only_rearranged(now, was) and every number, garment in was.garments {
+    if garment.place != :brought_in and now.garments[number].place == :brought_in {
+      is_dry_through(garment, was.water.cloth)
+    }
+  }
+}
+
 // Call this after each tick. She does one thing every few minutes, and hurries before the rain.
 pub fn potter(edit day: Day) {
+  // She has no way to dry anything that a player hasn't.
+  claim is_only_rearranged(day, old day)
+
+  // Until her last call, she brings nothing in that has a wet cell.
+  claim if day.minute() < last_call { brings_in_only_dry(day, old day) }
+
   if day.minute() >= last_call {
     if day.garments.find_where(garment => garment.is_hung()) is some(number) {
       day.move(number, :brought_in)
@@ -52,6 +69,11 @@ pub fn potter(edit day: Day) {
 
 // Each of these returns false if there was nothing for it to do.
 fn bring_in_dry(edit day: Day) -> Bool {
+  claim brings_in_only_dry(day, old day)
+  claim result == any garment in old day.garments {
+    garment.is_hung() and is_dry_through(garment, day.water.cloth)
+  }
+
   for number in 0..day.garments.size {
     if day.garments[number].is_hung() and day.is_dry(number) {
       day.move(number, :brought_in)
@@ -64,6 +86,8 @@ fn bring_in_dry(edit day: Day) -> Bool {
 
 // The thickest things go out first, and only the thin ones are folded to make them fit.
 fn peg_out(edit day: Day) -> Bool {
+  claim brings_in_only_dry(day, old day)
+
   waiting = day.order.filter(number => day.garments[number].place == :basket)
   for number in waiting.sorted_by(number => (-bulk(day.garments[number]), number)) {
     folds: List<Fold> = if bulk(day.garments[number]) < 200_000 {
@@ -81,6 +105,8 @@ fn peg_out(edit day: Day) -> Bool {
 fn bulk(garment: Garment) -> Int { garment.item.kind.thickness * garment.item.kind.plies }
 
 fn open_out(edit day: Day) -> Bool {
+  claim brings_in_only_dry(day, old day)
+
   for number in 0..day.garments.size {
     is_folded = day.garments[number].is_hung() and day.garments[number].fold != :open
     if is_folded and try_to_hang(edit day, number, :open) { return true }
@@ -90,6 +116,8 @@ fn open_out(edit day: Day) -> Bool {
 }
 
 fn try_to_hang(edit day: Day, number: Size, fold: Fold) -> Bool {
+  claim if result { brings_in_only_dry(day, old day) } else { identical(day, old day) }
+
   spot = roomiest_spot(day, number, fold)
   if spot.overlap > 0 { return false }
   day.fold(number, fold)

@@ -1,3 +1,5 @@
+import ./cut { Layer }
+import ./day { with_one_wet_cell }
 import ./wardrobe { Item }
 import ./week { Weekday }
 
@@ -34,6 +36,13 @@ test "Friday is too much for her, unless the thin things are folded from the sta
   }
 
   expect left_wet(day) == 0
+}
+
+test "she brings in what's dry, and leaves out jeans that have one wet cell" {
+  var day = with_one_wet_cell(each(Layer.front, Layer.pocket, Layer.back))
+  for number in 0..3 { day.move(number, :hung(:high, 20 + number * 20)) }
+  for _ in 0..3 { potter(edit day) }
+  expect day.garments.map(garment => garment.place) == [:brought_in, :hung(:high, 40), :brought_in]
 }
 
 test "the roomiest spot is the first gap from the upwind end that's wide enough" {
