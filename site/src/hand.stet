@@ -25,14 +25,22 @@ pub fn Hand.carried(self) -> Size? {
   if grip.is_lifted { grip.number } else { none }
 }
 
+// To the rules, a garment that's being carried is in the basket, so it doesn't dry.
+pub spec fn Hand.agrees_with(self, day: Day) -> Bool {
+  if @carried() is some(number) {
+    number < day.garments.size and day.garments[number].place == :basket
+  }
+}
+
 pub fn Hand.grasp(edit self, day: Day, number: Size, pose: Pose) {
   garment = day.garments[number]
   offset = if garment.is_hung() { pose.at - @at } else { vec2(0, -3) }
   @grip = Grip { number, from: garment.place, pressed_at: @at, offset }
 }
 
-// To the rules, a garment that's being carried is in the basket, so it doesn't dry.
 pub fn Hand.move(edit self, edit day: Day, to: Vec2) {
+  claim if old @agrees_with(day) { @agrees_with(day) }
+
   @at = to
   if edit @grip is some(grip)
       and not grip.is_lifted

@@ -6,8 +6,8 @@ import ./handling { Handling }
 import ./picture/pose { Pose }
 import ./picture/robin { Robin }
 import ./picture/staging
-import ./review { Review }
-import ./rules/day { Day }
+import ./review { Review, are_true }
+import ./rules/day { Day, holds_the_same }
 import ./rules/gran
 import ./rules/weather
 import ./rules/week { Weekday }
@@ -33,6 +33,11 @@ pub type World {
   pub readonly time: F64 = 0,
   pub readonly travel: F64 = 0,
 }
+  // What's in the hand is off its line, and Gran isn't there to peg it out again.
+  claim @hand.agrees_with(@day)
+  claim if @hand.carried() is not none { not @settings.is_gran_helping }
+  // The verdicts are true for as long as they're shown, so the score always agrees with them.
+  claim if @review is some(review) { @day.is_over() and are_true(review.findings, @day) }
 
 pub fn World.new(weekday: Weekday, settings: Settings = Settings {}) -> World {
   var day = Day.new(weekday, weekday.washing())
@@ -48,19 +53,22 @@ pub fn World.hear(edit self, input: Input) {
   // Nothing can be picked up once it's on the table.
   if @review is not none and input is not :command(_) { return }
   match input {
-    :point(at) => @hand.move(edit @day, at)
+    :point(at) => @point(at)
     :press(at) => @press(at)
     :release => @release()
     :cancel => @hand.put_back(edit @day)
     :command(command) => @obey(command)
   }
+}
 
+fn World.point(edit self, at: Vec2) {
+  @hand.move(edit @day, at)
   if @hand.carried() is not none { @settings.is_gran_helping = false }
 }
 
 fn World.obey(edit self, command: Command) {
   match command {
-    :gran => @settings.is_gran_helping = not @settings.is_gran_helping
+    :gran => @settings.is_gran_helping = not @settings.is_gran_helping and @hand.carried() is none
     :pause => @settings.is_paused = not @settings.is_paused
     :hurry => @settings.is_hurrying = not @settings.is_hurrying
     :show_water => @settings.shows_water = not @settings.shows_water
@@ -92,7 +100,7 @@ fn World.bring_all_in(edit self) {
 }
 
 fn World.press(edit self, at: Vec2) {
-  @hand.move(edit @day, at)
+  @point(at)
   if showing.garment_at(self, at) is some(number) {
     @hand.grasp(@day, number, @poses[number])
   } else {
@@ -109,12 +117,19 @@ fn World.release(edit self) {
 }
 
 pub fn World.step(edit self, seconds: F32) {
+  // Nothing dries, spreads or gets rained on in the hand.
+  claim if old @hand.carried() is some(number) {
+    holds_the_same(old @day.garments[number], @day.water, old @day.water)
+  }
+
   @pass_time(seconds)
   if @day.is_over() { @inspect(seconds) }
   @ease_poses(seconds)
 }
 
 fn World.inspect(edit self, seconds: F32) {
+  proved require @day.is_over()
+
   if edit @review is some(review) {
     review.step(seconds)
     if @settings.is_gran_helping
@@ -146,6 +161,13 @@ fn World.pass_time(edit self, seconds: F32) {
 
   // After the last tick, the time is left to mount up, which keeps the clouds moving.
   while @unspent >= 1 and not @day.is_over() {
+    invariant if @hand.carried() is some(number) {
+      identical(@day.garments, old @day.garments)
+        and holds_the_same(@day.garments[number], @day.water, old @day.water)
+    }
+
+    invariant if @review is not none { identical(@day, old @day) }
+
     @day.step()
     if @settings.is_gran_helping { gran.potter(edit @day) }
     @unspent -= 1

@@ -31,6 +31,25 @@ test "the inspection takes what's in the hand, and then nothing can be touched" 
   expect world.day.garments == garments and world.day.weekday == :monday
 }
 
+test "a garment in the hand stays as it is, and Gran can't be called until it's put down" {
+  var world = World.new(:monday)
+  world.run(5)
+  world.hear(:press(vec2(70, 25)))
+  world.hear(:point(vec2(60, 50)))
+  number = world.hand.carried() else panic("the sheet hangs there")
+  held = copy world.day.garments[number].patches(world.day.water.cloth)
+  world.hear(:command(:gran))
+  world.run(5)
+  expect not world.settings.is_gran_helping and world.day.tick == 120
+  expect world.day.garments[number].patches(world.day.water.cloth) == held
+
+  world.hear(:release)
+  world.hear(:command(:gran))
+  world.run(1)
+  expect world.settings.is_gran_helping
+  expect world.day.garments[number].patches(world.day.water.cloth) != held
+}
+
 test "the day hurries to the rain once everything is in" {
   var world = World.new(:monday, Settings { is_gran_helping: false })
   for number in 0..world.day.garments.size { world.day.move(number, :brought_in) }
