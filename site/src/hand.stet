@@ -45,6 +45,8 @@ pub fn Hand.move(edit self, edit day: Day, to: Vec2) {
   if edit @grip is some(grip)
       and not grip.is_lifted
       and (to - grip.pressed_at).length() > tap_radius {
+    // Gran may have moved it since it was pressed.
+    grip.from = day.garments[grip.number].place
     grip.is_lifted = true
     day.move(grip.number, :basket)
   }

@@ -40,3 +40,11 @@ test "a drag that's canceled puts the garment back" {
   hand.put_back(edit day)
   expect hand.carried() is none and day.garments[0].place == :hung(:high, 30)
 }
+
+test "a canceled drag doesn't hang out a garment that Gran brought in after the press" {
+  var (hand, day) = holding()
+  day.move(0, :brought_in)
+  hand.move(edit day, vec2(90, 50))
+  hand.put_back(edit day)
+  expect day.garments[0].place == :brought_in
+}
