@@ -86,6 +86,20 @@ test "a wet towel on the high line drips on a dry sheet below it, and not on the
   expect not day.is_dry(0) and day.water.ground.sum() == 0
 }
 
+test "a tick dries the washing by that day's weather at that minute" (weekday: Weekday) {
+  hour = each(9, 12, 15)
+  var day = pegged(weekday, [(:white_sheet, 40)])
+  day.tick = (hour - 9) * 60 * ticks_per_minute
+
+  // It's too dry to drip, so all that it loses goes into the air.
+  cloth = day.water.cloth.map(patch => Patch { ..patch, water: patch.capacity / 2 })
+  day.water = Water.new(cloth, day.water.air.size, day.water.ground.size)
+  var expected = copy day.water
+  drying.evaporate(edit expected, day.layout, Weather(weekday, F32(hour * 60)))
+  day.step()
+  expect day.water.air.sum() + day.water.blown_away == expected.air.sum()
+}
+
 // A bone-dry sock and shirt on either side of jeans that have one cell just too wet to pass.
 pub fn with_one_wet_cell(layer: Layer) -> Day {
   var day = Day.new(:monday, [:odd_sock, :blue_jeans, :red_shirt])

@@ -1,0 +1,49 @@
+import ./layout { Exposure }
+
+fn sky(wind: F32 = 0, sun: F32 = 0, rain: F32 = 0) -> Weather {
+  Weather { ..Weather(:monday, 600), wind, sun, rain }
+}
+
+fn under_dry_air(cloth: List<Patch>) -> Water {
+  Water.new(cloth, garden.air_columns * garden.air_rows, garden.width)
+}
+
+// What one tick lifts from a wet patch that gets this much of the breeze and of the sun.
+fn lifted(weather: Weather, breeze: F32 = 2, sun: F32 = 1, y: Size = 0) -> Int {
+  var water = under_dry_air([Patch { water: 9000, capacity: 9000 }])
+  exposure = Exposure { patch: 0, x: 41, y, breeze, sun, is_in_front: true }
+  evaporate(edit water, Layout { exposures: [exposure] }, weather)
+
+  // It all goes to the cell of air that the patch is in.
+  loss = 9000 - water.cloth[0].water
+  expect water.air[y / 2 * 64 + 20] == loss
+  loss
+}
+
+test "the breeze lifts moisture with no sun, and more the harder it blows from either side" {
+  expect lifted(sky()) == 88
+  expect lifted(sky(wind: 0.5)) == 208 and lifted(sky(wind: -0.5)) == 208
+  expect lifted(sky(wind: 1)) == 328 and lifted(sky(wind: -1)) == 328
+}
+
+test "the sun lifts moisture with no breeze, and more the brighter it is" {
+  expect lifted(sky(sun: 0.5)) == 88 + 44 and lifted(sky(sun: 1)) == 88 + 88
+}
+
+test "shade keeps off only the sun, and shelter only the breeze" {
+  fair = sky(wind: 1, sun: 1)
+  expect lifted(fair) == 328 + 88
+  expect lifted(fair, sun: 0) == 328 and lifted(fair, breeze: 0) == 88
+}
+
+test "the hedge takes some of the wind from the low line, but none of the sun" {
+  expect lifted(sky(wind: 1), y: 40) == 264 and lifted(sky(sun: 1), y: 40) == 88 + 88
+}
+
+test "a puddle dries into the air just above it, and faster in the sun" {
+  (sun, loss) = each((F32(0), 44), (F32(1), 308))
+  var water = under_dry_air([])
+  water.rain_on_ground(41, 9000)
+  evaporate(edit water, Layout {}, sky(sun: sun))
+  expect water.ground[41] == 9000 - loss and water.air[33 * 64 + 20] == loss
+}
