@@ -145,6 +145,9 @@ pub fn Day.step(edit self) {
   claim identical(@garments, old @garments) and @order == old @order
   claim if old @is_over() { identical(self, old self) } else { @tick == old @tick + 1 }
 
+  // No rain falls before four.
+  claim if old @minute() < 16 * 60 { @water.rained == old @water.rained }
+
   if @is_over() { return }
   now = @weather()
   for garment in @garments {

@@ -103,6 +103,11 @@ pub fn rain(edit water: Water, layout: Layout, weather: Weather, tick: Size) {
   claim keeps_to(layout, water, old water)
   claim if weather.rain == 0 { identical(water, old water) }
 
+  // It never falls straight on cloth that's covered, though it may seep through later.
+  claim every patch in 0..water.cloth.size {
+    layout.has_in_front(patch) or water.cloth[patch] == (old water).cloth[patch]
+  }
+
   if weather.rain == 0 { return }
   for exposure in layout.exposures {
     if exposure.is_in_front and random(tick * 20_000 + exposure.patch) < weather.rain * 0.012 {

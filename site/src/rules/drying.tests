@@ -1,3 +1,4 @@
+import ./garment { Place }
 import ./layout { Exposure }
 
 fn sky(wind: F32 = 0, sun: F32 = 0, rain: F32 = 0) -> Weather {
@@ -46,4 +47,25 @@ test "a puddle dries into the air just above it, and faster in the sun" {
   water.rain_on_ground(41, 9000)
   evaporate(edit water, Layout {}, sky(sun: sun))
   expect water.ground[41] == 9000 - loss and water.air[33 * 64 + 20] == loss
+}
+
+test "rain spots the cloth that's in front and the whole lawn, and nothing that's covered" {
+  var sheet = Garment.new(:white_sheet, 0), towel = Garment.new(:pink_towel, sheet.cells.size)
+  sheet.move_to(Place.hung(:high, 20))
+  towel.move_to(Place.hung(:high, 44))
+  layout = Layout.of([sheet, towel], [1, 0])
+  cloth = List.filled(sheet.cells.size + towel.cells.size, Patch { water: 0, capacity: 100_000 })
+  var water = under_dry_air(cloth)
+  for tick in 0..1500 { rain(edit water, layout, sky(rain: 1), tick) }
+
+  // The towel covers the sheet's last six columns, and its own back.
+  for k, patch in sheet.patches(water.cloth) {
+    expect (patch.water > 0) == (sheet.cells[k].column < 24)
+  }
+
+  for k, patch in towel.patches(water.cloth) {
+    expect (patch.water > 0) == (towel.cells[k].layer == :front)
+  }
+
+  expect water.ground.all(puddle => puddle > 0)
 }

@@ -32,6 +32,10 @@ pub spec fn Layout.names(self, patch: Int) -> Bool {
     or (any edge in @edges { edge.patch == patch or edge.lands_on == some(patch) })
 }
 
+pub spec fn Layout.has_in_front(self, patch: Int) -> Bool {
+  any exposure in @exposures { exposure.patch == patch and exposure.is_in_front }
+}
+
 pub spec fn Layout.has_only_hanging_cloth(self, garments: [Garment]) -> Bool {
   (every exposure in @exposures { is_on_a_line(garments, exposure.patch) })
     and (every contact in @contacts {

@@ -21,6 +21,8 @@ pub data Weather {
 }
 
 pub fn Weather.new(weekday: Weekday, minute: F32) -> Weather {
+  claim if minute <= rain_starts { result.rain == 0 }
+
   progress = (minute - day_starts) / (day_ends - day_starts)
   elevation = sin(mix(0.2, 0.86, progress) * pi)
   storm = smoothstep(rain_starts - 55, rain_starts, minute)
