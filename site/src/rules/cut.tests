@@ -8,6 +8,13 @@ test "a pocket is a layer between the front and the back" {
   expect layers_at(:sheet, 2, 4) == [Layer.front]
 }
 
+test "shirts, dresses and jeans have pockets, and everything but a sheet has a back" (kind: Kind) {
+  cells = cells_of(kind)
+  expect cells.any(cell => cell.layer == :pocket) == (kind is :shirt | :dress | :jeans)
+  backs = cells.count(cell => cell.layer == :back)
+  expect backs == if kind == :sheet { 0 } else { cells.count(cell => cell.layer == :front) }
+}
+
 test "there's no cloth between the legs of jeans, or under the sleeves of a shirt" {
   expect layers_at(:jeans, 5, 21).is_empty() and layers_at(:shirt, 1, 12).is_empty()
 }

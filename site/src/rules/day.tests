@@ -58,6 +58,16 @@ test "when the wind is from the right, the garment on the right dries first" {
   expect minutes_to_dry(day, 1) < minutes_to_dry(day, 0)
 }
 
+test "the damp air turns around with Wednesday's wind" {
+  (hour, is_blown_right) = each((10, true), (14, false))
+  var day = pegged(:wednesday, [(:red_shirt, 55)])
+  day.tick = (hour - 9) * 60 * ticks_per_minute
+  day.pass(5)
+  (left, right) =
+    (day.water.air[garden.air_cell_at(45, 22)], day.water.air[garden.air_cell_at(83, 22)])
+  expect (right > 0) == is_blown_right and (left > 0) != is_blown_right
+}
+
 test "folding or overlapping a garment slows it" {
   var day = pegged(:monday, [(:red_shirt, 55)])
   spread_out = minutes_to_dry(day, 0)

@@ -69,3 +69,34 @@ test "rain spots the cloth that's in front and the whole lawn, and nothing that'
 
   expect water.ground.all(puddle => puddle > 0)
 }
+
+test "rain runs off soaked cloth onto the ground straight below" {
+  layout = Layout {
+    exposures: [Exposure { patch: 0, x: 41, y: 20, breeze: 2, sun: 1, is_in_front: true }],
+  }
+
+  var under_cloth = under_dry_air([Patch { water: 9000, capacity: 9000 }]), bare = under_dry_air([])
+  for tick in 0..1500 {
+    rain(edit under_cloth, layout, sky(rain: 1), tick)
+    rain(edit bare, Layout {}, sky(rain: 1), tick)
+  }
+
+  for x, puddle in under_cloth.ground { expect (puddle > bare.ground[x]) == (x == 41) }
+}
+
+test "a damp spot wicks into the four cells beside it, and stays in its own layer" {
+  towel = Garment.new(:pink_towel, 0)
+  cloth = towel.cells.map(cell => {
+    is_spot = (cell.layer, cell.column, cell.row) == (:front, 5, 10)
+
+    // This is too little to sink.
+    Patch { water: if is_spot { 2000 } else { 0 }, capacity: 100_000 }
+  })
+
+  var water = under_dry_air(cloth)
+  spread(edit water, towel)
+  damp = List.filled_by(cloth.size, k => k).filter(k => water.cloth[k].water > 0)
+  expect damp.map(k => (towel.cells[k].column, towel.cells[k].row))
+    == [(5, 9), (4, 10), (5, 10), (6, 10), (5, 11)]
+  expect damp.all(k => towel.cells[k].layer == :front)
+}

@@ -45,6 +45,7 @@ test "where garments overlap, the one in front has the sun and touches the other
 test "a peg keeps three quarters of the air off the cloth under it" {
   layout = Layout.of([hung(:white_sheet, 0, :hung(:high, 20))], [0])
   expect layout.stack_at(20, 15)[0].breeze == 0.48 and layout.stack_at(35, 15)[0].breeze == 2
+  expect layout.stack_at(49, 15)[0].breeze == 0.48
 }
 
 test "the high line drips on whatever hangs below it, and otherwise on the lawn" {
