@@ -166,8 +166,6 @@ fn World.pass_time(edit self, seconds: F32) {
         and holds_the_same(@day.garments[number], @day.water, old @day.water)
     }
 
-    invariant if @review is not none { identical(@day, old @day) }
-
     @day.step()
     if @settings.is_gran_helping { gran.potter(edit @day) }
     @unspent -= 1

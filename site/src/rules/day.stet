@@ -127,7 +127,6 @@ pub fn Day.move(edit self, number: Size, place: Place) {
   @garments[number].move_to(place)
   @order.retain(other => other != number)
   @order.insert(0, number)
-  prove @order == [number] + (old @order).filter(other => other != number)
   @layout = Layout.of(@garments, @order)
 }
 

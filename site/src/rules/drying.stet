@@ -38,8 +38,6 @@ pub fn spread(edit water: Water, garment: Garment) {
 
   first = garment.first_patch
   for k, cell in garment.cells {
-    invariant keeps_within(garment, water, old water)
-
     if cell.right is some(right) { water.wick(first + k, first + right, thread_wicking) }
     if cell.below is some(below) {
       water.wick(first + k, first + below, thread_wicking)

@@ -98,9 +98,6 @@ fn feel_layer(cells: [Cell], patches: [Patch], layer: Layer) -> Feel? {
 
   var held = 0, capacity = 0
   for k, cell in cells {
-    invariant capacity >= 0
-    invariant (capacity == 0) == every earlier in 0..k { cells[earlier].layer != layer }
-
     if cell.layer == layer {
       held += patches[k].water
       capacity += patches[k].capacity

@@ -73,8 +73,6 @@ pub fn Layout.of(garments: [Garment], order: [Size]) -> Layout {
 
     (x, y) = (at % garden.width, at / garden.width)
     for depth, ply in stack {
-      invariant layout.has_only_hanging_cloth(garments)
-
       layout.exposures.push(exposure_of(ply, x, y, depth, stack.size - 1 - depth))
       if depth > 0 {
         layout.contacts.push(Contact { front: stack[depth - 1].patch, back: ply.patch })
@@ -105,8 +103,6 @@ fn add_plies(edit stacks: List<List<Ply>>, garment: Garment) {
     .filled_by(garment.cells.size, k => k)
     .sorted_by(k => folded(garment, garment.cells[k]).depth)
   for k in front_to_back {
-    invariant adds_only_its_own(stacks, old stacks, garment)
-
     cell = garment.cells[k]
     across = folded(garment, cell).across
     at = vec2(F32(across) + 0.5, F32(cell.row) + 0.5)

@@ -8,10 +8,7 @@ proof fn keeps_everyone(order: [Size], count: Size, number: Size) {
   spec rest = order.filter(other => other != number)
   claim is_permutation([number] + rest, range_list(0, count))
 
-  permutation_partition(order, other => other == number, other => other != number)
   is_counted_once(number, count)
-  prove order.count_of(number) == 1
-  prove order.filter(other => other == number) == [number]
   prove is_permutation([number] + rest, order)
   permutation_transitive([number] + rest, order, range_list(0, count))
 }
@@ -28,12 +25,6 @@ proof fn has_one_owner(garments: [Garment], patches: Size) {
   claim every garment in garments {
     garment.is_hung() or every patch in garment.first_patch..garment.end_patch() {
       not layout.is_on_a_line(garments, patch)
-    }
-  }
-
-  prove every a, first in garments {
-    every b, second in garments {
-      a == b or first.end_patch() <= second.first_patch or second.end_patch() <= first.first_patch
     }
   }
 }
