@@ -29,7 +29,7 @@ pub type Review {
   claim every method { identical(@findings, old @findings) }
 
 // A garment passes exactly when it's dry through, and any spot that's ringed is wet.
-spec fn Finding.is_true_of(self, garment: Garment, cloth: [Patch]) -> Bool {
+pub spec fn Finding.is_true_of(self, garment: Garment, cloth: [Patch]) -> Bool {
   @item == garment.item and match @wet_spot {
     none => is_dry_through(garment, cloth)
     some(spot) => any k, cell in garment.cells { cell == spot and is_wet_at(garment, cloth, k) }

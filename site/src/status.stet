@@ -35,12 +35,24 @@ pub fn Status.of(world: World) -> Status {
     == world.day.garments.count(garment => is_dry_through(garment, world.day.water.cloth))
   claim result.garments == world.day.garments.size
 
+  // Each verdict that's shown is true of its own garment, and so is the card.
+  claim if result.findings is some(shown) {
+    every number, finding in shown {
+      finding.is_true_of(world.day.garments[number], world.day.water.cloth)
+    }
+  }
+
+  claim if world.chosen is some(number) {
+    result.chosen is some(card)
+      and identical(card.layers, inspection.feel(world.day.garments[number], world.day.water.cloth))
+  }
+
   day = world.day
   Status {
     weekday: day.weekday,
     minute: day.minute(),
     garments: day.garments.size,
-    dry_garments: day.order.count(number => day.is_dry(number)),
+    dry_garments: day.garments.count(garment => inspection.is_dry(garment, day.water.cloth)),
     hung_garments: day.garments.count(garment => garment.is_hung()),
     accounts: accounts_of(day.water),
     settings: world.settings,

@@ -27,6 +27,7 @@ pub type Day {
   // However the day is played, the ledger is never swapped for one that began with other water.
   claim every method { @water.washed == old @water.washed }
   claim every method { is_later(@water, old @water) }
+  // No garment is added, lost or given another's water.
   claim every method { has_the_same_washing(self, old self) }
   // Moving and folding take no time, and shake no water out.
   claim every method except [step] { is_only_rearranged(self, old self) }
@@ -34,7 +35,7 @@ pub type Day {
   claim share_out(@garments, @water.cloth.size)
   // No garment is left out of the order, or is in it twice.
   claim is_permutation(@order, range_list(0, @garments.size))
-  // The layout is never out of date.
+  // The layout is never out of date, and has nothing in it from a basket.
   claim identical(@layout, Layout.of(@garments, @order))
   claim @layout.has_only_hanging_cloth(@garments)
   // Water stands still in a garment that isn't on a line.
@@ -133,6 +134,8 @@ pub fn Day.move(edit self, number: Size, place: Place) {
 pub fn Day.fold(edit self, number: Size, fold: Fold) {
   require number < @garments.size
   claim @order == old @order and @garments[number].fold == fold
+  claim @garments[number].place
+    == garment.fitted(old @garments[number].place, @garments[number].span())
   claim changes_only(number, @garments, old @garments)
 
   @garments[number].refold(fold)

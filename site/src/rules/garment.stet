@@ -65,7 +65,12 @@ pub fn Garment.new(item: Item, first_patch: Size) -> Garment {
   Garment { item, cells: cut.cells_of(item.kind), first_patch }
 }
 
-pub fn Garment.is_hung(self) -> Bool { @place is :hung(_, _) }
+pub fn Garment.is_hung(self) -> Bool {
+  // The claims about the baskets rest on this.
+  claim result == (@place != :basket and @place != :brought_in)
+
+  @place is :hung(_, _)
+}
 
 pub fn Garment.span(self) -> Int { @fold.span(@item.kind) }
 
@@ -91,6 +96,13 @@ pub fn Garment.refold(edit self, fold: Fold) {
 
 // Slides a place along its line until there's room before the post.
 pub fn fitted(place: Place, span: Int) -> Place {
+  claim match place {
+    :hung(line, left) => result is :hung(same_line, slid)
+      and same_line == line
+      and if garden.line_start <= left and left + span <= garden.line_end { slid == left }
+    else => result == place
+  }
+
   :hung(line, left) = place else return place
   :hung(line, left.clamp(garden.line_start, garden.line_end - span))
 }

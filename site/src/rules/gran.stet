@@ -55,8 +55,8 @@ pub fn potter(edit day: Day) {
   // She has no way to dry anything that a player hasn't.
   claim is_only_rearranged(day, old day)
 
-  // Until her last call, she brings nothing in that has a wet cell.
-  claim if day.minute() < last_call { brings_in_only_dry(day, old day) }
+  // Until the last four minutes before the rain, she brings nothing in that has a wet cell.
+  claim if day.minute() < weather.rain_starts - 4 { brings_in_only_dry(day, old day) }
 
   if day.minute() >= last_call {
     if day.garments.find_where(garment => garment.is_hung()) is some(number) {

@@ -33,6 +33,7 @@ pub fn wet_spot(garment: Garment, cloth: [Patch]) -> Size? {
 
   // A garment counts as dry only when all its layers are dry.
   claim (result is none) == every layer: Layer { is_layer_dry(garment.cells, patches, layer) }
+  claim (result is none) == is_dry_through(garment, cloth)
 
   // Nothing is passed that has a cell more than a twentieth full, and nothing is failed unfairly.
   claim if result is none {
@@ -42,8 +43,6 @@ pub fn wet_spot(garment: Garment, cloth: [Patch]) -> Size? {
   claim if result is some(k) {
     k < patches.size and patches[k].water * 20 > patches[k].capacity
   }
-
-  claim (result is none) == is_dry_through(garment, cloth)
 
   // No wet cell is wetter than the one that's reported.
   claim if result is some(k) {
