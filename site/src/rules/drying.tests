@@ -1,5 +1,5 @@
 import ./garment { Place }
-import ./layout { Exposure }
+import ./layout { Edge, Exposure }
 
 fn sky(wind: F32 = 0, sun: F32 = 0, rain: F32 = 0) -> Weather {
   Weather { ..Weather(:monday, 600), wind, sun, rain }
@@ -82,6 +82,15 @@ test "rain runs off soaked cloth onto the ground straight below" {
   }
 
   for x, puddle in under_cloth.ground { expect (puddle > bare.ground[x]) == (x == 41) }
+}
+
+test "a hem goes on dripping when the cloth below is soaked, and the rest runs off to the ground" {
+  (room, soaked_up, run_off) = each((5000, 1000, 0), (300, 300, 700), (0, 0, 1000))
+  hem = Patch { water: 100_000, capacity: 100_000 }
+  var water = under_dry_air([hem, Patch { water: 9000 - room, capacity: 9000 }])
+  drip(edit water, Layout { edges: [Edge { patch: 0, x: 41, y: 34, lands_at: 40, lands_on: 1 }] })
+  expect water.cloth[0].water == 99_000 and water.cloth[1].water == 9000 - room + soaked_up
+  expect water.ground[41] == run_off
 }
 
 test "a damp spot wicks into the four cells beside it, and stays in its own layer" {
