@@ -4,7 +4,7 @@ import ./breeze
 import ./cut { Part }
 import ./garden
 import ./garment { Garment }
-import ./layout { Layout }
+import ./layout { Edge, Layout }
 import ./water { Amount, Patch, Share, Water, is_later, saturation }
 import ./weather { Weather }
 
@@ -65,13 +65,26 @@ pub fn dripping(patch: Patch) -> Amount { max(patch.water - patch.capacity * 88 
 pub fn drip(edit water: Water, layout: Layout) {
   claim keeps_to(layout, water, old water) and water.rained == old water.rained
 
-  for edge in layout.edges {
-    amount = dripping(water.cloth[edge.patch])
-    if edge.lands_on is some(below) {
-      water.trickle(edge.patch, below, amount)
-    } else {
-      water.drip(edge.patch, edge.x, amount)
-    }
+  for edge in layout.edges { drip_from(edit water, edge) }
+}
+
+fn drip_from(edit water: Water, edge: Edge) {
+  // An edge lets go of just as much whatever hangs below it, and however wet that is.
+  claim if edge.lands_on != some(edge.patch) {
+    water.cloth[edge.patch].water
+      == old (water.cloth[edge.patch].water - dripping(water.cloth[edge.patch]))
+  }
+
+  // None of it gets past cloth that has room for it.
+  claim if edge.lands_on is some(below) and water.ground != old water.ground {
+    water.cloth[below].water == water.cloth[below].capacity
+  }
+
+  amount = dripping(water.cloth[edge.patch])
+  if edge.lands_on is some(below) {
+    water.trickle(edge.patch, below, amount)
+  } else {
+    water.drip(edge.patch, edge.x, amount)
   }
 }
 

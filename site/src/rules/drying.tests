@@ -1,5 +1,5 @@
 import ./garment { Place }
-import ./layout { Edge, Exposure }
+import ./layout { Exposure }
 
 fn sky(wind: F32 = 0, sun: F32 = 0, rain: F32 = 0) -> Weather {
   Weather { ..Weather(:monday, 600), wind, sun, rain }
