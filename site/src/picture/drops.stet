@@ -28,7 +28,7 @@ fn drips_of(day: Day, scene: Scene) -> List<Drip> {
     if random(edge.patch * 31 + floor(turn).to_int_clamped()) > 0.3 { return none }
     x = F32(edge.x) + 0.5
     from = vec2(x, F32(edge.y) + 1 + lines.sag(x))
-    lands_at = if edge.lands_on is none { puddle_y } else { F32(edge.lands_at) + lines.sag(x) }
+    lands_at = if edge.runs_down.is_empty() { puddle_y } else { F32(edge.lands_at) + lines.sag(x) }
     if lands_at < from.y + 1 { return none }
 
     // It swells on the hem for a moment, and then gathers speed.

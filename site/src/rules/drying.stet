@@ -65,27 +65,39 @@ pub fn dripping(patch: Patch) -> Amount { max(patch.water - patch.capacity * 88 
 pub fn drip(edit water: Water, layout: Layout) {
   claim keeps_to(layout, water, old water) and water.rained == old water.rained
 
-  for edge in layout.edges { drip_from(edit water, edge) }
+  for edge in layout.edges {
+    invariant keeps_to(layout, water, old water)
+
+    drip_from(edit water, edge)
+  }
 }
 
+// A drip runs on down past soaked cloth, until it's taken up or reaches the ground.
 fn drip_from(edit water: Water, edge: Edge) {
+  claim is_later(water, old water) and every patch in 0..water.cloth.size {
+    patch == edge.patch
+      or edge.runs_down.has(patch)
+      or water.cloth[patch] == (old water).cloth[patch]
+  }
+
   // An edge lets go of just as much whatever hangs below it, and however wet that is.
-  claim if edge.lands_on != some(edge.patch) {
-    water.cloth[edge.patch].water
-      == old (water.cloth[edge.patch].water - dripping(water.cloth[edge.patch]))
+  claim water.cloth[edge.patch].water
+    == old (water.cloth[edge.patch].water - dripping(water.cloth[edge.patch]))
+
+  // None of it gets to the ground past cloth that has room for it.
+  claim if water.ground != old water.ground {
+    every below in edge.runs_down { water.cloth[below].water == water.cloth[below].capacity }
   }
 
-  // None of it gets past cloth that has room for it.
-  claim if edge.lands_on is some(below) and water.ground != old water.ground {
-    water.cloth[below].water == water.cloth[below].capacity
+  var falling = dripping(water.cloth[edge.patch])
+  for below in edge.runs_down {
+    if falling == 0 { return }
+    soaked_up = min(falling, water.cloth[below].capacity - water.cloth[below].water)
+    water.trickle(edge.patch, below, soaked_up)
+    falling -= soaked_up
   }
 
-  amount = dripping(water.cloth[edge.patch])
-  if edge.lands_on is some(below) {
-    water.trickle(edge.patch, below, amount)
-  } else {
-    water.drip(edge.patch, edge.x, amount)
-  }
+  water.drip(edge.patch, edge.x, falling)
 }
 
 pub fn evaporate(edit water: Water, layout: Layout, weather: Weather) {

@@ -88,9 +88,22 @@ test "a hem goes on dripping when the cloth below is soaked, and the rest runs o
   (room, soaked_up, run_off) = each((5000, 1000, 0), (300, 300, 700), (0, 0, 1000))
   hem = Patch { water: 100_000, capacity: 100_000 }
   var water = under_dry_air([hem, Patch { water: 9000 - room, capacity: 9000 }])
-  drip(edit water, Layout { edges: [Edge { patch: 0, x: 41, y: 34, lands_at: 40, lands_on: 1 }] })
+  drip(edit water, Layout {
+    edges: [Edge { patch: 0, x: 41, y: 34, lands_at: 40, runs_down: [1] }],
+  })
+
   expect water.cloth[0].water == 99_000 and water.cloth[1].water == 9000 - room + soaked_up
   expect water.ground[41] == run_off
+}
+
+test "a drip runs on down soaked cloth, into the first cells that have room" {
+  hem = Patch { water: 100_000, capacity: 100_000 }
+  rooms: List<Amount> = [0, 300, 5000, 5000]
+  var water = under_dry_air([hem] + rooms.map(room => Patch { water: 9000 - room, capacity: 9000 }))
+  edge = Edge { patch: 0, x: 41, y: 34, lands_at: 40, runs_down: [1, 2, 3, 4] }
+  drip(edit water, Layout { edges: [edge] })
+  expect water.cloth.map(patch => Int(patch.water)) == [99_000, 9000, 9000, 4700, 4000]
+  expect water.ground.sum() == 0
 }
 
 test "a damp spot wicks into the four cells beside it, and stays in its own layer" {

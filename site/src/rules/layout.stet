@@ -12,8 +12,10 @@ pub data Exposure { patch: Size, x: Size, y: Size, breeze: F32, sun: F32, is_in_
 // Two patches that are pressed together.
 pub data Contact { front: Size, back: Size }
 
-// A bottom edge, whose drips fall to `lands_at`. That's on a patch, or else on the lawn.
-pub data Edge { patch: Size, x: Size, y: Size, lands_at: Size, lands_on: Size? }
+// A bottom edge, whose drips fall to `lands_at`. `runs_down` has the front patches that are between
+// it and the lawn, from the top.
+pub data Edge { patch: Size, x: Size, y: Size, lands_at: Size, runs_down: List<Size> }
+  where not runs_down.has(patch)
 
 pub data Layout {
   exposures: List<Exposure> = [],
@@ -29,7 +31,7 @@ pub spec fn is_on_a_line(garments: [Garment], patch: Int) -> Bool {
 pub spec fn Layout.names(self, patch: Int) -> Bool {
   (any exposure in @exposures { exposure.patch == patch })
     or (any contact in @contacts { contact.front == patch or contact.back == patch })
-    or (any edge in @edges { edge.patch == patch or edge.lands_on == some(patch) })
+    or (any edge in @edges { edge.patch == patch or edge.runs_down.has(patch) })
 }
 
 pub spec fn Layout.has_in_front(self, patch: Int) -> Bool {
@@ -43,7 +45,7 @@ pub spec fn Layout.has_only_hanging_cloth(self, garments: [Garment]) -> Bool {
     })
     and (every edge in @edges {
       is_on_a_line(garments, edge.patch)
-        and if edge.lands_on is some(below) { is_on_a_line(garments, below) }
+        and every below in edge.runs_down { is_on_a_line(garments, below) }
     })
 }
 
@@ -153,15 +155,17 @@ table let_through(layers: Size) -> F32 {
 
 fn edge_of(stacks: [List<Ply>], patch: Size, x: Size, y: Size) -> Edge {
   claim result.patch == patch
-  claim if result.lands_on is some(below) {
+  claim every below in result.runs_down {
     any stack in stacks { stack.size > 0 and stack[0].patch == below }
   }
 
-  for below in y + 1..garden.lawn {
-    if stacks[below * garden.width + x].first() is some(ply) {
-      return Edge { patch, x, y, lands_at: below, lands_on: ply.patch }
+  var lands_at: Size = garden.lawn, runs_down = List<Size>()
+  for row in y + 1..garden.lawn {
+    if stacks[row * garden.width + x].first() is some(ply) {
+      lands_at = min(lands_at, row)
+      runs_down.push(ply.patch)
     }
   }
 
-  Edge { patch, x, y, lands_at: garden.lawn, lands_on: none }
+  Edge { patch, x, y, lands_at, runs_down }
 }

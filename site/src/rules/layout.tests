@@ -51,8 +51,9 @@ test "a peg keeps three quarters of the air off the cloth under it" {
 test "the high line drips on whatever hangs below it, and otherwise on the lawn" {
   garments = [hung(:white_sheet, 0, :hung(:high, 20)), hung(:flowered_sheet, 1000, :hung(:low, 40))]
   edges = Layout.of(garments, [0, 1]).edges
-  expect edges.has(Edge { patch: 18 * 30, x: 20, y: 33, lands_at: garden.lawn, lands_on: none })
-  expect edges.has(Edge { patch: 18 * 30 + 25, x: 45, y: 33, lands_at: 40, lands_on: 1005 })
+  expect edges.has(Edge { patch: 18 * 30, x: 20, y: 33, lands_at: garden.lawn, runs_down: [] })
+  runs_down: List<Size> = List.filled_by(19, row => 1005 + row * 30)
+  expect edges.has(Edge { patch: 18 * 30 + 25, x: 45, y: 33, lands_at: 40, runs_down })
 }
 
 expect Layout.of([Garment.new(:red_shirt, 0)], [0]) == Layout {}
@@ -129,9 +130,9 @@ test "the stacks, contacts and drips agree with the model" (a: Pegging, b: Peggi
   expect layout.edges.map(it => (Int(it.patch), Int(it.x), Int(it.y))).sorted()
     == bottoms.map(it => (it.0, it.1, it.2)).sorted()
   for edge in layout.edges {
-    below = seen.first_where(it => it.1 == edge.x and it.2 > edge.y)
-    expect edge.lands_on.map(patch => Int(patch)) == below.map(it => it.0)
-    expect edge.lands_at == (below.map(it => it.2) else garden.lawn)
+    below = seen.filter(it => it.1 == edge.x and it.2 > edge.y and it.3)
+    expect edge.runs_down.map(patch => Int(patch)) == below.map(it => it.0)
+    expect edge.lands_at == (below.first().map(it => it.2) else garden.lawn)
   }
 }
 
