@@ -1,4 +1,5 @@
 import shading { vec2 }
+import ./picture/baskets
 
 test "the garment that was moved last is drawn last, and is the one that's picked up" {
   var world = World.new(:monday)
@@ -14,4 +15,28 @@ test "the garment that was moved last is drawn last, and is the one that's picke
   hung = back_to_front(world).filter(number => world.day.garments[number].is_hung())
   expect hung[hung.size - 2..] == [first, second]
   expect garment_at(world, vec2(103, 48)) == second
+}
+
+// Points of a garment that can be seen over the rims of the baskets. Sixteen make a square unit.
+fn seen_in_baskets(world: World) -> List<List<Vec2>> {
+  order = back_to_front(world).filter(number => not world.day.garments[number].is_hung())
+  cloths = order.map(number => cloth_of(world, number))
+  var seen = List.filled(world.day.garments.size, List<Vec2>())
+  for rim in [baskets.wet_rim, baskets.dry_rim] {
+    for across in -60..=60 {
+      for up in 0..26 {
+        at = rim + vec2(F32(across), F32(-up)) / 4
+        front = cloths.find_last_where(cloth => cloth.distance_to(at) < 0) else continue
+        seen[order[front]].push(at)
+      }
+    }
+  }
+
+  seen
+}
+
+test "Thursday's odd sock can be seen in the basket, and picked out of it" {
+  world = World.new(:thursday)
+  sock = world.day.garments.find_where(it => it.item == :odd_sock) else panic("it's in the wash")
+  expect seen_in_baskets(world)[sock].any(at => garment_at(world, at) == sock)
 }
