@@ -1,5 +1,8 @@
 import shading { vec2 }
+import ./controls { Settings }
 import ./picture/baskets
+import ./rules/garment { Fold }
+import ./rules/week { Weekday }
 
 test "the garment that was moved last is drawn last, and is the one that's picked up" {
   var world = World.new(:monday)
@@ -39,4 +42,25 @@ test "Thursday's odd sock can be seen in the basket, and picked out of it" {
   world = World.new(:thursday)
   sock = world.day.garments.find_where(it => it.item == :odd_sock) else panic("it's in the wash")
   expect seen_in_baskets(world)[sock].any(at => garment_at(world, at) == sock)
+}
+
+data Packing { fold: Fold, is_brought_in: Bool }
+
+test "every garment in a basket can be seen and picked out" (
+  weekday: Weekday,
+  packings: [Packing; 18],
+) {
+  set_time_limit(3m)
+  var world = World.new(weekday, Settings { is_paused: true })
+  for packing in packings[..world.day.garments.size] {
+    world.hear(:command(:choose_next))
+    if packing.is_brought_in { world.hear(:command(:handle(:bring_in))) }
+    for _ in 1..packing.fold.panels { world.hear(:command(:handle(:fold))) }
+  }
+
+  for _ in 0..8 { world.step(1) }
+  for number, points in seen_in_baskets(world) {
+    if world.day.garments[number].is_hung() { continue }
+    expect points.size >= 16 and points.any(at => garment_at(world, at) == number)
+  }
 }
