@@ -6,6 +6,7 @@ import ./picture/cloth { Cloth }
 import ./picture/fabric { Fabric }
 import ./picture/picture { Carrying, Cast }
 import ./picture/scene { Scene }
+import ./picture/staging
 import ./picture/table { Table }
 import ./review { Review }
 import ./rules/inspection { is_dry_through }
@@ -52,7 +53,8 @@ fn carrying(world: World) -> Carrying? {
 // The garments that are at rest. Those on the lines are behind those in the baskets.
 fn back_to_front(world: World) -> List<Size> {
   hung = world.day.order.reversed().filter(number => world.day.garments[number].is_hung())
-  in_baskets = world.day.order.sorted().filter(number => not world.day.garments[number].is_hung())
+  in_baskets =
+    staging.packing_order(world.day).filter(number => not world.day.garments[number].is_hung())
   hung + in_baskets.filter(number => world.hand.carried() != number)
 }
 

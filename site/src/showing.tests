@@ -46,11 +46,7 @@ test "Thursday's odd sock can be seen in the basket, and picked out of it" {
 
 data Packing { fold: Fold, is_brought_in: Bool }
 
-test "every garment in a basket can be seen and picked out" (
-  weekday: Weekday,
-  packings: [Packing; 18],
-) {
-  set_time_limit(3m)
+fn expect_all_to_show(weekday: Weekday, packings: [Packing]) {
   var world = World.new(weekday, Settings { is_paused: true })
   for packing in packings[..world.day.garments.size] {
     world.hear(:command(:choose_next))
@@ -63,4 +59,17 @@ test "every garment in a basket can be seen and picked out" (
     if world.day.garments[number].is_hung() { continue }
     expect points.size >= 16 and points.any(at => garment_at(world, at) == number)
   }
+}
+
+test "every garment in a basket can be seen and picked out" (
+  weekday: Weekday,
+  packings: [Packing; 18],
+) {
+  expect_all_to_show(weekday, packings)
+}
+
+test "the fullest basket shows everything, whichever garment is folded" {
+  var packings = [Packing { fold: :open, is_brought_in: true }; 18]
+  packings[each(0..18)].fold = each(Fold.open, Fold.in_two, Fold.in_three)
+  expect_all_to_show(:friday, packings)
 }
