@@ -20,3 +20,8 @@ test "the forecasts come true" {
   expect Weather(:wednesday, 11 * 60).wind > 0.4 and Weather(:wednesday, 14 * 60).wind < -0.4
   expect sunshine(:thursday) < sunshine(:tuesday) * 0.7
 }
+
+test "the clouds turn around with Wednesday's wind" {
+  expect Weather(:wednesday, 11 * 60).cloud_drift > Weather(:wednesday, 10 * 60).cloud_drift
+  expect Weather(:wednesday, 15 * 60).cloud_drift < Weather(:wednesday, 14 * 60).cloud_drift
+}
