@@ -25,3 +25,12 @@ test "the clouds turn around with Wednesday's wind" {
   expect Weather(:wednesday, 11 * 60).cloud_drift > Weather(:wednesday, 10 * 60).cloud_drift
   expect Weather(:wednesday, 15 * 60).cloud_drift < Weather(:wednesday, 14 * 60).cloud_drift
 }
+
+// The clouds don't feel the gusts, so their pace is only near the wind's.
+test "the clouds keep pace with the wind all day, and never jump" (weekday: Weekday) {
+  for minute in day_starts..day_ends {
+    moved =
+      Weather(weekday, F32(minute + 1)).cloud_drift - Weather(weekday, F32(minute)).cloud_drift
+    expect 0.8 < moved / Weather(weekday, F32(minute) + 0.5).wind < 1.3
+  }
+}
