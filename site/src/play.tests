@@ -125,3 +125,13 @@ test "the clock, the buttons and the card fit a phone, and keep clear of each ot
     expect panes.all(pane => panes.count(other => other.overlaps(pane)) == 1)
   }
 }
+
+test "on a phone held sideways, Bring it all in doesn't take the place of Hurry" {
+  set_time_limit(8m)
+  tab = open_garden()
+  tab.resize(667, 375)
+  tab.click("Hurry")
+  hurry = tab.bounding_box("Hurry")
+  expect becomes_true(60s, () => tab.is_visible("Bring it all in"))
+  expect not tab.bounding_box("Bring it all in").overlaps(hurry)
+}
