@@ -1,5 +1,5 @@
 // Tests of the page's text and controls.
-import test_tabs { becomes_true, css, role, wait }
+import test_tabs { BoundingBox, BrowserTab, becomes_true, css, role, wait }
 import ./controls { Settings }
 import ./looking { open_garden, open_with_gran, point, tap }
 import ./status { Accounts, Status }
@@ -134,4 +134,38 @@ test "on a phone held sideways, Bring it all in doesn't take the place of Hurry"
   hurry = tab.bounding_box("Hurry")
   expect becomes_true(60s, () => tab.is_visible("Bring it all in"))
   expect not tab.bounding_box("Bring it all in").overlaps(hurry)
+}
+
+const windows = [
+  (360, 740), (568, 320), (640, 560), (667, 375), (768, 1024), (830, 600), (1024, 640),
+]
+
+// Where the day's buttons are in each window, where nothing may be covered or cut off.
+fn places_of_tools(tab: BrowserTab) -> List<BoundingBox> {
+  var places = List<BoundingBox>()
+  for (width, height) in windows {
+    tab.resize(width, height)
+    wait(200ms)
+    boxes = tab.bounding_boxes(css(".pane, .rush"))
+    expect boxes.all(box => box.x >= 0.0 and box.x + box.width <= F64(width))
+    expect boxes.all(box => boxes.count(other => other.overlaps(box)) == 1)
+    expect not tab.overflows_horizontally(css(".clock"))
+    places.push(tab.bounding_box(css(".tools")))
+  }
+
+  places
+}
+
+test "the day's buttons stay where they are from morning to the inspection, in any window" {
+  set_time_limit(8m)
+  tab = open_with_gran()
+  in_the_morning = places_of_tools(tab)
+  tab.click("Gran")
+  tab.click("Hurry")
+  for text in ["Bring it all in", "It's raining!", "Try again"] {
+    expect becomes_true(60s, () => tab.is_visible(text))
+    tab.click("Pause")
+    expect places_of_tools(tab) == in_the_morning
+    tab.click("Pause")
+  }
 }
