@@ -21,7 +21,6 @@ canvas.is-pressed { cursor: grabbing; }
   position: fixed;
   inset: 8px 10px auto;
   display: flex;
-  flex-wrap: wrap;
   justify-content: space-between;
   gap: 6px;
   pointer-events: none;
@@ -105,10 +104,24 @@ canvas.is-pressed { cursor: grabbing; }
 .help { width: min(38rem, 100vw - 20px); max-width: none; }
 .help dl.shortcuts { display: block; columns: 15rem; column-gap: 2rem; }
 
-@media (max-aspect-ratio: 1) {
-  .top-bar { justify-content: center; }
-  .clock { gap: 8px; padding-inline: 10px; font-size: min(1rem, 3.3vw); }
+/* Where the red button doesn't fit in the bar, it hangs below, so that no other button moves. */
+@media (max-width: 820px), (max-aspect-ratio: 1) {
+  .top-bar .rush { position: absolute; top: calc(100% + 6px); height: 38px; }
+  .clock { gap: 8px; padding-inline: 10px; }
   .clock h1, .clock b { font-size: 1.2em; }
+}
+
+@media (560px < width <= 820px) and (orientation: landscape) {
+  .top-bar .rush { right: 0; }
+  .clock { font-size: min(1rem, (100vw - 290px) / 25); }
+}
+
+@media (max-width: 560px), (max-aspect-ratio: 1) {
+  .top-bar { flex-direction: column; align-items: center; }
+  .clock { font-size: min(1rem, 3.3vw); }
+}
+
+@media (max-aspect-ratio: 1) {
   .ledger ul { font-size: min(0.78rem, 2.8vw); }
   .lawn-card { width: min(100vw - 20px, 38rem); }
 }

@@ -137,7 +137,7 @@ test "on a phone held sideways, Bring it all in doesn't take the place of Hurry"
 }
 
 const windows = [
-  (360, 740), (568, 320), (640, 560), (667, 375), (768, 1024), (830, 600), (1024, 640),
+  (360, 740), (530, 510), (568, 320), (640, 560), (667, 375), (768, 1024), (830, 600), (1024, 640),
 ]
 
 // Where the day's buttons are in each window, where nothing may be covered or cut off.
