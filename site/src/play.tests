@@ -169,3 +169,13 @@ test "the day's buttons stay where they are from morning to the inspection, in a
     tab.click("Pause")
   }
 }
+
+test "Pause keeps the verdicts up when Gran would go on to the next day" {
+  set_time_limit(8m)
+  tab = open_with_gran()
+  tab.click("Hurry")
+  expect becomes_true(60s, () => tab.is_visible("Inspecting…"))
+  tab.click("Pause")
+  wait(20s)
+  expect tab.is_visible("Dry to the last pocket!") and tab.count(css(".verdicts li")) == 13
+}
