@@ -140,6 +140,8 @@ const windows = [
   (360, 740), (530, 510), (568, 320), (640, 560), (667, 375), (768, 1024), (830, 600), (1024, 640),
 ]
 
+const icon_buttons: List<Text> = ["Show the water", "Pause", "Hurry", "How to play"]
+
 // Where the day's buttons are in each window, where nothing may be covered or cut off.
 fn places_of_tools(tab: BrowserTab) -> List<BoundingBox> {
   var places = List<BoundingBox>()
@@ -150,13 +152,16 @@ fn places_of_tools(tab: BrowserTab) -> List<BoundingBox> {
     expect boxes.all(box => box.x >= 0.0 and box.x + box.width <= F64(width))
     expect boxes.all(box => boxes.count(other => other.overlaps(box)) == 1)
     expect not tab.overflows_horizontally(css(".clock"))
+
+    // This fails if anything else would get the click, even something that can't be seen.
+    for label in tab.texts(css("button:not(.icon)")) + icon_buttons { tab.hover(label) }
     places.push(tab.bounding_box(css(".tools")))
   }
 
   places
 }
 
-test "the day's buttons stay where they are from morning to the inspection, in any window" {
+test "the day's buttons stay put and in reach from morning to the inspection, in any window" {
   set_time_limit(8m)
   tab = open_with_gran()
   in_the_morning = places_of_tools(tab)
@@ -164,9 +169,9 @@ test "the day's buttons stay where they are from morning to the inspection, in a
   tab.click("Hurry")
   for text in ["Bring it all in", "It's raining!", "Try again"] {
     expect becomes_true(60s, () => tab.is_visible(text))
-    tab.click("Pause")
+    tab.press("p")
     expect places_of_tools(tab) == in_the_morning
-    tab.click("Pause")
+    tab.press("p")
   }
 }
 
