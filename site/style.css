@@ -82,6 +82,7 @@ canvas.is-pressed { cursor: grabbing; }
   padding: 0;
   list-style: none;
   font-size: max(8px, 1.45 * var(--unit));
+  pointer-events: none;
 }
 
 .verdicts li {
