@@ -184,3 +184,17 @@ test "Pause keeps the verdicts up when Gran would go on to the next day" {
   wait(20s)
   expect tab.is_visible("Dry to the last pocket!") and tab.count(css(".verdicts li")) == 13
 }
+
+fn hold(tab: BrowserTab, key: Str, repeats: Int) {
+  tab.key_down(key)
+  for _ in 0..repeats { tab.key_repeat(key) }
+  tab.key_up(key)
+  wait(200ms)
+}
+
+test "holding P a little too long still pauses the day" {
+  set_time_limit(8m)
+  tab = open_garden()
+  hold(tab, "p", 1)
+  expect tab.attribute("Pause", "aria-pressed") == "true"
+}
