@@ -3,6 +3,7 @@ import test_tabs { BoundingBox, BrowserTab, becomes_true, css, role, wait }
 import ./controls { Settings }
 import ./looking { open_garden, open_with_gran, point, tap }
 import ./status { Accounts, Status }
+import ./views/help
 import ./world { World }
 
 with test_tabs
@@ -185,16 +186,29 @@ test "Pause keeps the verdicts up when Gran would go on to the next day" {
   expect tab.is_visible("Dry to the last pocket!") and tab.count(css(".verdicts li")) == 13
 }
 
-fn hold(tab: BrowserTab, key: Str, repeats: Int) {
-  tab.key_down(key)
-  for _ in 0..repeats { tab.key_repeat(key) }
-  tab.key_up(key)
-  wait(200ms)
-}
-
 test "holding P a little too long still pauses the day" {
   set_time_limit(8m)
   tab = open_garden()
-  hold(tab, "p", 1)
+  tab.key_down("p")
+  tab.key_repeat("p")
+  tab.key_up("p")
+  wait(200ms)
   expect tab.attribute("Pause", "aria-pressed") == "true"
+}
+
+test "a key that's held acts once, though N goes on through the garments" {
+  set_time_limit(8m)
+  tab = open_garden()
+
+  // Pause goes first, so that only the keys change what's shown.
+  for command in help.keys.sorted_by(it => it.id != :pause) {
+    tab.key_down(command.keys)
+    wait(200ms)
+    pressed = (tab.screen(), tab.count(css("[aria-pressed=true]")))
+    tab.key_repeat(command.keys)
+    tab.key_up(command.keys)
+    wait(200ms)
+    held = (tab.screen(), tab.count(css("[aria-pressed=true]")))
+    expect (held == pressed) == (command.id != :choose_next)
+  }
 }
