@@ -21,7 +21,10 @@ view Page() {
 
   <main
     class="light"
-    on.keydown={if @listener.press(event, help.keys) is some(command) { play.command(command) }}
+    on.keydown={
+      command = @listener.press(event, help.keys) else return
+      if not event.repeat or command.repeats() { play.command(command) }
+    }
   >
     <Garden/>
     if play.has_gpu == false {

@@ -16,6 +16,11 @@ pub type Command =
   | bring_all_in
   | start(Weekday)
 
+// Whether holding its key down does it again and again.
+pub fn Command.repeats(self) -> Bool { self is :choose_next | :handle(:slide(_)) }
+
+expect Command.handle(:slide(3)).repeats() and not Command.handle(:fold).repeats()
+
 // Gran helps until the player picks something up, so that there's something to watch.
 pub data Settings {
   is_gran_helping: Bool = true,

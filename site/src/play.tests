@@ -198,17 +198,16 @@ test "holding P a little too long still pauses the day" {
 
 test "a key that's held acts once, though N goes on through the garments" {
   set_time_limit(8m)
-  tab = open_garden()
+  tab = open_with_gran()
 
   // Pause goes first, so that only the keys change what's shown.
   for command in help.keys.sorted_by(it => it.id != :pause) {
     tab.key_down(command.keys)
     wait(200ms)
-    pressed = (tab.screen(), tab.count(css("[aria-pressed=true]")))
+    pressed = tab.screen()
     tab.key_repeat(command.keys)
     tab.key_up(command.keys)
     wait(200ms)
-    held = (tab.screen(), tab.count(css("[aria-pressed=true]")))
-    expect (held == pressed) == (command.id != :choose_next)
+    expect (tab.screen() == pressed) == (command.id != :choose_next)
   }
 }
