@@ -211,3 +211,14 @@ test "a key that's held acts once, though N goes on through the garments" {
     expect (tab.screen() == pressed) == (command.id != :choose_next)
   }
 }
+
+test "someone with only a keyboard can put a garment's card away, and read the forecast again" {
+  set_time_limit(8m)
+  tab = open_garden()
+  tab.press("n")
+  wait(200ms)
+  expect tab.is_visible("Sailor shirt") and tab.count(css(".hint")) == 0
+  tab.press("escape")
+  wait(200ms)
+  expect tab.is_visible("Fair, with a steady breeze from the left.")
+}
