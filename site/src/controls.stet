@@ -12,6 +12,7 @@ pub type Command =
   | hurry
   | show_water
   | choose_next
+  | choose_none
   | handle(Handling)
   | bring_all_in
   | start(Weekday)

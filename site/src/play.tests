@@ -202,11 +202,16 @@ test "a key that's held acts once, though N goes on through the garments" {
 
   // Pause goes first, so that only the keys change what's shown.
   for command in help.keys.sorted_by(it => it.id != :pause) {
-    tab.key_down(command.keys)
+    tab.press("n")
+    (_, unshifted) = command.keys.cut('+')
+    key = unshifted else command.keys
+    if unshifted is not none { tab.key_down("shift") }
+    tab.key_down(key)
     wait(200ms)
     pressed = tab.screen()
-    tab.key_repeat(command.keys)
-    tab.key_up(command.keys)
+    tab.key_repeat(key)
+    tab.key_up(key)
+    if unshifted is not none { tab.key_up("shift") }
     wait(200ms)
     expect (tab.screen() == pressed) == (command.id != :choose_next)
   }
@@ -214,7 +219,7 @@ test "a key that's held acts once, though N goes on through the garments" {
 
 test "someone with only a keyboard can put a garment's card away, and read the forecast again" {
   set_time_limit(8m)
-  tab = open_garden()
+  tab = open_with_gran()
   tab.press("n")
   wait(200ms)
   expect tab.is_visible("Sailor shirt") and tab.count(css(".hint")) == 0

@@ -73,6 +73,7 @@ fn World.obey(edit self, command: Command) {
     :hurry => @settings.is_hurrying = not @settings.is_hurrying
     :show_water => @settings.shows_water = not @settings.shows_water
     :choose_next => if @review is none { @chosen = ((@chosen else -1) + 1) % @day.garments.size }
+    :choose_none => @chosen = none
     :handle(how) => @handle_chosen(how)
     :bring_all_in => if @review is none { @bring_all_in() }
     :start(weekday) => @start(weekday)

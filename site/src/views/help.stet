@@ -5,13 +5,17 @@ import ../controls { Command }
 
 pub const keys: List<shortcuts.Command<Command>> = [
   shortcuts.Command { id: :choose_next, label: "Choose the next garment", keys: "n" },
+  shortcuts.Command { id: :choose_none, label: "Put its card away", keys: "escape" },
   shortcuts.Command { id: :handle(:peg_out), label: "Peg it in the best gap", keys: "o" },
   shortcuts.Command { id: :handle(:slide(-3)), label: "Slide it left", keys: "left" },
   shortcuts.Command { id: :handle(:slide(3)), label: "Slide it right", keys: "right" },
+  shortcuts.Command { id: :handle(:slide(-1)), label: "Nudge it left", keys: "shift+left" },
+  shortcuts.Command { id: :handle(:slide(1)), label: "Nudge it right", keys: "shift+right" },
   shortcuts.Command { id: :handle(:hang_on(:high)), label: "Hang it high", keys: "up" },
   shortcuts.Command { id: :handle(:hang_on(:low)), label: "Hang it low", keys: "down" },
   shortcuts.Command { id: :handle(:fold), label: "Fold it", keys: "f" },
   shortcuts.Command { id: :handle(:bring_in), label: "Bring it in", keys: "i" },
+  shortcuts.Command { id: :handle(:put_in_wash), label: "Put it back with the wash", keys: "b" },
   shortcuts.Command { id: :bring_all_in, label: "Bring it all in", keys: "a" },
   shortcuts.Command { id: :gran, label: "Let Gran help", keys: "g" },
   shortcuts.Command { id: :show_water, label: "Show the water", keys: "w" },
