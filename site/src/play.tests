@@ -227,3 +227,12 @@ test "someone with only a keyboard can put a garment's card away, and read the f
   wait(200ms)
   expect tab.is_visible("Fair, with a steady breeze from the left.")
 }
+
+test "in a short window, the help opens at its top" {
+  set_time_limit(8m)
+  tab = open_with_gran()
+  tab.resize(667, 375)
+  tab.click("How to play")
+  wait(1s)
+  expect tab.bounding_box(css(".help h2")).y > tab.bounding_box(css(".help")).y
+}
