@@ -103,6 +103,7 @@ canvas.is-pressed { cursor: grabbing; }
 .verdicts .is-wet { background: #c2261c; color: white; }
 
 .help { width: min(38rem, 100vw - 20px); max-width: none; }
+.help h2 { outline: none; }
 .help dl.shortcuts { display: block; columns: 15rem; column-gap: 2rem; }
 
 /* Where the red button doesn't fit in the bar, it hangs below, so that no other button moves. */

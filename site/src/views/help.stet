@@ -25,7 +25,8 @@ pub const keys: List<shortcuts.Command<Command>> = [
 
 pub view Help(on.close) {
   <Dialog class="help" aria-label="How to play" on.close={on.close()}>
-    <h2>"Wash Day Wind"</h2>
+    // Otherwise the focus would start at the button, and scroll a short window down to it.
+    <h2 tabindex="-1" autofocus>"Wash Day Wind"</h2>
     <p>
       "There's too much washing for the lines. Get it dry, and into the basket on the right, before the rain comes at four."
     </p>
