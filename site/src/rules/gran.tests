@@ -25,16 +25,32 @@ test "Gran gets everything dry and in from Monday to Thursday" {
   expect left_wet(as_it_opens(weekday)) == 0
 }
 
+fn hang_with_thin_things_folded(edit day: Day) {
+  for number in day.order.sorted().sorted_by(number => -bulk(day.garments[number])) {
+    is_thin = day.garments[number].item.kind is :shirt | :dress | :sheet
+    _ = try_to_hang(edit day, number, if is_thin { :in_two } else { :open })
+  }
+}
+
 test "Friday is too much for her, unless the thin things are folded from the start" {
   set_time_limit(1m)
   expect left_wet(as_it_opens(:friday)) > 0
 
   var day = Day.new(:friday, Weekday.friday.washing())
-  for number in day.order.sorted_by(number => -bulk(day.garments[number])) {
-    is_thin = day.garments[number].item.kind is :shirt | :dress | :sheet
-    _ = try_to_hang(edit day, number, if is_thin { :in_two } else { :open })
+  hang_with_thin_things_folded(edit day)
+  expect left_wet(day) == 0
+}
+
+test "Friday can still be won by someone who takes over from her at ten past nine" {
+  set_time_limit(1m)
+  var day = as_it_opens(:friday)
+  while day.minute() < 9 * 60 + 10 {
+    day.step()
+    potter(edit day)
   }
 
+  for number in 0..day.garments.size { day.move(number, :basket) }
+  hang_with_thin_things_folded(edit day)
   expect left_wet(day) == 0
 }
 
