@@ -35,6 +35,11 @@ pub fn Status.of(world: World) -> Status {
     == world.day.garments.count(garment => is_dry_through(garment, world.day.water.cloth))
   claim result.garments == world.day.garments.size
 
+  // No verdict that has been given is left off the page.
+  claim if world.review is some(review) {
+    result.findings is some(shown) and shown.size == review.checked()
+  }
+
   // Each verdict that's shown is true of its own garment, and so is the card.
   claim if result.findings is some(shown) {
     every number, finding in shown {
@@ -44,6 +49,7 @@ pub fn Status.of(world: World) -> Status {
 
   claim if world.chosen is some(number) {
     result.chosen is some(card)
+      and card.item == world.day.garments[number].item
       and identical(card.layers, inspection.feel(world.day.garments[number], world.day.water.cloth))
   }
 

@@ -92,6 +92,10 @@ fn World.handle_chosen(edit self, how: Handling) {
 }
 
 fn World.bring_all_in(edit self) {
+  // Nothing is left out for the rain, or in the hand.
+  claim every garment in @day.garments { not garment.is_hung() }
+  claim @hand.carried() is none
+
   @hand.put_back(edit @day)
   for number in 0..@day.garments.size {
     if @day.garments[number].is_hung() { @day.move(number, :brought_in) }

@@ -136,6 +136,8 @@ const openers: List<(Kind, Line, Int)> = [
 ]
 
 pub fn make_a_start(edit day: Day) {
+  claim brings_in_only_dry(day, old day)
+
   for (kind, line, distance) in openers {
     number = day.garments.find_where(garment => garment.item.kind == kind) else continue
     day.move(number, :hung(line, from_upwind(day, distance, kind.width)))
