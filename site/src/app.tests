@@ -64,8 +64,6 @@ test "damp air drifts downwind of the washing, and drips make a puddle under it"
   expect color(tab, 96.0, 26.0).r > downwind.r + 20
     and (color(tab, 8.0, 26.0).r - upwind.r).abs() < 8
 
-  // A mote.
-
   // Motes are thin, so the rows that look for one in front of the sheet are close together.
   rows = List.filled_by(24, row => 23.0 + F64(row) / 4.0)
   expect rows.any(y => scan(tab, 70.0, 86.0, y).any(it => it.g > 190))
