@@ -67,7 +67,7 @@ test "damp air drifts downwind of the washing, and drips make a puddle under it"
   // Motes are thin, so the rows that look for one in front of the sheet are close together.
   rows = List.filled_by(24, row => 23.0 + F64(row) / 4.0)
   expect rows.any(y => scan(tab, 70.0, 86.0, y).any(it => it.g > 190))
-  expect is_blue(color(tab, 24.0, 69.6)) and is_green(color(tab, 106.0, 69.6))
+  expect is_blue(color(tab, 33.0, 69.6)) and is_green(color(tab, 106.0, 69.6))
 }
 
 test "the washing that isn't out yet stands in the blue basket" {
