@@ -59,9 +59,5 @@ fn in_basket(day: Day, number: Size) -> Pose {
   offset = left_edge + (F32(fold.span(kind)) / 2 - margin) * basket_scale
   rim = if garment.place == :basket { baskets.wet_rim } else { baskets.dry_rim }
   rise = min(F32(kind.height) * 0.34, 5.6) - modulo(rank, 2) * 1.6
-  Pose {
-    ..Pose.of(kind, fold, rim + vec2(offset, -rise)),
-    scale: basket_scale,
-    tilt: along * 0.2,
-  }
+  Pose { ..Pose.of(kind, fold, rim + vec2(offset, -rise)), scale: basket_scale, tilt: along * 0.2 }
 }
