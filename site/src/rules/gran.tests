@@ -74,3 +74,21 @@ test "on full lines, the roomiest spot overlaps as little as it can" {
   for number in 0..6 { expect try_to_hang(edit day, number, :open) }
   expect roomiest_spot(day, 6, :in_three).overlap == 4
 }
+
+// Gran's Friday has folds, drips, both baskets and, once she's sent away, rain on the cloth.
+test "the same moves at the same times move the same water, to the unit" {
+  set_time_limit(1m)
+  var day = as_it_opens(:friday)
+  while not day.is_over() {
+    day.step()
+    if day.minute() < 15 * 60 { potter(edit day) }
+  }
+
+  water = day.water
+  expect (water.air.sum(), water.ground.sum()) == (15_450_636, 270_053_754)
+  expect (water.blown_away, water.rained) == (794_583_384, 299_475_000)
+  expect day.garments.map(garment => garment.patches(water.cloth).sum(patch => patch.water)) == [
+    26425, 9662, 32795, 16637, 34630, 83770, 74653, 10587393, 10835599, 10926752, 37518, 10050308,
+    12355759, 28288, 13715, 1896934, 6614, 24413795,
+  ]
+}
