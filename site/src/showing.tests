@@ -2,7 +2,9 @@ import shading { vec2 }
 import ./controls { Settings }
 import ./picture/baskets
 import ./rules/garment { Fold }
+import ./rules/wardrobe { Item }
 import ./rules/week { Weekday }
+import ./world { monday_brought_in_at }
 
 test "the garment that was moved last is drawn last, and is the one that's picked up" {
   var world = World.new(:monday)
@@ -72,4 +74,21 @@ test "the fullest basket shows everything, whichever garment is folded" {
   var packings = [Packing { fold: :open, is_brought_in: true }; 18]
   packings[each(0..18)].fold = each(Fold.open, Fold.in_two, Fold.in_three)
   expect_all_to_show(:friday, packings)
+}
+
+// The rings that are drawn on a garment, in cells from the top left corner of its picture.
+fn rings_on(world: World, item: Item) -> List<Vec2> {
+  number = world.day.garments.find_where(it => it.item == item) else panic("it's in the wash")
+  table = table_for(world.review else panic("the day is over"))
+  cloth = cloth_of(world, number)
+  table.wet_spots.filter(at => cloth.distance_to(at) < 0.5).map(at => cloth.pose.to_cloth(at))
+}
+
+test "jeans that are brought in at eleven have a ring on each pocket, and one on a hem" {
+  set_time_limit(1m)
+  rings = rings_on(monday_brought_in_at(11, 0), :blue_jeans)
+  expect rings.size == 3
+  expect rings.count(at => 1.4 < at.x < 4.8 and 2.9 < at.y < 6.7) == 1
+  expect rings.count(at => 7.4 < at.x < 10.8 and 2.9 < at.y < 6.7) == 1
+  expect rings.count(at => at.y > 22) == 1
 }

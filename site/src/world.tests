@@ -56,3 +56,18 @@ test "the day hurries to the rain once everything is in" {
   world.run(19)
   expect weather.rain_starts <= world.day.minute() < weather.day_ends
 }
+
+// Goes on until every verdict has been given, and the washing has settled on the table.
+pub fn finish(edit world: World) {
+  world.step(220)
+  for _ in 0..12 { world.step(1) }
+}
+
+// Gran is sent away at nine, and the six garments that she hung are brought in at this time.
+pub fn monday_brought_in_at(hour: Int, minute: Int) -> World {
+  var world = World.new(:monday, Settings { is_gran_helping: false })
+  while world.day.minute() < hour * 60 + minute { world.day.step() }
+  world.hear(:command(:bring_all_in))
+  finish(edit world)
+  world
+}
