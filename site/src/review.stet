@@ -6,7 +6,7 @@ import ./rules/cut { Cell }
 import ./rules/day { Day }
 import ./rules/garden
 import ./rules/garment { Garment }
-import ./rules/inspection { is_dry_through, is_wet_at }
+import ./rules/inspection { are_ringed_rightly }
 import ./rules/wardrobe { Item }
 import ./rules/water { Patch }
 
@@ -18,7 +18,7 @@ const slot_size = vec2(20, 19.5)
 const scale: F32 = 0.62
 
 // `slot` is the middle of the garment's place on the table.
-pub data Finding { item: Item, slot: Vec2, wet_spot: Cell? }
+pub data Finding { item: Item, slot: Vec2, rings: List<Cell> }
 
 pub type Review {
   pub readonly findings: List<Finding>,
@@ -28,12 +28,8 @@ pub type Review {
   // A verdict is never changed once it's been reached.
   claim every method { identical(@findings, old @findings) }
 
-// A garment passes exactly when it's dry through, and any spot that's ringed is wet.
 pub spec fn Finding.is_true_of(self, garment: Garment, cloth: [Patch]) -> Bool {
-  @item == garment.item and match @wet_spot {
-    none => is_dry_through(garment, cloth)
-    some(spot) => any k, cell in garment.cells { cell == spot and is_wet_at(garment, cloth, k) }
-  }
+  @item == garment.item and are_ringed_rightly(@rings, garment, cloth)
 }
 
 pub spec fn are_true(findings: [Finding], day: Day) -> Bool {
@@ -47,8 +43,8 @@ pub fn Review.of(day: Day) -> Review {
 
   findings = List.filled_by(day.garments.size, number => {
     garment = day.garments[number]
-    wet_spot = inspection.wet_spot(garment, day.water.cloth).map(k => garment.cells[k])
-    Finding { item: garment.item, slot: slot_of(number, day.garments.size), wet_spot }
+    rings = inspection.rings(garment, day.water.cloth)
+    Finding { item: garment.item, slot: slot_of(number, day.garments.size), rings }
   })
 
   Review { findings, glass: vec2(-40, 20) }
@@ -64,7 +60,11 @@ fn slot_of(number: Int, count: Int) -> Vec2 {
 
 pub fn Review.step(edit self, seconds: F32) {
   @seconds += seconds
-  goal = @findings.get(@checked())?.focus() else vec2(garden.width + 90, 50)
+  goal = match @findings.get(@checked()) {
+    some(next) => next.rings.first().map(cell => next.focus(cell)) else next.slot
+    none => vec2(garden.width + 90, 50)
+  }
+
   @glass = @glass.mix(goal, 1 - (-seconds * 10).exp())
 }
 
@@ -83,15 +83,14 @@ pub fn Finding.pose(self) -> Pose {
   Pose { ..Pose.of(@item.kind, :open, top), scale }
 }
 
-// Where on the table the wet spot is, or the middle of a garment that has none.
-pub fn Finding.focus(self) -> Vec2 {
-  cell = @wet_spot else return @slot
+// Where on the table one of the garment's cells is.
+pub fn Finding.focus(self, cell: Cell) -> Vec2 {
   @slot + (cell.center() - @item.kind.size() / 2) * scale
 }
 
 pub fn Finding.verdict(self) -> Text {
-  claim (result == "Dry") == (@wet_spot is none)
+  claim (result == "Dry") == @rings.is_empty()
 
-  cell = @wet_spot else return "Dry"
+  cell = @rings.first() else return "Dry"
   "Wet {cell.part.words}"
 }

@@ -9,7 +9,7 @@ test "the verdict names the one wet cell, whichever layer it's in" {
   )
   findings = Review.of(with_one_wet_cell(layer)).findings
   expect findings.map(finding => finding.verdict()) == ["Dry", verdict, "Dry"]
-  expect findings[1].wet_spot?.layer == layer
+  expect findings[1].rings.map(cell => cell.layer) == [layer]
 }
 
 test "each garment has a place of its own on the table" {

@@ -34,10 +34,10 @@ pub fn draw(world: World, canvas: HTMLCanvasElement) {
 }
 
 fn table_for(review: Review) -> Table {
-  wet = review.findings[..review.checked()].filter(finding => finding.wet_spot is not none)
+  checked = review.findings[..review.checked()]
   Table {
     seconds: review.seconds,
-    wet_spots: wet.map(finding => finding.focus()),
+    wet_spots: checked.flat_map(finding => finding.rings.map(cell => finding.focus(cell))),
     glass: review.glass,
   }
 }

@@ -31,6 +31,17 @@ pub data Cell {
 
 pub fn Cell.center(self) -> Vec2 { vec2(F32(@column) + 0.5, F32(@row) + 0.5) }
 
+// A garment has at most one pocket on each side, as the viewer sees it.
+pub type Pocket = left | right
+
+// Which pocket a cell is part of, if any. The cloth in front of a pocket or behind it isn't.
+pub fn Cell.pocket(self, kind: Kind) -> Pocket? {
+  claim (result is none) == (@layer != :pocket)
+
+  if @layer != :pocket { return none }
+  if @column < kind.width / 2 { Pocket.left } else { Pocket.right }
+}
+
 // No thread runs out of one garment and into another's cells.
 pub spec fn is_self_contained(cells: [Cell]) -> Bool {
   every cell in cells { stays_within(cell, cells.size) }

@@ -38,3 +38,29 @@ test "threads join each cell to the ones beside and below it" (kind: Kind) {
 }
 
 expect Kind.all.all(kind => kind.width % 6 == 0)
+
+// The cells that a cell's threads lead to, however far.
+fn joined_to(cells: [Cell], first: Size) -> Set<Size> {
+  var joined = Set.of([first]), known = 0
+  while joined.size > known {
+    known = joined.size
+    for k, cell in cells {
+      for next in [cell.right else k, cell.below else k] {
+        if joined.has(k) or joined.has(next) {
+          joined.add(k)
+          joined.add(next)
+        }
+      }
+    }
+  }
+
+  joined
+}
+
+test "each pocket is one whole piece of cloth" {
+  (kind, pocket) = (Kind.all[each(0..Kind.all.size)], each(Pocket.left, Pocket.right))
+  cells = cells_of(kind)
+  first = cells.find_where(cell => cell.pocket(kind) == pocket) else return
+  piece = joined_to(cells, first)
+  for k, cell in cells { expect piece.has(k) == (cell.pocket(kind) == pocket) }
+}

@@ -1,5 +1,5 @@
 // Decides whether a garment is dry, and finds the place where it isn't.
-import ./cut { Cell, Layer }
+import ./cut { Cell, Layer, Pocket }
 import ./garment { Garment }
 import ./water { Patch, Share }
 
@@ -12,6 +12,25 @@ pub spec fn is_dry_through(garment: Garment, cloth: [Patch]) -> Bool {
 
 pub spec fn is_wet_at(garment: Garment, cloth: [Patch], k: Int) -> Bool {
   cloth.get(garment.first_patch + k) is some(patch) and patch.water * 20 > patch.capacity
+}
+
+// A pocket is wet if any of its cells is.
+pub spec fn is_pocket_wet(garment: Garment, cloth: [Patch], pocket: Pocket) -> Bool {
+  any k, cell in garment.cells {
+    cell.pocket(garment.item.kind) == pocket and is_wet_at(garment, cloth, k)
+  }
+}
+
+// No ring marks dry cloth, a garment that isn't dry has a ring, and each wet pocket has just one.
+pub spec fn are_ringed_rightly(rings: [Cell], garment: Garment, cloth: [Patch]) -> Bool {
+  (every ring in rings {
+    any k, cell in garment.cells { cell == ring and is_wet_at(garment, cloth, k) }
+  })
+    and rings.is_empty() == is_dry_through(garment, cloth)
+    and every pocket: Pocket {
+      rings.count(ring => ring.pocket(garment.item.kind) == pocket)
+        == if is_pocket_wet(garment, cloth, pocket) { 1 } else { 0 }
+    }
 }
 
 pub fn is_layer_dry(cells: [Cell], patches: [Patch], layer: Layer) -> Bool {
@@ -65,6 +84,14 @@ pub fn wet_spot(garment: Garment, cloth: [Patch]) -> Size? {
   }
 
   found
+}
+
+// The cells that the inspection rings.
+pub fn rings(garment: Garment, cloth: [Patch]) -> List<Cell> {
+  claim are_ringed_rightly(result, garment, cloth)
+
+  wettest = wet_spot(garment, cloth) else return []
+  [garment.cells[wettest]]
 }
 
 pub fn is_dry(garment: Garment, cloth: [Patch]) -> Bool {

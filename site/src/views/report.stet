@@ -8,7 +8,7 @@ pub view Verdicts(findings: [Finding]) {
   <ul class="verdicts" aria-label="Inspection">
     for finding in findings key finding.item {
       <li
-        class.is-wet={finding.wet_spot is not none}
+        class.is-wet={not finding.rings.is_empty()}
         style.left="{F64(finding.slot.x) / garden.width * 100.0}%"
         style.top="{(F64(finding.slot.y) + 7.4) / garden.height * 100.0}%"
       >
