@@ -86,12 +86,38 @@ pub fn wet_spot(garment: Garment, cloth: [Patch]) -> Size? {
   found
 }
 
-// The cells that the inspection rings.
+// The cells that the inspection rings: the wettest, and then one in each other pocket that's wet.
 pub fn rings(garment: Garment, cloth: [Patch]) -> List<Cell> {
   claim are_ringed_rightly(result, garment, cloth)
+  claim if wet_spot(garment, cloth) is some(k) { result[0] == garment.cells[k] }
+  claim every later in 1..result.size { result[later].layer == :pocket }
 
-  wettest = wet_spot(garment, cloth) else return []
-  [garment.cells[wettest]]
+  wettest = garment.cells[wet_spot(garment, cloth) else return []]
+  var rings: List<Cell> = [wettest]
+  for pocket in Pocket.all {
+    if wettest.pocket(garment.item.kind) != pocket
+        and wet_spot_in(pocket, garment, cloth) is some(k) {
+      rings.push(garment.cells[k])
+    }
+  }
+
+  rings
+}
+
+// Of a pocket's wet cells, this is the furthest in, so that its ring is plainly on that pocket.
+fn wet_spot_in(pocket: Pocket, garment: Garment, cloth: [Patch]) -> Size? {
+  claim (result is none) == not is_pocket_wet(garment, cloth, pocket)
+  claim if result is some(k) {
+    k < garment.cells.size
+      and garment.cells[k].pocket(garment.item.kind) == pocket
+      and is_wet_at(garment, cloth, k)
+  }
+
+  (kind, patches) = (garment.item.kind, garment.patches(cloth))
+  List
+    .filled_by(garment.cells.size, k => k)
+    .filter(k => garment.cells[k].pocket(kind) == pocket and not patches[k].is_dry())
+    .min_by(k => kind.to_pocket(garment.cells[k].center()))
 }
 
 pub fn is_dry(garment: Garment, cloth: [Patch]) -> Bool {

@@ -30,3 +30,13 @@ test "a sheet has one layer to feel, which gives its average" {
   cloth = List.filled_by(sheet.cells.size, k => Patch { water: k % 2 * 600, capacity: 1000 })
   expect feel(sheet, cloth) == [Feel { layer: :front, wetness: 300, is_dry: false }]
 }
+
+test "the wettest spot gets no second ring when it's in a pocket" {
+  dress = Garment.new(:lilac_dress, 3)
+  var cloth = dry_cloth(dress)
+  for k, cell in dress.cells {
+    if cell.layer == :pocket { cloth[3 + k].water = 100 + cell.column * 10 + cell.row }
+  }
+
+  expect rings(dress, cloth).map(cell => (cell.column, cell.row)) == [(13, 14), (5, 13)]
+}
