@@ -92,3 +92,28 @@ test "jeans that are brought in at eleven have a ring on each pocket, and one on
   expect rings.count(at => 7.4 < at.x < 10.8 and 2.9 < at.y < 6.7) == 1
   expect rings.count(at => at.y > 22) == 1
 }
+
+test "at five to twelve, the rings are on the right of the jeans and of the sheet" {
+  set_time_limit(1m)
+  world = monday_brought_in_at(11, 55)
+  expect rings_on(world, :sailor_shirt).is_empty() and rings_on(world, :spotted_dress).is_empty()
+  expect rings_on(world, :blue_jeans) is [hem, pocket]
+    and 7 < hem.x < 12
+    and 22 < hem.y < 23
+    and 7.4 < pocket.x < 10.8
+    and 2.9 < pocket.y < 6.7
+  expect rings_on(world, :white_sheet) is [corner] and (corner - vec2(29.5, 18.5)).length() < 0.05
+}
+
+// This goes back from the ring to the cloth as the shader does, and shares nothing with `focus`.
+test "every ring is drawn on the cell that it stands for" {
+  set_time_limit(1m)
+  world = monday_brought_in_at(each(9, 10, 11, 12), 55)
+  for finding in world.review?.findings else panic("the day is over") {
+    drawn = rings_on(world, finding.item)
+    expect drawn.size == finding.rings.size
+    for k, cell in finding.rings {
+      expect (drawn[k] - vec2(F32(cell.column) + 0.5, F32(cell.row) + 0.5)).length() < 0.05
+    }
+  }
+}
