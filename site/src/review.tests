@@ -1,5 +1,7 @@
 import ./rules/cut { Layer }
 import ./rules/day { with_one_wet_cell }
+import ./controls { Settings }
+import ./world { World, finish, monday_brought_in_at }
 
 test "the verdict names the one wet cell, whichever layer it's in" {
   (layer, verdict) = each(
@@ -27,4 +29,41 @@ test "the verdicts come one at a time" {
   expect review.checked() == 2 and review.seconds_since_done() < 0
   review.step(60)
   expect review.checked() == 3 and review.seconds_since_done() > 0
+}
+
+// A garment's verdict, and the parts of it that are ringed.
+fn found(world: World, item: Item) -> (Text, Text) {
+  finding =
+    world.review?.findings.first_where(it => it.item == item) else panic("it's on the table")
+  (finding.verdict(), finding.rings.map(cell => cell.part.name).join(" "))
+}
+
+test "Monday's first six garments are brought in at eleven" {
+  set_time_limit(1m)
+  world = monday_brought_in_at(11, 0)
+  expect found(world, :sailor_shirt) == ("Wet in a pocket", "hem pocket")
+  expect found(world, :spotted_dress) == ("Wet in a pocket", "hem pocket pocket")
+  expect found(world, :blue_jeans) == ("Wet all over", "hem pocket pocket")
+  expect found(world, :red_shirt) == ("Wet all over", "seam pocket")
+}
+
+test "they're brought in at five to twelve" {
+  set_time_limit(1m)
+  world = monday_brought_in_at(11, 55)
+  expect found(world, :sailor_shirt) == ("Dry", "") and found(world, :spotted_dress) == ("Dry", "")
+  expect found(world, :blue_jeans) == ("Wet in a pocket", "hem pocket")
+  expect found(world, :white_sheet) == ("Wet at the hem", "hem")
+}
+
+test "they're left out, and the other seven are never hung" {
+  set_time_limit(1m)
+  var world = World.new(:monday, Settings { is_gran_helping: false })
+  finish(edit world)
+  six: List<Item> = [
+    :sailor_shirt, :spotted_dress, :beach_towel, :blue_jeans, :left_sock, :white_sheet,
+  ]
+  for item in world.day.weekday.washing() {
+    expect found(world, item).0
+      == if six.has(item) { "Left out in the rain" } else { "Wet all over" }
+  }
 }
