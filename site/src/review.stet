@@ -7,6 +7,7 @@ import ./rules/day { Day }
 import ./rules/garden
 import ./rules/garment { Garment }
 import ./rules/inspection { are_ringed_rightly }
+import ./rules/verdict { Verdict }
 import ./rules/wardrobe { Item }
 import ./rules/water { Patch }
 
@@ -18,7 +19,7 @@ const slot_size = vec2(20, 19.5)
 const scale: F32 = 0.62
 
 // `slot` is the middle of the garment's place on the table.
-pub data Finding { item: Item, slot: Vec2, rings: List<Cell> }
+pub data Finding { item: Item, slot: Vec2, verdict: Verdict, rings: List<Cell> }
 
 pub type Review {
   pub readonly findings: List<Finding>,
@@ -29,7 +30,9 @@ pub type Review {
   claim every method { identical(@findings, old @findings) }
 
 pub spec fn Finding.is_true_of(self, garment: Garment, cloth: [Patch]) -> Bool {
-  @item == garment.item and are_ringed_rightly(@rings, garment, cloth)
+  @item == garment.item
+    and @verdict.is_true_of(garment, cloth)
+    and are_ringed_rightly(@rings, garment, cloth)
 }
 
 pub spec fn are_true(findings: [Finding], day: Day) -> Bool {
@@ -43,8 +46,12 @@ pub fn Review.of(day: Day) -> Review {
 
   findings = List.filled_by(day.garments.size, number => {
     garment = day.garments[number]
-    rings = inspection.rings(garment, day.water.cloth)
-    Finding { item: garment.item, slot: slot_of(number, day.garments.size), rings }
+    Finding {
+      item: garment.item,
+      slot: slot_of(number, day.garments.size),
+      verdict: Verdict.of(garment, day.water.cloth),
+      rings: inspection.rings(garment, day.water.cloth),
+    }
   })
 
   Review { findings, glass: vec2(-40, 20) }
@@ -86,11 +93,4 @@ pub fn Finding.pose(self) -> Pose {
 // Where on the table one of the garment's cells is.
 pub fn Finding.focus(self, cell: Cell) -> Vec2 {
   @slot + (cell.center() - @item.kind.size() / 2) * scale
-}
-
-pub fn Finding.verdict(self) -> Text {
-  claim (result == "Dry") == @rings.is_empty()
-
-  cell = @rings.first() else return "Dry"
-  "Wet {cell.part.words}"
 }

@@ -10,7 +10,7 @@ test "the verdict names the one wet cell, whichever layer it's in" {
     (Layer.back, "Wet at the hem"),
   )
   findings = Review.of(with_one_wet_cell(layer)).findings
-  expect findings.map(finding => finding.verdict()) == ["Dry", verdict, "Dry"]
+  expect findings.map(finding => finding.verdict.words()) == ["Dry", verdict, "Dry"]
   expect findings[1].rings.map(cell => cell.layer) == [layer]
 }
 
@@ -35,7 +35,7 @@ test "the verdicts come one at a time" {
 fn found(world: World, item: Item) -> (Text, Text) {
   finding =
     world.review?.findings.first_where(it => it.item == item) else panic("it's on the table")
-  (finding.verdict(), finding.rings.map(cell => cell.part.name).join(" "))
+  (finding.verdict.words(), finding.rings.map(cell => cell.part.name).join(" "))
 }
 
 test "Monday's first six garments are brought in at eleven" {

@@ -127,6 +127,9 @@ pub fn World.step(edit self, seconds: F32) {
     holds_the_same(old @day.garments[number], @day.water, old @day.water)
   }
 
+  // Nor is it hung up again as the day ends, and then said to have been left out.
+  claim if old @hand.carried() is some(number) { not @day.garments[number].is_hung() }
+
   @pass_time(seconds)
   if @day.is_over() { @inspect(seconds) }
   @ease_poses(seconds)
