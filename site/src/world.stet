@@ -38,6 +38,7 @@ pub type World {
   claim if @hand.carried() is not none { not @settings.is_gran_helping }
   // The verdicts are true for as long as they're shown, so the score always agrees with them.
   claim if @review is some(review) { @day.is_over() and are_true(review.findings, @day) }
+  claim if @review is not none { @chosen is none }
 
 pub fn World.new(weekday: Weekday, settings: Settings = Settings {}) -> World {
   var day = Day.new(weekday, weekday.washing())
@@ -62,6 +63,8 @@ pub fn World.hear(edit self, input: Input) {
 }
 
 fn World.point(edit self, at: Vec2) {
+  proved require @review is none
+
   @hand.move(edit @day, at)
   if @hand.carried() is not none { @settings.is_gran_helping = false }
 }
@@ -92,6 +95,8 @@ fn World.handle_chosen(edit self, how: Handling) {
 }
 
 fn World.bring_all_in(edit self) {
+  proved require @review is none
+
   // Nothing is left out for the rain, or in the hand.
   claim every garment in @day.garments { not garment.is_hung() }
   claim @hand.carried() is none
@@ -105,6 +110,8 @@ fn World.bring_all_in(edit self) {
 }
 
 fn World.press(edit self, at: Vec2) {
+  proved require @review is none
+
   @point(at)
   if showing.garment_at(self, at) is some(number) {
     @hand.grasp(@day, number, @poses[number])
@@ -115,6 +122,8 @@ fn World.press(edit self, at: Vec2) {
 
 // The first tap chooses a garment, and each one after that folds it.
 fn World.release(edit self) {
+  proved require @review is none
+
   carried = @hand.carried()
   tapped = @hand.release(edit @day)
   if tapped is not none and tapped == @chosen { @handle_chosen(:fold) }
@@ -146,8 +155,8 @@ fn World.inspect(edit self, seconds: F32) {
       @start(@day.weekday.next())
     }
   } else {
-    @hand.put_back(edit @day)
-    (@review, @chosen) = (Review.of(@day), none)
+    // What's in the hand goes straight to the table.
+    (@review, @chosen, @hand) = (Review.of(@day), none, Hand())
   }
 }
 

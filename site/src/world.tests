@@ -20,6 +20,8 @@ test "the inspection takes what's in the hand, and then nothing can be touched" 
   world.hear(:point(vec2(60, 50)))
   world.run(225)
   expect world.review is not none and world.hand.carried() is none
+  expect world.review?.findings.any(it => it.item == :white_sheet and it.verdict == :wet_all_over)
+    == true
 
   garments = copy world.day.garments
   inputs: List<Input> = [

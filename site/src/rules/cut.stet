@@ -12,7 +12,7 @@ pub table Layer | label: Str {
 // `percent` is how much water the part holds, compared with plain cloth. Its fibers cling to the
 // first `clinging` thousandths of that, and only the rest can sink.
 pub table Part | words: Str          | percent: Size | clinging: Size {
-  middle       | "in the middle"     | 100           | 200
+  middle       | "in places"         | 100           | 200
   top          | "where the pegs go" | 105           | 200
   seam         | "along a seam"      | 145           | 560
   hem          | "at the hem"        | 130           | 200

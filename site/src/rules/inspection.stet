@@ -105,7 +105,7 @@ pub fn rings(garment: Garment, cloth: [Patch]) -> List<Cell> {
 }
 
 // Of a pocket's wet cells, this is the furthest in, so that its ring is plainly on that pocket.
-fn wet_spot_in(pocket: Pocket, garment: Garment, cloth: [Patch]) -> Size? {
+pub fn wet_spot_in(pocket: Pocket, garment: Garment, cloth: [Patch]) -> Size? {
   claim (result is none) == not is_pocket_wet(garment, cloth, pocket)
   claim if result is some(k) {
     k < garment.cells.size

@@ -33,7 +33,14 @@ pub fn Verdict.of(garment: Garment, cloth: [Patch]) -> Verdict {
   claim result.is_true_of(garment, cloth)
 
   wettest = inspection.wet_spot(garment, cloth) else return :dry
-  :wet(garment.cells[wettest].part)
+  if garment.is_hung() { return :left_out }
+  if garment.patches(cloth).count(patch => not patch.is_dry()) * 2 > garment.cells.size {
+    return :wet_all_over
+  }
+
+  has_wet_pocket =
+    Pocket.all.any(pocket => inspection.wet_spot_in(pocket, garment, cloth) is not none)
+  :wet(if has_wet_pocket { :pocket } else { garment.cells[wettest].part })
 }
 
 pub fn Verdict.words(self) -> Text {
