@@ -73,3 +73,20 @@ pub fn monday_brought_in_at(hour: Int, minute: Int) -> World {
   finish(edit world)
   world
 }
+
+test "the clock keeps its usual pace when everything is brought in wet" {
+  var world = World.new(:monday, Settings { is_gran_helping: false })
+  world.hear(:command(:pause))
+  for _ in 0..13 {
+    world.hear(:command(:choose_next))
+    world.hear(:command(:handle(:bring_in)))
+  }
+
+  world.hear(:command(:pause))
+  world.run(5)
+  expect world.day.minute() == 9 * 60 + 10
+
+  world.hear(:command(:hurry))
+  world.run(2)
+  expect world.day.minute() == 9 * 60 + 30
+}
