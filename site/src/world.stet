@@ -9,6 +9,7 @@ import ./picture/staging
 import ./review { Review, are_true }
 import ./rules/day { Day, holds_the_same }
 import ./rules/gran
+import ./rules/inspection { is_dry_through }
 import ./rules/weather
 import ./rules/week { Weekday }
 import ./showing
@@ -162,6 +163,17 @@ fn World.inspect(edit self, seconds: F32) {
 
 // Once everything is in there's nothing to wait for, so the day hurries on until the rain.
 fn World.speed(self) -> F32 {
+  spec is_all_done = every garment in @day.garments {
+    garment.place == :brought_in and is_dry_through(garment, @day.water.cloth)
+  }
+
+  claim (result == 12) == (is_all_done and @day.minute() < 16 * 60 and not @settings.is_paused)
+
+  // While anything is wet, no drying time is lost that the player didn't ask to hurry through.
+  claim if any garment in @day.garments { not is_dry_through(garment, @day.water.cloth) } {
+    result <= if @settings.is_hurrying { 5 } else { 1 }
+  }
+
   is_all_in = @day.garments.all(garment => garment.place == :brought_in)
   if @settings.is_paused { return 0 }
   if is_all_in and @day.minute() < weather.rain_starts { return 12 }
