@@ -161,7 +161,7 @@ fn World.inspect(edit self, seconds: F32) {
   }
 }
 
-// Once everything is in there's nothing to wait for, so the day hurries on until the rain.
+// Once everything is in and dry there's nothing to wait for, so the day races on until the rain.
 fn World.speed(self) -> F32 {
   spec is_all_done = every garment in @day.garments {
     garment.place == :brought_in and is_dry_through(garment, @day.water.cloth)
@@ -174,9 +174,13 @@ fn World.speed(self) -> F32 {
     result <= if @settings.is_hurrying { 5 } else { 1 }
   }
 
-  is_all_in = @day.garments.all(garment => garment.place == :brought_in)
   if @settings.is_paused { return 0 }
-  if is_all_in and @day.minute() < weather.rain_starts { return 12 }
+  if @day.minute() < weather.rain_starts
+      and @day.garments.all(garment => garment.place == :brought_in)
+      and @day.garments.all(garment => inspection.is_dry(garment, @day.water.cloth)) {
+    return 12
+  }
+
   if @settings.is_hurrying { 5 } else { 1 }
 }
 

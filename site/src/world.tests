@@ -52,11 +52,18 @@ test "a garment in the hand stays as it is, and Gran can't be called until it's 
   expect world.day.garments[number].patches(world.day.water.cloth) != held
 }
 
-test "the day hurries to the rain once everything is in" {
-  var world = World.new(:monday, Settings { is_gran_helping: false })
-  for number in 0..world.day.garments.size { world.day.move(number, :brought_in) }
-  world.run(19)
-  expect weather.rain_starts <= world.day.minute() < weather.day_ends
+test "the day races to the rain once everything is in and dry" {
+  set_time_limit(1m)
+  var world = World.new(:monday)
+  while world.day.garments.any(garment => garment.place != :brought_in) { world.step(0.25) }
+  all_in = world.day.minute()
+  world.run(1)
+  expect world.day.minute() == all_in + 24
+
+  while world.day.minute() < weather.rain_starts { world.step(0.25) }
+  raining = world.day.minute()
+  world.run(1)
+  expect world.day.minute() == raining + 2 < weather.day_ends
 }
 
 // Goes on until every verdict has been given, and the washing has settled on the table.
