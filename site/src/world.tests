@@ -97,3 +97,27 @@ test "the clock keeps its usual pace when everything is brought in wet" {
   world.run(2)
   expect world.day.minute() == 9 * 60 + 30
 }
+
+// The Sailor shirt is chosen, and the White sheet is being dragged.
+fn dragging_the_sheet() -> World {
+  var world = World.new(:monday)
+  world.hear(:command(:choose_next))
+  world.hear(:press(vec2(72, 25)))
+  world.hear(:point(vec2(76, 30)))
+  world
+}
+
+const sheet = 11
+
+test "F folds the sheet that's being dragged, and the drag goes on" {
+  var world = dragging_the_sheet()
+  shirt = copy world.day.garments[0]
+  world.hear(:command(:handle(:fold)))
+  expect world.hand.carried() == sheet and world.day.garments[sheet].item == :white_sheet
+
+  world.hear(:point(vec2(90.5, 50)))
+  world.hear(:release)
+  expect world.day.garments[sheet].place == :hung(:low, 83)
+  expect world.day.garments[sheet].fold == :in_two and world.chosen == sheet
+  expect world.day.garments[0] == shirt
+}
