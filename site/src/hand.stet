@@ -19,6 +19,9 @@ pub type Hand { pub readonly at: Vec2 = Vec2.zero(), grip: Grip? = none }
 
 pub fn Hand.new() -> Hand { Hand {} }
 
+// The garment that's being pressed or dragged, if any.
+pub fn Hand.held(self) -> Size? { @grip?.number }
+
 // The garment that has been taken off its line or out of its basket, if any.
 pub fn Hand.carried(self) -> Size? {
   grip = try @grip

@@ -7,7 +7,7 @@ import ./picture/pose { Pose }
 import ./picture/robin { Robin }
 import ./picture/staging
 import ./review { Review, are_true }
-import ./rules/day { Day, holds_the_same }
+import ./rules/day { Day, changes_only, holds_the_same }
 import ./rules/gran
 import ./rules/inspection { is_dry_through }
 import ./rules/weather
@@ -89,6 +89,17 @@ fn World.start(edit self, weekday: Weekday) {
 }
 
 fn World.handle_chosen(edit self, how: Handling) {
+  // While a garment is in the hand, no key moves or folds any other.
+  claim if old @hand.held() is some(number) {
+    changes_only(number, @day.garments, old @day.garments)
+  }
+
+  // Folding it doesn't make the hand let go.
+  claim if how == :fold and old @hand.held() is some(number) {
+    @hand.carried() == number
+      and @day.garments[number].fold == old @day.garments[number].fold.next()
+  }
+
   number = @chosen else return
   @hand.put_back(edit @day)
   handling.handle(edit @day, number, how)

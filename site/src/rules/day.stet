@@ -112,7 +112,7 @@ pub fn Day.is_dry(self, number: Size) -> Bool {
   inspection.is_dry(@garments[number], @water.cloth)
 }
 
-spec fn changes_only(number: Size, now: [Garment], was: [Garment]) -> Bool {
+pub spec fn changes_only(number: Size, now: [Garment], was: [Garment]) -> Bool {
   every other, garment in was { other == number or identical(now[other], garment) }
 }
 
