@@ -45,13 +45,25 @@ pub fn Hand.move(edit self, edit day: Day, to: Vec2) {
   claim if old @agrees_with(day) { @agrees_with(day) }
 
   @at = to
-  if edit @grip is some(grip)
-      and not grip.is_lifted
-      and (to - grip.pressed_at).length() > tap_radius {
+  if @grip is some(grip) and (to - grip.pressed_at).length() > tap_radius { @lift(edit day) }
+}
+
+fn Hand.lift(edit self, edit day: Day) {
+  if edit @grip is some(grip) and not grip.is_lifted {
     // Gran may have moved it since it was pressed.
     grip.from = day.garments[grip.number].place
     grip.is_lifted = true
     day.move(grip.number, :basket)
+  }
+}
+
+// The grip slides in or out with the cloth, so that the garment stays under the hand.
+pub fn Hand.fold(edit self, edit day: Day) {
+  @lift(edit day)
+  if edit @grip is some(grip) {
+    was = day.garments[grip.number].fold
+    day.fold(grip.number, was.next())
+    grip.offset.x *= F32(was.panels) / F32(was.next().panels)
   }
 }
 

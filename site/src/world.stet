@@ -39,7 +39,7 @@ pub type World {
   claim if @hand.carried() is not none { not @settings.is_gran_helping }
   // The verdicts are true for as long as they're shown, so the score always agrees with them.
   claim if @review is some(review) { @day.is_over() and are_true(review.findings, @day) }
-  claim if @review is not none { @chosen is none }
+  claim if @review is not none { @chosen is none and @hand.held() is none }
 
 pub fn World.new(weekday: Weekday, settings: Settings = Settings {}) -> World {
   var day = Day.new(weekday, weekday.washing())
@@ -100,10 +100,15 @@ fn World.handle_chosen(edit self, how: Handling) {
       and @day.garments[number].fold == old @day.garments[number].fold.next()
   }
 
+  if @hand.held() is some(number) { @chosen = number }
   number = @chosen else return
-  @hand.put_back(edit @day)
-  handling.handle(edit @day, number, how)
   @settings.is_gran_helping = false
+  if how == :fold and @hand.held() is not none {
+    @hand.fold(edit @day)
+  } else {
+    @hand.put_back(edit @day)
+    handling.handle(edit @day, number, how)
+  }
 }
 
 fn World.bring_all_in(edit self) {
@@ -136,10 +141,10 @@ fn World.press(edit self, at: Vec2) {
 fn World.release(edit self) {
   proved require @review is none
 
-  carried = @hand.carried()
-  tapped = @hand.release(edit @day)
-  if tapped is not none and tapped == @chosen { @handle_chosen(:fold) }
-  @chosen = if carried is none { tapped } else { carried }
+  number = @hand.held() else return
+  is_tap = @hand.release(edit @day) is not none
+  if is_tap and @chosen == number { @handle_chosen(:fold) }
+  @chosen = number
 }
 
 pub fn World.step(edit self, seconds: F32) {

@@ -121,3 +121,23 @@ test "F folds the sheet that's being dragged, and the drag goes on" {
   expect world.day.garments[sheet].fold == :in_two and world.chosen == sheet
   expect world.day.garments[0] == shirt
 }
+
+test "F folds what's in the hand when nothing is chosen, and letting go doesn't fold it again" {
+  var world = World.new(:monday)
+  world.hear(:press(vec2(85, 25)))
+  world.hear(:command(:handle(:fold)))
+  world.hear(:release)
+  expect world.day.garments[sheet].fold == :in_two and world.chosen == sheet
+  expect not world.settings.is_gran_helping
+
+  // It was held near its right edge, which is still under the hand.
+  expect world.day.garments[sheet].place == :hung(:high, 71)
+}
+
+test "a key that puts a garment somewhere puts the one that's being dragged" {
+  var world = dragging_the_sheet()
+  world.hear(:command(:handle(:bring_in)))
+  world.hear(:release)
+  expect world.day.garments[sheet].place == :brought_in and world.chosen == sheet
+  expect world.day.garments[0].is_hung()
+}
