@@ -236,3 +236,25 @@ test "in a short window, the help opens at its top" {
   wait(1s)
   expect tab.bounding_box(css(".help h2")).y > tab.bounding_box(css(".help")).y
 }
+
+// Presses the White sheet, slips by this many pixels and lets go. Only a drag sends Gran away.
+fn is_a_tap(tab: BrowserTab, width: Int, height: Int, across: F64, down: F64) -> Bool {
+  tab.resize(width, height)
+  tab.press("escape")
+  unit = min(F64(width) / 128.0, F64(height) / 80.0)
+  x = (F64(width) - 128.0 * unit) / 2.0 + 72.0 * unit
+  y = (F64(height) - 80.0 * unit) * 0.58 + 25.0 * unit
+  tab.finger_down(css("canvas"), x, y)
+  tab.finger_move(css("canvas"), x + across, y + down)
+  tab.finger_up()
+  wait(200ms)
+  expect tab.texts(css(".garment-card h2")) == ["White sheet"]
+  tab.attribute("Gran", "aria-pressed") == "true"
+}
+
+test "on a phone, a tap that slips by eight pixels is still a tap" {
+  set_time_limit(8m)
+  tab = open_with_gran()
+  tab.press("p")
+  expect is_a_tap(tab, 390, 800, 8.0, 0.0)
+}
