@@ -258,3 +258,19 @@ test "on a phone, a tap that slips by eight pixels is still a tap" {
   tab.press("p")
   expect is_a_tap(tab, 390, 800, 8.0, 0.0)
 }
+
+test "in any window, a tap may slip ten pixels any way, and a press that goes twenty is a drag" {
+  set_time_limit(8m)
+  tab = open_with_gran()
+  tab.press("p")
+  for (width, height) in windows {
+    for (across, down) in [(10.0, 0.0), (0.0, -10.0), (-6.0, 8.0)] {
+      expect is_a_tap(tab, width, height, across, down)
+    }
+
+    expect not is_a_tap(tab, width, height, 0.0, 20.0)
+    tab.press("up")
+    tab.press("g")
+    wait(2s)
+  }
+}
