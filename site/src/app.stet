@@ -10,10 +10,12 @@ import ./views/lawn_card { LawnCard }
 import ./views/report { Verdicts }
 import ./views/top_bar { TopBar }
 
+fn canvas_size(event: PointerEvent) -> Vec2 {
+  vec2(F32(max(event.width, 1.0)), F32(max(event.height, 1.0)))
+}
+
 fn in_garden(event: PointerEvent) -> Vec2 {
-  size = vec2(F32(max(event.width, 1.0)), F32(max(event.height, 1.0)))
-  camera = scene.view_for(size.x / size.y)
-  camera.top_left + vec2(F32(event.x), F32(event.y)) / size * camera.size
+  scene.in_garden(vec2(F32(event.x), F32(event.y)), canvas_size(event))
 }
 
 view Page() {
@@ -52,7 +54,7 @@ view Garden() {
     on.pointerdown={
       if @pressed is none and event.button == 0 {
         @pressed = event.id
-        play.send(:press(in_garden(event)))
+        play.send(:press(in_garden(event), scene.pixel_size(canvas_size(event))))
       }
     }
     on.pointermove={if (@pressed else event.id) == event.id { play.send(:point(in_garden(event))) }}

@@ -3,8 +3,8 @@ import shading { Vec2 }
 import ./handling { Handling }
 import ./rules/week { Weekday }
 
-// Points are in the garden's units.
-pub type Input = point(Vec2) | press(Vec2) | release | cancel | command(Command)
+// Points are in the garden's units, and so is `pixel`, which is the size of one of the page's.
+pub type Input = point(Vec2) | press(at: Vec2, pixel: F32) | release | cancel | command(Command)
 
 pub type Command =
   | gran

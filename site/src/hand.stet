@@ -6,14 +6,23 @@ import ./rules/day { Day }
 import ./rules/garden { Line }
 import ./rules/garment { Garment, Place }
 
-// A press that moves less than this is a tap.
+// A press is a tap until it has moved both this far in the garden and this far on the screen.
 const tap_radius: F32 = 1.5
+const tap_pixels: F32 = 10.5
 
 // Below this, a garment is dropped in a basket and not pegged.
 const basket_level: F32 = 63
 
-// `offset` leads from the hand to the middle of the garment's top edge.
-pub data Grip { number: Size, from: Place, pressed_at: Vec2, offset: Vec2, is_lifted: Bool = false }
+// `offset` leads from the hand to the middle of the garment's top edge. `slack` is how far the
+// hand can go from `pressed_at` without lifting it.
+pub data Grip {
+  number: Size,
+  from: Place,
+  pressed_at: Vec2,
+  slack: F32,
+  offset: Vec2,
+  is_lifted: Bool = false,
+}
 
 pub type Hand { pub readonly at: Vec2 = Vec2.zero(), grip: Grip? = none }
 
@@ -35,17 +44,18 @@ pub spec fn Hand.agrees_with(self, day: Day) -> Bool {
   }
 }
 
-pub fn Hand.grasp(edit self, day: Day, number: Size, pose: Pose) {
+pub fn Hand.grasp(edit self, day: Day, number: Size, pose: Pose, pixel: F32) {
   garment = day.garments[number]
   offset = if garment.is_hung() { pose.at - @at } else { vec2(0, -3) }
-  @grip = Grip { number, from: garment.place, pressed_at: @at, offset }
+  slack = max(tap_radius, tap_pixels * pixel)
+  @grip = Grip { number, from: garment.place, pressed_at: @at, slack, offset }
 }
 
 pub fn Hand.move(edit self, edit day: Day, to: Vec2) {
   claim if old @agrees_with(day) { @agrees_with(day) }
 
   @at = to
-  if @grip is some(grip) and (to - grip.pressed_at).length() > tap_radius { @lift(edit day) }
+  if @grip is some(grip) and (to - grip.pressed_at).length() > grip.slack { @lift(edit day) }
 }
 
 fn Hand.lift(edit self, edit day: Day) {

@@ -5,7 +5,7 @@ fn holding() -> (Hand, Day) {
   var day = Day.new(:monday, [:red_shirt]), hand = Hand {}
   day.move(0, :hung(:high, 30))
   hand.move(edit day, vec2(39, 23))
-  hand.grasp(day, 0, staging.resting_pose(day, 0))
+  hand.grasp(day, 0, staging.resting_pose(day, 0), 0.1)
   (hand, day)
 }
 

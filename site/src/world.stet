@@ -56,7 +56,7 @@ pub fn World.hear(edit self, input: Input) {
   if @review is not none and input is not :command(_) { return }
   match input {
     :point(at) => @point(at)
-    :press(at) => @press(at)
+    :press(at, pixel) => @press(at, pixel)
     :release => @release()
     :cancel => @hand.put_back(edit @day)
     :command(command) => @obey(command)
@@ -126,12 +126,12 @@ fn World.bring_all_in(edit self) {
   @settings.is_gran_helping = false
 }
 
-fn World.press(edit self, at: Vec2) {
+fn World.press(edit self, at: Vec2, pixel: F32) {
   proved require @review is none
 
   @point(at)
   if showing.garment_at(self, at) is some(number) {
-    @hand.grasp(@day, number, @poses[number])
+    @hand.grasp(@day, number, @poses[number], pixel)
   } else {
     @chosen = none
   }

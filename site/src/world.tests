@@ -16,7 +16,7 @@ test "left alone, Gran dries Monday's washing and goes on to Tuesday" {
 test "the inspection takes what's in the hand, and then nothing can be touched" {
   set_time_limit(1m)
   var world = World.new(:monday)
-  world.hear(:press(vec2(70, 25)))
+  world.hear(:press(vec2(70, 25), 0.1))
   world.hear(:point(vec2(60, 50)))
   world.run(225)
   expect world.review is not none and world.hand.carried() is none
@@ -25,7 +25,7 @@ test "the inspection takes what's in the hand, and then nothing can be touched" 
 
   garments = copy world.day.garments
   inputs: List<Input> = [
-    :release, :press(vec2(24, 16)), :point(vec2(60, 50)), :release, :command(:choose_next),
+    :release, :press(vec2(24, 16), 0.1), :point(vec2(60, 50)), :release, :command(:choose_next),
     :command(:handle(:bring_in)),
   ]
   for input in inputs { world.hear(input) }
@@ -36,7 +36,7 @@ test "the inspection takes what's in the hand, and then nothing can be touched" 
 test "a garment in the hand stays as it is, and Gran can't be called until it's put down" {
   var world = World.new(:monday)
   world.run(5)
-  world.hear(:press(vec2(70, 25)))
+  world.hear(:press(vec2(70, 25), 0.1))
   world.hear(:point(vec2(60, 50)))
   number = world.hand.carried() else panic("the sheet hangs there")
   held = copy world.day.garments[number].patches(world.day.water.cloth)
@@ -102,7 +102,7 @@ test "the clock keeps its usual pace when everything is brought in wet" {
 fn dragging_the_sheet() -> World {
   var world = World.new(:monday)
   world.hear(:command(:choose_next))
-  world.hear(:press(vec2(72, 25)))
+  world.hear(:press(vec2(72, 25), 0.1))
   world.hear(:point(vec2(76, 30)))
   world
 }
@@ -124,7 +124,7 @@ test "F folds the sheet that's being dragged, and the drag goes on" {
 
 test "F folds what's in the hand when nothing is chosen, and letting go doesn't fold it again" {
   var world = World.new(:monday)
-  world.hear(:press(vec2(85, 25)))
+  world.hear(:press(vec2(85, 25), 0.1))
   world.hear(:command(:handle(:fold)))
   world.hear(:release)
   expect world.day.garments[sheet].fold == :in_two and world.chosen == sheet
@@ -140,4 +140,14 @@ test "a key that puts a garment somewhere puts the one that's being dragged" {
   world.hear(:release)
   expect world.day.garments[sheet].place == :brought_in and world.chosen == sheet
   expect world.day.garments[0].is_hung()
+}
+
+test "a tap that slips on a phone chooses the sheet, and neither moves it nor brings it forward" {
+  var world = World.new(:monday)
+  (garments, order) = (copy world.day.garments, copy world.day.order)
+  pixel: F32 = 128.0 / 390
+  world.hear(:press(vec2(72, 25), pixel))
+  world.hear(:point(vec2(72 + 8 * pixel, 25)))
+  world.hear(:release)
+  expect world.chosen == sheet and world.day.garments == garments and world.day.order == order
 }

@@ -15,6 +15,14 @@ pub fn view_for(aspect: F32) -> Camera2d {
   Camera2d { top_left: (whole - size) * vec2(0.5, 0.58), size }
 }
 
+// How large a pixel is in the garden, on a canvas that's this many pixels across and down.
+pub fn pixel_size(canvas: Vec2) -> F32 { view_for(canvas.x / canvas.y).size.y / canvas.y }
+
+// Where one of that canvas's pixels is in the garden.
+pub fn in_garden(at: Vec2, canvas: Vec2) -> Vec2 {
+  view_for(canvas.x / canvas.y).top_left + at * pixel_size(canvas)
+}
+
 // How much of a pixel is inside a shape, given the distance to the shape's edge.
 pub fn Scene.inside(self, distance: F32) -> F32 { saturate(0.5 - distance / @pixel) }
 
