@@ -274,3 +274,23 @@ test "in any window, a tap may slip ten pixels any way, and a press that goes tw
     wait(2s)
   }
 }
+
+// The liters in these lines of the ledger, added up.
+fn liters_in(lines: [Text]) -> F64 {
+  lines.sum(line => line.words().list().filter_map(word => word.to_float())[0])
+}
+
+test "at seven past four, the card says that the rain is here, and how much has fallen" {
+  set_time_limit(8m)
+  tab = open_garden()
+  tab.click("Hurry")
+  expect becomes_true(60s, () => tab.is_visible("It's raining!"))
+  tab.click("Hurry")
+  expect becomes_true(10s, () => tab.texts(role(:timer)) == ["4:07"])
+  expect tab.texts(css(".hint")) == ["The rain is here."]
+
+  expect becomes_true(30s, () => tab.is_visible("0 dry, and 13 still wet."))
+  places = tab.texts(css(".ledger li"))
+  rained = liters_in(tab.texts(css(".rained")))
+  expect places.size == 4 and rained > 2.0 and (liters_in(places) - 6.28 - rained).abs() < 0.03
+}
