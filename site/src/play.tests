@@ -294,3 +294,20 @@ test "at seven past four, the card says that the rain is here, and how much has 
   rained = liters_in(tab.texts(css(".rained")))
   expect places.size == 4 and rained > 2.0 and (liters_in(places) - 6.28 - rained).abs() < 0.03
 }
+
+test "at every frame of a day, the card is up to date and the ledger's total is accounted for" {
+  set_time_limit(8m)
+  tab = open_with_gran()
+  if each(true, false) { tab.click("Gran") }
+  tab.click("Hurry")
+  while not tab.is_visible("Try again") {
+    is_raining = tab.texts(role(:timer))[0].starts_with("4:")
+    (hint, rained) = (tab.texts(css(".hint"))[0], tab.texts(css(".rained")))
+    expect if is_raining { hint == "The rain is here." } else { hint.starts_with("Fair") }
+    expect rained.size == if is_raining { 1 } else { 0 }
+
+    // Each of the six figures is rounded to a hundredth.
+    expect (liters_in(tab.texts(css(".ledger li"))) - 6.28 - liters_in(rained)).abs() < 0.03
+    wait(200ms)
+  }
+}
