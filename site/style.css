@@ -65,6 +65,7 @@ canvas.is-pressed { cursor: grabbing; }
 .ledger ul { display: flex; flex-wrap: wrap; justify-content: space-between; gap: 0 10px; margin: 3px 0 0; padding: 0; list-style: none; font-size: 0.78rem; }
 .ledger li { margin: 0; }
 .ledger li i { display: inline-block; width: 8px; height: 8px; margin-right: 4px; border-radius: 50%; }
+.ledger .rained { margin: 0; font-size: 0.78rem; text-align: center; }
 .ledger .cloth { background: #1f4f94; }
 .ledger .air { background: #58b9ee; }
 .ledger .ground { background: #5c9a32; }

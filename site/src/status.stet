@@ -15,6 +15,7 @@ pub data Accounts { cloth: F64, air: F64, ground: F64, blown_away: F64 }
 
 pub data Chosen { item: Item, fold: Fold, is_hung: Bool, layers: List<Feel> }
 
+// `rained` is the liters of rain so far, from four o'clock on.
 // `findings` has the verdicts that have been given so far, once the inspection has begun.
 pub data Status {
   weekday: Weekday,
@@ -23,6 +24,7 @@ pub data Status {
   dry_garments: Size,
   hung_garments: Size,
   accounts: Accounts,
+  rained: F64?,
   settings: Settings,
   is_over_garment: Bool,
   chosen: Chosen?,
@@ -61,6 +63,7 @@ pub fn Status.of(world: World) -> Status {
     dry_garments: day.garments.count(garment => inspection.is_dry(garment, day.water.cloth)),
     hung_garments: day.garments.count(garment => garment.is_hung()),
     accounts: accounts_of(day.water),
+    rained: if day.minute() < weather.rain_starts { none } else { liters(day.water.rained) },
     settings: world.settings,
     is_over_garment: world.review is none and showing.garment_at(world, world.hand.at) is not none,
     chosen: world.chosen.map(number => describe(day.garments[number], day.water)),

@@ -10,6 +10,8 @@ pub view LawnCard(status: Status) {
       <Score status={status} checked={findings.size}/>
     } else if status.chosen is some(chosen) {
       <GarmentCard chosen={chosen}/>
+    } else if status.rained is not none {
+      <p class="hint"><b>"The rain is here."</b></p>
     } else {
       <p class="hint">
         <b>{status.weekday.forecast()}</b>
@@ -20,6 +22,6 @@ pub view LawnCard(status: Status) {
         }
       </p>
     }
-    <Ledger accounts={status.accounts}/>
+    <Ledger accounts={status.accounts} rained={status.rained}/>
   </footer>
 }

@@ -1,7 +1,7 @@
-// A bar that shows where all the water is.
+// A bar that shows where all the water is, and how much of it the rain has added.
 import ../status { Accounts }
 
-pub view Ledger(accounts: Accounts) {
+pub view Ledger(accounts: Accounts, rained: F64?) {
   <div class="ledger">
     <div class="bar" aria-hidden="true">
       <i class="cloth" style.flex-grow={accounts.cloth * 100.0}></i>
@@ -15,5 +15,6 @@ pub view Ledger(accounts: Accounts) {
       <li><i class="ground"></i>"Ground {accounts.ground.to_fixed(2)}"</li>
       <li><i class="away"></i>"Blown away {accounts.blown_away.to_fixed(2)}"</li>
     </ul>
+    if rained is some(liters) { <p class="rained">"The rain has added {liters.to_fixed(2)} L"</p> }
   </div>
 }
