@@ -1,5 +1,6 @@
 // Helpers for the tests that look at the picture. Points are in the garden's own units.
-import test_tabs { BrowserTab, TestColor, css, open_blank_tab, wait }
+import test_tabs { BrowserTab, TestColor, becomes_true, css, open_blank_tab, wait }
+import ./rules/week { Weekday }
 
 const pixels_per_unit = 8.0
 
@@ -56,3 +57,17 @@ pub fn scan(tab: BrowserTab, left: F64, right: F64, y: F64) -> List<TestColor> {
 pub fn is_red(color: TestColor) -> Bool { color.r > color.g + 40 and color.r > color.b + 40 }
 pub fn is_green(color: TestColor) -> Bool { color.g > color.r + 15 and color.g > color.b + 15 }
 pub fn is_blue(color: TestColor) -> Bool { color.b > color.r + 30 and color.b > color.g + 10 }
+
+// Hurries through the days before this one, and pauses as it starts, with Gran sent away.
+pub fn open_on(weekday: Weekday) -> BrowserTab {
+  tab = open_garden()
+  tab.click("Hurry")
+  for next in Weekday.all[1..=Int(weekday)] {
+    expect becomes_true(60s, () => tab.is_visible("On to {next.label}"))
+    tab.click("On to {next.label}")
+    if next == weekday { tab.press("p") }
+    wait(200ms)
+  }
+
+  tab
+}

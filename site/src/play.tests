@@ -1,7 +1,7 @@
 // Tests of the page's text and controls.
 import test_tabs { BoundingBox, BrowserTab, becomes_true, css, role, wait }
 import ./controls { Settings }
-import ./looking { open_garden, open_with_gran, point, tap }
+import ./looking { open_garden, open_on, open_with_gran, point, tap }
 import ./status { Accounts, Status }
 import ./views/help
 import ./world { World }
@@ -310,4 +310,14 @@ test "at every frame of a day, the card is up to date and the ledger's total is 
     expect (liters_in(tab.texts(css(".ledger li"))) - 6.28 - liters_in(rained)).abs() < 0.03
     wait(200ms)
   }
+}
+
+test "a phone held sideways has Wednesday's warning, and the ledger's figures" {
+  set_time_limit(8m)
+  tab = open_on(:wednesday)
+  tab.resize(667, 375)
+  wait(200ms)
+  expect tab.texts(role(:timer)) == ["9:00"]
+  expect tab.texts(css(".hint b")) == ["The wind will turn around after noon."]
+  expect tab.texts(css(".ledger li")).size == 4
 }
