@@ -237,13 +237,17 @@ test "in a short window, the help opens at its top" {
   expect tab.bounding_box(css(".help h2")).y > tab.bounding_box(css(".help")).y
 }
 
+// Which pixel of a window shows this point of the garden.
+fn in_window(width: Int, height: Int, x: F64, y: F64) -> (F64, F64) {
+  unit = min(F64(width) / 128.0, F64(height) / 80.0)
+  ((F64(width) - 128.0 * unit) / 2.0 + x * unit, (F64(height) - 80.0 * unit) * 0.58 + y * unit)
+}
+
 // Presses the White sheet, slips by this many pixels and lets go. Only a drag sends Gran away.
 fn is_a_tap(tab: BrowserTab, width: Int, height: Int, across: F64, down: F64) -> Bool {
   tab.resize(width, height)
   tab.press("escape")
-  unit = min(F64(width) / 128.0, F64(height) / 80.0)
-  x = (F64(width) - 128.0 * unit) / 2.0 + 72.0 * unit
-  y = (F64(height) - 80.0 * unit) * 0.58 + 25.0 * unit
+  (x, y) = in_window(width, height, 72.0, 25.0)
   tab.finger_down(css("canvas"), x, y)
   tab.finger_move(css("canvas"), x + across, y + down)
   tab.finger_up()
@@ -320,4 +324,26 @@ test "a phone held sideways has Wednesday's warning, and the ledger's figures" {
   expect tab.texts(role(:timer)) == ["9:00"]
   expect tab.texts(css(".hint b")) == ["The wind will turn around after noon."]
   expect tab.texts(css(".ledger li")).size == 4
+}
+
+test "no window leaves out any of the card's words, or has the card over the lowest hem" {
+  set_time_limit(8m)
+  tab = open_with_gran()
+  for key in ["p", "g", "n"] {
+    tab.press(key)
+    tab.resize(1280, 800)
+    wait(200ms)
+    in_full = tab.texts(css(".lawn-card *"))
+    for (width, height) in windows {
+      tab.resize(width, height)
+      wait(200ms)
+      expect tab.texts(css(".lawn-card *")) == in_full
+      expect not tab.overflows_horizontally(css(".lawn-card"))
+
+      // Jeans on the low line reach down to 63.
+      card = tab.bounding_box(css(".lawn-card"))
+      expect card.y >= in_window(width, height, 64.0, 63.0).1
+        and card.y + card.height <= F64(height)
+    }
+  }
 }
