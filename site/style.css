@@ -133,8 +133,18 @@ canvas.is-pressed { cursor: grabbing; }
   :root { --font-size: 12px; }
   .clock { min-height: 34px; }
   .tools { padding: 0; }
-  .ledger ul, .hint b { display: none; }
-  .garment-card h2 { font-size: 13px; }
-  .garment-card ul { gap: 0 6px; font-size: 10px; line-height: 1.2; }
-  .lawn-card { bottom: 3px; gap: 3px; padding: 4px 8px; }
+}
+
+/* Where the lawn is small, so is the card's type, and it all still fits below the washing. */
+@media (max-height: 500px), (max-width: 560px) and (orientation: landscape) {
+  .lawn-card { --small: min(10px, 2.8vh); bottom: 3px; gap: 2px; width: min(47vw, 75vh); padding: 3px 6px; }
+  .hint { font-size: clamp(10px, 3vh, 12px); line-height: 1.15; }
+  .garment-card { display: grid; grid-template-columns: 1fr auto auto; gap: 0 4px; }
+  .garment-card > div { display: contents; }
+  .garment-card h2 { font-size: 13px; line-height: 1.05; }
+  .garment-card ul { grid-area: 2 / 1 / 3 / 4; gap: 0 6px; font-size: var(--small); line-height: 1.1; }
+  .garment-card button { padding-inline: 6px; }
+  .ledger .bar { height: 4px; }
+  .ledger ul, .ledger .rained { gap: 0 2px; margin-top: 1px; font-size: var(--small); line-height: 1.1; }
+  .ledger li i { width: 4px; height: 7px; margin-right: 2px; border-radius: 2px; }
 }
