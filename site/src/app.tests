@@ -120,7 +120,9 @@ test "the rain soaks what's left out, and the inspection finds a pocket that's s
 
   // These are streaks.
   expect sky[sky.size / 2] < 150 and sky[sky.size - 1] > sky[sky.size / 2] + 35
-  expect is_red(color(tab, 113.0, 61.0))  // This is the umbrella.
+
+  // These are the umbrellas.
+  expect is_red(color(tab, 21.0, 61.0)) and is_red(color(tab, 113.0, 61.0))
 
   expect becomes_true(30s, () => tab.is_visible("1 dry, and 12 still wet."))
   verdicts = tab.texts(css(".verdicts li"))

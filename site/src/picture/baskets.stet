@@ -1,5 +1,5 @@
-// The basket of wet washing on the left, and the one on the right for what has been brought in,
-// which gets an umbrella when the rain is near.
+// The basket of wet washing on the left, and the one on the right for what has been brought in.
+// Each gets an umbrella when the rain is near.
 import gpu { Buffer }
 import graphics { RenderPass }
 import shading {
@@ -72,11 +72,11 @@ fn Basket.front(self, scene: Scene, at: Vec2) -> Rgba {
   color.with_alpha(scene.inside(min(body, rim)))
 }
 
-pub fn draw_umbrella(edit pass: RenderPass, scene: Scene) {
+pub fn draw_umbrellas(edit pass: RenderPass, scene: Scene) {
   opened = smoothstep(0.75, 0.95, scene.weather.storm)
   if opened == 0 { return }
   pass.draw_quads(
-    Buffer.of([dry_rim]),
+    Buffer.of([wet_rim, dry_rim]),
     :alpha,
     rim => Quad.rectangle(rim - vec2(0, 7.5 * opened), vec2(38 * opened, 16) * opened, 0),
     (pixel, _) => umbrella(scene, (pixel.uv - vec2(0.5, 0.5)) * vec2(38, 16)),

@@ -58,7 +58,7 @@ fn draw_washing(edit pass: RenderPass, scene: Scene, damp: Texture, cast: Cast) 
   baskets.draw_backs(edit pass, scene)
   washing.draw(edit pass, scene, damp, cast.cloths)
   washing.draw_twinkles(edit pass, scene, cast.cloths)
-  baskets.draw_umbrella(edit pass, scene)
+  baskets.draw_umbrellas(edit pass, scene)
   baskets.draw_fronts(edit pass, scene)
 
   carried = cast.carrying else return
