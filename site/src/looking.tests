@@ -62,7 +62,7 @@ pub fn is_blue(color: TestColor) -> Bool { color.b > color.r + 30 and color.b > 
 pub fn open_on(weekday: Weekday) -> BrowserTab {
   tab = open_garden()
   tab.click("Hurry")
-  for next in Weekday.all[1..=Int(weekday)] {
+  for next in Weekday.all[1..Int(weekday) + 1] {
     expect becomes_true(60s, () => tab.is_visible("On to {next.label}"))
     tab.click("On to {next.label}")
     if next == weekday { tab.press("p") }

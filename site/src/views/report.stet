@@ -8,11 +8,12 @@ pub view Verdicts(findings: [Finding]) {
   <ul class="verdicts" aria-label="Inspection">
     for finding in findings key finding.item {
       <li
+        class="verdict"
         class.is-wet={finding.verdict != :dry}
         style.left="{F64(finding.slot.x) / garden.width * 100.0}%"
         style.top="{(F64(finding.slot.y) + 7.4) / garden.height * 100.0}%"
       >
-        <span class="sr-only">"{finding.item.label}: "</span>
+        <span class="name sr-only">"{finding.item.label}: "</span>
         {finding.verdict.words()}
       </li>
     }

@@ -1,0 +1,49 @@
+// Tests of the table, as it's laid out in windows of different shapes.
+import test_tabs { BoundingBox, BrowserTab, becomes_true, css, wait }
+import ../looking { look, open_on }
+import ../rules/week { Weekday }
+
+with test_tabs
+
+// Gran is sent away at nine, and nothing is touched.
+fn inspected(weekday: Weekday) -> BrowserTab {
+  tab = open_on(weekday)
+  if tab.attribute("Pause", "aria-pressed") == "true" { tab.press("p") }
+  expect becomes_true(90s, () => tab.is_visible("0 dry, and {weekday.washing().size} still wet."))
+  tab
+}
+
+// Whether the canvas has nothing but wood along a level line.
+fn is_bare(tab: BrowserTab, left: F64, width: F64, y: F64) -> Bool {
+  List.filled_by((width / 4.0).to_int_clamped(0, 500), k => left + F64(k) * 4.0).all(x => {
+    seen = tab.color_at(css("canvas"), x, y)
+    seen.g * 115 < seen.r * 100 < seen.g * 180 and seen.g * 45 < seen.b * 100 < seen.g * 80
+  })
+}
+
+fn expect_all_to_be_legible(tab: BrowserTab, weekday: Weekday, width: Int, height: Int) {
+  tab.resize(width, height)
+  wait(2s)
+  look(tab)
+  labels = tab.bounding_boxes(css(".verdict"))
+  boxes = labels + tab.bounding_boxes(css(".pane"))
+  expect boxes.all(box => boxes.count(other => other.overlaps(box)) == 1)
+  expect boxes.all(box => box.x >= 0.0 and box.x + box.width <= F64(width))
+  expect not tab.overflows_horizontally(css(".verdict"))
+
+  // A garment or a ring would have to cross one of these lines to be under a label.
+  for label in labels {
+    for y in [label.y, label.y + label.height] { expect is_bare(tab, label.x, label.width, y) }
+  }
+
+  expect tab.texts(css(".verdict .name")) == weekday.washing().map(item => "{item.label}:")
+  expect tab.bounding_boxes(css(".verdict .name")).all(name => name.height >= 11.0)
+}
+
+test "Friday's eighteen names and verdicts can be read, and nothing is covered" {
+  set_time_limit(12m)
+  tab = inspected(:friday)
+  for (width, height) in [(360, 740), (667, 375), (700, 520), (1280, 800)] {
+    expect_all_to_be_legible(tab, :friday, width, height)
+  }
+}
