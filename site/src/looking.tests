@@ -4,6 +4,10 @@ import ./rules/week { Weekday }
 
 const pixels_per_unit = 8.0
 
+pub const windows = [
+  (360, 740), (530, 510), (568, 320), (640, 560), (667, 375), (768, 1024), (830, 600), (1024, 640),
+]
+
 // Drawing in software is slow, so the tab only draws when it's looked at.
 pub fn open_with_gran() -> BrowserTab {
   tab = open_blank_tab()

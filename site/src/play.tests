@@ -1,7 +1,7 @@
 // Tests of the page's text and controls.
 import test_tabs { BoundingBox, BrowserTab, becomes_true, css, role, wait }
 import ./controls { Settings }
-import ./looking { open_garden, open_on, open_with_gran, point, tap }
+import ./looking { open_garden, open_on, open_with_gran, point, tap, windows }
 import ./status { Accounts, Status }
 import ./views/help
 import ./world { World }
@@ -136,10 +136,6 @@ test "on a phone held sideways, Bring it all in doesn't take the place of Hurry"
   expect becomes_true(60s, () => tab.is_visible("Bring it all in"))
   expect not tab.bounding_box("Bring it all in").overlaps(hurry)
 }
-
-const windows = [
-  (360, 740), (530, 510), (568, 320), (640, 560), (667, 375), (768, 1024), (830, 600), (1024, 640),
-]
 
 const icon_buttons: List<Text> = ["Show the water", "Pause", "Hurry", "How to play"]
 

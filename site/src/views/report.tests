@@ -1,6 +1,6 @@
 // Tests of the table, as it's laid out in windows of different shapes.
 import test_tabs { BoundingBox, BrowserTab, becomes_true, css, wait }
-import ../looking { look, open_on }
+import ../looking { look, open_on, windows }
 import ../rules/week { Weekday }
 
 with test_tabs
@@ -45,5 +45,21 @@ test "Friday's eighteen names and verdicts can be read, and nothing is covered" 
   tab = inspected(:friday)
   for (width, height) in [(360, 740), (667, 375), (700, 520), (1280, 800)] {
     expect_all_to_be_legible(tab, :friday, width, height)
+  }
+}
+
+test "in any window, the table fills the room between the bar and the card, and nothing is covered" {
+  set_time_limit(20m)
+  weekday = each(Weekday.monday, Weekday.wednesday)
+  tab = inspected(weekday)
+  for (width, height) in windows {
+    expect_all_to_be_legible(tab, weekday, width, height)
+    table = tab.bounding_box(css(".verdicts"))
+    (bar, card) = (tab.bounding_box(css(".top-bar")), tab.bounding_box(css(".lawn-card")))
+    expect 0.0 <= table.y - bar.y - bar.height < 20.0
+      and 0.0 <= card.y - table.y - table.height < 20.0
+
+    // The wood is drawn that far, and no garment reaches over its edge toward the bar.
+    expect is_bare(tab, table.x + 30.0, table.width - 60.0, table.y + 3.0)
   }
 }
