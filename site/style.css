@@ -3,6 +3,7 @@
 
 :root { --radius: 10px; --font-heading: Georgia, "Iowan Old Style", serif; }
 html, body { margin: 0; height: 100%; overflow: hidden; }
+main { position: fixed; inset: 0; display: flex; flex-direction: column; }
 canvas { position: fixed; inset: 0; width: 100%; height: 100%; touch-action: none; }
 canvas.can-grab { cursor: grab; }
 canvas.is-pressed { cursor: grabbing; }
@@ -18,8 +19,8 @@ canvas.is-pressed { cursor: grabbing; }
 /* The bar along the top */
 
 .top-bar {
-  position: fixed;
-  inset: 8px 10px auto;
+  position: relative;
+  margin: 8px 10px 0;
   display: flex;
   justify-content: space-between;
   gap: 6px;
@@ -41,12 +42,11 @@ canvas.is-pressed { cursor: grabbing; }
 /* The card on the lawn, which fits between the baskets */
 
 .lawn-card {
-  position: fixed;
-  inset: auto 0 8px;
+  position: relative;
   display: grid;
   gap: 6px;
   width: min(45vw, 72vh, 38rem);
-  margin: auto;
+  margin: auto auto 8px;
   padding: 8px 14px;
 }
 
@@ -71,37 +71,45 @@ canvas.is-pressed { cursor: grabbing; }
 .ledger .ground { background: #5c9a32; }
 .ledger .away { background: #d3c9b6; }
 
-/* This list covers just the part of the window that the garden does, as scene.view_for frames it. */
+/* The table, which has all the room between the bar and the card */
+
 .verdicts {
-  --unit: min(100vw / 128, 100dvh / 80);
-  position: fixed;
-  left: calc(50% - 64 * var(--unit));
-  top: calc((100% - 80 * var(--unit)) * 0.58);
-  width: calc(128 * var(--unit));
-  height: calc(80 * var(--unit));
-  margin: 0;
-  padding: 0;
+  position: relative;
+  display: flex;
+  flex: 1 1 0;
+  flex-wrap: wrap;
+  justify-content: center;
+  min-height: 0;
+  margin: 1vmin;
+  padding: 1.2vmin;
   list-style: none;
-  font-size: max(8px, 1.45 * var(--unit));
+  font-size: clamp(10px, 6px + 1.1vmin, 20px);
+  line-height: 1.15;
   pointer-events: none;
 }
 
-.verdicts li {
-  position: absolute;
-  width: max-content;
-  max-width: calc(19.5 * var(--unit));
-  margin: 0;
-  padding: 0.15em 0.7em;
-  translate: -50% 0;
-  border-radius: 0.8em;
+.verdicts li { container-type: size; display: flex; flex-direction: column; margin: 0; padding: 1px; }
+.verdicts .place { flex: 1; }
+
+/* Room is kept for a label before it comes. One that needs more takes it from its own garment. */
+.verdicts .below { min-height: 2.6em; }
+@container (width < 9.5em) { .verdicts .below { min-height: 3.75em; } }
+
+.verdict {
+  max-width: 13em;
+  margin: 0 auto;
+  padding: 0.15em 1px;
+  border-radius: 0.5em;
   background: #dff3c8;
   color: #1f4d0c;
-  font-weight: 600;
-  line-height: 1.2;
   text-align: center;
 }
 
-.verdicts .is-wet { background: #c2261c; color: white; }
+.verdict b { display: block; }
+.verdict.is-wet { background: #c2261c; color: white; }
+
+/* The baskets have gone by now, and a wider card is a shorter one. */
+.verdicts + .lawn-card { width: min(100vw - 20px, 38rem); }
 
 .help { width: min(38rem, 100vw - 20px); max-width: none; }
 .help h2 { outline: none; }
@@ -125,7 +133,7 @@ canvas.is-pressed { cursor: grabbing; }
 }
 
 @media (max-aspect-ratio: 1) {
-  .ledger ul { font-size: min(0.78rem, 2.8vw); }
+  .ledger ul, .ledger .rained { font-size: min(0.78rem, 2.8vw); }
   .lawn-card { width: min(100vw - 20px, 38rem); }
 }
 
@@ -137,7 +145,7 @@ canvas.is-pressed { cursor: grabbing; }
 
 /* Where the lawn is small, so is the card's type, and it all still fits below the washing. */
 @media (max-height: 500px), (max-width: 560px) and (orientation: landscape) {
-  .lawn-card { --small: min(10px, 2.8vh); bottom: 3px; gap: 2px; width: min(47vw, 75vh); padding: 3px 6px; }
+  .lawn-card { --small: min(10px, 2.8vh); margin-bottom: 3px; gap: 2px; width: min(47vw, 75vh); padding: 3px 6px; }
   .hint { font-size: clamp(10px, 3vh, 12px); line-height: 1.15; }
   .garment-card { display: grid; grid-template-columns: 1fr auto auto; gap: 0 4px; }
   .garment-card > div { display: contents; }

@@ -33,7 +33,9 @@ view Page() {
       <p class="no-gpu">"This page needs WebGPU."</p>
     } else if play.shown is some(status) {
       <TopBar status={status} on.help={play.show_help(true)}/>
-      if status.findings is some(findings) { <Verdicts findings={findings}/> }
+      if status.findings is some(findings) {
+        <Verdicts findings={findings} count={status.garments}/>
+      }
       <LawnCard status={status}/>
     }
     if play.shows_help { <Help on.close={play.show_help(false)}/> }

@@ -125,17 +125,17 @@ test "the rain soaks what's left out, and the inspection finds a pocket that's s
   expect is_red(color(tab, 21.0, 61.0)) and is_red(color(tab, 113.0, 61.0))
 
   expect becomes_true(30s, () => tab.is_visible("1 dry, and 12 still wet."))
-  verdicts = tab.texts(css(".verdicts li"))
+  verdicts = tab.texts(css(".verdict"))
   expect verdicts.size == 13 and verdicts[0] == "Sailor shirt: Dry"
   expect verdicts[4] == "Spotted dress: Wet in a pocket"
   look(tab)
   expect color(tab, 10.0, 60.0).r > color(tab, 10.0, 60.0).b + 30  // This is the table.
-  expect is_blue(color(tab, 64.0, 55.5)) and not is_blue(color(tab, 104.0, 13.0))
-  expect scan(tab, 96.0, 112.0, 18.4).any(it => it.r > 230 and it.g < 80)  // This is the ring.
+  expect is_blue(color(tab, 87.5, 48.0)) and not is_blue(color(tab, 81.7, 17.5))
+  expect scan(tab, 75.0, 90.0, 22.7).any(it => it.r > 230 and it.g < 80)  // This is the ring.
 
   tab.click("On to Tuesday")
   wait(200ms)
-  expect tab.is_visible("Tuesday") and tab.count(css(".verdicts li")) == 0
+  expect tab.is_visible("Tuesday") and tab.count(css(".verdict")) == 0
 }
 
 // A drip is the only bright blue thing in front of the hills under the sheet.

@@ -179,7 +179,7 @@ test "Pause keeps the verdicts up when Gran would go on to the next day" {
   expect becomes_true(60s, () => tab.is_visible("Inspecting…"))
   tab.click("Pause")
   wait(20s)
-  expect tab.is_visible("Dry to the last pocket!") and tab.count(css(".verdicts li")) == 13
+  expect tab.is_visible("Dry to the last pocket!") and tab.count(css(".verdict")) == 13
 }
 
 test "holding P a little too long still pauses the day" {

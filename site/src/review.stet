@@ -1,7 +1,8 @@
 // The final inspection as it's shown: the washing is laid out on a table, and a glass goes over it
 // one garment at a time. The verdicts themselves come from rules/inspection.
-import shading { Vec2, vec2 }
+import shading { Vec2, direction, vec2 }
 import ./picture/pose { Pose }
+import ./picture/table { Area, ring_reach }
 import ./rules/cut { Cell }
 import ./rules/day { Day }
 import ./rules/garden
@@ -14,15 +15,18 @@ import ./rules/water { Patch }
 const seconds_to_lay_out: F32 = 1
 const seconds_for_each: F32 = 0.55
 
-const rows = 3
-const slot_size = vec2(20, 19.5)
-const scale: F32 = 0.62
+// Garments are fitted as if they were at least this large, so that a sock stays small.
+const usual_size = vec2(18, 18)
 
-// `slot` is the middle of the garment's place on the table.
-pub data Finding { item: Item, slot: Vec2, verdict: Verdict, rings: List<Cell> }
+// Where the page has left room for the table, and for each garment above its label.
+pub data Plan { top: Area, places: List<Area> }
 
+pub data Finding { item: Item, verdict: Verdict, rings: List<Cell> }
+
+// There's no `plan` for the first frame or two, until the page has laid out the labels.
 pub type Review {
   pub readonly findings: List<Finding>,
+  pub readonly plan: Plan? = none,
   pub readonly seconds: F32 = 0,
   pub readonly glass: Vec2,
 }
@@ -48,7 +52,6 @@ pub fn Review.of(day: Day) -> Review {
     garment = day.garments[number]
     Finding {
       item: garment.item,
-      slot: slot_of(number, day.garments.size),
       verdict: Verdict.of(garment, day.water.cloth),
       rings: inspection.rings(garment, day.water.cloth),
     }
@@ -57,22 +60,25 @@ pub fn Review.of(day: Day) -> Review {
   Review { findings, glass: vec2(-40, 20) }
 }
 
-// A short last row is centered.
-fn slot_of(number: Int, count: Int) -> Vec2 {
-  columns = count.ceil_div(rows)
-  (row, column) = (number / columns, number % columns)
-  in_row = min(columns, count - row * columns)
-  vec2(garden.width / 2, 16.5) + vec2(F32(column) - F32(in_row - 1) / 2, F32(row)) * slot_size
+// How many garments go in each row of a table of this shape, for places a little taller than wide.
+pub fn columns_for(count: Int, size: Vec2) -> Int {
+  rows = (F32(count) * size.y / size.x * 0.8).sqrt().round().to_int_clamped(1, count)
+  count.ceil_div(rows)
 }
+
+pub fn Review.follow(edit self, take plan: Plan) { @plan = plan }
 
 pub fn Review.step(edit self, seconds: F32) {
   @seconds += seconds
-  goal = match @findings.get(@checked()) {
-    some(next) => next.rings.first().map(cell => next.focus(cell)) else next.slot
-    none => vec2(garden.width + 90, 50)
-  }
-
+  goal = @next_stop() else vec2(garden.width + 90, 50)
   @glass = @glass.mix(goal, 1 - (-seconds * 10).exp())
+}
+
+// The glass goes to the next garment's wettest spot, or to the middle of one that has none.
+fn Review.next_stop(self) -> Vec2? {
+  next = try @findings.get(@checked())
+  place = (try @plan).places[@checked()]
+  next.rings.first().map(cell => next.focus(cell, next.pose_in(place))) else place.center
 }
 
 // How many garments have had their verdict.
@@ -85,12 +91,16 @@ pub fn Review.seconds_since_done(self) -> F32 {
   @seconds - seconds_to_lay_out - F32(@findings.size) * seconds_for_each
 }
 
-pub fn Finding.pose(self) -> Pose {
-  top = @slot - vec2(0, F32(@item.kind.height) * scale / 2)
+// The garment is spread out as large as it can be, with room for a ring on any of its cells.
+pub fn Finding.pose_in(self, place: Area) -> Pose {
+  fit = place.size / (@item.kind.size().max(usual_size) + (ring_reach - 0.5) * 2)
+  scale = min(fit.x, fit.y)
+  top = place.center - vec2(0, F32(@item.kind.height) * scale / 2)
   Pose { ..Pose.of(@item.kind, :open, top), scale }
 }
 
-// Where on the table one of the garment's cells is.
-pub fn Finding.focus(self, cell: Cell) -> Vec2 {
-  @slot + (cell.center() - @item.kind.size() / 2) * scale
+// Where one of the garment's cells is, when it's spread out in this pose.
+pub fn Finding.focus(self, cell: Cell, pose: Pose) -> Vec2 {
+  Pose { at, scale, tilt, .. } = pose
+  at + ((cell.center() - vec2(F32(@item.kind.width) / 2, 0)) * scale).rotate(direction(tilt))
 }

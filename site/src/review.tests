@@ -14,11 +14,27 @@ test "the verdict names the one wet cell, whichever layer it's in" {
   expect findings[1].rings.map(cell => cell.layer) == [layer]
 }
 
-test "each garment has a place of its own on the table" {
-  for count in [13, 15, 18] {
-    slots = List.filled_by(count, number => slot_of(number, count))
-    expect slots.all(slot => 12 < slot.x < 116 and 15 < slot.y < 58)
-    expect slots.all(slot => slots.count(other => (other - slot).length() < 19) == 1)
+test columns_for {
+  18, vec2(1260, 640) => 6
+  18, vec2(660, 250)  => 9
+  18, vec2(350, 520)  => 4
+  13, vec2(350, 520)  => 4
+}
+
+type Side = Int where 1 <= it <= 200
+
+test "a garment keeps within its place, and so does a ring on any cell" (
+  item: Item,
+  width: Side,
+  height: Side,
+) {
+  place = Area { center: vec2(40, -7), size: vec2(F32(width), F32(height)) }
+  finding = Finding { item, verdict: :wet_all_over, rings: cut.cells_of(item.kind) }
+  pose = finding.pose_in(place)
+  for cell in finding.rings {
+    spare =
+      place.size / 2 - (finding.focus(cell, pose) - place.center).abs() - ring_reach * pose.scale
+    expect min(spare.x, spare.y) > -0.001
   }
 }
 

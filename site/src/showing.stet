@@ -7,8 +7,7 @@ import ./picture/fabric { Fabric }
 import ./picture/picture { Carrying, Cast }
 import ./picture/scene { Scene }
 import ./picture/staging
-import ./picture/table { Table }
-import ./review { Review }
+import ./picture/table { Ring, Table }
 import ./rules/inspection { is_dry_through }
 import ./world { World }
 
@@ -27,19 +26,24 @@ pub fn draw(world: World, canvas: HTMLCanvasElement) {
   picture.draw(frame, now, world.day, Cast {
     cloths,
     carrying: carrying(world),
-    table: world.review.map(table_for),
+    table: table_for(world),
     robin: world.robin,
     shows_water: world.settings.shows_water,
   })
 }
 
-fn table_for(review: Review) -> Table {
-  checked = review.findings[..review.checked()]
-  Table {
-    seconds: review.seconds,
-    wet_spots: checked.flat_map(finding => finding.rings.map(cell => finding.focus(cell))),
-    glass: review.glass,
+// The rings go by the garments' poses, so they keep to their cells as the window is resized.
+fn table_for(world: World) -> Table? {
+  review = try world.review
+  var rings = List<Ring>()
+  for number, finding in review.findings[..review.checked()] {
+    pose = world.poses[number]
+    for cell in finding.rings {
+      rings.push(Ring { at: finding.focus(cell, pose), scale: pose.scale })
+    }
   }
+
+  Table { top: (try review.plan).top, seconds: review.seconds, rings, glass: review.glass }
 }
 
 fn carrying(world: World) -> Carrying? {

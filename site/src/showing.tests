@@ -79,9 +79,11 @@ test "the fullest basket shows everything, whichever garment is folded" {
 // The rings that are drawn on a garment, in cells from the top left corner of its picture.
 fn rings_on(world: World, item: Item) -> List<Vec2> {
   number = world.day.garments.find_where(it => it.item == item) else panic("it's in the wash")
-  table = table_for(world.review else panic("the day is over"))
+  table = table_for(world) else panic("the day is over")
   cloth = cloth_of(world, number)
-  table.wet_spots.filter(at => cloth.distance_to(at) < 0.5).map(at => cloth.pose.to_cloth(at))
+  table.rings
+    .filter(ring => cloth.distance_to(ring.at) < 0.5)
+    .map(ring => cloth.pose.to_cloth(ring.at))
 }
 
 test "jeans that are brought in at eleven have a ring on each pocket, and one on a hem" {

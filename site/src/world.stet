@@ -53,12 +53,13 @@ pub fn World.new(weekday: Weekday, settings: Settings = Settings {}) -> World {
 
 pub fn World.hear(edit self, input: Input) {
   // Nothing can be picked up once it's on the table.
-  if @review is not none and input is not :command(_) { return }
+  if @review is not none and input is not :command(_) | :lay_table(_) { return }
   match input {
     :point(at) => @point(at)
     :press(at, pixel) => @press(at, pixel)
     :release => @release()
     :cancel => @hand.put_back(edit @day)
+    :lay_table(plan) => if edit @review is some(review) { review.follow(plan) }
     :command(command) => @obey(command)
   }
 }
@@ -223,8 +224,8 @@ fn World.pass_time(edit self, seconds: F32) {
 
 fn World.ease_poses(edit self, seconds: F32) {
   for number, edit pose in @poses {
-    goal = if @review is some(review) {
-      review.findings[number].pose()
+    goal = if @review is some(review) and review.plan is some(plan) {
+      review.findings[number].pose_in(plan.places[number])
     } else if @hand.carried() == number {
       @hand.pose_of(@day.garments[number])
     } else {

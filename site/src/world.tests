@@ -1,4 +1,6 @@
 import shading { vec2 }
+import ./picture/table { Area }
+import ./review { Plan }
 
 fn World.run(edit self, seconds: Int) {
   for _ in 0..seconds * 4 { @step(0.25) }
@@ -69,6 +71,9 @@ test "the day races to the rain once everything is in and dry" {
 // Goes on until every verdict has been given, and the washing has settled on the table.
 pub fn finish(edit world: World) {
   world.step(220)
+  places =
+    List.filled_by(18, k => Area { center: vec2(F32(k % 6), F32(k / 6)) * 22, size: vec2(20, 18) })
+  world.hear(:lay_table(Plan { top: Area { center: vec2(55, 22), size: vec2(132, 66) }, places }))
   for _ in 0..12 { world.step(1) }
 }
 

@@ -8,11 +8,19 @@ import ./cloth { Cloth }
 import ./scene { Scene, over }
 import ./washing
 
-const middle = vec2(64, 37.2)
-const half_size = vec2(62.5, 30.2)
+const plank_width: F32 = 10
+
+// How far a ring reaches from its middle, in cells of the garment that it's on.
+pub const ring_reach: F32 = 3.2
+
+// A rectangle, in the garden's units.
+pub data Area { center: Vec2, size: Vec2 }
+
+// `scale` is that of the garment that it's on.
+pub data Ring { at: Vec2, scale: F32 }
 
 // `seconds` is how long the inspection has been going on.
-pub data Table { seconds: F32, wet_spots: List<Vec2>, glass: Vec2 }
+pub data Table { top: Area, seconds: F32, rings: List<Ring>, glass: Vec2 }
 
 pub fn Table.draw(self, edit pass: RenderPass, outdoors: Scene, damp: Texture, cloths: [Cloth]) {
   scene = Scene {
@@ -22,17 +30,17 @@ pub fn Table.draw(self, edit pass: RenderPass, outdoors: Scene, damp: Texture, c
 
   opacity = smoothstep(0, 0.6, @seconds)
   pass.draw_quads(
-    Buffer.of([middle]),
+    Buffer.of([@top]),
     :alpha,
-    center => Quad.rectangle(center, half_size * 2 + 6, 0),
-    (pixel, center) => planks(scene, pixel.position_2d() - center, opacity),
+    top => Quad.rectangle(top.center, top.size + 6, 0),
+    (pixel, top) => planks(scene, pixel.position_2d() - top.center, top.size / 2, opacity),
   )
   washing.draw(edit pass, scene, damp, cloths)
   pass.draw_quads(
-    Buffer.of(@wet_spots),
+    Buffer.of(@rings),
     :alpha,
-    spot => Quad.square(spot, 3.2),
-    (pixel, spot) => ring(scene, pixel.position_2d() - spot),
+    ring => Quad.square(ring.at, ring_reach * ring.scale),
+    (pixel, ring) => ring.color_at(scene, pixel.position_2d()),
   )
   pass.draw_quads(
     Buffer.of([@glass]),
@@ -42,8 +50,8 @@ pub fn Table.draw(self, edit pass: RenderPass, outdoors: Scene, damp: Texture, c
   )
 }
 
-fn planks(scene: Scene, at: Vec2, opacity: F32) -> Rgba {
-  across = (at.y + half_size.y) / (half_size.y / 3)
+fn planks(scene: Scene, at: Vec2, half_size: Vec2, opacity: F32) -> Rgba {
+  across = (at.y + half_size.y) / plank_width
   knots = noise(vec2(at.x * 0.04 + floor(across) * 7, at.y * 0.3))
   grain = noise(vec2(at.x * 0.06, at.y * 2.2 + knots * 7))
   gap = smoothstep(0.5, 0.48, abs(fract(across) - 0.5))
@@ -55,11 +63,11 @@ fn planks(scene: Scene, at: Vec2, opacity: F32) -> Rgba {
   over(top.with_alpha(scene.inside(outside) * opacity), shadow)
 }
 
-fn ring(scene: Scene, at: Vec2) -> Rgba {
-  outside = abs(at.length() - 2.2 - sin(scene.time * 4) * 0.15) - 0.25
+fn Ring.color_at(self, scene: Scene, point: Vec2) -> Rgba {
+  outside = abs((point - @at).length() - (2.25 + sin(scene.time * 4) * 0.1) * @scale) - 0.33 * @scale
   rgb(1, 0.95, 0.9)
     .mix(rgb(0.95, 0.03, 0.02), scene.inside(outside))
-    .with_alpha(scene.inside(outside - 0.14))
+    .with_alpha(scene.inside(outside - 0.3 * @scale))
 }
 
 fn glass(scene: Scene, at: Vec2) -> Rgba {
