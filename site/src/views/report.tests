@@ -1,6 +1,6 @@
 // Tests of the table, as it's laid out in windows of different shapes.
-import test_tabs { BoundingBox, BrowserTab, becomes_true, css, wait }
-import ../looking { look, open_on, windows }
+import test_tabs { BrowserTab, TestColor, becomes_true, css, wait }
+import ../looking { is_blue, is_red, look, open_on, windows }
 import ../rules/week { Weekday }
 
 with test_tabs
@@ -61,5 +61,34 @@ test "in any window, the table fills the room between the bar and the card, and 
 
     // The wood is drawn that far, and no garment reaches over its edge toward the bar.
     expect is_bare(tab, table.x + 30.0, table.width - 60.0, table.y + 3.0)
+  }
+}
+
+// What part of a garment's middle has a color that passes this test, in percent.
+fn percent_of(tab: BrowserTab, number: Int, is_so: fn(TestColor) -> Bool) -> Int {
+  place = tab.bounding_boxes(css(".place"))[number]
+  List
+    .filled_by(100, k => (F64(k % 10) - 10.0, F64(k / 10) + 2.0))
+    .count(
+      ((x, y)) => is_so(
+        tab.color_at(
+          css("canvas"),
+          place.x + place.width / 2.0 + x * 2.0,
+          place.y + place.height / 2.0 + y * 2.0,
+        )
+      )
+    )
+}
+
+test "sopping shirts are still red, yellow and green, with blue water on them" {
+  set_time_limit(8m)
+  tab = inspected(:monday)
+  for _ in 0..2 {
+    look(tab)
+    expect percent_of(tab, 1, it => is_red(it) and it.g < 130) > 50
+    expect percent_of(tab, 2, it => min(it.r, it.g) > it.b + 60) > 50
+    expect percent_of(tab, 3, it => it.g > max(it.r, it.b)) > 50
+    for number in 1..=3 { expect percent_of(tab, number, is_blue) > 10 }
+    tab.press("w")
   }
 }
