@@ -2,7 +2,7 @@
 import browser
 import graphics { Frame }
 import shading { Vec2 }
-import ./picture/cloth { Cloth }
+import ./picture/cloth { Cloth, WaterLook }
 import ./picture/fabric { Fabric }
 import ./picture/picture { Carrying, Cast }
 import ./picture/scene { Scene }
@@ -66,16 +66,20 @@ fn cloth_of(world: World, number: Size) -> Cloth {
   // This is what makes a garment twinkle.
   claim result.is_dry == is_dry_through(world.day.garments[number], world.day.water.cloth)
 
-  is_dry = world.day.is_dry(number)
-  has_failed = not is_dry and number < (world.review?.checked() else 0)
   Cloth {
     number: F32(number),
     fabric: Fabric.of(world.day.garments[number].item),
     pose: world.poses[number],
     is_chosen: world.chosen == number,
-    is_dry,
-    shows_water: world.settings.shows_water or has_failed,
+    is_dry: world.day.is_dry(number),
+    water: water_look(world, number),
   }
+}
+
+// On the table, a garment's water is shown once it has had its verdict.
+fn water_look(world: World, number: Size) -> WaterLook {
+  review = world.review else return if world.settings.shows_water { :paint } else { :stain }
+  if world.settings.shows_water or number < review.checked() { :hatching } else { :stain }
 }
 
 // A near miss counts too, but only if nothing is right under the point.

@@ -11,15 +11,17 @@ import ./pose { Pose }
 import ./scene { Scene, mottle, over }
 import ./stain
 
-// `number` says which tile of the damp map is this garment's. If it `shows_water`, the water in all
-// its layers is painted on it in blue.
+// A stain is what the eye would see. The other two show the water in all the layers, in blue.
+pub type WaterLook = stain | paint | hatching
+
+// `number` says which tile of the damp map is this garment's.
 pub data Cloth {
   number: F32,
   fabric: Fabric,
   pose: Pose,
   is_chosen: Bool,
   is_dry: Bool,
-  shows_water: Bool,
+  water: WaterLook,
 }
 
 // The quad leaves room for the hem to swing.
@@ -114,7 +116,8 @@ fn Cloth.panel_at(self, at: Vec2) -> Panel {
 fn Cloth.dampened(self, color: Rgb, map: Texture, at: Vec2, panel: Panel) -> Rgb {
   damp = damp_map.damp_at(map, @number, panel.at)
   wettest = @wettest_through(map, at + vec2(@pose.creases.x, 0))
-  if @shows_water { return stain.painted(color, wettest) }
+  if @water == :paint { return stain.painted(color, wettest) }
+  if @water == :hatching { return stain.hatched(color, wettest, panel.at) }
   raggedness = 0.9 + mottle(panel.at * vec2(1.1, 0.5) + @number * 3) * 0.2
   showing = if panel.is_front { damp.front } else { damp.back }
   stain.darkened(color, showing * raggedness, wettest * raggedness)

@@ -1,6 +1,6 @@
 // How water changes the color of cloth. Wetness runs from 0.0 to 1.0, and the rules call cloth dry
 // at 0.05, so that's where the last stain goes.
-import shading { Rgb, rgb, smoothstep }
+import shading { Rgb, Vec2, rgb, smoothstep }
 
 // Damp darkens the cloth in four washes, so that tide lines can be seen to move down it. Water in
 // a hidden layer shows through faintly.
@@ -23,3 +23,6 @@ pub fn painted(color: Rgb, wetness: F32) -> Rgb {
   water = rgb(0.06, 0.55, 0.95).mix(rgb(0, 0.06, 0.6), wetness.sqrt() * 1.25 - 0.25)
   faded.mix(water, smoothstep(0.04, 0.052, wetness) * 0.95)
 }
+
+// How water is shown on the table. `at` is a point of the garment, in cells.
+pub fn hatched(color: Rgb, wetness: F32, _at: Vec2) -> Rgb { painted(color, wetness) }
