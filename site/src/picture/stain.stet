@@ -1,6 +1,6 @@
 // How water changes the color of cloth. Wetness runs from 0.0 to 1.0, and the rules call cloth dry
 // at 0.05, so that's where the last stain goes.
-import shading { Rgb, Vec2, rgb, smoothstep }
+import shading { Rgb, Vec2, abs, fract, rgb, smoothstep }
 
 // Damp darkens the cloth in four washes, so that tide lines can be seen to move down it. Water in
 // a hidden layer shows through faintly.
@@ -24,5 +24,10 @@ pub fn painted(color: Rgb, wetness: F32) -> Rgb {
   faded.mix(water, smoothstep(0.04, 0.052, wetness) * 0.95)
 }
 
-// How water is shown on the table. `at` is a point of the garment, in cells.
-pub fn hatched(color: Rgb, wetness: F32, _at: Vec2) -> Rgb { painted(color, wetness) }
+// Slanting blue lines, with the cloth's own colors between them. They're thicker where it's
+// wetter. `at` is a point of the garment, in cells.
+pub fn hatched(color: Rgb, wetness: F32, at: Vec2) -> Rgb {
+  from_line = abs(fract((at.x + at.y) / 2.6) - 0.5)
+  line = smoothstep(0.07, -0.07, from_line - 0.1 - wetness * 0.06)
+  color.mix(rgb(0, 0.04, 0.6), line * smoothstep(0.04, 0.052, wetness))
+}

@@ -1,6 +1,6 @@
 // Tests of the table, as it's laid out in windows of different shapes.
 import test_tabs { BrowserTab, TestColor, becomes_true, css, wait }
-import ../looking { is_blue, is_red, look, open_on, windows }
+import ../looking { is_blue, is_green, is_red, look, open_on, windows }
 import ../rules/week { Weekday }
 
 with test_tabs
@@ -87,7 +87,9 @@ test "sopping shirts are still red, yellow and green, with blue water on them" {
     look(tab)
     expect percent_of(tab, 1, it => is_red(it) and it.g < 130) > 50
     expect percent_of(tab, 2, it => min(it.r, it.g) > it.b + 60) > 50
-    expect percent_of(tab, 3, it => it.g > max(it.r, it.b)) > 50
+
+    // Two fifths of the green one are white stripes.
+    expect percent_of(tab, 3, is_green) > 30
     for number in 1..=3 { expect percent_of(tab, number, is_blue) > 10 }
     tab.press("w")
   }
