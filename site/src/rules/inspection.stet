@@ -93,31 +93,36 @@ pub fn rings(garment: Garment, cloth: [Patch]) -> List<Cell> {
   claim every later in 1..result.size { result[later].layer == :pocket }
 
   wettest = garment.cells[wet_spot(garment, cloth) else return []]
+  kind = garment.item.kind
   var rings: List<Cell> = [wettest]
   for pocket in Pocket.all {
-    if wettest.pocket(garment.item.kind) != pocket
-        and wet_spot_in(pocket, garment, cloth) is some(k) {
-      rings.push(garment.cells[k])
-    }
+    if wettest.pocket(kind) == pocket { continue }
+
+    // The furthest in is plainly on that pocket. But one that's right under the wettest is better,
+    // since the two rings are then drawn as one.
+    best = wet_cells_in(pocket, garment, cloth).min_by(k => {
+      at = garment.cells[k].center()
+      (at != wettest.center(), kind.to_pocket(at))
+    })
+
+    if best is some(k) { rings.push(garment.cells[k]) }
   }
 
   rings
 }
 
-// Of a pocket's wet cells, this is the furthest in, so that its ring is plainly on that pocket.
-pub fn wet_spot_in(pocket: Pocket, garment: Garment, cloth: [Patch]) -> Size? {
-  claim (result is none) == not is_pocket_wet(garment, cloth, pocket)
-  claim if result is some(k) {
-    k < garment.cells.size
+pub fn wet_cells_in(pocket: Pocket, garment: Garment, cloth: [Patch]) -> List<Int> {
+  claim result.is_empty() == not is_pocket_wet(garment, cloth, pocket)
+  claim every k in result {
+    0 <= k < garment.cells.size
       and garment.cells[k].pocket(garment.item.kind) == pocket
       and is_wet_at(garment, cloth, k)
   }
 
-  (kind, patches) = (garment.item.kind, garment.patches(cloth))
+  patches = garment.patches(cloth)
   List
     .filled_by(garment.cells.size, k => k)
-    .filter(k => garment.cells[k].pocket(kind) == pocket and not patches[k].is_dry())
-    .min_by(k => kind.to_pocket(garment.cells[k].center()))
+    .filter(k => garment.cells[k].pocket(garment.item.kind) == pocket and not patches[k].is_dry())
 }
 
 pub fn is_dry(garment: Garment, cloth: [Patch]) -> Bool {

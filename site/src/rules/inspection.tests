@@ -40,3 +40,14 @@ test "the wettest spot gets no second ring when it's in a pocket" {
 
   expect rings(dress, cloth).map(cell => (cell.column, cell.row)) == [(13, 14), (5, 13)]
 }
+
+test "a pocket's ring goes under the wettest spot, when that's right in front of it" {
+  dress = Garment.new(:lilac_dress, 3)
+  var cloth = dry_cloth(dress)
+  for k, cell in dress.cells {
+    if cell.layer == :pocket { cloth[3 + k].water = 100 }
+    if cell.layer == :front and (cell.column, cell.row) == (4, 13) { cloth[3 + k].water = 500 }
+  }
+
+  expect rings(dress, cloth).map(cell => (cell.column, cell.row)) == [(4, 13), (4, 13), (12, 13)]
+}

@@ -39,7 +39,7 @@ pub fn Verdict.of(garment: Garment, cloth: [Patch]) -> Verdict {
   }
 
   has_wet_pocket =
-    Pocket.all.any(pocket => inspection.wet_spot_in(pocket, garment, cloth) is not none)
+    Pocket.all.any(pocket => not inspection.wet_cells_in(pocket, garment, cloth).is_empty())
   :wet(if has_wet_pocket { :pocket } else { garment.cells[wettest].part })
 }
 
