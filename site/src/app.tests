@@ -130,7 +130,7 @@ test "the rain soaks what's left out, and the inspection finds a pocket that's s
   expect verdicts[4] == "Spotted dress: Wet in a pocket"
   look(tab)
   expect color(tab, 10.0, 60.0).r > color(tab, 10.0, 60.0).b + 30  // This is the table.
-  
+
   // The sheet is hatched with water, and the top of the dress isn't.
   expect scan(tab, 85.0, 89.0, 48.0).any(is_blue) and not scan(tab, 80.0, 83.5, 17.5).any(is_blue)
   expect scan(tab, 75.0, 90.0, 22.7).any(it => it.r > 230 and it.g < 80)  // This is the ring.

@@ -5,7 +5,13 @@ import ./review { Plan }
 import ./rules/week { Weekday }
 
 // Points are in the garden's units, and so is `pixel`, which is the size of one of the page's.
-pub type Input = point(Vec2) | press(at: Vec2, pixel: F32) | release | cancel | lay_table(Plan) | command(Command)
+pub type Input =
+  | point(Vec2)
+  | press(at: Vec2, pixel: F32)
+  | release
+  | cancel
+  | lay_table(Plan)
+  | command(Command)
 
 pub type Command =
   | gran

@@ -343,3 +343,23 @@ test "no window leaves out any of the card's words, or has the card over the low
     }
   }
 }
+
+test "F is heard during a drag, and the sheet that's let go is folded and chosen" {
+  set_time_limit(8m)
+  tab = open_garden()
+  tab.press("n")
+  point(tab, 72.0, 25.0)
+  tab.pointer_down()
+  point(tab, 80.0, 35.0)
+  tab.press("f")
+  point(tab, 90.0, 50.0)
+  tab.pointer_up()
+  wait(1s)
+  expect tab.is_visible("White sheet") and tab.is_visible("Fold again")
+
+  // The shirt is still spread out, and the sheet is on the low line.
+  tap(tab, 44.0, 22.0)
+  expect tab.is_visible("Sailor shirt") and tab.is_visible("Fold")
+  tap(tab, 90.0, 50.0)
+  expect tab.is_visible("White sheet")
+}

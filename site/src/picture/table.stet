@@ -64,7 +64,8 @@ fn planks(scene: Scene, at: Vec2, half_size: Vec2, opacity: F32) -> Rgba {
 }
 
 fn Ring.color_at(self, scene: Scene, point: Vec2) -> Rgba {
-  outside = abs((point - @at).length() - (2.25 + sin(scene.time * 4) * 0.1) * @scale) - 0.33 * @scale
+  outside =
+    abs((point - @at).length() - (2.25 + sin(scene.time * 4) * 0.1) * @scale) - 0.33 * @scale
   rgb(1, 0.95, 0.9)
     .mix(rgb(0.95, 0.03, 0.02), scene.inside(outside))
     .with_alpha(scene.inside(outside - 0.3 * @scale))

@@ -15,6 +15,8 @@ pub view Ledger(accounts: Accounts, rained: F64?) {
       <li><i class="ground"></i>"Ground {accounts.ground.to_fixed(2)}"</li>
       <li><i class="away"></i>"Blown away {accounts.blown_away.to_fixed(2)}"</li>
     </ul>
-    if rained is some(liters) { <p class="rained">"The rain has added {liters.to_fixed(2)} L"</p> }
+    if rained is some(liters) {
+      <p class="rained">"The rain has added {liters.to_fixed(2)} L"</p>
+    }
   </div>
 }

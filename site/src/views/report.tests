@@ -1,6 +1,6 @@
 // Tests of the table, as it's laid out in windows of different shapes.
-import test_tabs { BrowserTab, TestColor, becomes_true, css, wait }
-import ../looking { is_blue, is_green, is_red, look, open_on, windows }
+import test_tabs { BrowserTab, TestColor, becomes_true, css, role, wait }
+import ../looking { is_blue, is_green, is_red, look, open_garden, open_on, windows }
 import ../rules/week { Weekday }
 
 with test_tabs
@@ -93,4 +93,32 @@ test "sopping shirts are still red, yellow and green, with blue water on them" {
     for number in 1..=3 { expect percent_of(tab, number, is_blue) > 10 }
     tab.press("w")
   }
+}
+
+// Whether the canvas has a ring around this cell of Monday's Blue jeans, which are 12 by 23.
+fn rings_jeans_at(tab: BrowserTab, column: F64, row: F64) -> Bool {
+  place = tab.bounding_boxes(css(".place"))[7]
+  cell = min(place.width / 23.4, place.height / 28.4)
+  x = place.x + place.width / 2.0 + (column + 0.5 - 6.0) * cell
+  y = place.y + place.height / 2.0 + (row + 0.5 - 11.5) * cell
+  [(2.25, 0.0), (-2.25, 0.0), (0.0, 2.25), (0.0, -2.25)].all(((across, down)) => {
+    seen = tab.color_at(css("canvas"), x + across * cell, y + down * cell)
+    seen.r > 230 and seen.g < 80
+  })
+}
+
+test "jeans brought in at five to twelve are drawn with rings on the right, and none on the left" {
+  set_time_limit(8m)
+  tab = open_garden()
+  tab.click("Hurry")
+  expect becomes_true(30s, () => tab.texts(role(:timer)) == ["11:50"])
+  tab.click("Hurry")
+  expect becomes_true(10s, () => tab.texts(role(:timer)) == ["11:55"])
+  for key in ["a", "h"] { tab.press(key) }
+  expect becomes_true(60s, () => tab.is_visible("2 dry, and 11 still wet."))
+  expect tab.texts(css(".verdict"))[7] == "Blue jeans: Wet in a pocket"
+  wait(2s)
+  look(tab)
+  expect rings_jeans_at(tab, 9.0, 4.0) and rings_jeans_at(tab, 7.0, 22.0)
+  expect not rings_jeans_at(tab, 2.0, 4.0) and not rings_jeans_at(tab, 4.0, 22.0)
 }
