@@ -1,5 +1,5 @@
 // The final inspection as it's shown: the washing is laid out on a table, and a glass goes over it
-// one garment at a time. The verdicts themselves come from rules/inspection.
+// one garment at a time. The verdicts themselves come from rules/verdict.
 import shading { Vec2, direction, vec2 }
 import ./picture/pose { Pose }
 import ./picture/table { Area, ring_reach }

@@ -22,11 +22,14 @@ pub spec fn is_pocket_wet(garment: Garment, cloth: [Patch], pocket: Pocket) -> B
 }
 
 // No ring marks dry cloth, a garment that isn't dry has a ring, and each wet pocket has just one.
+// The first ring is on the wettest cell, and the rest are on pockets.
 pub spec fn are_ringed_rightly(rings: [Cell], garment: Garment, cloth: [Patch]) -> Bool {
   (every ring in rings {
     any k, cell in garment.cells { cell == ring and is_wet_at(garment, cloth, k) }
   })
     and rings.is_empty() == is_dry_through(garment, cloth)
+    and (if wet_spot(garment, cloth) is some(k) { rings.first() == garment.cells.get(k) })
+    and (every later in 1..rings.size { rings[later].layer == :pocket })
     and every pocket: Pocket {
       rings.count(ring => ring.pocket(garment.item.kind) == pocket)
         == if is_pocket_wet(garment, cloth, pocket) { 1 } else { 0 }
@@ -89,8 +92,6 @@ pub fn wet_spot(garment: Garment, cloth: [Patch]) -> Size? {
 // The cells that the inspection rings: the wettest, and then one in each other pocket that's wet.
 pub fn rings(garment: Garment, cloth: [Patch]) -> List<Cell> {
   claim are_ringed_rightly(result, garment, cloth)
-  claim if wet_spot(garment, cloth) is some(k) { result[0] == garment.cells[k] }
-  claim every later in 1..result.size { result[later].layer == :pocket }
 
   wettest = garment.cells[wet_spot(garment, cloth) else return []]
   kind = garment.item.kind

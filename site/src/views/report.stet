@@ -52,7 +52,7 @@ fn measure_table(count: Size) -> Plan? {
 }
 
 fn area_of(box: Rect, canvas: Rect) -> Area {
-  whole = vec2(F32(canvas.width), F32(canvas.height))
+  whole = vec2(F32(max(canvas.width, 1.0)), F32(max(canvas.height, 1.0)))
   size = vec2(F32(box.width), F32(box.height))
   center = scene.in_garden(vec2(F32(box.x), F32(box.y)) + size / 2, whole)
   Area { center, size: size * scene.pixel_size(whole) }
