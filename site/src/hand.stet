@@ -55,11 +55,17 @@ pub fn Hand.move(edit self, edit day: Day, to: Vec2) {
   claim if old @agrees_with(day) { @agrees_with(day) }
 
   @at = to
-  if @grip is some(grip) and (to - grip.pressed_at).length() > grip.slack { @lift(edit day) }
+  if @is_pulling() { @lift(edit day) }
 }
 
+// Whether a press has gone too far to be a tap.
+pub fn Hand.is_pulling(self) -> Bool {
+  @grip is some(grip) and (@at - grip.pressed_at).length() > grip.slack
+}
+
+// A ticked garment can be pressed, but it doesn't come out of its basket.
 fn Hand.lift(edit self, edit day: Day) {
-  if edit @grip is some(grip) and not grip.is_lifted {
+  if edit @grip is some(grip) and not grip.is_lifted and not day.garments[grip.number].is_ticked {
     // Gran may have moved it since it was pressed.
     grip.from = day.garments[grip.number].place
     grip.is_lifted = true

@@ -68,7 +68,7 @@ fn World.point(edit self, at: Vec2) {
   proved require @review is none
 
   @hand.move(edit @day, at)
-  if @hand.carried() is not none { @settings.is_gran_helping = false }
+  if @hand.is_pulling() or @hand.carried() is not none { @settings.is_gran_helping = false }
 }
 
 fn World.obey(edit self, command: Command) {
@@ -95,8 +95,10 @@ fn World.handle_chosen(edit self, how: Handling) {
     changes_only(number, @day.garments, old @day.garments)
   }
 
-  // Folding it doesn't make the hand let go.
-  claim if how == :fold and old @hand.held() is some(number) {
+  // Folding it doesn't make the hand let go. A ticked one is never lifted in the first place.
+  claim if how == :fold
+      and old @hand.held() is some(number)
+      and not old @day.garments[number].is_ticked {
     @hand.carried() == number
       and @day.garments[number].fold == old @day.garments[number].fold.next()
   }

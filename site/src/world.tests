@@ -1,5 +1,6 @@
 import shading { vec2 }
 import ./picture/table { Area }
+import ./playing { clear_start, drag, garment_of, handle, number_of, run_to }
 import ./review { Plan }
 
 fn World.run(edit self, seconds: Int) {
@@ -155,4 +156,83 @@ test "a tap that slips on a phone chooses the sheet, and neither moves it nor br
   world.hear(:point(vec2(72 + 8 * pixel, 25)))
   world.hear(:release)
   expect world.chosen == sheet and world.day.garments == garments and world.day.order == order
+}
+
+pub fn red_shirt_alone_until(hour: Int, minute: Int) -> World {
+  var world = clear_start(:monday)
+  handle(edit world, :red_shirt, :peg_out)
+  run_to(edit world, hour, minute)
+  world
+}
+
+const red_shirt = 1
+
+test "the Red shirt alone is dry at 11:13" {
+  var world = red_shirt_alone_until(11, 12)
+  expect not world.day.is_dry(red_shirt)
+  run_to(edit world, 11, 13)
+  world.hear(:command(:pause))
+  world.step(0.45)
+  expect world.day.minute() == 11 * 60 + 13 and world.day.is_dry(red_shirt)
+}
+
+test "brought in at eleven the Red shirt isn't ticked, and can be pegged out again" {
+  var world = red_shirt_alone_until(11, 0)
+  handle(edit world, :red_shirt, :bring_in)
+  expect not garment_of(world, :red_shirt).is_ticked
+  handle(edit world, :red_shirt, :peg_out)
+  expect garment_of(world, :red_shirt).is_hung()
+}
+
+type Way = key | drag | key_in_a_drag | all_in | from_the_wash
+
+test "paused at noon, the dry Red shirt is ticked at once, however it's brought in" {
+  var world = red_shirt_alone_until(12, 0)
+  way = each(Way.all)
+  if way == :from_the_wash { handle(edit world, :red_shirt, :put_in_wash) }
+  if way is :drag | :key_in_a_drag { drag(edit world, :red_shirt, vec2(110, 70)) }
+  expect not garment_of(world, :red_shirt).is_ticked
+  world.hear(match way {
+    :drag => :release
+    :all_in => :command(:bring_all_in)
+    else => :command(:handle(:bring_in))
+  })
+
+  expect garment_of(world, :red_shirt).is_ticked
+}
+
+test "a ticked shirt can be chosen, but no drag, tap or key moves or folds it" {
+  var world = red_shirt_alone_until(12, 0)
+  handle(edit world, :red_shirt, :bring_in)
+  world.hear(:command(:choose_none))
+  (garments, order) = (copy world.day.garments, copy world.day.order)
+
+  // The second time it's already chosen, so letting go would fold any other.
+  for _ in 0..2 {
+    drag(edit world, :red_shirt, vec2(60, 25))
+    world.hear(:command(:handle(:fold)))
+    expect world.hand.carried() is none
+    world.hear(:release)
+    expect world.chosen == red_shirt
+  }
+
+  handlings: List<Handling> = [:peg_out, :put_in_wash, :fold, :hang_on(:high), :slide(3), :bring_in]
+  for how in handlings {
+    handle(edit world, :red_shirt, how)
+    expect world.day.garments == garments and world.day.order == order
+  }
+}
+
+test "a shirt that Gran brings in while it's pressed is ticked, and then can't be pulled out" {
+  var world = red_shirt_alone_until(11, 30)
+  for _ in 0..8 { world.step(0.25) }
+  world.hear(:press(vec2(25, 22), 0.1))
+  for command in [Command.gran, Command.pause] { world.hear(:command(command)) }
+  world.run(2)
+  expect world.hand.held() == red_shirt and garment_of(world, :red_shirt).is_ticked
+
+  // Trying to move it sends her away, as trying to move anything does.
+  world.hear(:point(vec2(60, 25)))
+  world.hear(:release)
+  expect garment_of(world, :red_shirt).place == :brought_in and not world.settings.is_gran_helping
 }

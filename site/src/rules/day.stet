@@ -5,6 +5,7 @@ import ./garden
 import ./garment { Fold, Garment, Place }
 import ./inspection { is_dry_through }
 import ./layout { Layout }
+import ./wanted { is_in_time }
 import ./wardrobe { Item }
 import ./water { Patch, Water, is_later }
 import ./weather { Weather }
@@ -44,6 +45,32 @@ pub type Day {
       garment.is_hung() or holds_the_same(garment, @water, old @water)
     }
   }
+  // Between moves and between ticks alike, whatever has earned its tick has it.
+  claim every garment in @garments {
+    if @earns_a_tick(garment) { garment.is_ticked }
+  }
+  // Nothing gets one in any other way, and once it has, nothing moves it, folds it or takes it off.
+  claim every method {
+    every number, garment in old @garments {
+      if garment.is_ticked {
+        identical(@garments[number], garment)
+      } else {
+        @garments[number].is_ticked == @earns_a_tick(@garments[number])
+      }
+    }
+  }
+  // Whoever was promised a dry garment gets one.
+  claim every garment in @garments {
+    if garment.is_ticked { is_in_and_dry(garment, @water.cloth) }
+  }
+
+pub spec fn is_in_and_dry(garment: Garment, cloth: [Patch]) -> Bool {
+  garment.place == :brought_in and is_dry_through(garment, cloth)
+}
+
+spec fn Day.earns_a_tick(self, garment: Garment) -> Bool {
+  is_in_and_dry(garment, @water.cloth) and is_in_time(@weekday, garment.item, @minute())
+}
 
 pub spec fn has_the_same_washing(now: Day, was: Day) -> Bool {
   now.garments.size == was.garments.size and every number, garment in was.garments {
@@ -76,7 +103,7 @@ spec fn share_out(garments: [Garment], patches: Int) -> Bool {
 // Everything starts in the basket.
 pub fn Day.new(weekday: Weekday, washing: [Item]) -> Day {
   claim result.garments.map(garment => garment.item) == washing
-  claim every garment in result.garments { garment.place == :basket }
+  claim every garment in result.garments { garment.place == :basket and not garment.is_ticked }
 
   var garments = List<Garment>(), cloth = List<Patch>()
   for item in washing {
@@ -120,12 +147,24 @@ pub fn Day.move(edit self, number: Size, place: Place) {
   require number < @garments.size
 
   // Whatever was moved last is in front, and the rest keep their order.
-  claim @order == [number] + (old @order).filter(other => other != number)
-  claim @garments[number].place == garment.fitted(place, @garments[number].span())
+  claim if old @garments[number].is_ticked {
+    identical(self, old self)
+  } else {
+    @order == [number] + (old @order).filter(other => other != number)
+      and @garments[number].place == garment.fitted(place, @garments[number].span())
+  }
+
   claim changes_only(number, @garments, old @garments)
 
+  if @garments[number].is_ticked { return }
+
+  // Nothing dries in a basket, so a garment can only earn its tick as it arrives.
+  earns_a_tick = place == :brought_in
+    and @is_dry(number)
+    and is_in_time(@weekday, @garments[number].item, @minute())
   proof keeps_everyone(@order, @garments.size, number)
   @garments[number].move_to(place)
+  if earns_a_tick { @garments[number].tick_off() }
   @order.retain(other => other != number)
   @order.insert(0, number)
   @layout = Layout.of(@garments, @order)
@@ -133,11 +172,12 @@ pub fn Day.move(edit self, number: Size, place: Place) {
 
 pub fn Day.fold(edit self, number: Size, fold: Fold) {
   require number < @garments.size
-  claim @order == old @order and @garments[number].fold == fold
+  claim @order == old @order and (old @garments[number].is_ticked or @garments[number].fold == fold)
   claim @garments[number].place
     == garment.fitted(old @garments[number].place, @garments[number].span())
   claim changes_only(number, @garments, old @garments)
 
+  if @garments[number].is_ticked { return }
   @garments[number].refold(fold)
   @layout = Layout.of(@garments, @order)
 }

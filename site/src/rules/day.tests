@@ -111,8 +111,12 @@ test "a tick dries the washing by that day's weather at that minute" (weekday: W
 }
 
 // A bone-dry sock and shirt on either side of jeans that have one cell just too wet to pass.
-pub fn with_one_wet_cell(layer: Layer) -> Day {
-  var day = Day.new(:monday, [:odd_sock, :blue_jeans, :red_shirt])
+pub fn with_one_wet_cell(
+  layer: Layer,
+  weekday: Weekday = :monday,
+  pair: Item = :blue_jeans,
+) -> Day {
+  var day = Day.new(weekday, [:odd_sock, pair, :red_shirt])
   var cloth = day.water.cloth.map(patch => Patch { ..patch, water: 0 })
   jeans = day.garments[1]
   k = jeans.cells.find_last_where(cell => cell.layer == layer) else panic("jeans have every layer")
@@ -191,4 +195,21 @@ test "whatever is moved or folded, the water adds up" (moves: List<Move>, is_rai
   expect cloth.sum(it => it.water) + air.sum() + ground.sum() + blown_away == washed + rained
   expect air.all(vapor => vapor <= saturation)
   expect day.order.sorted() == [0, 1, 2]
+}
+
+test "a wanted garment is ticked up to the last tick of its minute, and not a tick later" {
+  (ticks_past_noon, is_ticked) = each((0, true), (5, true), (6, false))
+  var day = pegged(:monday, [(:red_shirt, 16), (:green_shirt, 70)])
+  day.pass(180)
+  for _ in 0..ticks_past_noon { day.step() }
+  for number in 0..2 { day.move(number, :brought_in) }
+  expect day.is_dry(0) and day.garments[0].is_ticked == is_ticked
+  expect day.is_dry(1) and not day.garments[1].is_ticked
+}
+
+test "one wet cell in any layer keeps a wanted garment from being ticked" {
+  layer = each(Layer.front, Layer.pocket, Layer.back)
+  var day = with_one_wet_cell(layer, weekday: :wednesday, pair: :faded_jeans)
+  for number in 0..2 { day.move(number, :brought_in) }
+  expect day.garments[0].is_ticked and not day.garments[1].is_ticked
 }

@@ -42,12 +42,14 @@ pub fn Fold.pegs(self, kind: Kind) -> (F32, F32) {
 pub type Place = basket | hung(line: Line, left: Int) | brought_in
 
 // The cells' water is in the ledger's cloth, in the same order, starting at `first_patch`.
+// `is_ticked` is for one on the day's list that was dry and in by its time.
 pub type Garment {
   pub readonly item: Item,
   pub readonly cells: List<Cell>,
   pub readonly first_patch: Size,
   pub readonly place: Place = :basket,
   pub readonly fold: Fold = :open,
+  pub readonly is_ticked: Bool = false,
 }
   // Nothing ever hangs past the end of a line.
   claim if @place is :hung(_, left) {
@@ -56,7 +58,13 @@ pub type Garment {
   claim cut.is_self_contained(@cells)
   // Moving or folding a garment never changes what it is, or which water is its own.
   claim every method {
-    identical(self, Garment { ..old self, place: @place, fold: @fold })
+    identical(self, Garment { ..old self, place: @place, fold: @fold, is_ticked: @is_ticked })
+  }
+  claim every method except [tick_off] { @is_ticked == old @is_ticked }
+  // A ticked garment stays in the right-hand basket, just as it is.
+  claim if @is_ticked { @place == :brought_in }
+  claim every method {
+    if old @is_ticked { identical(self, old self) }
   }
 
 pub fn Garment.new(item: Item, first_patch: Size) -> Garment {
@@ -87,9 +95,21 @@ pub fn Garment.patches(self, cloth: [Patch]) -> [Patch] {
   cloth[@first_patch..@first_patch + @cells.size]
 }
 
-pub fn Garment.move_to(edit self, place: Place) { @place = fitted(place, @span()) }
+pub fn Garment.move_to(edit self, place: Place) {
+  proved require not @is_ticked
+
+  @place = fitted(place, @span())
+}
+
+pub fn Garment.tick_off(edit self) {
+  proved require @place == :brought_in
+
+  @is_ticked = true
+}
 
 pub fn Garment.refold(edit self, fold: Fold) {
+  proved require not @is_ticked
+
   @fold = fold
   @place = fitted(@place, fold.span(@item.kind))
 }
