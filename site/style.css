@@ -39,6 +39,50 @@ canvas.is-pressed { cursor: grabbing; }
 .tools { display: flex; align-items: center; gap: 2px; padding: 4px; pointer-events: auto; }
 .tools [aria-pressed="true"] { background: var(--primary); color: var(--primary-foreground); }
 
+/* The list, which is a strip in the sky. The pegs of the high line are at least 15.8vh down. */
+
+.wanted {
+  position: absolute;
+  top: calc(100% + 3px);
+  left: 50%;
+  translate: -50%;
+  display: flex;
+  width: max-content;
+  min-height: clamp(22px, 15.8vh - 58px, 36px);
+  margin: 0;
+  padding: 0;
+  overflow: hidden;
+  border-radius: 10px;
+  list-style: none;
+  font-size: clamp(12px, 2.1vh, 15px);
+  line-height: 1.15;
+  pointer-events: auto;
+}
+
+.wanted li { display: flex; flex: auto; margin: 0; }
+.wanted li + li { box-shadow: -1px 0 #10305020; }
+
+.wanted .entry, .wanted .target {
+  display: flex;
+  flex: auto;
+  flex-wrap: wrap;
+  place-content: center;
+  align-items: center;
+  gap: 0 0.4em;
+  padding: 2px 0.7em;
+  border-radius: 0;
+  font: inherit;
+  text-align: center;
+  outline-offset: -2px;
+}
+
+.entry b { display: flex; align-items: center; gap: 0.2em; white-space: nowrap; }
+.entry svg { width: 1em; height: 1em; }
+.wanted .is-urgent { background: #c2261c; color: white; }
+.wanted .is-ticked { background: #dff3c8; color: #1f4d0c; }
+.wanted .is-missed { color: #6b6155; }
+.is-missed span { text-decoration: line-through; }
+
 /* The card on the lawn, which fits between the baskets */
 
 .lawn-card {
@@ -60,6 +104,7 @@ canvas.is-pressed { cursor: grabbing; }
 .garment-card ul { display: flex; flex-wrap: wrap; gap: 0 10px; margin: 0; padding: 0; list-style: none; font-size: 0.8rem; color: #1f4f94; }
 .garment-card li { margin: 0; }
 .garment-card .is-dry { color: #2d6a12; }
+.garment-card .done { display: flex; align-items: center; gap: 4px; margin: 0; color: #2d6a12; font-weight: 600; }
 
 .ledger .bar { display: flex; height: 7px; border-radius: 4px; overflow: hidden; }
 .ledger ul { display: flex; flex-wrap: wrap; justify-content: space-between; gap: 0 10px; margin: 3px 0 0; padding: 0; list-style: none; font-size: 0.78rem; }
@@ -122,17 +167,24 @@ canvas.is-pressed { cursor: grabbing; }
   .clock h1, .clock b { font-size: 1.2em; }
 }
 
-@media (560px < width <= 820px) and (orientation: landscape) {
+/* The list shares that row, and leaves room for the button. */
+@media (max-width: 820px) and (orientation: landscape) {
   .top-bar .rush { right: 0; }
+  .wanted { left: calc(50% - 80px); max-width: calc(100% - 160px); }
+}
+
+@media (560px < width <= 820px) and (orientation: landscape) {
   .clock { font-size: min(1rem, (100vw - 290px) / 25); }
 }
 
 @media (max-width: 560px), (max-aspect-ratio: 1) {
   .top-bar { flex-direction: column; align-items: center; }
   .clock { font-size: min(1rem, 3.3vw); }
+  .wanted .entry, .wanted .target { flex-flow: column; padding-inline: 0.4em; }
 }
 
 @media (max-aspect-ratio: 1) {
+  .wanted { position: static; translate: none; width: min(100%, 38rem); min-height: 40px; font-size: min(15px, 3.4vw); }
   .ledger ul, .ledger .rained { font-size: min(0.78rem, 2.8vw); }
   .lawn-card { width: min(100vw - 20px, 38rem); }
 }
@@ -141,6 +193,24 @@ canvas.is-pressed { cursor: grabbing; }
   :root { --font-size: 12px; }
   .clock { min-height: 34px; }
   .tools { padding: 0; }
+}
+
+/* A short window has no sky to spare, so the list goes down the left edge. It stops 9.5 of the
+   garden's units in, which is as far as the wind can blow a hem. */
+@media (max-height: 500px) and (orientation: landscape) {
+  .wanted {
+    --width: clamp(40px, 50vw - 54.5 * min(100vw / 128, 100vh / 80) - 0.1px, 110px);
+    left: -10px;
+    translate: none;
+    flex-direction: column;
+    width: var(--width);
+    border-radius: 0 10px 10px 0;
+    font-size: clamp(10px, var(--width) / 6.5, 13px);
+  }
+
+  .wanted li + li { box-shadow: 0 -1px #10305020; }
+  .wanted .entry, .wanted .target { flex-flow: column; min-width: 0; padding: 4px 0; overflow-wrap: anywhere; }
+  .entry b { flex-wrap: wrap; justify-content: center; white-space: normal; }
 }
 
 /* Where the lawn is small, so is the card's type, and it all still fits below the washing. */

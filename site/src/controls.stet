@@ -2,6 +2,7 @@
 import shading { Vec2 }
 import ./handling { Handling }
 import ./review { Plan }
+import ./rules/wardrobe { Item }
 import ./rules/week { Weekday }
 
 // Points are in the garden's units, and so is `pixel`, which is the size of one of the page's.
@@ -18,6 +19,7 @@ pub type Command =
   | pause
   | hurry
   | show_water
+  | choose(Item)
   | choose_next
   | choose_none
   | handle(Handling)

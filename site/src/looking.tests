@@ -1,5 +1,5 @@
 // Helpers for the tests that look at the picture. Points are in the garden's own units.
-import test_tabs { BrowserTab, TestColor, becomes_true, css, open_blank_tab, wait }
+import test_tabs { BrowserTab, TestColor, becomes_true, css, open_blank_tab, role, wait }
 import ./rules/week { Weekday }
 
 const pixels_per_unit = 8.0
@@ -74,4 +74,29 @@ pub fn open_on(weekday: Weekday) -> BrowserTab {
   }
 
   tab
+}
+
+// Which pixel of a window shows this point of the garden.
+pub fn in_window(width: Int, height: Int, x: F64, y: F64) -> (F64, F64) {
+  unit = min(F64(width) / 128.0, F64(height) / 80.0)
+  ((F64(width) - 128.0 * unit) / 2.0 + x * unit, (F64(height) - 80.0 * unit) * 0.58 + y * unit)
+}
+
+fn minute_shown(tab: BrowserTab) -> Int {
+  clock = tab.texts(role(:timer))[0]
+  (hour, minute) = clock.cut(':')
+  numbers = [hour, minute else ""].map(part => part.to_int() else panic("it's a time"))
+  ((numbers[0] + 3) % 12 + 9) * 60 + numbers[1]
+}
+
+// Runs a paused day on, and pauses it again at this time. All but the last minutes are hurried.
+pub fn run_until(tab: BrowserTab, hour: Int, minute: Int) {
+  goal = hour * 60 + minute
+  for key in ["p", "h"] { tab.press(key) }
+  while minute_shown(tab) < goal - 3 { wait(200ms) }
+  tab.press("h")
+  while minute_shown(tab) < goal { wait(200ms) }
+  tab.press("p")
+  wait(200ms)
+  expect minute_shown(tab) == goal
 }

@@ -1,7 +1,7 @@
 // Tests of the page's text and controls.
 import test_tabs { BoundingBox, BrowserTab, becomes_true, css, role, wait }
 import ./controls { Settings }
-import ./looking { open_garden, open_on, open_with_gran, point, tap, windows }
+import ./looking { in_window, open_garden, open_on, open_with_gran, point, tap, windows }
 import ./status { Accounts, Status }
 import ./views/help
 import ./world { World }
@@ -121,7 +121,7 @@ test "the clock, the buttons and the card fit a phone, and keep clear of each ot
     tab.resize(width, height)
     wait(200ms)
     panes = tab.bounding_boxes(css(".pane"))
-    expect panes.size == 3 and not tab.overflows_horizontally(css(".clock"))
+    expect panes.size == 4 and not tab.overflows_horizontally(css(".clock"))
     expect panes.all(pane => pane.x >= 0.0 and pane.x + pane.width <= F64(width))
     expect panes.all(pane => panes.count(other => other.overlaps(pane)) == 1)
   }
@@ -231,12 +231,6 @@ test "in a short window, the help opens at its top" {
   tab.click("How to play")
   wait(1s)
   expect tab.bounding_box(css(".help h2")).y > tab.bounding_box(css(".help")).y
-}
-
-// Which pixel of a window shows this point of the garden.
-fn in_window(width: Int, height: Int, x: F64, y: F64) -> (F64, F64) {
-  unit = min(F64(width) / 128.0, F64(height) / 80.0)
-  ((F64(width) - 128.0 * unit) / 2.0 + x * unit, (F64(height) - 80.0 * unit) * 0.58 + y * unit)
 }
 
 // Presses the White sheet, slips by this many pixels and lets go. Only a drag sends Gran away.

@@ -22,7 +22,9 @@ pub fn number_of(world: World, item: Item) -> Size {
   world.day.garments.find_where(it => it.item == item) else panic("it's in the wash")
 }
 
-pub fn garment_of(world: World, item: Item) -> Garment { world.day.garments[number_of(world, item)] }
+pub fn garment_of(world: World, item: Item) -> Garment {
+  world.day.garments[number_of(world, item)]
+}
 
 pub fn handle(edit world: World, item: Item, how: Handling) {
   while world.chosen != number_of(world, item) { world.hear(:command(:choose_next)) }

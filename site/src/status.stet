@@ -3,6 +3,7 @@ import ./controls { Settings }
 import ./review { Finding }
 import ./rules/garment { Fold, Garment }
 import ./rules/inspection { Feel, is_dry_through }
+import ./rules/wanted { Standing, Wanted, list_for }
 import ./rules/wardrobe { Item }
 import ./rules/water { Water, units_per_liter }
 import ./rules/weather
@@ -13,7 +14,9 @@ import ./world { World }
 // Where the water is, in liters.
 pub data Accounts { cloth: F64, air: F64, ground: F64, blown_away: F64 }
 
-pub data Chosen { item: Item, fold: Fold, is_hung: Bool, layers: List<Feel> }
+pub data Chosen { item: Item, fold: Fold, is_hung: Bool, is_ticked: Bool, layers: List<Feel> }
+
+pub data Entry { wanted: Wanted, standing: Standing }
 
 // `rained` is the liters of rain so far, from four o'clock on.
 // `findings` has the verdicts that have been given so far, once the inspection has begun.
@@ -28,6 +31,7 @@ pub data Status {
   settings: Settings,
   is_over_garment: Bool,
   chosen: Chosen?,
+  entries: List<Entry>,
   findings: List<Finding>?,
 }
 
@@ -55,6 +59,14 @@ pub fn Status.of(world: World) -> Status {
       and identical(card.layers, inspection.feel(world.day.garments[number], world.day.water.cloth))
   }
 
+  // The list is the day's own. An entry says "Done" or "Missed" just when that's so.
+  claim result.entries.map(entry => entry.wanted) == list_for(world.day.weekday)
+  claim every entry in result.entries {
+    is_ticked = world.day.is_ticked(entry.wanted.item)
+    (entry.standing == :ticked) == is_ticked
+      and (entry.standing == :missed) == (not is_ticked and world.day.minute() > entry.wanted.by)
+  }
+
   day = world.day
   Status {
     weekday: day.weekday,
@@ -67,13 +79,23 @@ pub fn Status.of(world: World) -> Status {
     settings: world.settings,
     is_over_garment: world.review is none and showing.garment_at(world, world.hand.at) is not none,
     chosen: world.chosen.map(number => describe(day.garments[number], day.water)),
+    entries: list_for(day.weekday).map(wanted => Entry {
+      wanted,
+      standing: wanted.standing(day.is_ticked(wanted.item), day.minute()),
+    }),
     findings: world.review.map(review => copy review.findings[..review.checked()]),
   }
 }
 
 fn describe(garment: Garment, water: Water) -> Chosen {
   layers = inspection.feel(garment, water.cloth)
-  Chosen { item: garment.item, fold: garment.fold, is_hung: garment.is_hung(), layers }
+  Chosen {
+    item: garment.item,
+    fold: garment.fold,
+    is_hung: garment.is_hung(),
+    is_ticked: garment.is_ticked,
+    layers,
+  }
 }
 
 fn accounts_of(water: Water) -> Accounts {

@@ -1,5 +1,8 @@
+import shading { vec2 }
 import ./controls { Command }
+import ./playing { drag, garment_of, handle, run_to }
 import ./rules/water { Patch }
+import ./world { finish, red_shirt_alone_until }
 
 expect clock_time(9 * 60 + 5) == "9:05" and clock_time(12 * 60) == "12:00"
 expect clock_time(16 * 60 + 20) == "4:20"
@@ -25,4 +28,59 @@ test "the card is the chosen garment's, and what's in either basket isn't counte
   status = Status.of(world)
   expect status.hung_garments == 5 and status.dry_garments == 0
   expect status.chosen is some(Chosen { item: :red_shirt, fold: :in_two, is_hung: false, .. })
+}
+
+fn standing_of_red_shirt(world: World) -> Standing { Status.of(world).entries[0].standing }
+
+test "the Red shirt's entry is plain, then urgent for thirty minutes, and then missed" {
+  var world = red_shirt_alone_until(11, 29)
+  expect standing_of_red_shirt(world) == :waiting
+  times: List<(Int, Int, Standing)> = [
+    (11, 30, :waiting), (11, 31, :urgent), (12, 0, :urgent), (12, 1, :missed),
+  ]
+  for (hour, minute, standing) in times {
+    run_to(edit world, hour, minute)
+    expect standing_of_red_shirt(world) == standing
+  }
+}
+
+type Whereabouts = line | hand | wash
+
+test "a dry shirt that isn't in at 12:01 is missed for good, though its verdict is Dry" {
+  var world = red_shirt_alone_until(11, 29)
+  whereabouts = each(Whereabouts.all)
+  if whereabouts == :hand { drag(edit world, :red_shirt, vec2(110, 70)) }
+  if whereabouts == :wash { handle(edit world, :red_shirt, :put_in_wash) }
+  run_to(edit world, 12, 1)
+  expect standing_of_red_shirt(world) == :missed
+
+  world.hear(if whereabouts == :hand { :release } else { :command(:handle(:bring_in)) })
+  expect garment_of(world, :red_shirt).place == :brought_in
+  expect standing_of_red_shirt(world) == :missed
+  world.hear(:command(:pause))
+  finish(edit world)
+  expect Status.of(world).findings is some([_, Finding { item: :red_shirt, verdict: :dry, .. }, ..])
+}
+
+test "a ticked garment's water still counts under Cloth" {
+  var world = red_shirt_alone_until(11, 15)
+  before = Status.of(world).accounts
+  handle(edit world, :red_shirt, :bring_in)
+  expect standing_of_red_shirt(world) == :ticked and Status.of(world).accounts == before
+}
+
+test "each day has the list and the target that the owner gave" {
+  lists = Weekday.all.map(weekday => {
+    entries = Status.of(World.new(weekday)).entries
+    wanted = entries.map(it => "{it.wanted.item.label} {clock_time(it.wanted.by)}").join(", ")
+    "{wanted} | {clock_time(weekday.target())}"
+  })
+
+  expect lists == [
+    "Red shirt 12:00, Right sock 1:15, Pink towel 1:30 | 3:15",
+    "Lilac dress 11:45, Teal towel 1:30, Work jeans 2:45 | 3:30",
+    "Checked shirt 11:45, Odd sock 1:00, Faded jeans 2:40 | 3:30",
+    "Flowered sheet 11:20, Green shirt 11:40, Work jeans 2:00 | 2:30",
+    "Yellow shirt 11:30, Teal towel 1:10, Work jeans 2:15 | 3:35",
+  ]
 }

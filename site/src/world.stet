@@ -77,6 +77,9 @@ fn World.obey(edit self, command: Command) {
     :pause => @settings.is_paused = not @settings.is_paused
     :hurry => @settings.is_hurrying = not @settings.is_hurrying
     :show_water => @settings.shows_water = not @settings.shows_water
+    :choose(item) => if @review is none {
+      @chosen = @day.garments.find_where(it => it.item == item)
+    }
     :choose_next => if @review is none { @chosen = ((@chosen else -1) + 1) % @day.garments.size }
     :choose_none => @chosen = none
     :handle(how) => @handle_chosen(how)

@@ -139,6 +139,12 @@ pub fn Day.is_dry(self, number: Size) -> Bool {
   inspection.is_dry(@garments[number], @water.cloth)
 }
 
+pub fn Day.is_ticked(self, item: Item) -> Bool {
+  claim result == any garment in @garments { garment.item == item and garment.is_ticked }
+
+  @garments.any(garment => garment.item == item and garment.is_ticked)
+}
+
 pub spec fn changes_only(number: Size, now: [Garment], was: [Garment]) -> Bool {
   every other, garment in was { other == number or identical(now[other], garment) }
 }

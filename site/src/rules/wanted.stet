@@ -21,3 +21,12 @@ pub fn is_in_time(weekday: Weekday, item: Item, minute: Int) -> Bool {
 
   list_for(weekday).any(wanted => wanted.item == item and minute <= wanted.by)
 }
+
+pub type Standing = waiting | urgent | ticked | missed
+
+// The last minute counts, so something that's wanted by 12:00 is urgent from 11:31.
+pub fn Wanted.standing(self, is_ticked: Bool, minute: Int) -> Standing {
+  if is_ticked { return :ticked }
+  if minute > @by { return :missed }
+  if minute > @by - 30 { :urgent } else { :waiting }
+}

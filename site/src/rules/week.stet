@@ -19,6 +19,15 @@ pub table Weekday.forecast(self) -> Str {
   :friday    => "Everything you own, and a rising wind."
 }
 
+// When the whole wash should be dry and in, in minutes after midnight.
+pub table Weekday.target(self) -> Int {
+  :monday    => 15 * 60 + 15
+  :tuesday   => 15 * 60 + 30
+  :wednesday => 15 * 60 + 30
+  :thursday  => 14 * 60 + 30
+  :friday    => 15 * 60 + 35
+}
+
 pub fn Weekday.next(self) -> Weekday { Weekday.all[(Int(self) + 1) % Weekday.all.size] }
 
 pub fn Weekday.washing(self) -> List<Item> {

@@ -15,16 +15,20 @@ pub view GarmentCard(chosen: Chosen) {
         }
       </ul>
     </div>
-    <button class="small" on.click={play.command(:handle(:fold))}>
-      <Icon name={icons.fold_horizontal}/>
-      {fold_label(chosen.fold.next())}
-    </button>
-    <button
-      class="small primary"
-      on.click={play.command(:handle(if chosen.is_hung { :bring_in } else { :peg_out }))}
-    >
-      if chosen.is_hung { "Bring in" } else { "Peg out" }
-    </button>
+    if chosen.is_ticked {
+      <p class="done"><Icon name={icons.check}/>"Done, and put away"</p>
+    } else {
+      <button class="small" on.click={play.command(:handle(:fold))}>
+        <Icon name={icons.fold_horizontal}/>
+        {fold_label(chosen.fold.next())}
+      </button>
+      <button
+        class="small primary"
+        on.click={play.command(:handle(if chosen.is_hung { :bring_in } else { :peg_out }))}
+      >
+        if chosen.is_hung { "Bring in" } else { "Peg out" }
+      </button>
+    }
   </div>
 }
 

@@ -1,8 +1,10 @@
-// The clock and the score on the left, and the buttons for the whole day on the right.
+// The clock and the score on the left, and the buttons for the whole day on the right. The day's
+// list hangs below them until the inspection.
 import icons { Icon }
 import ../play
 import ../rules/weather
 import ../status { Status, clock_time, rain_warning }
+import ./wanted_list { WantedList }
 
 pub view TopBar(status: Status, on.help) {
   <header class="top-bar">
@@ -62,6 +64,7 @@ pub view TopBar(status: Status, on.help) {
         <Icon name={icons.circle_question_mark}/>
       </button>
     </div>
+    if status.findings is none { <WantedList status={status}/> }
   </header>
 }
 

@@ -1,0 +1,104 @@
+import test_tabs { BoundingBox, BrowserTab, becomes_true, css, wait }
+import ../looking { in_window, open_garden, run_until, windows }
+
+with test_tabs
+
+// Monday is paused, with the Red shirt chosen and first on the high line.
+fn with_the_red_shirt_out() -> BrowserTab {
+  tab = open_garden()
+  tab.press("p")
+  for _ in 0..13 {
+    for key in ["n", "b"] { tab.press(key) }
+  }
+
+  tab.click("Red shirt by 12:00")
+  tab.press("o")
+  wait(200ms)
+  tab
+}
+
+test "an entry chooses its garment, and says it's done once that's in, as the card does" {
+  set_time_limit(8m)
+  tab = with_the_red_shirt_out()
+  expect tab.texts(css(".wanted li"))
+    == ["Red shirt by 12:00", "Right sock by 1:15", "Pink towel by 1:30", "Target 3:15"]
+
+  // A second tap on the garment itself would fold it.
+  for _ in 0..2 { tab.click("Pink towel by 1:30") }
+  wait(200ms)
+  expect tab.texts(css(".garment-card h2")) == ["Pink towel"] and tab.is_visible("Fold")
+
+  run_until(tab, 12, 0)
+  tab.click("Red shirt by 12:00")
+  wait(200ms)
+  tab.click("Bring in")
+  wait(200ms)
+  expect tab.texts(css(".entry"))[0] == "Red shirt Done" and tab.is_visible("Done, and put away")
+  expect tab.count(css(".garment-card button")) == 0
+}
+
+test "an entry turns urgent and is then missed, and the list stays until the inspection" {
+  set_time_limit(8m)
+  tab = with_the_red_shirt_out()
+  run_until(tab, 11, 29)
+  expect tab.count(css(".entry.is-urgent")) == 0
+  run_until(tab, 11, 31)
+  expect tab.texts(css(".entry.is-urgent")) == ["Red shirt by 12:00"]
+  run_until(tab, 12, 1)
+  for key in ["i", "p", "h"] { tab.press(key) }
+  wait(200ms)
+  expect tab.texts(css(".entry"))[0] == "Red shirt Missed" and tab.is_visible("Peg out")
+
+  expect becomes_true(60s, () => tab.is_visible("It's raining!"))
+  expect tab.texts(css(".wanted li")).size == 4
+  expect becomes_true(10s, () => tab.is_visible("Inspecting…"))
+  expect tab.count(css(".wanted")) == 0
+}
+
+// The part of a window between two corners in the garden.
+fn box_of(width: Int, height: Int, from: (F64, F64), to: (F64, F64)) -> BoundingBox {
+  (x, y) = in_window(width, height, from.0, from.1)
+  (right, bottom) = in_window(width, height, to.0, to.1)
+  BoundingBox { x, y, width: right - x, height: bottom - y }
+}
+
+fn is_within(inner: BoundingBox, outer: BoundingBox) -> Bool {
+  outer.x - 0.5 <= inner.x
+    and inner.x + inner.width <= outer.x + outer.width + 0.5
+    and outer.y - 0.5 <= inner.y
+    and inner.y + inner.height <= outer.y + outer.height + 0.5
+}
+
+fn expect_the_list_to_be_clear(tab: BrowserTab, width: Int, height: Int) {
+  tab.resize(width, height)
+  wait(200ms)
+  list = tab.bounding_box(css(".wanted"))
+  expect is_within(list, BoundingBox { x: 0.0, y: 0.0, width: F64(width), height: F64(height) })
+  expect tab.bounding_boxes(css(".pane, .rush")).count(box => box.overlaps(list)) == 1
+
+  // Washing can be anywhere on the lines, from the pegs down and as far as it's blown, or in a
+  // basket.
+  expect not list.overlaps(box_of(width, height, (9.5, 12.6), (118.5, 65.0)))
+  expect not list.overlaps(box_of(width, height, (0.0, 61.0), (128.0, 80.0)))
+
+  cells = tab.bounding_boxes(css(".wanted li"))
+  expect cells.size == 4 and cells.all(cell => is_within(cell, list))
+  expect tab.bounding_boxes(css(".entry")).all(button => button.height >= 22.0)
+  for words in tab.bounding_boxes(css(".wanted span, .wanted b")) {
+    expect words.height >= 11.0 and cells.any(cell => is_within(words, cell))
+  }
+}
+
+// These are where the list has the least room, on either side of each change in its layout.
+const tight_windows = [(568, 355), (640, 400), (800, 500), (810, 505), (561, 501), (500, 510)]
+
+test "in any window, the list can be read, and covers no washing and no button" {
+  set_time_limit(8m)
+  tab = with_the_red_shirt_out()
+  for (hour, minute) in [(11, 40), (15, 10)] {
+    run_until(tab, hour, minute)
+    for (width, height) in windows[..] + tight_windows {
+      expect_the_list_to_be_clear(tab, width, height)
+    }
+  }
+}
