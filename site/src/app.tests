@@ -1,6 +1,6 @@
 import test_tabs { BrowserTab, becomes_true, css, open_tab, wait }
 import ./looking {
-  brightness, color, is_blue, is_green, is_red, look, open_garden, point, scan, tap,
+  brightness, color, is_blue, is_green, is_red, look, open_garden, point, run_until, scan, tap,
 }
 
 with test_tabs
@@ -160,4 +160,26 @@ test "wet hems drip, and a garment twinkles once it's dry" {
   expect [18.0, 21.0, 24.0, 27.0, 30.0, 33.0].any(
     y => scan(tab, 57.0, 87.0, y).any(it => it.r > it.b + 70)
   )
+}
+
+fn has_a_tag_along(tab: BrowserTab, left: F64, right: F64, y: F64) -> Bool {
+  scan(tab, left, right, y).any(it => it.r > 245 and 215 < it.g < 240 and it.b < 80)
+}
+
+test "the Red shirt's tag shows over its basket and on a line, until the shirt is missed" {
+  set_time_limit(8m)
+  tab = open_garden()
+  tab.press("p")
+  look(tab)
+  expect has_a_tag_along(tab, 2.0, 8.0, 63.6) and not has_a_tag_along(tab, 88.0, 92.0, 46.6)
+
+  tab.click("Red shirt by 12:00")
+  tab.press("down")
+  for _ in 0..24 { tab.press("right") }
+  wait(2s)
+  look(tab)
+  expect has_a_tag_along(tab, 88.0, 92.0, 46.6)
+  run_until(tab, 12, 1)
+  look(tab)
+  expect not has_a_tag_along(tab, 88.0, 92.0, 46.6)
 }

@@ -8,7 +8,9 @@ import ./picture/picture { Carrying, Cast }
 import ./picture/scene { Scene }
 import ./picture/staging
 import ./picture/table { Ring, Table }
+import ./picture/tag { Tag }
 import ./rules/inspection { is_dry_through }
+import ./rules/wanted { is_in_time }
 import ./world { World }
 
 pub fn draw(world: World, canvas: HTMLCanvasElement) {
@@ -26,6 +28,7 @@ pub fn draw(world: World, canvas: HTMLCanvasElement) {
   picture.draw(frame, now, world.day, Cast {
     cloths,
     carrying: carrying(world),
+    tags: tagged(world).map(number => tag_on(world, number)),
     table: table_for(world),
     robin: world.robin,
     shows_water: world.settings.shows_water,
@@ -52,6 +55,18 @@ fn carrying(world: World) -> Carrying? {
     cloth: cloth_of(world, number),
     destination: world.hand.destination(world.day.garments[number]),
   }
+}
+
+// The garments that are still wanted: on the list, and neither ticked nor missed.
+fn tagged(world: World) -> List<Size> {
+  world.day.order.reversed().filter(number => {
+    garment = world.day.garments[number]
+    not garment.is_ticked and is_in_time(world.day.weekday, garment.item, world.day.minute())
+  })
+}
+
+fn tag_on(world: World, number: Size) -> Tag {
+  Tag.on(world.day.garments[number].item.kind, world.poses[number], F32(world.time))
 }
 
 // The garments that are at rest. Those on the lines are behind those in the baskets.
@@ -82,8 +97,14 @@ fn water_look(world: World, number: Size) -> WaterLook {
   if world.settings.shows_water or number < review.checked() { :hatching } else { :stain }
 }
 
-// A near miss counts too, but only if nothing is right under the point.
+// A tag is part of its garment. A near miss counts too, but only if nothing is right under the
+// point.
 pub fn garment_at(world: World, at: Vec2) -> Size? {
+  if tagged(world).last_where(number => tag_on(world, number).distance_to(at) < 0.3)
+      is some(number) {
+    return number
+  }
+
   order = back_to_front(world)
   if order.last_where(number => cloth_of(world, number).distance_to(at) < 0.3) is some(number) {
     return number

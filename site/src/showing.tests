@@ -1,10 +1,11 @@
 import shading { vec2 }
 import ./controls { Settings }
 import ./picture/baskets
+import ./playing { handle, number_of, run_to }
 import ./rules/garment { Fold }
 import ./rules/wardrobe { Item }
 import ./rules/week { Weekday }
-import ./world { monday_brought_in_at }
+import ./world { monday_brought_in_at, red_shirt_alone_until }
 
 test "the garment that was moved last is drawn last, and is the one that's picked up" {
   var world = World.new(:monday)
@@ -60,6 +61,15 @@ fn expect_all_to_show(weekday: Weekday, packings: [Packing]) {
   for number, points in seen_in_baskets(world) {
     if world.day.garments[number].is_hung() { continue }
     expect points.size >= 16 and points.any(at => garment_at(world, at) == number)
+  }
+
+  // Each tag is pinned to a part of its own garment that isn't hidden, and can be pressed itself.
+  for number in tagged(world) {
+    tag = tag_on(world, number)
+    under_pin = back_to_front(world).last_where(it => cloth_of(world, it).distance_to(tag.pin) < 0)
+    expect under_pin == number
+    around = List.filled_by(400, k => tag.eye + vec2(F32(k % 20) - 10, F32(k / 20) - 10) / 2)
+    expect around.any(at => tag.distance_to(at) < 0 and garment_at(world, at) == number)
   }
 }
 
@@ -118,4 +128,28 @@ test "every ring is drawn on the cell that it stands for" {
       expect (drawn[k] - vec2(F32(cell.column) + 0.5, F32(cell.row) + 0.5)).length() < 0.05
     }
   }
+}
+
+fn tagged_items(world: World) -> List<Item> {
+  tagged(world).sorted().map(number => world.day.garments[number].item)
+}
+
+test "a wanted garment wears a tag until it's ticked or missed" {
+  var world = red_shirt_alone_until(12, 0)
+  expect tagged_items(world) == [:red_shirt, :pink_towel, :right_sock]
+  if each(true, false) {
+    handle(edit world, :red_shirt, :bring_in)
+  } else {
+    run_to(edit world, 12, 1)
+  }
+
+  expect tagged_items(world) == [:pink_towel, :right_sock]
+}
+
+test "a wanted sock that hangs behind a sheet can be picked out by its tag" {
+  var world = World.new(:monday, Settings { is_paused: true })
+  for item in [Item.right_sock, Item.flowered_sheet] { handle(edit world, item, :hang_on(:low)) }
+  for _ in 0..8 { world.step(1) }
+  expect garment_at(world, vec2(18.5, 46.5)) == number_of(world, :right_sock)
+  expect garment_at(world, vec2(19.5, 41.5)) == number_of(world, :flowered_sheet)
 }

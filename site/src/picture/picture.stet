@@ -14,6 +14,7 @@ import ./mist
 import ./robin { Robin }
 import ./scene { Scene }
 import ./table { Table }
+import ./tag { Tag }
 import ./washing
 
 // The garment that's in the player's hand, and where it would go if it were let go.
@@ -23,6 +24,7 @@ pub data Carrying { cloth: Cloth, destination: Place }
 pub data Cast {
   cloths: List<Cloth>,
   carrying: Carrying?,
+  tags: List<Tag>,
   table: Table?,
   robin: Robin,
   shows_water: Bool,
@@ -46,6 +48,7 @@ pub fn draw(take frame: Frame, scene: Scene, day: Day, cast: Cast) {
 
     lines.draw(edit pass, scene)
     if cast.table is none { draw_washing(edit pass, scene, damp, cast) }
+    tag.draw(edit pass, scene, cast.tags)
     cast.robin.draw(edit pass, scene)
     drops.draw_drips(edit pass, scene, day)
     mist.draw_motes(edit pass, scene, air)

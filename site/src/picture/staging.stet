@@ -33,6 +33,11 @@ table breadth(kind: Kind) -> F32 {
   :sock  => 3.3
 }
 
+// How far that part is from the left edge of a garment that's folded at this crease.
+pub fn margin(kind: Kind, left_crease: F32) -> F32 {
+  max((F32(kind.width) - breadth(kind)) / 2 - left_crease, 0)
+}
+
 // The order of the baskets, from back left to front right. Narrow things go in front of broad ones,
 // which would hide them.
 pub fn packing_order(day: Day) -> List<Size> {
@@ -55,8 +60,8 @@ fn in_basket(day: Day, number: Size) -> Pose {
 
   // A sheet would hide the others, so it's shown folded.
   fold = if kind == :sheet { Fold.in_three } else { garment.fold }
-  margin = max((F32(kind.width) - breadth(kind)) / 2 - F32(fold.creases(kind).0), 0)
-  offset = left_edge + (F32(fold.span(kind)) / 2 - margin) * basket_scale
+  inset = margin(kind, F32(fold.creases(kind).0))
+  offset = left_edge + (F32(fold.span(kind)) / 2 - inset) * basket_scale
   rim = if garment.place == :basket { baskets.wet_rim } else { baskets.dry_rim }
   rise = min(F32(kind.height) * 0.34, 5.6) - modulo(rank, 2) * 1.6
   Pose { ..Pose.of(kind, fold, rim + vec2(offset, -rise)), scale: basket_scale, tilt: along * 0.2 }

@@ -79,7 +79,7 @@ fn expect_the_list_to_be_clear(tab: BrowserTab, width: Int, height: Int) {
   // Washing can be anywhere on the lines, from the pegs down and as far as it's blown, or in a
   // basket.
   expect not list.overlaps(box_of(width, height, (9.5, 12.6), (118.5, 65.0)))
-  expect not list.overlaps(box_of(width, height, (0.0, 61.0), (128.0, 80.0)))
+  expect not list.overlaps(box_of(width, height, (0.0, 60.0), (128.0, 80.0)))
 
   cells = tab.bounding_boxes(css(".wanted li"))
   expect cells.size == 4 and cells.all(cell => is_within(cell, list))
