@@ -2,7 +2,10 @@
 import shading { Vec2 }
 import ./controls { Settings }
 import ./handling { Handling }
-import ./rules/garment { Garment }
+import ./rules/garment { Fold, Garment }
+import ./rules/gran
+import ./rules/shapes { Kind }
+import ./rules/wanted { list_for }
 import ./rules/wardrobe { Item }
 import ./rules/week { Weekday }
 import ./showing
@@ -51,4 +54,69 @@ pub fn drag(edit world: World, item: Item, to: Vec2) {
     .first_where(at => showing.garment_at(world, at) == number)
   world.hear(:press(at else panic("some of it shows"), 0.1))
   world.hear(:point(to))
+}
+
+// One key for one garment, and the minute that it was pressed in.
+pub data Move { minute: Int, item: Item, how: Handling }
+
+const kinds: List<Kind> = [:jeans, :sock, :towel, :shirt, :dress, :sheet]
+
+fn fits(world: World, item: Item, fold: Fold) -> Bool {
+  gran.roomiest_spot(world.day, number_of(world, item), fold).overlap == 0
+}
+
+fn make(edit world: World, edit moves: List<Move>, item: Item, how: Handling) {
+  handle(edit world, item, how)
+  moves.push(Move { minute: world.day.minute(), item, how })
+}
+
+fn peg_out(edit world: World, edit moves: List<Move>, item: Item, fold: Fold) {
+  if not fits(world, item, fold) { return }
+  while garment_of(world, item).fold != fold { make(edit world, edit moves, item, :fold) }
+  make(edit world, edit moves, item, :peg_out)
+}
+
+// The owner's way to three stars, from a clear start until everything is in. It returns the moves.
+pub fn owners_moves(weekday: Weekday) -> List<Move> {
+  var world = clear_start(weekday), moves = List<Move>()
+  wanted = list_for(weekday).map(it => it.item)
+  others = weekday.washing().filter(item => not wanted.has(item))
+  order = wanted + others.sorted_by(item => kinds.find(item.kind) else panic("it's a kind"))
+  for minute in 9 * 60..16 * 60 by 5 {
+    run_to(edit world, 0, minute)
+    for item in order {
+      is_out = garment_of(world, item).place != :brought_in
+      if is_out and world.day.is_dry(number_of(world, item)) { make(edit world, edit moves, item, :bring_in) }
+    }
+
+    for item in order.filter(item => garment_of(world, item).place == :basket) {
+      is_folded = item.kind is :shirt | :dress | :sheet and not wanted.has(item)
+      peg_out(edit world, edit moves, item, if is_folded { :in_two } else { :open })
+    }
+
+    for item in order {
+      garment = garment_of(world, item)
+      if garment.is_hung() and garment.fold != :open { peg_out(edit world, edit moves, item, :open) }
+    }
+
+    if world.day.garments.all(it => it.place == :brought_in) { break }
+  }
+
+  moves
+}
+
+// The same moves, with the last garment held back until this time.
+pub fn held_back(take moves: List<Move>, hour: Int, minute: Int) -> List<Move> {
+  moves[moves.size - 1].minute = hour * 60 + minute
+  moves
+}
+
+pub fn played(weekday: Weekday, moves: [Move]) -> World {
+  var world = clear_start(weekday)
+  for move in moves {
+    run_to(edit world, 0, move.minute)
+    handle(edit world, move.item, move.how)
+  }
+
+  world
 }

@@ -197,9 +197,7 @@ fn World.speed(self) -> F32 {
   }
 
   if @settings.is_paused { return 0 }
-  if @day.minute() < weather.rain_starts
-      and @day.garments.all(garment => garment.place == :brought_in)
-      and @day.garments.all(garment => inspection.is_dry(garment, @day.water.cloth)) {
+  if @day.minute() < weather.rain_starts and day.are_in_and_dry(@day.garments, @day.water.cloth) {
     return 12
   }
 

@@ -17,6 +17,8 @@ pub const ticks_per_minute = 6
 const last_tick = (weather.day_ends - weather.day_starts) * ticks_per_minute
 
 // A garment is known by its position in `garments`. `order` lists those from front to back.
+// `finished_at` is the minute since which everything has been in and dry, and `is_grans` is for a
+// day that Gran has had a hand in.
 pub type Day {
   pub readonly weekday: Weekday,
   pub readonly garments: List<Garment>,
@@ -24,6 +26,8 @@ pub type Day {
   pub readonly water: Water,
   pub readonly layout: Layout,
   pub readonly tick: Size = 0,
+  pub readonly finished_at: Int? = none,
+  pub readonly is_grans: Bool = false,
 }
   // However the day is played, the ledger is never swapped for one that began with other water.
   claim every method { @water.washed == old @water.washed }
@@ -63,9 +67,25 @@ pub type Day {
   claim every garment in @garments {
     if garment.is_ticked { is_in_and_dry(garment, @water.cloth) }
   }
+  // There's a finish time just while everything is in and dry, and it's when that last came about.
+  claim (@finished_at is not none)
+    == (not @garments.is_empty()
+      and every garment in @garments { is_in_and_dry(garment, @water.cloth) })
+  claim every method {
+    if @finished_at is some(minute) { minute == (old @finished_at else @minute()) }
+  }
+  // Nothing the player does makes it Gran's day, or takes it back from her.
+  claim every method except [credit_gran] { @is_grans == old @is_grans }
 
 pub spec fn is_in_and_dry(garment: Garment, cloth: [Patch]) -> Bool {
   garment.place == :brought_in and is_dry_through(garment, cloth)
+}
+
+pub fn are_in_and_dry(garments: [Garment], cloth: [Patch]) -> Bool {
+  claim result == every garment in garments { is_in_and_dry(garment, cloth) }
+
+  garments.all(garment => garment.place == :brought_in)
+    and garments.all(garment => inspection.is_dry(garment, cloth))
 }
 
 spec fn Day.earns_a_tick(self, garment: Garment) -> Bool {
@@ -165,15 +185,27 @@ pub fn Day.move(edit self, number: Size, place: Place) {
   if @garments[number].is_ticked { return }
 
   // Nothing dries in a basket, so a garment can only earn its tick as it arrives.
+  minute = @minute()
   earns_a_tick = place == :brought_in
     and @is_dry(number)
-    and is_in_time(@weekday, @garments[number].item, @minute())
+    and is_in_time(@weekday, @garments[number].item, minute)
   proof keeps_everyone(@order, @garments.size, number)
   @garments[number].move_to(place)
   if earns_a_tick { @garments[number].tick_off() }
   @order.retain(other => other != number)
   @order.insert(0, number)
   @layout = Layout.of(@garments, @order)
+  @finished_at = if are_in_and_dry(@garments, @water.cloth) {
+    @finished_at else minute
+  } else {
+    none
+  }
+}
+
+pub fn Day.credit_gran(edit self) {
+  claim identical(self, Day { ..old self, is_grans: true })
+
+  @is_grans = true
 }
 
 pub fn Day.fold(edit self, number: Size, fold: Fold) {

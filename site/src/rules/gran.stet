@@ -10,6 +10,9 @@ import ./weather
 // She starts to bring everything in at this time, dry or not.
 const last_call = weather.rain_starts - 4
 
+// If she moves or folds anything from this time on, the day is hers.
+const hers_from = 10 * 60
+
 // `overlap` is how much of the garment would be over or under another.
 pub data Spot { place: Place, overlap: Int }
 
@@ -58,16 +61,32 @@ pub fn potter(edit day: Day) {
   // Until the last four minutes before the rain, she brings nothing in that has a wet cell.
   claim if day.minute() < weather.rain_starts - 4 { brings_in_only_dry(day, old day) }
 
-  if day.minute() >= last_call {
-    if day.garments.find_where(garment => garment.is_hung()) is some(number) {
-      day.move(number, :brought_in)
-    }
-  } else if day.tick % 24 == 0 {
-    _ = bring_in_dry(edit day) or peg_out(edit day) or open_out(edit day)
+  // The day is hers just when she has moved or folded something from ten o'clock on.
+  claim day.is_grans
+    == (old day.is_grans or (day.minute() >= 10 * 60 and not is_untouched(day, old day)))
+
+  has_acted = if day.minute() >= last_call {
+    bring_in_any(edit day)
+  } else {
+    day.tick % 24 == 0 and (bring_in_dry(edit day) or peg_out(edit day) or open_out(edit day))
+  }
+
+  if has_acted and day.minute() >= hers_from { day.credit_gran() }
+}
+
+spec fn is_untouched(now: Day, was: Day) -> Bool {
+  now.order == was.order and every number, garment in was.garments {
+    now.garments[number].place == garment.place and now.garments[number].fold == garment.fold
   }
 }
 
 // Each of these returns false if there was nothing for it to do.
+fn bring_in_any(edit day: Day) -> Bool {
+  number = day.garments.find_where(garment => garment.is_hung()) else return false
+  day.move(number, :brought_in)
+  true
+}
+
 fn bring_in_dry(edit day: Day) -> Bool {
   claim brings_in_only_dry(day, old day)
   claim result == any garment in old day.garments {

@@ -92,3 +92,11 @@ test "the same moves at the same times move the same water, to the unit" {
     12355759, 28288, 13715, 1896934, 6614, 24413795,
   ]
 }
+
+test "what she does at 9:56 leaves the day the player's, and what she does at 10:00 doesn't" {
+  (minute, is_hers) = each((56, false), (60, true))
+  var day = Day.new(:monday, [:red_shirt])
+  for _ in 0..minute * 6 { day.step() }
+  potter(edit day)
+  expect day.garments[0].is_hung() and day.is_grans == is_hers
+}
