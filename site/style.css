@@ -82,6 +82,7 @@ canvas.is-pressed { cursor: grabbing; }
 .wanted .is-ticked { background: #dff3c8; color: #1f4d0c; }
 .wanted .is-missed { color: #6b6155; }
 .is-missed span { text-decoration: line-through; }
+.grans { color: #6a2f9e; }
 
 /* The card on the lawn, which fits between the baskets */
 
@@ -155,6 +156,20 @@ canvas.is-pressed { cursor: grabbing; }
 
 /* The baskets have gone by now, and a wider card is a shorter one. */
 .verdicts + .lawn-card { width: min(100vw - 20px, 38rem); }
+
+.stars { font-size: 0.85rem; line-height: 1.25; }
+.stars p { display: flex; justify-content: space-between; gap: 0.8em; margin: 0; white-space: nowrap; }
+.stars ul { margin: 0; padding: 0; list-style: none; }
+.stars li { display: flex; align-items: center; gap: 0.35em; margin: 0; }
+.star { display: inline-flex; color: #8a8172; }
+.star svg { width: 1.2em; height: 1.2em; }
+.star.is-earned svg { color: #a86a00; fill: #ffc61a; }
+
+/* Where there's more width than height, the stars go beside the score, and leave the table its room. */
+@media (min-width: 520px) and (orientation: landscape) {
+  .verdicts + .lawn-card { grid-template-columns: auto 1fr; align-items: center; column-gap: 2vw; width: min(100vw - 20px, 820px); }
+  .stars { grid-row: span 2; min-width: 17em; font-size: clamp(10px, min(3.2vh, 1.8vw), 15px); }
+}
 
 .help { width: min(38rem, 100vw - 20px); max-width: none; }
 .help h2 { outline: none; }

@@ -1,5 +1,5 @@
 // Helpers for the tests that look at the picture. Points are in the garden's own units.
-import test_tabs { BrowserTab, TestColor, becomes_true, css, open_blank_tab, role, wait }
+import test_tabs { BoundingBox, BrowserTab, TestColor, becomes_true, css, open_blank_tab, role, wait }
 import ./rules/week { Weekday }
 
 const pixels_per_unit = 8.0
@@ -99,4 +99,11 @@ pub fn run_until(tab: BrowserTab, hour: Int, minute: Int) {
   tab.press("p")
   wait(200ms)
   expect minute_shown(tab) == goal
+}
+
+pub fn is_within(inner: BoundingBox, outer: BoundingBox) -> Bool {
+  outer.x - 0.5 <= inner.x
+    and inner.x + inner.width <= outer.x + outer.width + 0.5
+    and outer.y - 0.5 <= inner.y
+    and inner.y + inner.height <= outer.y + outer.height + 0.5
 }

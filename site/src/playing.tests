@@ -86,7 +86,9 @@ pub fn owners_moves(weekday: Weekday) -> List<Move> {
     run_to(edit world, 0, minute)
     for item in order {
       is_out = garment_of(world, item).place != :brought_in
-      if is_out and world.day.is_dry(number_of(world, item)) { make(edit world, edit moves, item, :bring_in) }
+      if is_out and world.day.is_dry(number_of(world, item)) {
+        make(edit world, edit moves, item, :bring_in)
+      }
     }
 
     for item in order.filter(item => garment_of(world, item).place == :basket) {
@@ -96,7 +98,9 @@ pub fn owners_moves(weekday: Weekday) -> List<Move> {
 
     for item in order {
       garment = garment_of(world, item)
-      if garment.is_hung() and garment.fold != :open { peg_out(edit world, edit moves, item, :open) }
+      if garment.is_hung() and garment.fold != :open {
+        peg_out(edit world, edit moves, item, :open)
+      }
     }
 
     if world.day.garments.all(it => it.place == :brought_in) { break }

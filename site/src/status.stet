@@ -3,6 +3,7 @@ import ./controls { Settings }
 import ./review { Finding }
 import ./rules/garment { Fold, Garment }
 import ./rules/inspection { Feel, is_dry_through }
+import ./rules/stars { Outcome }
 import ./rules/wanted { Standing, Wanted, list_for }
 import ./rules/wardrobe { Item }
 import ./rules/water { Water, units_per_liter }
@@ -19,7 +20,8 @@ pub data Chosen { item: Item, fold: Fold, is_hung: Bool, is_ticked: Bool, layers
 pub data Entry { wanted: Wanted, standing: Standing }
 
 // `rained` is the liters of rain so far, from four o'clock on.
-// `findings` has the verdicts that have been given so far, once the inspection has begun.
+// `findings` has the verdicts that have been given so far, once the inspection has begun, and
+// there's an `outcome` from then on too.
 pub data Status {
   weekday: Weekday,
   minute: Int,
@@ -32,7 +34,9 @@ pub data Status {
   is_over_garment: Bool,
   chosen: Chosen?,
   entries: List<Entry>,
+  is_grans: Bool,
   findings: List<Finding>?,
+  outcome: Outcome?,
 }
 
 pub fn Status.of(world: World) -> Status {
@@ -67,6 +71,10 @@ pub fn Status.of(world: World) -> Status {
       and (entry.standing == :missed) == (not is_ticked and world.day.minute() > entry.wanted.by)
   }
 
+  // The stars are the day's own, and come with the inspection.
+  claim (result.outcome is none) == (world.review is none) and result.is_grans == world.day.is_grans
+  claim if result.outcome is some(outcome) { outcome.is_true_of(world.day) }
+
   day = world.day
   Status {
     weekday: day.weekday,
@@ -83,7 +91,9 @@ pub fn Status.of(world: World) -> Status {
       wanted,
       standing: wanted.standing(day.is_ticked(wanted.item), day.minute()),
     }),
+    is_grans: day.is_grans,
     findings: world.review.map(review => copy review.findings[..review.checked()]),
+    outcome: world.review.map(_ => Outcome.of(day)),
   }
 }
 

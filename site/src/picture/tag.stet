@@ -1,5 +1,5 @@
-// The tag on a garment that's still wanted. It's drawn in front of all the washing, so that it shows
-// even when its garment hardly does.
+// The tag on a garment that's still wanted. It's drawn in front of all the washing, so that it
+// shows even when its garment hardly does.
 import gpu { Buffer }
 import graphics { RenderPass }
 import math { pi }

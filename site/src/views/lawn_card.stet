@@ -3,10 +3,12 @@ import ../status { Status }
 import ./garment_card { GarmentCard }
 import ./ledger { Ledger }
 import ./report { Score }
+import ./stars { Stars }
 
 pub view LawnCard(status: Status) {
   <footer class="pane lawn-card">
-    if status.findings is some(findings) {
+    if status.findings is some(findings) and status.outcome is some(outcome) {
+      <Stars outcome={outcome} is_revealed={findings.size == status.garments}/>
       <Score status={status} checked={findings.size}/>
     } else if status.chosen is some(chosen) {
       <GarmentCard chosen={chosen}/>

@@ -1,6 +1,6 @@
 // Tests of the table, as it's laid out in windows of different shapes.
 import test_tabs { BrowserTab, TestColor, becomes_true, css, role, wait }
-import ../looking { is_blue, is_green, is_red, look, open_garden, open_on, windows }
+import ../looking { is_blue, is_green, is_red, is_within, look, open_garden, open_on, windows }
 import ../rules/week { Weekday }
 
 with test_tabs
@@ -38,6 +38,16 @@ fn expect_all_to_be_legible(tab: BrowserTab, weekday: Weekday, width: Int, heigh
 
   expect tab.texts(css(".verdict .name")) == weekday.washing().map(item => "{item.label}:")
   expect tab.bounding_boxes(css(".verdict .name")).all(name => name.height >= 11.0)
+
+  // The finish time and the three stars are on the card, clear of all else that's there.
+  lines = tab.bounding_boxes(css(".finish, .stars li"))
+  on_card = lines + tab.bounding_boxes(css(".garment-card h2, .garment-card button, .ledger"))
+  card = tab.bounding_box(css(".lawn-card"))
+  expect lines.size == 4 and lines.all(line => line.height >= 11.0)
+  expect on_card.all(
+    box => is_within(box, card) and on_card.count(other => other.overlaps(box)) == 1
+  )
+  expect card.y + card.height <= F64(height) and not tab.overflows_horizontally(css(".stars"))
 }
 
 test "Friday's eighteen names and verdicts can be read, and nothing is covered" {

@@ -8,7 +8,10 @@ pub view WantedList(status: Status) {
     for entry in status.entries key entry.wanted.item {
       <li><EntryButton entry={entry}/></li>
     }
-    <li class="target">"Target {clock_time(status.weekday.target())}"</li>
+    <li class="target">
+      <span>"Target {clock_time(status.weekday.target())} "</span>
+      if status.is_grans { <b class="grans">"Gran's day"</b> }
+    </li>
   </ul>
 }
 

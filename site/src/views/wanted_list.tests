@@ -1,5 +1,5 @@
 import test_tabs { BoundingBox, BrowserTab, becomes_true, css, wait }
-import ../looking { in_window, open_garden, run_until, windows }
+import ../looking { in_window, is_within, open_garden, open_with_gran, run_until, windows }
 
 with test_tabs
 
@@ -62,13 +62,6 @@ fn box_of(width: Int, height: Int, from: (F64, F64), to: (F64, F64)) -> Bounding
   BoundingBox { x, y, width: right - x, height: bottom - y }
 }
 
-fn is_within(inner: BoundingBox, outer: BoundingBox) -> Bool {
-  outer.x - 0.5 <= inner.x
-    and inner.x + inner.width <= outer.x + outer.width + 0.5
-    and outer.y - 0.5 <= inner.y
-    and inner.y + inner.height <= outer.y + outer.height + 0.5
-}
-
 fn expect_the_list_to_be_clear(tab: BrowserTab, width: Int, height: Int) {
   tab.resize(width, height)
   wait(200ms)
@@ -94,9 +87,14 @@ const tight_windows = [(568, 355), (640, 400), (800, 500), (810, 505), (561, 501
 
 test "in any window, the list can be read, and covers no washing and no button" {
   set_time_limit(8m)
-  tab = with_the_red_shirt_out()
-  for (hour, minute) in [(11, 40), (15, 10)] {
+  tab = open_with_gran()
+  for key in ["p", "n"] { tab.press(key) }
+
+  // It's fullest with an urgent entry on Gran's day, and from three it shares the sky with a
+  // button.
+  for (hour, minute) in [(11, 50), (15, 10)] {
     run_until(tab, hour, minute)
+    expect tab.is_visible("Gran's day")
     for (width, height) in windows[..] + tight_windows {
       expect_the_list_to_be_clear(tab, width, height)
     }
