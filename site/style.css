@@ -161,6 +161,7 @@ canvas.is-pressed { cursor: grabbing; }
 .stars p { display: flex; justify-content: space-between; gap: 0.8em; margin: 0; white-space: nowrap; }
 .stars ul { margin: 0; padding: 0; list-style: none; }
 .stars li { display: flex; align-items: center; gap: 0.35em; margin: 0; }
+.new-best { padding-inline: 0.5em; border-radius: 0.5em; background: #ffc61a; }
 .star { display: inline-flex; color: #8a8172; }
 .star svg { width: 1.2em; height: 1.2em; }
 .star.is-earned svg { color: #a86a00; fill: #ffc61a; }

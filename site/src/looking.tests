@@ -82,7 +82,7 @@ pub fn in_window(width: Int, height: Int, x: F64, y: F64) -> (F64, F64) {
   ((F64(width) - 128.0 * unit) / 2.0 + x * unit, (F64(height) - 80.0 * unit) * 0.58 + y * unit)
 }
 
-fn minute_shown(tab: BrowserTab) -> Int {
+pub fn minute_shown(tab: BrowserTab) -> Int {
   clock = tab.texts(role(:timer))[0]
   (hour, minute) = clock.cut(':')
   numbers = [hour, minute else ""].map(part => part.to_int() else panic("it's a time"))

@@ -3,12 +3,17 @@ import browser
 import gpu
 import graphics
 import ./controls { Command, Input }
+import ./keeping
+import ./rules/stars { Outcome }
 import ./showing
 import ./status { Status }
 import ./world { World }
 
 pub var has_gpu: Bool? = none
 pub var shown: Status? = none
+
+// Whether the latest day to be inspected was a new best.
+pub var is_new_best = false
 
 // The day waits while the help is being read.
 pub var shows_help = false
@@ -42,7 +47,8 @@ task find_gpu {
 task run_world {
   run while @screen is some(canvas)
 
-  var world = World.new(:monday)
+  keeping.catch_up()
+  var world = World.new(keeping.known.opening_day())
   var last_frame = await Window.next_frame()
   loop {
     now = await Window.next_frame()
@@ -53,7 +59,9 @@ task run_world {
     for input in replace(edit @inputs, []) { world.hear(input) }
     if @has_gpu != true { continue }
     graphics.resize_to_display(canvas)
+    was_in_play = world.review is none
     if not @shows_help { world.step(seconds) }
+    if was_in_play and world.review is not none { @is_new_best = keeping.count(Outcome.of(world.day)) }
     showing.draw(world, canvas)
     latest = Status.of(world)
     if @shown != latest { @shown = latest }

@@ -1,4 +1,5 @@
 // The five wash days. Each has more washing than the lines can hold spread out.
+import json { Json }
 import ./wardrobe { Item }
 
 // A wind of 1.0 is as strong as any, and a negative one blows from the right. `cloud` is how much
@@ -10,6 +11,8 @@ pub table Weekday | label: Str  | morning_wind: F32 | afternoon_wind: F32 | clou
   thursday        | "Thursday"  | -0.9              | -0.9                | 0.7
   friday          | "Friday"    | 0.7               | 0.9                 | 0.15
 }
+
+pub Weekday is Json
 
 pub table Weekday.forecast(self) -> Str {
   :monday    => "Fair, with a steady breeze from the left."

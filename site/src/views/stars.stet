@@ -5,7 +5,7 @@ import ../rules/week { Weekday }
 import ../status { clock_time }
 
 // Until the last verdict, this only says what each star is for.
-pub view Stars(outcome: Outcome, is_revealed: Bool) {
+pub view Stars(outcome: Outcome, is_revealed: Bool, is_new_best: Bool) {
   <div class="stars">
     <p>
       <b class="finish">
@@ -14,6 +14,7 @@ pub view Stars(outcome: Outcome, is_revealed: Bool) {
       if outcome.is_grans {
         <span class="grans"><b>"Gran's day"</b>", so not kept"</span>
       }
+      if is_revealed and is_new_best { <b class="new-best">"New best!"</b> }
     </p>
     <ul aria-label="Stars">
       for star in Star.all {

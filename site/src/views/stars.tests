@@ -25,6 +25,8 @@ test "the page calls Gran's Monday hers from 11:44 on, and it ends with her one 
     "Not earned: finished by 3:15",
   ]
 
+  expect not tab.is_visible("New best!") and tab.stored_keys(:local).is_empty()
+
   tab.click("Try again")
   wait(200ms)
   expect not tab.is_visible("Gran's day") and tab.is_visible("Right sock by 1:15")
@@ -36,5 +38,6 @@ test "a day that's left alone has no finish time and no star" {
   tab.click("Hurry")
   expect becomes_true(90s, () => tab.is_visible("No finish time"))
   expect tab.texts(css(".stars li")).count(line => line.starts_with("Not earned: ")) == 3
-  expect not tab.is_visible("Gran's day")
+  expect not tab.is_visible("Gran's day") and not tab.is_visible("New best!")
+  expect tab.stored_keys(:local).is_empty()
 }
