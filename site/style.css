@@ -39,6 +39,13 @@ canvas.is-pressed { cursor: grabbing; }
 .tools { display: flex; align-items: center; gap: 2px; padding: 4px; pointer-events: auto; }
 .tools [aria-pressed="true"] { background: var(--primary); color: var(--primary-foreground); }
 
+/* This button has its words wherever there's room for them. */
+.week-button span { display: none; }
+@media (min-width: 1000px), (min-width: 360px) and (max-aspect-ratio: 1) {
+  .tools .week-button { width: auto; padding-inline: 8px; }
+  .week-button span { display: inline; }
+}
+
 /* The list, which is a strip in the sky. The pegs of the high line are at least 15.8vh down. */
 
 .wanted {
@@ -176,21 +183,31 @@ canvas.is-pressed { cursor: grabbing; }
 .help h2 { outline: none; }
 .help dl.shortcuts { display: block; columns: 15rem; column-gap: 2rem; }
 
+.week { width: min(42rem, 100vw - 20px); max-width: none; padding: clamp(10px, 3.5vmin, 24px); }
+.week > * { margin-block: 0; }
+.week .muted { margin-top: 8px; }
+.week th, .week td { height: auto; min-width: 0; padding: clamp(4px, 1.4vh, 10px) min(1vw, 10px); vertical-align: middle; white-space: normal; }
+.week .row-link { color: var(--primary); font-weight: 600; text-decoration: underline; }
+.week header { display: flex; align-items: center; gap: 12px; }
+.week h2 { margin: 0; outline: none; white-space: nowrap; }
+.week .total { display: flex; flex: 1; align-items: center; gap: 4px; margin: 0; font-weight: 600; white-space: nowrap; }
+.week .best { display: inline-flex; vertical-align: middle; }
+
 /* Where the red button doesn't fit in the bar, it hangs below, so that no other button moves. */
-@media (max-width: 820px), (max-aspect-ratio: 1) {
+@media (max-width: 860px), (max-aspect-ratio: 1) {
   .top-bar .rush { position: absolute; top: calc(100% + 6px); height: 38px; }
   .clock { gap: 8px; padding-inline: 10px; }
   .clock h1, .clock b { font-size: 1.2em; }
 }
 
 /* The list shares that row, and leaves room for the button. */
-@media (max-width: 820px) and (orientation: landscape) {
+@media (max-width: 860px) and (orientation: landscape) {
   .top-bar .rush { right: 0; }
   .wanted { left: calc(50% - 80px); max-width: calc(100% - 160px); }
 }
 
-@media (560px < width <= 820px) and (orientation: landscape) {
-  .clock { font-size: min(1rem, (100vw - 290px) / 25); }
+@media (560px < width <= 860px) and (orientation: landscape) {
+  .clock { font-size: min(1rem, (100vw - 320px) / 25); }
 }
 
 @media (max-width: 560px), (max-aspect-ratio: 1) {

@@ -9,6 +9,7 @@ import ./views/help { Help }
 import ./views/lawn_card { LawnCard }
 import ./views/report { Verdicts }
 import ./views/top_bar { TopBar }
+import ./views/week_board { WeekBoard }
 
 fn canvas_size(event: PointerEvent) -> Vec2 {
   vec2(F32(max(event.width, 1.0)), F32(max(event.height, 1.0)))
@@ -39,6 +40,7 @@ view Page() {
       <LawnCard status={status}/>
     }
     if play.shows_help { <Help on.close={play.show_help(false)}/> }
+    if play.shows_week { <WeekBoard on.close={play.close_week()}/> }
     <Tooltips/>
   </main>
 }

@@ -24,6 +24,7 @@ pub type Command =
   | choose_none
   | handle(Handling)
   | bring_all_in
+  | show_week
   | start(Weekday)
 
 // Whether holding its key down does it again and again.

@@ -1,25 +1,35 @@
-// Keeps the bests in the browser, where all its tabs share them.
+// Keeps the bests in the browser, where all its tabs share them. This doesn't use a storage.slot,
+// which stops following the other tabs once one of its own saves has been refused.
+import json
+import page { Storage }
 import storage
 import ./rules/bests { Bests }
 import ./rules/stars { Outcome }
+
+const storage_key = "bests"
 
 // All that this page has read or earned. It only ever gets better, whatever becomes of the saved
 // copy.
 pub var known = Bests()
 
-live saved = storage.slot("bests", Bests(), shows_notice: false, on.outside_change: catch_up())
+// Whether the latest save was refused.
+pub var is_refused = false
 
-// Takes in whatever has been saved, by an earlier visit or by another tab.
+live other_tabs = storage.watch(storage_key, on.outside_change: catch_up())
+
+// Takes in whatever has been saved, by an earlier visit or by another tab, if it can be read.
 pub fn catch_up() {
-  @saved.read_again()
-  @known.merge(@saved.value)
+  text = Storage.get(:local, storage_key) else return
+  if json.try_decode<Bests>(text) is some(saved) { @known.merge(saved) }
 }
 
 // Returns true for a new best.
 pub fn count(outcome: Outcome) -> Bool {
   catch_up()
-  if not @known.count(outcome) { return false }
-  latest = copy @known
-  @saved.change(it => it.merge(latest))
-  true
+  is_new_best = @known.count(outcome)
+  if is_new_best or @is_refused {
+    @is_refused = not Storage.set(:local, storage_key, json.encode(@known))
+  }
+
+  is_new_best
 }

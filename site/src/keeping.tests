@@ -1,7 +1,7 @@
 // Tests of what's kept, in which whole days are played on the page.
 import test_tabs { BrowserTab, becomes_true, css, open_blank_tab, wait }
 import ./handling { Handling }
-import ./looking { minute_shown }
+import ./looking { minute_shown, read_board }
 import ./playing { Move, held_back, owners_moves }
 import ./rules/week { Weekday }
 
@@ -11,7 +11,7 @@ with test_tabs
 const frame = 250ms
 
 // The page is paused before its first tick, with Gran sent away.
-pub fn open_paused(saved: Str? = none) -> BrowserTab {
+fn open_paused(saved: Str? = none) -> BrowserTab {
   tab = open_blank_tab()
   tab.add_gpu()
   tab.resize(1024, 640)
@@ -32,7 +32,7 @@ fn saved_monday(best: Str) -> Text { `{"by_day":[["monday",` + best + `]]}` }
 
 fn day_shown(tab: BrowserTab) -> Text { tab.texts(css(".clock h1"))[0] }
 
-pub fn day_after_reload(tab: BrowserTab) -> Text {
+fn day_after_reload(tab: BrowserTab) -> Text {
   tab.reload()
   tab.press("p")
   wait(frame * 2)
@@ -47,7 +47,7 @@ table key_for(how: Handling) -> Str {
 }
 
 // Makes the moves from a clear start, and goes on until the inspection begins.
-pub fn play_monday(tab: BrowserTab, moves: [Move]) {
+fn play_monday(tab: BrowserTab, moves: [Move]) {
   washing = Weekday.monday.washing()
   var chosen = -1
   for move in washing.map(item => Move { minute: 9 * 60, item, how: :put_in_wash }) + moves {
@@ -70,7 +70,7 @@ pub fn play_monday(tab: BrowserTab, moves: [Move]) {
 }
 
 // The line above the stars, once they've been given.
-pub fn headline(tab: BrowserTab) -> List<Text> {
+fn headline(tab: BrowserTab) -> List<Text> {
   expect becomes_true(15s, () => not tab.is_visible("Inspecting…"))
   tab.texts(css(".stars b"))
 }
@@ -88,10 +88,35 @@ test "a worse day in a second tab isn't a new best, and both tabs then open on T
   play_monday(second, held_back(moves, 15, 15))
   expect headline(second) == ["Finished at 3:15"] and second.count(css(".is-earned")) == 3
   first.show()
-  for tab in [first, second] { expect day_after_reload(tab) == "Tuesday" }
+  for tab in [first, second] {
+    expect day_after_reload(tab) == "Tuesday" and read_board(tab)[..2] == ["3 of 15", "3, 2:55"]
+  }
 
   first.store(:local, "bests", "nonsense")
-  expect day_after_reload(first) == "Monday"
+  expect day_after_reload(first) == "Monday" and read_board(first)[..2] == ["0 of 15", "0, None"]
+
+  // A page that's still open doesn't forget what it knew.
+  expect read_board(second)[..2] == ["3 of 15", "3, 2:55"]
+}
+
+test "if saving is refused, play goes on, and the best lasts until the page closes" {
+  set_time_limit(8m)
+  tab = open_paused()
+  tab.set_storage_full(true)
+  play_monday(tab, owners_moves(:monday))
+  expect headline(tab) == ["Finished at 2:55", "New best!"] and tab.stored_keys(:local).is_empty()
+  tab.click("On to Tuesday")
+  wait(frame)
+  expect day_shown(tab) == "Tuesday"
+
+  // Another tab then manages to save a worse Monday, and a Tuesday.
+  tab.set_storage_full(false)
+  tab.press("d")
+  expect tab.has_text(css(".week"), "won't save")
+  tab.click("Close")
+  tab.store(:local, "bests", `{"by_day":[["monday",{"stars":1}],["tuesday",{"stars":2}]]}`)
+  wait(frame)
+  expect read_board(tab)[..3] == ["5 of 15", "3, 2:55", "2, None"]
 }
 
 test "a result counts as the inspection begins, and replaces saved text that can't be read" {

@@ -1,5 +1,7 @@
 // Helpers for the tests that look at the picture. Points are in the garden's own units.
-import test_tabs { BoundingBox, BrowserTab, TestColor, becomes_true, css, open_blank_tab, role, wait }
+import test_tabs {
+  BoundingBox, BrowserTab, TestColor, css, open_blank_tab, role, wait,
+}
 import ./rules/week { Weekday }
 
 const pixels_per_unit = 8.0
@@ -62,17 +64,13 @@ pub fn is_red(color: TestColor) -> Bool { color.r > color.g + 40 and color.r > c
 pub fn is_green(color: TestColor) -> Bool { color.g > color.r + 15 and color.g > color.b + 15 }
 pub fn is_blue(color: TestColor) -> Bool { color.b > color.r + 30 and color.b > color.g + 10 }
 
-// Hurries through the days before this one, and pauses as it starts, with Gran sent away.
+// Starts this day from the board and pauses it, with Gran sent away.
 pub fn open_on(weekday: Weekday) -> BrowserTab {
   tab = open_garden()
-  tab.click("Hurry")
-  for next in Weekday.all[1..Int(weekday) + 1] {
-    expect becomes_true(60s, () => tab.is_visible("On to {next.label}"))
-    tab.click("On to {next.label}")
-    if next == weekday { tab.press("p") }
-    wait(200ms)
-  }
-
+  tab.click("The week")
+  tab.click(weekday.label)
+  tab.press("p")
+  wait(200ms)
   tab
 }
 
@@ -106,4 +104,15 @@ pub fn is_within(inner: BoundingBox, outer: BoundingBox) -> Bool {
     and inner.x + inner.width <= outer.x + outer.width + 0.5
     and outer.y - 0.5 <= inner.y
     and inner.y + inner.height <= outer.y + outer.height + 0.5
+}
+
+// The total on the week's board, and then each day's stars and finish time.
+pub fn read_board(tab: BrowserTab) -> List<Text> {
+  tab.press("d")
+  lines = tab.texts(css(".total")) + List.filled_by(5, k => {
+    row = ".week tbody tr:nth-child({k + 1})"
+    "{tab.count(css("{row} .is-earned"))}, {tab.texts(css("{row} td:last-child"))[0]}"
+  })
+  tab.click("Close")
+  lines
 }

@@ -15,8 +15,9 @@ pub var shown: Status? = none
 // Whether the latest day to be inspected was a new best.
 pub var is_new_best = false
 
-// The day waits while the help is being read.
+// The day waits while the help or the week's board is being read.
 pub var shows_help = false
+pub var shows_week = false
 
 var screen: HTMLCanvasElement? = none
 var inputs: List<Input> = []
@@ -26,7 +27,12 @@ pub fn draw_on(canvas: HTMLCanvasElement) { @screen = canvas }
 // The world hears of it at the next frame.
 pub fn send(input: Input) { @inputs.push(input) }
 
-pub fn command(command: Command) { send(:command(command)) }
+pub fn command(command: Command) {
+  if command == :show_week { @shows_week = true }
+  send(:command(command))
+}
+
+pub fn close_week() { @shows_week = false }
 
 pub fn show_help(is_shown: Bool) { @shows_help = is_shown }
 
@@ -60,8 +66,11 @@ task run_world {
     if @has_gpu != true { continue }
     graphics.resize_to_display(canvas)
     was_in_play = world.review is none
-    if not @shows_help { world.step(seconds) }
-    if was_in_play and world.review is not none { @is_new_best = keeping.count(Outcome.of(world.day)) }
+    if not @shows_help and not @shows_week { world.step(seconds) }
+    if was_in_play and world.review is not none {
+      @is_new_best = keeping.count(Outcome.of(world.day))
+    }
+
     showing.draw(world, canvas)
     latest = Status.of(world)
     if @shown != latest { @shown = latest }

@@ -137,7 +137,7 @@ test "on a phone held sideways, Bring it all in doesn't take the place of Hurry"
   expect not tab.bounding_box("Bring it all in").overlaps(hurry)
 }
 
-const icon_buttons: List<Text> = ["Show the water", "Pause", "Hurry", "How to play"]
+const icon_buttons: List<Text> = ["Show the water", "Pause", "Hurry", "The week", "How to play"]
 
 // Where the day's buttons are in each window, where nothing may be covered or cut off.
 fn places_of_tools(tab: BrowserTab) -> List<BoundingBox> {

@@ -84,6 +84,8 @@ fn World.obey(edit self, command: Command) {
     :choose_none => @chosen = none
     :handle(how) => @handle_chosen(how)
     :bring_all_in => if @review is none { @bring_all_in() }
+    // The page opens the board, and a drag can't go on behind it.
+    :show_week => @hand.put_back(edit @day)
     :start(weekday) => @start(weekday)
   }
 }

@@ -31,11 +31,13 @@ pub type Bests { by_day: Map<Weekday, Best> = Map() }
     }
   }
 
-pub Bests is Json
+pub Bests is Json { is_saved = true }
 
 pub fn Bests.new() -> Bests { Bests {} }
 
 pub fn Bests.of(self, weekday: Weekday) -> Best? { @by_day.get(weekday) }
+
+pub fn Bests.stars_on(self, weekday: Weekday) -> Int { @of(weekday)?.stars else 0 }
 
 // Returns true for a new best.
 pub fn Bests.count(edit self, outcome: Outcome) -> Bool {

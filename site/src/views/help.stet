@@ -21,6 +21,7 @@ pub const keys: List<shortcuts.Command<Command>> = [
   shortcuts.Command { id: :show_water, label: "Show the water", keys: "w" },
   shortcuts.Command { id: :pause, label: "Pause", keys: "p" },
   shortcuts.Command { id: :hurry, label: "Hurry", keys: "h" },
+  shortcuts.Command { id: :show_week, label: "The week", keys: "d" },
 ]
 
 pub view Help(on.close) {

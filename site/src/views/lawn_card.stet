@@ -9,7 +9,11 @@ import ./stars { Stars }
 pub view LawnCard(status: Status) {
   <footer class="pane lawn-card">
     if status.findings is some(findings) and status.outcome is some(outcome) {
-      <Stars outcome={outcome} is_revealed={findings.size == status.garments} is_new_best={play.is_new_best}/>
+      <Stars
+        outcome={outcome}
+        is_revealed={findings.size == status.garments}
+        is_new_best={play.is_new_best}
+      />
       <Score status={status} checked={findings.size}/>
     } else if status.chosen is some(chosen) {
       <GarmentCard chosen={chosen}/>

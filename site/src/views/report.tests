@@ -8,7 +8,7 @@ with test_tabs
 // Gran is sent away at nine, and nothing is touched.
 fn inspected(weekday: Weekday) -> BrowserTab {
   tab = open_on(weekday)
-  if tab.attribute("Pause", "aria-pressed") == "true" { tab.press("p") }
+  for key in ["p", "h"] { tab.press(key) }
   expect becomes_true(90s, () => tab.is_visible("0 dry, and {weekday.washing().size} still wet."))
   tab
 }

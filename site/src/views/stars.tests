@@ -1,5 +1,5 @@
 import test_tabs { becomes_true, css, wait }
-import ../looking { open_garden, open_with_gran, run_until }
+import ../looking { open_garden, open_with_gran, read_board, run_until }
 
 with test_tabs
 
@@ -26,6 +26,7 @@ test "the page calls Gran's Monday hers from 11:44 on, and it ends with her one 
   ]
 
   expect not tab.is_visible("New best!") and tab.stored_keys(:local).is_empty()
+  expect read_board(tab)[..2] == ["0 of 15", "0, None"]
 
   tab.click("Try again")
   wait(200ms)

@@ -56,6 +56,15 @@ pub view TopBar(status: Status, on.help) {
         on.click={play.command(:hurry)}
       />
       <button
+        class="ghost icon week-button"
+        aria-label="The week"
+        data-tip="The week"
+        on.click={play.command(:show_week)}
+      >
+        <Icon name={icons.calendar_days}/>
+        <span>"The week"</span>
+      </button>
+      <button
         class="ghost icon"
         aria-label="How to play"
         data-tip="How to play"

@@ -1,5 +1,6 @@
 import test_tabs { BoundingBox, BrowserTab, becomes_true, css, wait }
-import ../looking { in_window, is_within, open_garden, open_with_gran, run_until, windows }
+import ../looking { in_window, is_within, open_garden, open_on, open_with_gran, run_until, windows }
+import ../rules/week { Weekday }
 
 with test_tabs
 
@@ -97,6 +98,23 @@ test "in any window, the list can be read, and covers no washing and no button" 
     expect tab.is_visible("Gran's day")
     for (width, height) in windows[..] + tight_windows {
       expect_the_list_to_be_clear(tab, width, height)
+    }
+  }
+}
+
+test "so can the longest lists, with both lines full and a garment chosen" {
+  set_time_limit(8m)
+  weekday = each(Weekday.wednesday, Weekday.thursday, Weekday.friday)
+  tab = open_on(weekday)
+  for _ in weekday.washing() {
+    for key in ["n", "o"] { tab.press(key) }
+  }
+
+  for (hour, minute) in [(11, 19), (15, 10)] {
+    run_until(tab, hour, minute)
+    for (width, height) in windows[..] + tight_windows + [(1280, 800)] {
+      expect_the_list_to_be_clear(tab, width, height)
+      expect not tab.overflows_horizontally(css(".clock, .top-bar"))
     }
   }
 }
