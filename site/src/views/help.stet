@@ -39,6 +39,22 @@ pub view Help(on.close) {
         "The high line drips on the low one, and pockets stay wet after the outside looks dry."
       </li>
     </ul>
+    <h3>"The list"</h3>
+    <p>
+      "Three garments are wanted early, and each wears a yellow tag. Tap its entry to choose it. It's ticked as soon as it's dry and in the right-hand basket, and then it stays there. By 12:00 means until the clock says 12:01. An entry turns red for its last 30 minutes, and after that it's missed, though the garment still needs drying."
+    </p>
+    <h3>"Stars"</h3>
+    <p>
+      "There's one for having every garment dry at the inspection, one for all three ticks, and one for finishing by the target. Your finish time is when everything was dry and in the right-hand basket to stay, so lifting anything out loses it."
+    </p>
+    <p>
+      "Gran ignores the list. If she moves or folds anything from 10:00 on, it's Gran's day, and its stars aren't kept."
+    </p>
+    <h3>"The week"</h3>
+    <p>
+      "This browser keeps your best for each day that you play to 4:20 and earn a star on: the most stars, and then the earliest finish. The calendar button or D shows them all, out of 15, and starts any day that you choose. The day in play waits meanwhile. The page opens on the first day with no star."
+    </p>
+    <h3>"Keys"</h3>
     <shortcuts.Sheet commands={keys}/>
     <footer><button class="primary" on.click={on.close()}>"Back to the washing"</button></footer>
   </Dialog>
