@@ -1,7 +1,5 @@
 // Helpers for the tests that look at the picture. Points are in the garden's own units.
-import test_tabs {
-  BoundingBox, BrowserTab, TestColor, css, open_blank_tab, role, wait,
-}
+import test_tabs { BoundingBox, BrowserTab, TestColor, css, open_blank_tab, role, wait }
 import ./rules/week { Weekday }
 
 const pixels_per_unit = 8.0
@@ -113,6 +111,7 @@ pub fn read_board(tab: BrowserTab) -> List<Text> {
     row = ".week tbody tr:nth-child({k + 1})"
     "{tab.count(css("{row} .is-earned"))}, {tab.texts(css("{row} td:last-child"))[0]}"
   })
+
   tab.click("Close")
   lines
 }

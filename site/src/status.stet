@@ -71,6 +71,13 @@ pub fn Status.of(world: World) -> Status {
       and (entry.standing == :missed) == (not is_ticked and world.day.minute() > entry.wanted.by)
   }
 
+  // A garment that was ticked is never found wet.
+  claim if result.findings is some(shown) {
+    every number, finding in shown {
+      if world.day.garments[number].is_ticked { finding.verdict == :dry }
+    }
+  }
+
   // The stars are the day's own, and come with the inspection.
   claim (result.outcome is none) == (world.review is none) and result.is_grans == world.day.is_grans
   claim if result.outcome is some(outcome) { outcome.is_true_of(world.day) }

@@ -69,7 +69,16 @@ pub fn Bests.merge(edit self, other: Bests) {
       }
   }
 
-  for weekday in Weekday.all {
+  for at, weekday in Weekday.all {
+    invariant every day: Weekday {
+      @of(day)
+        == if Int(day) < at and is_better(other.of(day), old @of(day)) {
+          other.of(day)
+        } else {
+          old @of(day)
+        }
+    }
+
     if other.of(weekday) is some(best) { _ = @offer(weekday, best) }
   }
 }

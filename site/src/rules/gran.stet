@@ -19,7 +19,7 @@ pub data Spot { place: Place, overlap: Int }
 // The best of the least crowded places: on the high line if possible, and as far upwind as it can
 // be.
 pub fn roomiest_spot(day: Day, number: Size, fold: Fold) -> Spot {
-  claim result.place != :brought_in
+  claim result.place != :brought_in and (result.place != :basket or result.overlap > 0)
 
   span = fold.span(day.garments[number].item.kind)
   var best = Spot { place: :basket, overlap: Int.max_value() }
@@ -80,6 +80,10 @@ spec fn is_untouched(now: Day, was: Day) -> Bool {
   }
 }
 
+spec fn says_if_it_acted(has_acted: Bool, now: Day, was: Day) -> Bool {
+  has_acted == not is_untouched(now, was) and now.is_grans == was.is_grans
+}
+
 // Each of these returns false if there was nothing for it to do.
 fn bring_in_any(edit day: Day) -> Bool {
   number = day.garments.find_where(garment => garment.is_hung()) else return false
@@ -89,6 +93,7 @@ fn bring_in_any(edit day: Day) -> Bool {
 
 fn bring_in_dry(edit day: Day) -> Bool {
   claim brings_in_only_dry(day, old day)
+  claim says_if_it_acted(result, day, old day)
   claim result == any garment in old day.garments {
     garment.is_hung() and is_dry_through(garment, day.water.cloth)
   }
@@ -106,6 +111,7 @@ fn bring_in_dry(edit day: Day) -> Bool {
 // The thickest things go out first, and only the thin ones are folded to make them fit.
 fn peg_out(edit day: Day) -> Bool {
   claim brings_in_only_dry(day, old day)
+  claim says_if_it_acted(result, day, old day)
 
   waiting = day.order.filter(number => day.garments[number].place == :basket)
   for number in waiting.sorted_by(number => (-bulk(day.garments[number]), number)) {
@@ -125,6 +131,7 @@ fn bulk(garment: Garment) -> Int { garment.item.kind.thickness * garment.item.ki
 
 fn open_out(edit day: Day) -> Bool {
   claim brings_in_only_dry(day, old day)
+  claim says_if_it_acted(result, day, old day)
 
   for number in 0..day.garments.size {
     is_folded = day.garments[number].is_hung() and day.garments[number].fold != :open
@@ -136,6 +143,9 @@ fn open_out(edit day: Day) -> Bool {
 
 fn try_to_hang(edit day: Day, number: Size, fold: Fold) -> Bool {
   claim if result { brings_in_only_dry(day, old day) } else { identical(day, old day) }
+  claim if result and not old day.garments[number].is_ticked {
+    day.garments[number].is_hung() and day.garments[number].fold == fold
+  }
 
   spot = roomiest_spot(day, number, fold)
   if spot.overlap > 0 { return false }
