@@ -146,3 +146,21 @@ test "saved bests that no day could have given aren't read" {
   )
   expect day_shown(open_paused(saved: saved_monday(monday))) == opens_on
 }
+
+test "if two tabs save at the same moment, the best that was wiped out is saved again" {
+  set_time_limit(8m)
+  tab = open_paused(saved: saved_monday(`{"stars":3,"finished_at":895}`))
+  tab.store(:local, "bests", `{"by_day":[["tuesday",{"stars":2}]]}`)
+  wait(frame)
+  expect day_after_reload(tab) == "Wednesday"
+  expect read_board(tab)[..3] == ["5 of 15", "3, 2:55", "2, None"]
+
+  // Clearing the browser's storage isn't undone in that way, and nor is nonsense that's JSON.
+  for text in [none, some("\{}")] {
+    tab.store(:local, "bests", text)
+    wait(frame)
+    expect tab.stored(:local, "bests") == text
+  }
+
+  expect day_after_reload(tab) == "Monday"
+}

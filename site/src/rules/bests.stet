@@ -23,7 +23,7 @@ pub spec fn is_better(this: Best?, that: Best?) -> Bool {
 
 fn Best.rank(self) -> (Int, Int) { (@stars, -(@finished_at else weather.day_ends + 1)) }
 
-pub type Bests { by_day: Map<Weekday, Best> = Map() }
+pub type Bests { by_day: Map<Weekday, Best> }
   // A day's best is never lost, and never gets worse.
   claim every method {
     every weekday: Weekday {
@@ -33,7 +33,7 @@ pub type Bests { by_day: Map<Weekday, Best> = Map() }
 
 pub Bests is Json { is_saved = true }
 
-pub fn Bests.new() -> Bests { Bests {} }
+pub fn Bests.new() -> Bests { Bests { by_day: Map() } }
 
 pub fn Bests.of(self, weekday: Weekday) -> Best? { @by_day.get(weekday) }
 
