@@ -42,7 +42,7 @@ canvas.is-pressed { cursor: grabbing; }
 /* This button has its words wherever there's room for them. */
 .week-button span { display: none; }
 @media (min-width: 1000px), (min-width: 360px) and (max-aspect-ratio: 1) {
-  .tools .week-button { width: auto; padding-inline: 8px; }
+  .tools .week-button { width: auto; padding-inline: 8px; color: inherit; }
   .week-button span { display: inline; }
 }
 

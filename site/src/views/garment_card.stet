@@ -16,7 +16,7 @@ pub view GarmentCard(chosen: Chosen) {
       </ul>
     </div>
     if chosen.is_ticked {
-      <p class="done"><Icon name={icons.check}/>"Done, and put away"</p>
+      <p class="done"><Icon name={icons.check}/>"It's done"</p>
     } else {
       <button class="small" on.click={play.command(:handle(:fold))}>
         <Icon name={icons.fold_horizontal}/>

@@ -34,7 +34,7 @@ test "an entry chooses its garment, and says it's done once that's in, as the ca
   wait(200ms)
   tab.click("Bring in")
   wait(200ms)
-  expect tab.texts(css(".entry"))[0] == "Red shirt Done" and tab.is_visible("Done, and put away")
+  expect tab.texts(css(".entry"))[0] == "Red shirt Done" and tab.is_visible("It's done")
   expect tab.count(css(".garment-card button")) == 0
 }
 
