@@ -16,7 +16,7 @@ test "the morning has a sun in a blue sky, over a hedge and a lawn" {
   tab = open_garden()
   look(tab)
   expect brightness(color(tab, 22.0, 10.5)) > 250 and is_blue(color(tab, 4.0, 30.0))
-  (hedge, lawn) = (color(tab, 4.0, 63.0), color(tab, 42.0, 78.0))
+  (hedge, lawn) = (color(tab, 1.0, 63.0), color(tab, 42.0, 78.0))
   expect is_green(hedge) and is_green(lawn) and brightness(hedge) < brightness(lawn)
   expect scan(tab, 66.0, 100.0, 63.0).count(it => it.r > 200) > 4  // These are flowers.
   expect is_red(color(tab, 113.7, 8.3))                            // This is the robin's breast.
