@@ -202,6 +202,15 @@ pub fn Day.move(edit self, number: Size, place: Place) {
   }
 }
 
+// Changes what's in front of what, and moves nothing.
+pub fn Day.restack(edit self, order: [Size]) {
+  proved require is_permutation(order, range_list(0, @garments.size))
+  claim @order == order and identical(@garments, old @garments)
+
+  @order = order
+  @layout = Layout.of(@garments, @order)
+}
+
 pub fn Day.credit_gran(edit self) {
   claim identical(self, Day { ..old self, is_grans: true })
 
