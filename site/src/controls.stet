@@ -24,6 +24,7 @@ pub type Command =
   | choose_none
   | handle(Handling)
   | bring_all_in
+  | undo
   | show_week
   | start(Weekday)
 

@@ -7,6 +7,7 @@ import ./picture/pose { Pose }
 import ./picture/robin { Robin }
 import ./picture/staging
 import ./review { Review, are_true }
+import ./rules/arrangement { Arrangement }
 import ./rules/day { Day, changes_only, holds_the_same }
 import ./rules/gran
 import ./rules/inspection { is_dry_through }
@@ -21,7 +22,8 @@ const ticks_per_second: F32 = 12
 const seconds_to_read: F32 = 9
 
 // `chosen` is the garment that was last touched. `unspent` is the part of a tick that has passed
-// since the last one.
+// since the last one. `before_move` is how things were before the player's last move, or before the
+// drag that's going on.
 pub type World {
   pub readonly day: Day,
   pub readonly settings: Settings,
@@ -33,6 +35,7 @@ pub type World {
   pub readonly unspent: F32 = 0,
   pub readonly time: F64 = 0,
   pub readonly travel: F64 = 0,
+  before_move: Arrangement? = none,
 }
   // What's in the hand is off its line, and Gran isn't there to peg it out again.
   claim @hand.agrees_with(@day)
@@ -40,6 +43,7 @@ pub type World {
   // The verdicts are true for as long as they're shown, so the score always agrees with them.
   claim if @review is some(review) { @day.is_over() and are_true(review.findings, @day) }
   claim if @review is not none { @chosen is none and @hand.held() is none }
+  claim if @before_move is some(before) { before.suits(@day) }
 
 pub fn World.new(weekday: Weekday, settings: Settings = Settings {}) -> World {
   var day = Day.new(weekday, weekday.washing())
@@ -54,6 +58,17 @@ pub fn World.new(weekday: Weekday, settings: Settings = Settings {}) -> World {
 pub fn World.hear(edit self, input: Input) {
   // Nothing can be picked up once it's on the table.
   if @review is not none and input is not :command(_) | :lay_table(_) { return }
+  (before, was_dragging) = (Arrangement.of(@day), @hand.carried() is not none)
+  @act_on(input)
+
+  // A drag is one move, from the lift to whatever ends it.
+  if was_dragging or input is :command(:undo | :start(_)) { return }
+  if @hand.carried() is not none or not before.changed(@day).is_empty() { @before_move = before }
+}
+
+fn World.act_on(edit self, input: Input) {
+  proved require @review is none or input is :command(_) | :lay_table(_)
+
   match input {
     :point(at) => @point(at)
     :press(at, pixel) => @press(at, pixel)
@@ -84,6 +99,7 @@ fn World.obey(edit self, command: Command) {
     :choose_none => @chosen = none
     :handle(how) => @handle_chosen(how)
     :bring_all_in => if @review is none { @bring_all_in() }
+    :undo => @undo()
     // The page opens the board, and a drag can't go on behind it.
     :show_week => @hand.put_back(edit @day)
     :start(weekday) => @start(weekday)
@@ -134,6 +150,21 @@ fn World.bring_all_in(edit self) {
   @settings.is_gran_helping = false
 }
 
+// A tick is for good, so a move that only brought in what it ticked leaves nothing to take back.
+pub fn World.can_undo(self) -> Bool {
+  before = @before_move else return false
+  @hand.carried() is not none
+    or before.changed(@day).any(number => not @day.garments[number].is_ticked)
+}
+
+fn World.undo(edit self) {
+  if @can_undo() and @before_move.take() is some(before) {
+    @hand.put_back(edit @day)
+    before.restore(edit @day)
+    @settings.is_gran_helping = false
+  }
+}
+
 fn World.press(edit self, at: Vec2, pixel: F32) {
   proved require @review is none
 
@@ -181,7 +212,7 @@ fn World.inspect(edit self, seconds: F32) {
     }
   } else {
     // What's in the hand goes straight to the table.
-    (@review, @chosen, @hand) = (Review.of(@day), none, Hand())
+    (@review, @chosen, @hand, @before_move) = (Review.of(@day), none, Hand(), none)
   }
 }
 
@@ -222,7 +253,7 @@ fn World.pass_time(edit self, seconds: F32) {
     }
 
     @day.step()
-    if @settings.is_gran_helping { gran.potter(edit @day) }
+    if @settings.is_gran_helping and gran.potter(edit @day) { @before_move = none }
     @unspent -= 1
   }
 }

@@ -54,7 +54,10 @@ spec fn brings_in_only_dry(now: Day, was: Day) -> Bool {
 }
 
 // Call this after each tick. She does one thing every few minutes, and hurries before the rain.
-pub fn potter(edit day: Day) {
+// Returns whether she moved or folded anything.
+pub fn potter(edit day: Day) -> Bool {
+  claim result == not is_untouched(day, old day)
+
   // She has no way to dry anything that a player hasn't.
   claim is_only_rearranged(day, old day)
 
@@ -72,6 +75,7 @@ pub fn potter(edit day: Day) {
   }
 
   if has_acted and day.minute() >= hers_from { day.credit_gran() }
+  has_acted
 }
 
 spec fn is_untouched(now: Day, was: Day) -> Bool {

@@ -12,7 +12,7 @@ fn as_it_opens(weekday: Weekday) -> Day {
 fn left_wet(take day: Day) -> Int {
   while not day.is_over() {
     day.step()
-    potter(edit day)
+    _ = potter(edit day)
   }
 
   expect day.garments.all(garment => not garment.is_hung())
@@ -46,7 +46,7 @@ test "Friday can still be won by someone who takes over from her at ten past nin
   var day = as_it_opens(:friday)
   while day.minute() < 9 * 60 + 10 {
     day.step()
-    potter(edit day)
+    _ = potter(edit day)
   }
 
   for number in 0..day.garments.size { day.move(number, :basket) }
@@ -57,7 +57,7 @@ test "Friday can still be won by someone who takes over from her at ten past nin
 test "she brings in what's dry, and leaves out jeans that have one wet cell" {
   var day = with_one_wet_cell(each(Layer.front, Layer.pocket, Layer.back))
   for number in 0..3 { day.move(number, :hung(:high, 20 + number * 20)) }
-  for _ in 0..3 { potter(edit day) }
+  for _ in 0..3 { _ = potter(edit day) }
   expect day.garments.map(garment => garment.place) == [:brought_in, :hung(:high, 40), :brought_in]
 }
 
@@ -81,7 +81,7 @@ test "the same moves at the same times move the same water, to the unit" {
   var day = as_it_opens(:friday)
   while not day.is_over() {
     day.step()
-    if day.minute() < 15 * 60 { potter(edit day) }
+    if day.minute() < 15 * 60 { _ = potter(edit day) }
   }
 
   water = day.water
@@ -97,6 +97,6 @@ test "what she does at 9:56 leaves the day the player's, and what she does at 10
   (minute, is_hers) = each((56, false), (60, true))
   var day = Day.new(:monday, [:red_shirt])
   for _ in 0..minute * 6 { day.step() }
-  potter(edit day)
+  _ = potter(edit day)
   expect day.garments[0].is_hung() and day.is_grans == is_hers
 }
