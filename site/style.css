@@ -4,6 +4,9 @@
 :root { --radius: 10px; --font-heading: Georgia, "Iowan Old Style", serif; }
 html, body { margin: 0; height: 100%; overflow: hidden; }
 main { position: fixed; inset: 0; display: flex; flex-direction: column; }
+
+/* The room at each side of the window that no hem is blown into, which is 9.5 of the garden's units. */
+main { --verge: calc(50vw - 54.5 * min(100vw / 128, 100vh / 80) - 0.1px); }
 canvas { position: fixed; inset: 0; width: 100%; height: 100%; touch-action: none; }
 canvas.can-grab { cursor: grab; }
 canvas.is-pressed { cursor: grabbing; }
@@ -90,6 +93,32 @@ canvas.is-pressed { cursor: grabbing; }
 .wanted .is-missed { color: #6b6155; }
 .is-missed span { text-decoration: line-through; }
 .grans { color: #6a2f9e; }
+
+/* Undo is a tab on the right edge, beside the washing, and takes no room from the lawn's card. A
+   tall window has sky for a wider one. */
+
+.undo {
+  --width: min(var(--verge), 60px);
+  position: relative;
+  top: 6px;
+  flex: none;
+  flex-direction: column;
+  gap: 2px;
+  width: var(--width);
+  height: 46px;
+  margin: 0 0 -46px auto;
+  padding: 0;
+  border: 0;
+  border-radius: 10px 0 0 10px;
+  background: #fffaf0ec;
+  box-shadow: 0 2px 10px #10305030;
+  font-size: clamp(10px, var(--width) / 3.6, 14px);
+  outline-offset: -2px;
+}
+
+.undo:hover:enabled { background: white; }
+.undo svg { width: 16px; height: 16px; }
+@media (max-aspect-ratio: 3/4) and (min-height: 550px) { .undo { --width: 60px; } }
 
 /* The card on the lawn, which fits between the baskets */
 
@@ -203,6 +232,7 @@ canvas.is-pressed { cursor: grabbing; }
 /* The list shares that row, and leaves room for the button. */
 @media (max-width: 860px) and (orientation: landscape) {
   .top-bar .rush { right: 0; }
+  .undo { top: 50px; }
   .wanted { left: calc(50% - 80px); max-width: calc(100% - 160px); }
 }
 
@@ -228,11 +258,10 @@ canvas.is-pressed { cursor: grabbing; }
   .tools { padding: 0; }
 }
 
-/* A short window has no sky to spare, so the list goes down the left edge. It stops 9.5 of the
-   garden's units in, which is as far as the wind can blow a hem. */
+/* A short window has no sky to spare, so the list goes down the left edge. */
 @media (max-height: 500px) and (orientation: landscape) {
   .wanted {
-    --width: clamp(40px, 50vw - 54.5 * min(100vw / 128, 100vh / 80) - 0.1px, 110px);
+    --width: clamp(40px, var(--verge), 110px);
     left: -10px;
     translate: none;
     flex-direction: column;

@@ -8,6 +8,9 @@ pub const windows = [
   (360, 740), (530, 510), (568, 320), (640, 560), (667, 375), (768, 1024), (830, 600), (1024, 640),
 ]
 
+// These are where the list has the least room, on either side of each change in its layout.
+pub const tight_windows = [(568, 355), (640, 400), (800, 500), (810, 505), (561, 501), (500, 510)]
+
 // Drawing in software is slow, so the tab only draws when it's looked at.
 pub fn open_with_gran() -> BrowserTab {
   tab = open_blank_tab()
@@ -76,6 +79,19 @@ pub fn open_on(weekday: Weekday) -> BrowserTab {
 pub fn in_window(width: Int, height: Int, x: F64, y: F64) -> (F64, F64) {
   unit = min(F64(width) / 128.0, F64(height) / 80.0)
   ((F64(width) - 128.0 * unit) / 2.0 + x * unit, (F64(height) - 80.0 * unit) * 0.58 + y * unit)
+}
+
+// The part of a window between two corners in the garden.
+fn box_of(width: Int, height: Int, from: (F64, F64), to: (F64, F64)) -> BoundingBox {
+  (x, y) = in_window(width, height, from.0, from.1)
+  (right, bottom) = in_window(width, height, to.0, to.1)
+  BoundingBox { x, y, width: right - x, height: bottom - y }
+}
+
+// Washing can be anywhere on the lines, from the pegs down and as far as it's blown, or in a basket.
+pub fn could_cover_washing(box: BoundingBox, width: Int, height: Int) -> Bool {
+  box.overlaps(box_of(width, height, (9.5, 12.6), (118.5, 65.0)))
+    or box.overlaps(box_of(width, height, (0.0, 60.0), (128.0, 80.0)))
 }
 
 pub fn minute_shown(tab: BrowserTab) -> Int {

@@ -87,11 +87,11 @@ test "the keys choose a garment and hang it, and the help lists them" {
   expect tab.is_visible("Hang it high")
 }
 
-test "the help explains the list, the stars and the week" {
+test "the help explains Undo, the list, the stars and the week" {
   set_time_limit(8m)
   tab = open_garden()
   tab.click("How to play")
-  expect tab.texts(css(".help h3")) == ["The list", "Stars", "The week", "Keys"]
+  expect tab.texts(css(".help h3")) == ["Undo", "The list", "Stars", "The week", "Keys"]
   expect tab.has_text(css(".help"), "Gran's day") and tab.has_text(css(".shortcuts"), "The week")
 }
 

@@ -33,6 +33,7 @@ pub data Status {
   settings: Settings,
   is_over_garment: Bool,
   chosen: Chosen?,
+  can_undo: Bool,
   entries: List<Entry>,
   is_grans: Bool,
   findings: List<Finding>?,
@@ -94,6 +95,7 @@ pub fn Status.of(world: World) -> Status {
     settings: world.settings,
     is_over_garment: world.review is none and showing.garment_at(world, world.hand.at) is not none,
     chosen: world.chosen.map(number => describe(day.garments[number], day.water)),
+    can_undo: world.can_undo(),
     entries: list_for(day.weekday).map(wanted => Entry {
       wanted,
       standing: wanted.standing(day.is_ticked(wanted.item), day.minute()),

@@ -17,6 +17,7 @@ pub const keys: List<shortcuts.Command<Command>> = [
   shortcuts.Command { id: :handle(:bring_in), label: "Bring it in", keys: "i" },
   shortcuts.Command { id: :handle(:put_in_wash), label: "Put it back with the wash", keys: "b" },
   shortcuts.Command { id: :bring_all_in, label: "Bring it all in", keys: "a" },
+  shortcuts.Command { id: :undo, label: "Undo your last move", keys: "z" },
   shortcuts.Command { id: :gran, label: "Let Gran help", keys: "g" },
   shortcuts.Command { id: :show_water, label: "Show the water", keys: "w" },
   shortcuts.Command { id: :pause, label: "Pause", keys: "p" },
@@ -39,6 +40,13 @@ pub view Help(on.close) {
         "The high line drips on the low one, and pockets stay wet after the outside looks dry."
       </li>
     </ul>
+    <h3>"Undo"</h3>
+    <p>
+      "Undo, or Z, takes back your last move: one drag, or one key, tap or button that moved or folded something. The washing goes back just as it was arranged, but the clock goes on, and nothing gets wetter or drier. It goes back one step only, and during a drag it takes back that drag."
+    </p>
+    <p>
+      "It sends Gran away, and it's too late once she has moved or folded anything. A garment that's been ticked off the list stays in its basket."
+    </p>
     <h3>"The list"</h3>
     <p>
       "Three garments are wanted early, and each wears a yellow tag. Tap its entry to choose it. It's ticked as soon as it's dry and in the right-hand basket, and then it stays there. By 12:00 means until the clock says 12:01. An entry turns red for its last 30 minutes, and after that it's missed, though the garment still needs drying."

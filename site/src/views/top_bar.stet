@@ -1,5 +1,5 @@
 // The clock and the score on the left, and the buttons for the whole day on the right. The day's
-// list hangs below them until the inspection.
+// list and Undo hang below them until the inspection.
 import icons { Icon }
 import ../play
 import ../rules/weather
@@ -75,6 +75,12 @@ pub view TopBar(status: Status, on.help) {
     </div>
     if status.findings is none { <WantedList status={status}/> }
   </header>
+  if status.findings is none {
+    <button class="undo" disabled={not status.can_undo} on.click={play.command(:undo)}>
+      <Icon name={icons.undo_2}/>
+      "Undo"
+    </button>
+  }
 }
 
 view Toggle(label: Str, icon: icons.Drawing, is_on: Bool, ...button) {

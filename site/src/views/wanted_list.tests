@@ -1,5 +1,8 @@
 import test_tabs { BoundingBox, BrowserTab, becomes_true, css, wait }
-import ../looking { in_window, is_within, open_garden, open_on, open_with_gran, run_until, windows }
+import ../looking {
+  could_cover_washing, is_within, open_garden, open_on, open_with_gran, run_until, tight_windows,
+  windows,
+}
 import ../rules/week { Weekday }
 
 with test_tabs
@@ -56,24 +59,13 @@ test "an entry turns urgent and is then missed, and the list stays until the ins
   expect tab.count(css(".wanted")) == 0
 }
 
-// The part of a window between two corners in the garden.
-fn box_of(width: Int, height: Int, from: (F64, F64), to: (F64, F64)) -> BoundingBox {
-  (x, y) = in_window(width, height, from.0, from.1)
-  (right, bottom) = in_window(width, height, to.0, to.1)
-  BoundingBox { x, y, width: right - x, height: bottom - y }
-}
-
 fn expect_the_list_to_be_clear(tab: BrowserTab, width: Int, height: Int) {
   tab.resize(width, height)
   wait(200ms)
   list = tab.bounding_box(css(".wanted"))
   expect is_within(list, BoundingBox { x: 0.0, y: 0.0, width: F64(width), height: F64(height) })
   expect tab.bounding_boxes(css(".pane, .rush")).count(box => box.overlaps(list)) == 1
-
-  // Washing can be anywhere on the lines, from the pegs down and as far as it's blown, or in a
-  // basket.
-  expect not list.overlaps(box_of(width, height, (9.5, 12.6), (118.5, 65.0)))
-  expect not list.overlaps(box_of(width, height, (0.0, 60.0), (128.0, 80.0)))
+  expect not could_cover_washing(list, width, height)
 
   cells = tab.bounding_boxes(css(".wanted li"))
   expect cells.size == 4 and cells.all(cell => is_within(cell, list))
@@ -82,9 +74,6 @@ fn expect_the_list_to_be_clear(tab: BrowserTab, width: Int, height: Int) {
     expect words.height >= 11.0 and cells.any(cell => is_within(words, cell))
   }
 }
-
-// These are where the list has the least room, on either side of each change in its layout.
-const tight_windows = [(568, 355), (640, 400), (800, 500), (810, 505), (561, 501), (500, 510)]
 
 test "in any window, the list can be read, and covers no washing and no button" {
   set_time_limit(8m)
