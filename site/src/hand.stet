@@ -98,6 +98,9 @@ pub fn Hand.put_back(edit self, edit day: Day) {
   if @grip.take() is some(grip) and grip.is_lifted { day.move(grip.number, grip.from) }
 }
 
+// For when the garment is being put somewhere by other means.
+pub fn Hand.let_go(edit self) { @grip = none }
+
 fn Hand.top_of_garment(self) -> Vec2 { @at + (@grip?.offset else Vec2.zero()) }
 
 // Where the garment would go if it were let go now.

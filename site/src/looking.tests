@@ -88,7 +88,8 @@ fn box_of(width: Int, height: Int, from: (F64, F64), to: (F64, F64)) -> Bounding
   BoundingBox { x, y, width: right - x, height: bottom - y }
 }
 
-// Washing can be anywhere on the lines, from the pegs down and as far as it's blown, or in a basket.
+// Washing can be anywhere on the lines, from the pegs down and as far as it's blown, or in a
+// basket.
 pub fn could_cover_washing(box: BoundingBox, width: Int, height: Int) -> Bool {
   box.overlaps(box_of(width, height, (9.5, 12.6), (118.5, 65.0)))
     or box.overlaps(box_of(width, height, (0.0, 60.0), (128.0, 80.0)))

@@ -79,6 +79,8 @@ pub fn Status.of(world: World) -> Status {
     }
   }
 
+  claim result.can_undo == world.can_undo()
+
   // The stars are the day's own, and come with the inspection.
   claim (result.outcome is none) == (world.review is none) and result.is_grans == world.day.is_grans
   claim if result.outcome is some(outcome) { outcome.is_true_of(world.day) }

@@ -7,9 +7,9 @@ import ./picture/pose { Pose }
 import ./picture/robin { Robin }
 import ./picture/staging
 import ./review { Review, are_true }
-import ./rules/arrangement { Arrangement }
-import ./rules/day { Day, changes_only, holds_the_same }
-import ./rules/gran
+import ./rules/arrangement { Arrangement, are_placed_alike, placing_of }
+import ./rules/day { Day, changes_only, holds_the_same, is_only_rearranged }
+import ./rules/gran { is_untouched }
 import ./rules/inspection { is_dry_through }
 import ./rules/weather
 import ./rules/week { Weekday }
@@ -43,9 +43,11 @@ pub type World {
   // The verdicts are true for as long as they're shown, so the score always agrees with them.
   claim if @review is some(review) { @day.is_over() and are_true(review.findings, @day) }
   claim if @review is not none { @chosen is none and @hand.held() is none }
-  claim if @before_move is some(before) { before.suits(@day) }
+  claim if @before_move is some(before) { before.suits(@day) and @review is none }
 
 pub fn World.new(weekday: Weekday, settings: Settings = Settings {}) -> World {
+  claim result.before_move is none
+
   var day = Day.new(weekday, weekday.washing())
   gran.make_a_start(edit day)
   World {
@@ -56,6 +58,10 @@ pub fn World.new(weekday: Weekday, settings: Settings = Settings {}) -> World {
 }
 
 pub fn World.hear(edit self, input: Input) {
+  claim if input is :command(:undo) { @is_undone(old self) }
+  claim if input is :command(:start(_)) { @before_move is none }
+  claim if input is not :command(:undo | :start(_)) { @remembers_the_move(old self) }
+
   // Nothing can be picked up once it's on the table.
   if @review is not none and input is not :command(_) | :lay_table(_) { return }
   (before, was_dragging) = (Arrangement.of(@day), @hand.carried() is not none)
@@ -64,6 +70,19 @@ pub fn World.hear(edit self, input: Input) {
   // A drag is one move, from the lift to whatever ends it.
   if was_dragging or input is :command(:undo | :start(_)) { return }
   if @hand.carried() is not none or not before.changed(@day).is_empty() { @before_move = before }
+}
+
+// Lifting, moving or folding anything begins a new move, unless it's part of a drag. Whatever
+// leaves the washing just as it was leaves the last move alone too.
+spec fn World.remembers_the_move(self, was: World) -> Bool {
+  is_new = @before_move is some(before) and before.is_that_of(was.day)
+  if was.hand.carried() is not none {
+    @before_move == was.before_move
+  } else if @hand.carried() is not none or not are_placed_alike(@day, was.day) {
+    is_new
+  } else {
+    @before_move == was.before_move or (@day.order != was.day.order and is_new)
+  }
 }
 
 fn World.act_on(edit self, input: Input) {
@@ -152,14 +171,39 @@ fn World.bring_all_in(edit self) {
 
 // A tick is for good, so a move that only brought in what it ticked leaves nothing to take back.
 pub fn World.can_undo(self) -> Bool {
+  claim if @before_move is some(before) {
+    if @hand.carried() is not none or any number, garment in @day.garments {
+      not garment.is_ticked and placing_of(garment) != before.placings[number]
+    } {
+      result
+    }
+  } else {
+    not result
+  }
+
   before = @before_move else return false
   @hand.carried() is not none
     or before.changed(@day).any(number => not @day.garments[number].is_ticked)
 }
 
+spec fn World.is_undone(self, was: World) -> Bool {
+  is_only_rearranged(@day, was.day)
+    and not @can_undo()
+    and if was.can_undo() {
+      was.before_move is some(before)
+        and before.is_restored(@day, was.day)
+        and @hand.held() is none
+        and not @settings.is_gran_helping
+    } else {
+      identical(self, was)
+    }
+}
+
 fn World.undo(edit self) {
+  claim @is_undone(old self)
+
   if @can_undo() and @before_move.take() is some(before) {
-    @hand.put_back(edit @day)
+    @hand.let_go()
     before.restore(edit @day)
     @settings.is_gran_helping = false
   }
@@ -194,6 +238,16 @@ pub fn World.step(edit self, seconds: F32) {
 
   // Nor is it hung up again as the day ends, and then said to have been left out.
   claim if old @hand.carried() is some(number) { not @day.garments[number].is_hung() }
+
+  // The last move is only kept while nothing else has moved, so Undo can't touch what Gran did.
+  claim if @before_move is not none {
+    @before_move == old @before_move and is_untouched(@day, old @day)
+  }
+
+  // Without her, it's kept until the day ends.
+  claim if not old @settings.is_gran_helping and not @day.is_over() {
+    @before_move == old @before_move
+  }
 
   @pass_time(seconds)
   if @day.is_over() { @inspect(seconds) }
@@ -251,6 +305,12 @@ fn World.pass_time(edit self, seconds: F32) {
       identical(@day.garments, old @day.garments)
         and holds_the_same(@day.garments[number], @day.water, old @day.water)
     }
+
+    invariant if @before_move is not none {
+      @before_move == old @before_move and is_untouched(@day, old @day)
+    }
+
+    invariant @settings.is_gran_helping or @before_move == old @before_move
 
     @day.step()
     if @settings.is_gran_helping and gran.potter(edit @day) { @before_move = none }

@@ -26,6 +26,10 @@ pub spec fn Arrangement.is_that_of(self, day: Day) -> Bool {
     and every number, garment in day.garments { @placings[number] == placing_of(garment) }
 }
 
+pub spec fn are_placed_alike(now: Day, was: Day) -> Bool {
+  every number, garment in was.garments { placing_of(now.garments[number]) == placing_of(garment) }
+}
+
 // Whether this day's washing could be arranged so.
 pub spec fn Arrangement.suits(self, day: Day) -> Bool {
   is_permutation(@order, range_list(0, day.garments.size))
@@ -38,6 +42,13 @@ pub spec fn Arrangement.suits(self, day: Day) -> Bool {
 
 // The garments that are now somewhere else, folded another way, or in front of one that hid them.
 pub fn Arrangement.changed(self, day: Day) -> List<Size> {
+  proved require @suits(day)
+  claim every number, garment in day.garments {
+    if placing_of(garment) != @placings[number] { result.has(number) }
+  }
+
+  claim if @is_that_of(day) { result.is_empty() }
+
   day.order.filter(number => {
     @placings[number] != placing_of(day.garments[number]) or day.order.any(other => {
       overlap(day.garments[number], day.garments[other])

@@ -78,7 +78,7 @@ pub fn potter(edit day: Day) -> Bool {
   has_acted
 }
 
-spec fn is_untouched(now: Day, was: Day) -> Bool {
+pub spec fn is_untouched(now: Day, was: Day) -> Bool {
   now.order == was.order and every number, garment in was.garments {
     now.garments[number].place == garment.place and now.garments[number].fold == garment.fold
   }
