@@ -76,7 +76,14 @@ pub view TopBar(status: Status, on.help) {
     if status.findings is none { <WantedList status={status}/> }
   </header>
   if status.findings is none {
-    <button class="undo" disabled={not status.can_undo} on.click={play.command(:undo)}>
+    // A finger makes no click while another is dragging. If it does make one, the second undo does
+    // nothing.
+    <button
+      class="undo"
+      disabled={not status.can_undo}
+      on.click={play.command(:undo)}
+      on.pointerup={if event.touch { play.command(:undo) }}
+    >
       <Icon name={icons.undo_2}/>
       "Undo"
     </button>

@@ -54,6 +54,20 @@ test "Z is heard during a drag, and letting go then does nothing" {
   expect tab.is_visible("Fold") and tab.is_disabled("Undo")
 }
 
+test "a second finger can press Undo during a drag" {
+  set_time_limit(8m)
+  tab = open_garden()
+  tab.finger_down(css("canvas"), 576.0, 200.0)
+  tab.finger_move(css("canvas"), 720.0, 400.0)
+  wait(200ms)
+  tab.finger_down("Undo", 20.0, 20.0, finger: 2)
+  tab.finger_up(finger: 2)
+  wait(200ms)
+  expect tab.is_disabled("Undo")
+  tab.finger_up()
+  expect found_at(tab, 90.0, 50.0).is_empty() and found_at(tab, 72.0, 25.0) == ["White sheet"]
+}
+
 test "Z hangs everything out again, and changes neither the clock nor the ledger" {
   set_time_limit(8m)
   tab = open_garden()
