@@ -262,3 +262,16 @@ test "taking back a fold keeps the finish time, and taking back a lift doesn't m
   undo(edit world)
   expect world.day.finished_at is none
 }
+
+test "all eighteen of Friday's garments go back, however they were folded and overlapped" {
+  var world = World.new(:friday, Settings { is_paused: true })
+  for number, item in Item.all {
+    for _ in 0..number % 3 { handle(edit world, item, :fold) }
+    handle(edit world, item, :peg_out)
+  }
+
+  was = copy world.day
+  world.hear(:command(:bring_all_in))
+  undo(edit world)
+  expect world.day == was and was.garments.count(garment => garment.is_hung()) == 18
+}
