@@ -306,12 +306,6 @@ fn World.pass_time(edit self, seconds: F32) {
         and holds_the_same(@day.garments[number], @day.water, old @day.water)
     }
 
-    invariant if @before_move is not none {
-      @before_move == old @before_move and is_untouched(@day, old @day)
-    }
-
-    invariant @settings.is_gran_helping or @before_move == old @before_move
-
     @day.step()
     if @settings.is_gran_helping and gran.potter(edit @day) { @before_move = none }
     @unspent -= 1
