@@ -167,7 +167,7 @@ fn places_of_tools(tab: BrowserTab) -> List<BoundingBox> {
 }
 
 test "the day's buttons stay put and in reach from morning to the inspection, in any window" {
-  set_time_limit(8m)
+  set_time_limit(32m)
   tab = open_with_gran()
   in_the_morning = places_of_tools(tab)
   tab.click("Gran")

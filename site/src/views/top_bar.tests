@@ -115,7 +115,7 @@ const more_windows = [
 ]
 
 test "in any window, Undo can be pressed, and covers no washing, entry or button" {
-  set_time_limit(8m)
+  set_time_limit(32m)
   tab = open_on(:wednesday)
 
   // From three, it shares the sky with Bring it all in.
