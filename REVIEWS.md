@@ -51,3 +51,53 @@ README.md gives the first three as rules, but each can cost a player something.
   533x320, the row of buttons covers the top of that line all day.
 - **A "Dry" garment can have a speck of the blue that means wet.** On Gran's Friday, the Spotted dress
   has one on a pocket at the inspection.
+
+## 2027-01-09, a second look
+
+The code is as it was for the review above, whose findings are all still open.
+
+**Tried,** on the built page in Chromium, with a GPU drawn in software:
+
+- What's drawn where garments overlap. Double clicks, a drag after selecting all the text, a drag out
+  of the window or through a resize, a canceled touch, and a finger that slides off Undo.
+- The browser's font size at 16, 20 and 24 px, dark mode, forced colors, dense screens, and a window of
+  5120x1440. The Tab order, a capital Z, and a Russian keyboard's Z.
+- Leaving the page and coming back, a browser with no WebGPU, and saved bests that are cut short, out
+  of range, repeated or deeply nested. An hour's frames at the inspection, with Hurry on.
+
+In plain tests, each kind of garment was timed on all five days, in each fold and on each line. Five
+kinds were also timed beside, behind and below a wet sheet. Folding, covering, drips and the low line
+each slowed the drying, and so did a neighbor upwind, but never one downwind. With the whole wash in
+one heap on the line, the water still added up to the unit after the rain.
+
+### Bugs
+
+1. **A damp garment twinkles as if it were dry, when a dry one hangs behind it.**
+   - Input: at 1024x640, on Monday, send Gran away at 9:00, run to 11:55 and pause. The Sailor shirt is
+     dry, and the White sheet has "a damp spot". Drag the sheet from (576, 192) to (376, 192), where it
+     hides the shirt.
+   - Right: the sheet doesn't twinkle. README.md says that a garment on a line "twinkles once every
+     layer is dry", and a player goes by that to bring it in.
+   - Seen: there are twinkles across the sheet, and none of the shirt's cloth shows. Dragged into the
+     right-hand basket then, the sheet is "Wet at the hem" at the inspection, which rules out the stars
+     for a dry wash and for the target. It happens with the day running, too: dropped at (352, 192),
+     the sheet was twinkling at 12:01, while its own card said "a damp spot".
+
+2. **With the browser's font size set larger, the card hides washing, and the top bar is cut off.**
+   - Input: set the default font size to 24 px, which is Chromium's "Very large". At 683x650, which is
+     half of a small laptop's screen, pause Monday at 9:00. Tap the Left sock at (352, 364), twice.
+   - Right: the second tap folds it, as README.md says, and the washing and the score can be seen.
+   - Seen: the first tap brings up a card that covers the sock, and the second lands on the card and
+     does nothing. With the Sailor shirt chosen, the card hides the sock, the Spotted dress and the
+     whole middle of the low line, and the score reads "0 of". At 1024x640 and 3:05, the score is gone
+     and the warning is cut to "Rain in 55". At 360x740, the ? button is outside the window, and the
+     Sailor shirt's card covers both baskets. At 20 px, the score is already cut at 900x600 and 3:05.
+
+### For the owner to decide
+
+- **A double click on "Bring in" hangs the garment out again.** The button turns into "Peg out" under
+  the pointer, so a garment that was meant to be safe is on a line for the rain.
+- **Opening the week during a drag changes what's in front.** Hang the White sheet over part of the
+  Sailor shirt, start to drag the shirt, and press D. It "goes back where it came from", but in front
+  of the sheet, which changes how both dry.
+- **On a Russian keyboard, the Z key doesn't undo.** The key sends "я", and nothing happens.
