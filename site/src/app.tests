@@ -1,7 +1,9 @@
 import test_tabs { BrowserTab, becomes_true, css, open_tab, wait }
 import ./looking {
-  brightness, color, is_blue, is_green, is_red, look, open_garden, point, run_until, scan, tap,
+  brightness, color, is_blue, is_green, is_red, look, open_garden, open_on, point, run_until, scan,
+  tap,
 }
+import ./rules/week { Weekday }
 
 with test_tabs
 
@@ -182,4 +184,51 @@ test "the Red shirt's tag shows over its basket and on a line, until the shirt i
   run_until(tab, 12, 1)
   look(tab)
   expect not has_a_tag_along(tab, 88.0, 92.0, 46.6)
+}
+
+// Everything is pegged out at nine, and the day is paused at this time.
+fn with_full_lines(weekday: Weekday, hour: Int, minute: Int) -> BrowserTab {
+  tab = open_on(weekday)
+  for _ in weekday.washing() {
+    for key in ["n", "o"] { tab.press(key) }
+  }
+
+  tab.press("escape")
+  run_until(tab, hour, minute)
+  wait(1s)
+  look(tab)
+  tab
+}
+
+// Where the Pink towel ends, going this way from its middle a pixel at a time.
+fn edge_of_pink(tab: BrowserTab, middle: F64, y: F64, way: F64) -> F64 {
+  var x = middle
+  while color(tab, x, y).b > color(tab, x, y).g + 5 { x += way / 8.0 }
+  x
+}
+
+fn chosen_by_tap(tab: BrowserTab, x: F64, y: F64) -> List<Text> {
+  tab.press("escape")
+  tap(tab, x, y)
+  tab.texts(css(".garment-card h2"))
+}
+
+test "in the wind, a press four pixels from the Pink towel's edge takes what's drawn there" {
+  set_time_limit(8m)
+  (weekday, hour, minute, middle, y, way, neighbor) = each(
+    (Weekday.thursday, 14, 0, 96.0, 56.0, 1.0, "Beach towel"),
+    (Weekday.thursday, 13, 0, 96.0, 56.0, 1.0, "Beach towel"),
+    (Weekday.friday, 15, 30, 107.0, 51.0, -1.0, "Green shirt"),
+  )
+  tab = with_full_lines(weekday, hour, minute)
+  edge = edge_of_pink(tab, middle, y, way)
+  expect chosen_by_tap(tab, edge - way / 2.0, y) == ["Pink towel"]
+  expect chosen_by_tap(tab, edge + way / 2.0, y) == [neighbor]
+
+  tab.pointer_down()
+  point(tab, 110.0, 70.0)
+  tab.pointer_up()
+  wait(200ms)
+  expect tab.texts(css(".garment-card h2")) == [neighbor] and tab.is_visible("Peg out")
+  expect chosen_by_tap(tab, middle, y) == ["Pink towel"] and tab.is_visible("Bring in")
 }
