@@ -1,7 +1,10 @@
+import random { Rng }
 import shading { vec2 }
 import ./controls { Settings }
 import ./picture/baskets
+import ./picture/cloth { is_painted_at }
 import ./playing { handle, number_of, run_to }
+import ./rules/garden { Line }
 import ./rules/garment { Fold }
 import ./rules/wardrobe { Item }
 import ./rules/week { Weekday }
@@ -152,4 +155,81 @@ test "a wanted sock that hangs behind a sheet can be picked out by its tag" {
   for _ in 0..8 { world.step(1) }
   expect garment_at(world, vec2(18.5, 46.5)) == number_of(world, :right_sock)
   expect garment_at(world, vec2(19.5, 41.5)) == number_of(world, :flowered_sheet)
+}
+
+// A point of the garden, from above the high line down to the rims of the baskets.
+fn anywhere(edit rng: Rng) -> Vec2 {
+  (x, y) = rng.float32_pair()
+  vec2(x * 128, 12 + y * 60)
+}
+
+// The whole wash is pegged out, and then there's a move at random every few minutes until the
+// inspection. Each glimpse comes a little after one, so some catch a garment on its way.
+fn glimpse_a_muddled_day(weekday: Weekday, glimpse: fn(World, edit Rng)) {
+  var world = World.new(weekday, Settings { is_gran_helping: false })
+  var rng = random.new(Int(weekday))
+  items = weekday.washing()
+  for item in items { handle(edit world, item, :peg_out) }
+  while world.review is none {
+    item = items[rng.below(items.size)]
+    match rng.below(5) {
+      0 => handle(edit world, item, :fold)
+      1 => handle(edit world, item, :hang_on(Line.all[rng.below(2)]))
+      2 => handle(edit world, item, :slide(i8(rng.between(-30, 30))))
+      3 => handle(edit world, item, if rng.chance(0.3) { :put_in_wash } else { :peg_out })
+      else => {
+        world.hear(:press(anywhere(edit rng), 0.1))
+        world.hear(:point(anywhere(edit rng)))
+      }
+    }
+
+    world.step(F32(rng.float()) * 0.6)
+    if world.review is none { glimpse(world, edit rng) }
+    world.hear(:release)
+    world.step(2)
+  }
+}
+
+// The garments from back to front, and the wind that blows them, as `draw` hands them to the GPU.
+data Sight { scene: Scene, numbers: List<Size>, cloths: List<Cloth> }
+
+fn Sight.of(world: World) -> Sight {
+  numbers = back_to_front(world)
+  Sight {
+    scene: Scene {
+      view: scene.view_for(1.6),
+      pixel: 0.125,
+      weather: world.day.weather(world.unspent),
+      time: F32(world.time),
+      travel: F32(world.travel),
+    },
+    numbers,
+    cloths: numbers.map(number => cloth_of(world, number)),
+  }
+}
+
+// The garment that's painted last at a point, unless that's at an edge. The margin is two pixels in
+// a window that's 2560 across.
+fn Sight.garment_clearly_at(self, at: Vec2) -> Size? {
+  painted = [vec2(0, 0), vec2(0.1, 0), vec2(-0.1, 0), vec2(0, 0.1), vec2(0, -0.1)].map(
+    nudge => @cloths.find_last_where(cloth => is_painted_at(cloth, @scene, at + nudge))
+  )
+  if painted.all(it => it == painted[0]) { @numbers[try painted[0]] } else { none }
+}
+
+test "in any wind, a press on cloth takes the garment that's seen there, unless a tag is in front" {
+  set_time_limit(2m)
+  var presses = 0
+  glimpse_a_muddled_day(each(Weekday.all), (world, edit rng) => {
+    sight = Sight.of(world)
+    for _ in 0..150 {
+      at = anywhere(edit rng)
+      seen = sight.garment_clearly_at(at) else continue
+      if tagged(world).any(number => tag_on(world, number).distance_to(at) < 0.3) { continue }
+      expect garment_at(world, at) == seen
+      presses += 1
+    }
+  })
+
+  expect presses > 2000
 }
