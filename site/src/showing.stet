@@ -1,7 +1,7 @@
 // Turns the world into a picture, and a point of the picture back into a garment.
 import browser
 import graphics { Frame }
-import shading { Vec2 }
+import shading { Vec2, vec2 }
 import ./picture/cloth { Cloth, WaterLook }
 import ./picture/fabric { Fabric }
 import ./picture/picture { Carrying, Cast }
@@ -15,15 +15,7 @@ import ./world { World }
 
 pub fn draw(world: World, canvas: HTMLCanvasElement) {
   frame = Frame.new(canvas)
-  view = scene.view_for(F32(frame.width) / F32(frame.height))
-  now = Scene {
-    view,
-    pixel: view.size.y / F32(frame.height),
-    weather: world.day.weather(world.unspent),
-    time: F32(world.time),
-    travel: F32(world.travel),
-  }
-
+  now = scene_of(world, canvas: vec2(F32(frame.width), F32(frame.height)))
   cloths = back_to_front(world).map(number => cloth_of(world, number))
   picture.draw(frame, now, world.day, Cast {
     cloths,
@@ -33,6 +25,17 @@ pub fn draw(world: World, canvas: HTMLCanvasElement) {
     robin: world.robin,
     shows_water: world.settings.shows_water,
   })
+}
+
+// The canvas is this many pixels across and down. Its size makes no difference to the washing.
+fn scene_of(world: World, canvas: Vec2 = vec2(1024, 640)) -> Scene {
+  Scene {
+    view: scene.view_for(canvas.x / canvas.y),
+    pixel: scene.pixel_size(canvas),
+    weather: world.day.weather(world.unspent),
+    time: F32(world.time),
+    travel: F32(world.travel),
+  }
 }
 
 // The rings go by the garments' poses, so they keep to their cells as the window is resized.
@@ -105,11 +108,10 @@ pub fn garment_at(world: World, at: Vec2) -> Size? {
     return number
   }
 
-  order = back_to_front(world)
-  if order.last_where(number => cloth_of(world, number).distance_to(at) < 0.3) is some(number) {
-    return number
-  }
-
-  nearest = try order.min_by(number => cloth_of(world, number).distance_to(at))
-  if cloth_of(world, nearest).distance_to(at) < 2.5 { nearest } else { none }
+  now = scene_of(world)
+  distances =
+    back_to_front(world).map(number => (number, cloth_of(world, number).distance_to(now, at)))
+  if distances.last_where(((_, distance)) => distance < 0) is some((number, _)) { return number }
+  (nearest, gap) = try distances.min_by(((_, distance)) => distance)
+  if gap < 2.5 { nearest } else { none }
 }

@@ -30,12 +30,13 @@ test "the garment that was moved last is drawn last, and is the one that's picke
 fn seen_in_baskets(world: World) -> List<List<Vec2>> {
   order = back_to_front(world).filter(number => not world.day.garments[number].is_hung())
   cloths = order.map(number => cloth_of(world, number))
+  now = scene_of(world)
   var seen = List.filled(world.day.garments.size, List<Vec2>())
   for rim in [baskets.wet_rim, baskets.dry_rim] {
     for across in -60..=60 {
       for up in 0..26 {
         at = rim + vec2(F32(across), F32(-up)) / 4
-        front = cloths.find_last_where(cloth => cloth.distance_to(at) < 0) else continue
+        front = cloths.find_last_where(cloth => cloth.distance_to(now, at) < 0) else continue
         seen[order[front]].push(at)
       }
     }
@@ -69,7 +70,8 @@ fn expect_all_to_show(weekday: Weekday, packings: [Packing]) {
   // Each tag is pinned to a part of its own garment that isn't hidden, and can be pressed itself.
   for number in tagged(world) {
     tag = tag_on(world, number)
-    under_pin = back_to_front(world).last_where(it => cloth_of(world, it).distance_to(tag.pin) < 0)
+    under_pin = back_to_front(world)
+      .last_where(it => cloth_of(world, it).distance_to(scene_of(world), tag.pin) < 0)
     expect under_pin == number
     around = List.filled_by(400, k => tag.eye + vec2(F32(k % 20) - 10, F32(k / 20) - 10) / 2)
     expect around.any(at => tag.distance_to(at) < 0 and garment_at(world, at) == number)
@@ -95,7 +97,7 @@ fn rings_on(world: World, item: Item) -> List<Vec2> {
   table = table_for(world) else panic("the day is over")
   cloth = cloth_of(world, number)
   table.rings
-    .filter(ring => cloth.distance_to(ring.at) < 0.5)
+    .filter(ring => cloth.distance_to(scene_of(world), ring.at) < 0.5)
     .map(ring => cloth.pose.to_cloth(ring.at))
 }
 
@@ -195,17 +197,7 @@ data Sight { scene: Scene, numbers: List<Size>, cloths: List<Cloth> }
 
 fn Sight.of(world: World) -> Sight {
   numbers = back_to_front(world)
-  Sight {
-    scene: Scene {
-      view: scene.view_for(1.6),
-      pixel: 0.125,
-      weather: world.day.weather(world.unspent),
-      time: F32(world.time),
-      travel: F32(world.travel),
-    },
-    numbers,
-    cloths: numbers.map(number => cloth_of(world, number)),
-  }
+  Sight { scene: scene_of(world), numbers, cloths: numbers.map(number => cloth_of(world, number)) }
 }
 
 // The garment that's painted last at a point, unless that's at an edge. The margin is two pixels in
@@ -232,4 +224,19 @@ test "in any wind, a press on cloth takes the garment that's seen there, unless 
   })
 
   expect presses > 2000
+}
+
+test "a press beside a garment takes it from two units away, and not from three, as it's blown" {
+  var world = World.new(:thursday, Settings { is_gran_helping: false })
+  for item in world.day.weekday.washing() { handle(edit world, item, :put_in_wash) }
+  handle(edit world, :beach_towel, :hang_on(:high))
+  for _ in 0..each(8, 20, 200, 500) { world.step(0.25) }
+  sight = Sight.of(world)
+  across = List
+    .filled_by(400, k => F32(k) / 10)
+    .filter(x => is_painted_at(sight.cloths[0], sight.scene, vec2(x, 29)))
+  for (edge, way) in [(across[0], F32(-1)), (across[across.size - 1], F32(1))] {
+    expect garment_at(world, vec2(edge + way * 2, 29)) == number_of(world, :beach_towel)
+    expect garment_at(world, vec2(edge + way * 3, 29)) is none
+  }
 }

@@ -31,8 +31,10 @@ pub fn Cloth.quad(self) -> Quad {
   Quad.rectangle(center, (size + vec2(13, 6)) * @pose.scale, @pose.tilt)
 }
 
-// How far a point of the garden is from the garment, as it would hang in still air.
-pub fn Cloth.distance_to(self, point: Vec2) -> F32 { @outside(@locate(point)) * @pose.scale }
+// How far a point of the garden is from the garment as it's drawn, wherever the wind has blown it.
+pub fn Cloth.distance_to(self, scene: Scene, point: Vec2) -> F32 {
+  @outside(@unblown(scene, @locate(point)).0) * @pose.scale
+}
 
 fn Cloth.locate(self, point: Vec2) -> Vec2 {
   @pose.to_cloth(point - vec2(0, lines.sag(point.x) * @pose.hanging))
