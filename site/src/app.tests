@@ -164,6 +164,34 @@ test "wet hems drip, and a garment twinkles once it's dry" {
   )
 }
 
+// Whether the gold of a twinkle shows between two corners.
+fn twinkles_within(tab: BrowserTab, from: (F64, F64), to: (F64, F64)) -> Bool {
+  List
+    .filled_by((to.1 - from.1).to_int_clamped(0, 80), row => from.1 + F64(row))
+    .any(y => scan(tab, from.0, to.0, y).any(it => it.r > 245 and it.g > 210 and it.b < 160))
+}
+
+test "a damp sheet doesn't twinkle for the dry shirt that it hides" {
+  set_time_limit(8m)
+  tab = open_on(:monday)
+  run_until(tab, 11, 55)
+  point(tab, 72.0, 24.0)
+  tab.pointer_down()
+  point(tab, 47.0, 24.0)
+  tab.pointer_up()
+  wait(2s)
+  look(tab)
+  expect tab.texts(css(".garment-card h2, .garment-card li"))
+    == ["White sheet", "Front: a damp spot"]
+  expect not twinkles_within(tab, (36.0, 17.0), (58.0, 31.0))
+  expect twinkles_within(tab, (42.0, 41.0), (60.0, 61.0))  // This is the Spotted dress.
+
+  for key in ["z", "escape"] { tab.press(key) }
+  wait(2s)
+  look(tab)
+  expect twinkles_within(tab, (36.0, 17.0), (54.0, 31.0))
+}
+
 fn has_a_tag_along(tab: BrowserTab, left: F64, right: F64, y: F64) -> Bool {
   scan(tab, left, right, y).any(it => it.r > 245 and 215 < it.g < 240 and it.b < 80)
 }
