@@ -16,15 +16,18 @@ import ./world { World }
 pub fn draw(world: World, canvas: HTMLCanvasElement) {
   frame = Frame.new(canvas)
   now = scene_of(world, canvas: vec2(F32(frame.width), F32(frame.height)))
-  cloths = back_to_front(world).map(number => cloth_of(world, number))
-  picture.draw(frame, now, world.day, Cast {
-    cloths,
+  picture.draw(frame, now, world.day, cast_of(world))
+}
+
+fn cast_of(world: World) -> Cast {
+  Cast {
+    cloths: back_to_front(world).map(number => cloth_of(world, number)),
     carrying: carrying(world),
     tags: tagged(world).map(number => tag_on(world, number)),
     table: table_for(world),
     robin: world.robin,
     shows_water: world.settings.shows_water,
-  })
+  }
 }
 
 // The canvas is this many pixels across and down. Its size makes no difference to the washing.

@@ -1,8 +1,11 @@
 import random { Rng }
 import shading { vec2 }
 import ./controls { Settings }
-import ./picture/baskets
+import ./picture/baskets { is_umbrella_at }
 import ./picture/cloth { is_painted_at }
+import ./picture/robin { is_robin_at }
+import ./picture/tag { is_tag_at }
+import ./picture/washing { is_peg_at }
 import ./playing { handle, number_of, run_to }
 import ./rules/garden { Line }
 import ./rules/garment { Fold }
@@ -238,5 +241,47 @@ test "a press beside a garment takes it from two units away, and not from three,
   for (edge, way) in [(across[0], F32(-1)), (across[across.size - 1], F32(1))] {
     expect garment_at(world, vec2(edge + way * 2, 29)) == number_of(world, :beach_towel)
     expect garment_at(world, vec2(edge + way * 3, 29)) is none
+  }
+}
+
+// The garment under the middle of each twinkle. That has to be cloth, with nothing in front of it.
+fn under_twinkles(world: World) -> List<Size> {
+  (sight, cast) = (Sight.of(world), cast_of(world))
+  cast.twinkles(sight.scene).map(twinkle => {
+    (now, at) = (sight.scene, twinkle.center)
+    expect not is_tag_at(cast.tags, now, at) and not is_peg_at(cast.cloths, now, at)
+    expect not is_umbrella_at(now, at) and not is_robin_at(cast.robin, now, at)
+    if cast.carrying is some(carried) { expect not is_painted_at(carried.cloth, now, at) }
+    sight.garment_clearly_at(at) else panic("a twinkle isn't on any garment's cloth")
+  })
+}
+
+test "the middle of every twinkle is on cloth that shows, of a garment that's dry" {
+  set_time_limit(2m)
+  var twinkles = 0
+  glimpse_a_muddled_day(each(Weekday.all), (world, edit _) => {
+    for number in under_twinkles(world) {
+      expect world.day.is_dry(number)
+      twinkles += 1
+    }
+  })
+
+  expect twinkles > 300
+}
+
+test "a dry shirt in front of a damp sheet twinkles all the time, and the sheet never does" {
+  var world = World.new(:monday, Settings { is_gran_helping: false })
+  run_to(edit world, 11, 55)
+  world.hear(:press(vec2(44, 24), 0.125))
+  world.hear(:point(vec2(72, 24)))
+  world.hear(:release)
+  for _ in 0..8 { world.step(0.25) }
+  world.hear(:command(:pause))
+  for _ in 0..20 {
+    seen = under_twinkles(world)
+    expect not world.day.is_dry(number_of(world, :white_sheet))
+    expect not seen.has(number_of(world, :white_sheet))
+    expect seen.count(number => number == number_of(world, :sailor_shirt)) >= 3
+    world.step(0.25)
   }
 }

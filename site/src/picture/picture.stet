@@ -1,6 +1,6 @@
 // Puts the whole picture together, from far to near.
 import graphics { Frame, RenderPass, Texture }
-import shading { black }
+import shading { Quad, black }
 import ../rules/day { Day }
 import ../rules/garment { Place }
 import ./baskets
@@ -29,6 +29,8 @@ pub data Cast {
   robin: Robin,
   shows_water: Bool,
 }
+
+pub fn Cast.twinkles(self, scene: Scene) -> List<Quad> { washing.twinkles_on(scene, @cloths) }
 
 pub fn draw(take frame: Frame, scene: Scene, day: Day, cast: Cast) {
   damp = damp_map.texture_of(day)
@@ -60,7 +62,7 @@ pub fn draw(take frame: Frame, scene: Scene, day: Day, cast: Cast) {
 fn draw_washing(edit pass: RenderPass, scene: Scene, damp: Texture, cast: Cast) {
   baskets.draw_backs(edit pass, scene)
   washing.draw(edit pass, scene, damp, cast.cloths)
-  washing.draw_twinkles(edit pass, scene, cast.cloths)
+  washing.draw_twinkles(edit pass, cast.twinkles(scene))
   baskets.draw_umbrellas(edit pass, scene)
   baskets.draw_fronts(edit pass, scene)
 

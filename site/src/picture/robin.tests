@@ -21,3 +21,7 @@ test "it never settles on the washing" {
     expect robin.perch.y > 38
   }
 }
+
+pub fn is_robin_at(robin: Robin, scene: Scene, point: Vec2) -> Bool {
+  robin.color_at(scene, (point - robin.body(scene)) * vec2(robin.facing, 1)).a > 0
+}

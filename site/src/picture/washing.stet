@@ -25,10 +25,14 @@ pub fn draw(edit pass: RenderPass, scene: Scene, damp: Texture, cloths: [Cloth])
 }
 
 // A garment twinkles once every one of its layers is dry.
-pub fn draw_twinkles(edit pass: RenderPass, scene: Scene, cloths: [Cloth]) {
+pub fn twinkles_on(scene: Scene, cloths: [Cloth]) -> List<Quad> {
   dry = cloths.filter(cloth => cloth.is_dry and cloth.pose.hanging > 0.9)
+  dry.flat_map(cloth => List.filled_by(5, k => twinkle_on(scene, cloth, k)))
+}
+
+pub fn draw_twinkles(edit pass: RenderPass, twinkles: [Quad]) {
   pass.draw_quads(
-    Buffer.of(dry.flat_map(cloth => List.filled_by(5, k => twinkle_on(scene, cloth, k)))),
+    Buffer.of(twinkles),
     :alpha,
     twinkle => twinkle,
     (pixel, _) => {
