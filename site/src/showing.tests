@@ -277,11 +277,14 @@ test "a dry shirt in front of a damp sheet twinkles all the time, and the sheet 
   world.hear(:release)
   for _ in 0..8 { world.step(0.25) }
   world.hear(:command(:pause))
-  for _ in 0..20 {
+
+  // The sheet has only a few minutes' drying to do.
+  while not world.day.is_dry(number_of(world, :white_sheet)) {
     seen = under_twinkles(world)
-    expect not world.day.is_dry(number_of(world, :white_sheet))
     expect not seen.has(number_of(world, :white_sheet))
     expect seen.count(number => number == number_of(world, :sailor_shirt)) >= 3
-    world.step(0.25)
+    world.step(0.05)
   }
+
+  expect world.day.minute() >= 12 * 60
 }

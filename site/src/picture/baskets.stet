@@ -72,8 +72,16 @@ fn Basket.front(self, scene: Scene, at: Vec2) -> Rgba {
   color.with_alpha(scene.inside(min(body, rim)))
 }
 
+fn openness(scene: Scene) -> F32 { smoothstep(0.75, 0.95, scene.weather.storm) }
+
+// This takes in all that an umbrella will cover, from the moment that it starts to open.
+pub fn is_under_umbrella(scene: Scene, point: Vec2) -> Bool {
+  openness(scene) > 0
+    and [wet_rim, dry_rim].any(rim => abs(point.x - rim.x) < 19 and point.y > rim.y - 15.5)
+}
+
 pub fn draw_umbrellas(edit pass: RenderPass, scene: Scene) {
-  opened = smoothstep(0.75, 0.95, scene.weather.storm)
+  opened = openness(scene)
   if opened == 0 { return }
   pass.draw_quads(
     Buffer.of([wet_rim, dry_rim]),

@@ -36,6 +36,10 @@ pub fn Cloth.distance_to(self, scene: Scene, point: Vec2) -> F32 {
   @outside(@unblown(scene, @locate(point)).0) * @pose.scale
 }
 
+// Whether it's in front of what's behind it at this point, counting the golden edge that it may
+// have.
+pub fn Cloth.hides(self, scene: Scene, point: Vec2) -> Bool { @distance_to(scene, point) < 0.6 }
+
 fn Cloth.locate(self, point: Vec2) -> Vec2 {
   @pose.to_cloth(point - vec2(0, lines.sag(point.x) * @pose.hanging))
 }

@@ -30,7 +30,15 @@ pub data Cast {
   shows_water: Bool,
 }
 
-pub fn Cast.twinkles(self, scene: Scene) -> List<Quad> { washing.twinkles_on(scene, @cloths) }
+// None goes under anything solid that's drawn after them. A tag's margin takes in its pin.
+pub fn Cast.twinkles(self, scene: Scene) -> List<Quad> {
+  washing.twinkles_on(scene, @cloths, at => {
+    baskets.is_under_umbrella(scene, at)
+      or (@carrying is some(carried) and carried.cloth.hides(scene, at))
+      or @tags.any(tag => tag.distance_to(at) < 1.5)
+      or @robin.is_near(scene, at)
+  })
+}
 
 pub fn draw(take frame: Frame, scene: Scene, day: Day, cast: Cast) {
   damp = damp_map.texture_of(day)

@@ -10,6 +10,7 @@ import ./lines
 import ./scene { Scene, over }
 
 const speed: F32 = 30
+const reach: F32 = 3.6
 const post_top = vec2(garden.line_end + 2.5, 10.1)
 const far_away = vec2(260, -30)
 
@@ -62,11 +63,15 @@ fn is_peaceful(perch: Vec2, day: Day, hand: Vec2) -> Bool {
   not is_covered and (perch - hand).length() > 7
 }
 
+pub fn Robin.is_near(self, scene: Scene, point: Vec2) -> Bool {
+  (point - @body(scene)).length() < reach
+}
+
 pub fn Robin.draw(self, edit pass: RenderPass, scene: Scene) {
   pass.draw_quads(
     Buffer.of([self]),
     :alpha,
-    robin => Quad.square(robin.body(scene), 3.6),
+    robin => Quad.square(robin.body(scene), reach),
     (pixel, robin) => robin.color_at(
       scene,
       (pixel.position_2d() - robin.body(scene)) * vec2(robin.facing, 1),

@@ -24,10 +24,37 @@ pub fn draw(edit pass: RenderPass, scene: Scene, damp: Texture, cloths: [Cloth])
   )
 }
 
-// A garment twinkles once every one of its layers is dry.
-pub fn twinkles_on(scene: Scene, cloths: [Cloth]) -> List<Quad> {
-  dry = cloths.filter(cloth => cloth.is_dry and cloth.pose.hanging > 0.9)
-  dry.flat_map(cloth => List.filled_by(5, k => twinkle_on(scene, cloth, k)))
+// A garment on a line twinkles once every one of its layers is dry, but only where its own cloth
+// shows. `is_hidden` says where there's something in front of all these cloths.
+pub fn twinkles_on(scene: Scene, cloths: [Cloth], is_hidden: fn(Vec2) -> Bool) -> List<Quad> {
+  var twinkles = List<Quad>()
+  for depth, cloth in cloths {
+    if not cloth.is_dry or cloth.pose.hanging <= 0.9 { continue }
+    for k in 0..5 {
+      // Each one swells and fades, and then starts again somewhere else.
+      turn = scene.time * 0.7 + F32(k) / 5 + cloth.number * 0.37
+      middle = spots_around(cloth, turn.to_int_clamped(0, 1_000_000) * 5 + k).first_where(at => {
+        cloth.distance_to(scene, at) < -0.3
+          and not cloths[depth + 1..].any(other => other.hides(scene, at))
+          and not is_hidden(at)
+      })
+
+      if middle is some(at) {
+        twinkles.push(Quad.square(at, (fract(turn) * 3.14).sin() * 1.7))
+      }
+    }
+  }
+
+  twinkles
+}
+
+// Some places to try for a twinkle, picked at random below the pegs.
+fn spots_around(cloth: Cloth, seed: Int) -> List<Vec2> {
+  size = vec2(cloth.pose.span(), F32(cloth.fabric.kind.height) - 2.2)
+  List.filled_by(12, k => {
+    part = vec2(random(seed * 24 + k * 2) - 0.5, random(seed * 24 + k * 2 + 1))
+    cloth.pose.at + vec2(0, 2.2) + part * size
+  })
 }
 
 pub fn draw_twinkles(edit pass: RenderPass, twinkles: [Quad]) {
@@ -43,15 +70,6 @@ pub fn draw_twinkles(edit pass: RenderPass, twinkles: [Quad]) {
         .with_alpha(smoothstep(0.04, -0.06, outside))
     },
   )
-}
-
-// Each one swells and fades, and then starts again somewhere else.
-fn twinkle_on(scene: Scene, cloth: Cloth, k: Int) -> Quad {
-  turn = scene.time * 0.7 + F32(k) / 5 + cloth.number * 0.37
-  seed = turn.to_int_clamped(0, 1_000_000) * 10 + k * 2
-  place =
-    vec2((random(seed) - 0.5) * cloth.pose.span(), random(seed + 1) * F32(cloth.fabric.kind.height))
-  Quad.square(cloth.pose.at + place, (fract(turn) * 3.14).sin() * 1.7)
 }
 
 data Peg { at: Vec2, size: F32, lean: F32 }
