@@ -1,7 +1,7 @@
 import test_tabs { BoundingBox, BrowserTab, becomes_true, css, role, wait }
 import ../looking {
-  could_cover_washing, is_within, open_garden, open_on, point, run_until, tap, tight_windows,
-  windows,
+  could_cover_washing, in_window, is_within, open_garden, open_on, point, run_until, tap,
+  tight_windows, windows,
 }
 
 with test_tabs
@@ -134,5 +134,30 @@ test "in any window, Undo can be pressed, and covers no washing, entry or button
       wait(200ms)
       expect tab.is_disabled("Undo") and tab.is_visible("Bring it all in")
     }
+  }
+}
+
+test "on a small phone, no button covers a sock that hangs against the high line's post" {
+  set_time_limit(8m)
+  tab = open_on(:monday)
+  while tab.texts(css(".garment-card h2")) != ["Left sock"] { press(tab, ["n"]) }
+  press(tab, List.filled(32, Text("right")) + ["up", "escape"])
+  run_until(tab, 15, 5)
+  for (width, height) in [(568, 320), (667, 375), (533, 320), (480, 320), (412, 420)] {
+    tab.resize(width, height)
+    press(tab, ["escape"])
+    (x, y) = in_window(width, height, 109.5, 19.0)
+    tab.point_at(css("canvas"), x, y)
+    tab.pointer_down()
+    tab.pointer_up()
+    wait(200ms)
+    expect tab.texts(css(".garment-card h2")) == ["Left sock"]
+    expect tab.is_visible("Fold") and tab.is_visible("Bring in")
+
+    buttons = tab.bounding_boxes(css(".top-bar button, .undo"))
+    expect buttons.size == 11 and not buttons.any(box => could_cover_washing(box, width, height))
+
+    // This fails if anything else would get the click.
+    for label in ["Bring it all in", "Undo"] + tab.texts(css(".entry")) { tab.hover(label) }
   }
 }
