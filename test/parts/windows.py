@@ -1,0 +1,72 @@
+"""What the scripts share: the windows to try, and the moments when the page is fullest."""
+import os
+import pathlib
+import random
+import sys
+
+from . import chromium
+
+
+def is_supported(width, height):
+    return (width >= 480 and height >= 320) or (width >= 360 and height >= 380)
+
+
+def windows_to_try():
+    """The smallest, both sides of each change in the layout, and some at random.
+
+    For a longer search by hand, give a script the number of random ones.
+    """
+    widths = [360, 393, 412, 479, 480, 512, 560, 561, 600, 683, 860, 861, 1000, 1920]
+    heights = [320, 380, 420, 500, 501, 520, 620, 1080]
+    windows = [(width, height) for width in widths for height in heights]
+    windows += [(480, 360), (481, 360), (381, 380), (666, 500), (668, 500), (802, 501), (619, 619)]
+    rng = random.Random(1)
+    for _ in range(int(sys.argv[1]) if len(sys.argv) > 1 else 30):
+        windows.append((round(360 * 6 ** rng.random() ** 2), round(320 * 4 ** rng.random() ** 2)))
+    return [window for window in windows if is_supported(*window)]
+
+
+def open_garden():
+    measures = pathlib.Path(__file__).with_name("layout.js").read_text()
+    return chromium.open_site(os.environ["SITE"], measures)
+
+
+def start(tab, weekday):
+    """Starts this day from the board and pauses it, with Gran sent away."""
+    tab.resize(1024, 640)
+    tab.press("d")
+    tab.run(f"all('.row-link').find(link => link.textContent == '{weekday}').click()")
+    tab.press("p")
+    if tab.run("one('.tools button').ariaPressed") == "true":
+        tab.press("g")
+
+
+def run_to(tab, time):
+    tab.press("p")
+    tab.run_until(f"one('[role=timer]').textContent == '{time}'")
+    tab.press("p")
+
+
+def fullest_moments(tab):
+    """Goes to the longest names, lists, warnings and cards, and yields a name for each moment."""
+    start(tab, "Thursday")
+    tab.press("g")
+    run_to(tab, "11:19")
+    yield "Gran's Thursday at 11:19"
+    start(tab, "Wednesday")
+    tab.press(*"no" * 15, "n", "f")
+    run_to(tab, "12:40")
+    yield "Wednesday at 12:40"
+    run_to(tab, "3:35")
+    yield "Wednesday at 3:35"
+    run_to(tab, "4:10")
+    yield "Wednesday at 4:10"
+    start(tab, "Friday")
+    run_to(tab, "3:05")
+    yield "Friday at 3:05"
+
+
+def report(faults):
+    """Ends the script, with some of the faults if there are any."""
+    print(*faults[:: max(len(faults) // 20, 1)], f"{len(faults)} faults", sep="\n")
+    sys.exit(1 if faults else 0)
