@@ -5,8 +5,14 @@
 html, body { margin: 0; height: 100%; overflow: hidden; }
 main { position: fixed; inset: 0; display: flex; flex-direction: column; }
 
-/* The room at each side of the window that no hem is blown into, which is 9.5 of the garden's units. */
-main { --verge: calc(50vw - 54.5 * min(100vw / 128, 100vh / 80) - 0.1px); }
+/* One of the garden's units, the room above the high line's pegs, and the room at each side of the
+   window that no hem is blown into. The buttons keep to the sky and the verges. */
+main {
+  --unit: min(100vw / 128, 100vh / 80);
+  --sky: calc(58vh - 33.9 * var(--unit));
+  --verge: calc(50vw - 54.5 * var(--unit) - 0.1px);
+}
+
 canvas { position: fixed; inset: 0; width: 100%; height: 100%; touch-action: none; }
 canvas.can-grab { cursor: grab; }
 canvas.is-pressed { cursor: grabbing; }
@@ -19,37 +25,47 @@ canvas.is-pressed { cursor: grabbing; }
   font-variant-numeric: tabular-nums;
 }
 
-/* The bar along the top */
+/* The bar along the top. Its type and its buttons are as large as the browser would have them, but a
+   row is never deeper than --row, and --widest-type and --widest-button keep it within the window. */
 
 .top-bar {
+  --inset: 10px;
+  --rim: 4px;
+  --row: max(44px, var(--sky) - 48px);
+  --widest-type: max(14px, 1.5vw);
+  --widest-button: max(32px, 3.5vw);
+  --button: min(var(--control-height), var(--row) - 2 * var(--rim), var(--widest-button));
   position: relative;
-  margin: 8px 10px 0;
+  margin: 8px var(--inset) 0;
   display: flex;
   justify-content: space-between;
   gap: 6px;
+  font-size: min(1em, max(12px, var(--row) / 2.8), var(--widest-type));
   pointer-events: none;
 }
 
 .clock { position: relative; display: flex; align-items: center; gap: 14px; min-height: 44px; padding: 0 14px 3px; overflow: hidden; }
-.clock h1 { margin: 0; font-size: 1.2rem; }
-.clock b { min-width: 5ch; font-size: 1.1rem; }
+.clock h1 { margin: 0; font-size: 1.37em; }
+.clock b { min-width: 5ch; font-size: 1.26em; }
 .clock span { display: flex; align-items: center; gap: 5px; white-space: nowrap; }
 .clock progress { position: absolute; inset: auto 0 0; width: 100%; height: 4px; border-radius: 0; }
 .is-urgent .rain { color: #b3261e; font-weight: 600; }
 
-.top-bar .rush { height: auto; border-radius: 14px; background: #c2261c; color: white; pointer-events: auto; }
+.top-bar .rush { height: auto; min-height: 0; border-radius: 14px; background: #c2261c; color: white; font-size: inherit; line-height: 1.05; pointer-events: auto; }
 
-.tools { display: flex; align-items: center; gap: 2px; padding: 4px; pointer-events: auto; }
+.tools { display: flex; align-items: center; gap: 2px; padding: var(--rim); pointer-events: auto; }
+.tools button { height: var(--button); min-height: 0; font-size: inherit; }
+.tools .icon { width: var(--button); min-width: 0; }
 .tools [aria-pressed="true"] { background: var(--primary); color: var(--primary-foreground); }
 
 /* This button has its words wherever there's room for them. */
 .week-button span { display: none; }
-@media (min-width: 1000px), (min-width: 360px) and (max-aspect-ratio: 1) {
+@media (min-width: 1000px), (min-width: 360px) and (max-aspect-ratio: 3/4) and (min-height: 520px), (max-aspect-ratio: 1) and (min-height: 620px) {
   .tools .week-button { width: auto; padding-inline: 8px; color: inherit; }
   .week-button span { display: inline; }
 }
 
-/* The list, which is a strip in the sky. The pegs of the high line are at least 15.8vh down. */
+/* The list, which is a strip in the sky. The pegs of the high line are at least 15.6vh down. */
 
 .wanted {
   position: absolute;
@@ -58,6 +74,7 @@ canvas.is-pressed { cursor: grabbing; }
   translate: -50%;
   display: flex;
   width: max-content;
+  max-width: calc(100vw - 2 * min(var(--verge), 60px) - 8px);
   min-height: clamp(22px, 15.8vh - 58px, 36px);
   margin: 0;
   padding: 0;
@@ -106,6 +123,7 @@ canvas.is-pressed { cursor: grabbing; }
   gap: 2px;
   width: var(--width);
   height: 46px;
+  min-height: 0;
   margin: 0 0 -46px auto;
   padding: 0;
   border: 0;
@@ -222,57 +240,70 @@ canvas.is-pressed { cursor: grabbing; }
 .week .total { display: flex; flex: 1; align-items: center; gap: 4px; margin: 0; font-weight: 600; white-space: nowrap; }
 .week .best { display: inline-flex; vertical-align: middle; }
 
-/* Where the red button doesn't fit in the bar, it hangs below, so that no other button moves. */
-@media (max-width: 860px), (max-aspect-ratio: 1) {
-  .top-bar .rush { position: absolute; top: calc(100% + 6px); height: 38px; }
-  .clock { gap: 8px; padding-inline: 10px; }
-  .clock h1, .clock b { font-size: 1.2em; }
-}
-
-/* The list shares that row, and leaves room for the button. */
-@media (max-width: 860px) and (orientation: landscape) {
-  .top-bar .rush { right: 0; }
-  .undo { top: 50px; }
-  .wanted { left: calc(50% - 80px); max-width: calc(100% - 160px); }
-}
-
-@media (560px < width <= 860px) and (orientation: landscape) {
-  .clock { font-size: min(1rem, (100vw - 320px) / 25); }
+@media (max-height: 500px) {
+  :root { --font-size: 12px; }
+  .top-bar { --rim: 0px; }
+  .clock { min-height: 34px; }
 }
 
 @media (max-width: 560px), (max-aspect-ratio: 1) {
-  .top-bar { flex-direction: column; align-items: center; }
-  .clock { font-size: min(1rem, 3.3vw); }
   .wanted .entry, .wanted .target { flex-flow: column; padding-inline: 0.4em; }
 }
 
-@media (max-aspect-ratio: 1) {
-  .wanted { position: static; translate: none; width: min(100%, 38rem); min-height: 40px; font-size: min(15px, 3.4vw); }
-  .ledger ul, .ledger .rained { font-size: min(0.78rem, 2.8vw); }
-  .lawn-card { width: min(100vw - 20px, 38rem); }
+/* A window that's wider than it's tall only has sky for one row. If it's narrow, the clock takes two
+   lines, so that the red button still has a place in that row. */
+@media (480px <= width <= 860px) and (orientation: landscape) {
+  .top-bar { --inset: 6px; --widest-type: 2.3vw; --widest-button: 5.8vw; gap: 4px; }
+  .clock { display: grid; flex: none; grid: auto auto / auto-flow; align-content: center; gap: 0 0.7em; padding: 1px 0.8em 3px; line-height: 1.15; }
+  .clock h1, .clock b { font-size: 1.1em; }
+  .top-bar .rush { flex: 0 1 auto; padding-inline: 0.5em; white-space: normal; }
+  .tools { gap: 0; }
 }
 
-@media (max-height: 500px) {
-  :root { --font-size: 12px; }
-  .clock { min-height: 34px; }
-  .tools { padding: 0; }
+@media (480px <= width < 600px) and (orientation: landscape) { .rush svg { display: none; } }
+
+/* Any other window has three rows, for the clock, the buttons and the list, as deep as the sky allows. */
+@media (width < 480px), (max-aspect-ratio: 1) {
+  .top-bar { --rim: 0px; --row: max(26px, (var(--sky) - 12px) / 3); --widest-type: 3.4vw; --widest-button: 11.5vw; flex-wrap: wrap; gap: 3px; margin-top: 4px; }
+  .clock { justify-content: space-between; gap: 8px; width: 100%; min-height: min(var(--row), 34px); padding-inline: 10px; font-size: min(1rem, 3.3vw, var(--row) / 2); }
+  .clock h1, .clock b { font-size: 1.2em; }
+  .top-bar .rush { flex: 1 1 0; max-width: max-content; padding-inline: 0.5em; white-space: normal; }
+  .tools { gap: 0; margin-left: auto; }
+  .wanted { position: static; translate: none; width: 100%; max-width: none; min-height: min(var(--row), 40px); font-size: clamp(10px, min(3.4vw, var(--row) / 2.7), 15px); }
+  .wanted .entry, .wanted .target { padding-block: 1px; }
 }
 
-/* A short window has no sky to spare, so the list goes down the left edge. */
-@media (max-height: 500px) and (orientation: landscape) {
+/* A tall one has sky for a fourth, and the red button hangs there, so that no other button moves. */
+@media (max-aspect-ratio: 3/4) and (min-height: 520px), (max-aspect-ratio: 1) and (min-height: 620px) {
+  .top-bar { --rim: 4px; --row: calc((var(--sky) - 70px) / 3); --widest-type: 3.9vw; --widest-button: 9.6vw; flex-flow: column; align-items: center; gap: 6px; margin-top: 8px; }
+  .clock { width: auto; min-height: 44px; }
+  .top-bar .rush { position: absolute; top: calc(100% + 6px); height: min(2.7em, var(--row)); padding-inline: 0.8em; }
+  .tools { gap: 2px; margin-left: 0; }
+  .wanted { width: min(100%, 38rem); }
+}
+
+/* A short, wide window has no sky to spare, so the list goes down the left verge. */
+@media (max-height: 500px) and (min-width: 480px) and (aspect-ratio > 4/3) {
+  .top-bar { --row: calc(var(--sky) - 9px); }
+
   .wanted {
-    --width: clamp(40px, var(--verge), 110px);
-    left: -10px;
+    --width: min(var(--verge), 110px);
+    left: calc(-1 * var(--inset));
     translate: none;
     flex-direction: column;
     width: var(--width);
     border-radius: 0 10px 10px 0;
-    font-size: clamp(10px, var(--width) / 6.5, 13px);
+    font-size: min(var(--width) / 4.15, max(10px, var(--width) / 6.5), 13px);
   }
 
   .wanted li + li { box-shadow: 0 -1px #10305020; }
   .wanted .entry, .wanted .target { flex-flow: column; min-width: 0; padding: 4px 0; overflow-wrap: anywhere; }
   .entry b { flex-wrap: wrap; justify-content: center; white-space: normal; }
+}
+
+@media (max-aspect-ratio: 1) {
+  .ledger ul, .ledger .rained { font-size: min(0.78rem, 2.8vw); }
+  .lawn-card { width: min(100vw - 20px, 38rem); }
 }
 
 /* Where the lawn is small, so is the card's type, and it all still fits below the washing. */

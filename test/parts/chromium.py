@@ -77,6 +77,9 @@ class Tab:
     def set_font_size(self, pixels):
         self.send("Page.setFontSizes", fontSizes={"standard": pixels})
 
+    def set_touch_screen(self, has_one):
+        self.send("Emulation.setTouchEmulationEnabled", enabled=has_one)
+
     def resize(self, width, height):
         self.send(
             "Emulation.setDeviceMetricsOverride",

@@ -52,11 +52,12 @@ def fullest_moments(tab):
     start(tab, "Thursday")
     tab.press("g")
     run_to(tab, "11:19")
-    yield "Gran's Thursday at 11:19"
+    yield "Thursday at 11:19"
+    run_to(tab, "1:45")
+    assert tab.run("!!one('.grans')")
+    yield "Gran's Thursday at 1:45"
     start(tab, "Wednesday")
     tab.press(*"no" * 15, "n", "f")
-    run_to(tab, "12:40")
-    yield "Wednesday at 12:40"
     run_to(tab, "3:35")
     yield "Wednesday at 3:35"
     run_to(tab, "4:10")
@@ -64,6 +65,15 @@ def fullest_moments(tab):
     start(tab, "Friday")
     run_to(tab, "3:05")
     yield "Friday at 3:05"
+
+
+def each_screen(tab):
+    """Goes through the windows with a mouse, and then with a touch screen's larger buttons."""
+    for pointer in ["mouse", "touch"]:
+        tab.set_touch_screen(pointer == "touch")
+        for width, height in windows_to_try():
+            tab.resize(width, height)
+            yield f"{width}x{height} with {pointer}"
 
 
 def report(faults):
