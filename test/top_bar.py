@@ -1,13 +1,12 @@
 #!/usr/bin/env python3
-"""In any window, the top bar, the list and Undo are whole and in reach, and cover no washing."""
+"""On any screen, the top bar, the list and Undo are whole and in reach, and cover no washing."""
 from parts.windows import each_screen, fullest_moments, open_garden, report
 
 faults, places_of_tools = [], {}
 with open_garden() as tab:
     for moment in fullest_moments(tab):
         for screen in each_screen(tab):
-            found = tab.run("barFaults()")
-            place = tab.run("boxOf(one('.tools')).toJSON()")
+            found, place = tab.run("[barFaults(), boxOf(one('.tools')).toJSON()]")
             if places_of_tools.setdefault(screen, place) != place:
                 found.append("the row of buttons has moved")
             faults += [f"{moment}, {screen}: {fault}" for fault in found]

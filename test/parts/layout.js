@@ -74,3 +74,10 @@ function barFaults() {
   const covering = panes.filter(pane => couldCoverWashing(boxOf(pane)));
   return [...paneFaults(panes), ...covering.map(pane => `${nameOf(pane)} covers washing`)];
 }
+
+// `usual` is the card's box in this window with a font size of 16 px.
+function cardFaults(usual) {
+  const card = one(".lawn-card");
+  const coversMore = couldCoverWashing(boxOf(card)) && !isWithin(boxOf(card), usual);
+  return [...paneFaults([card]), ...(coversMore ? ["the card covers more washing"] : [])];
+}

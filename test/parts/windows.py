@@ -1,10 +1,13 @@
 """What the scripts share: the windows to try, and the moments when the page is fullest."""
+import collections
 import os
 import pathlib
 import random
 import sys
 
 from . import chromium
+
+Screen = collections.namedtuple("Screen", "width height pointer font_size")
 
 
 def is_supported(width, height):
@@ -68,12 +71,18 @@ def fullest_moments(tab):
 
 
 def each_screen(tab):
-    """Goes through the windows with a mouse, and then with a touch screen's larger buttons."""
+    """Goes through the windows with a mouse, and then with a touch screen's larger buttons.
+
+    All of them have font sizes of 16 and 24 px, and some have each size in between.
+    """
+    windows = windows_to_try()
     for pointer in ["mouse", "touch"]:
         tab.set_touch_screen(pointer == "touch")
-        for width, height in windows_to_try():
-            tab.resize(width, height)
-            yield f"{width}x{height} with {pointer}"
+        for font_size in range(16, 25):
+            tab.set_font_size(font_size)
+            for width, height in windows if font_size in [16, 24] else windows[font_size - 17 :: 19]:
+                tab.resize(width, height)
+                yield Screen(width, height, pointer, font_size)
 
 
 def report(faults):
