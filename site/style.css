@@ -138,15 +138,27 @@ canvas.is-pressed { cursor: grabbing; }
 .undo svg { width: 16px; height: 16px; }
 @media (max-aspect-ratio: 3/4) and (min-height: 550px) { .undo { --width: 60px; } }
 
-/* The card on the lawn, which fits between the baskets */
+/* The card on the lawn, which fits between the baskets. It's measured in --rem, which follows the
+   browser's font size past 16px only as far as --room, the size that the lawn has room for. */
 
 .lawn-card {
+  --room: calc(1.8 * var(--unit));
+  --rem: min(1rem, max(16px, var(--room)));
+  --button: calc(1.625 * var(--rem));
   position: relative;
   display: grid;
   gap: 6px;
-  width: min(45vw, 72vh, 38rem);
+  width: min(45vw, 72vh, 38 * var(--rem));
   margin: auto auto 8px;
   padding: 8px 14px;
+  font-size: calc(0.875 * var(--rem));
+}
+
+.lawn-card button { height: var(--button); min-height: 0; font-size: calc(0.814 * var(--rem)); }
+
+@media (pointer: coarse) {
+  .lawn-card { --button: calc(2.25 * var(--rem)); font-size: var(--rem); }
+  .lawn-card button { font-size: 0.875em; }
 }
 
 .hint { margin: 0; text-align: center; line-height: 1.35; }
@@ -155,17 +167,17 @@ canvas.is-pressed { cursor: grabbing; }
 
 .garment-card { display: flex; align-items: center; gap: 6px; }
 .garment-card > div { flex: 1; }
-.garment-card h2 { margin: 0; font-size: 1.05rem; line-height: 1.25; }
-.garment-card ul { display: flex; flex-wrap: wrap; gap: 0 10px; margin: 0; padding: 0; list-style: none; font-size: 0.8rem; color: #1f4f94; }
+.garment-card h2 { margin: 0; font-size: calc(1.05 * var(--rem)); line-height: 1.25; }
+.garment-card ul { display: flex; flex-wrap: wrap; gap: 0 10px; margin: 0; padding: 0; list-style: none; font-size: calc(0.8 * var(--rem)); color: #1f4f94; }
 .garment-card li { margin: 0; }
 .garment-card .is-dry { color: #2d6a12; }
 .garment-card .done { display: flex; align-items: center; gap: 4px; margin: 0; color: #2d6a12; font-weight: 600; }
 
 .ledger .bar { display: flex; height: 7px; border-radius: 4px; overflow: hidden; }
-.ledger ul { display: flex; flex-wrap: wrap; justify-content: space-between; gap: 0 10px; margin: 3px 0 0; padding: 0; list-style: none; font-size: 0.78rem; }
+.ledger ul { display: flex; flex-wrap: wrap; justify-content: space-between; gap: 0 10px; margin: 3px 0 0; padding: 0; list-style: none; font-size: calc(0.78 * var(--rem)); }
 .ledger li { margin: 0; }
 .ledger li i { display: inline-block; width: 8px; height: 8px; margin-right: 4px; border-radius: 50%; }
-.ledger .rained { margin: 0; font-size: 0.78rem; text-align: center; }
+.ledger .rained { margin: 0; font-size: calc(0.78 * var(--rem)); text-align: center; }
 .ledger .cloth { background: #1f4f94; }
 .ledger .air { background: #58b9ee; }
 .ledger .ground { background: #5c9a32; }
@@ -209,9 +221,9 @@ canvas.is-pressed { cursor: grabbing; }
 .verdict.is-wet { background: #c2261c; color: white; }
 
 /* The baskets have gone by now, and a wider card is a shorter one. */
-.verdicts + .lawn-card { width: min(100vw - 20px, 38rem); }
+.verdicts + .lawn-card { width: min(100vw - 20px, 38 * var(--rem)); }
 
-.stars { font-size: 0.85rem; line-height: 1.25; }
+.stars { font-size: calc(0.85 * var(--rem)); line-height: 1.25; }
 .stars p { display: flex; justify-content: space-between; gap: 0.8em; margin: 0; white-space: nowrap; }
 .stars ul { margin: 0; padding: 0; list-style: none; }
 .stars li { display: flex; align-items: center; gap: 0.35em; margin: 0; }
@@ -301,20 +313,21 @@ canvas.is-pressed { cursor: grabbing; }
   .entry b { flex-wrap: wrap; justify-content: center; white-space: normal; }
 }
 
+/* A tall window has lawn below the baskets, so the card goes right across. */
 @media (max-aspect-ratio: 1) {
-  .ledger ul, .ledger .rained { font-size: min(0.78rem, 2.8vw); }
-  .lawn-card { width: min(100vw - 20px, 38rem); }
+  .ledger ul, .ledger .rained { font-size: min(0.78 * var(--rem), 2.8vw); }
+  .lawn-card { --room: min(4.8vw, (42vh - 33.6 * var(--unit)) / 10); width: min(100vw - 20px, 38 * var(--rem)); }
 }
 
 /* Where the lawn is small, so is the card's type, and it all still fits below the washing. */
-@media (max-height: 500px), (max-width: 560px) and (orientation: landscape) {
-  .lawn-card { --small: min(10px, 2.8vh); margin-bottom: 3px; gap: 2px; width: min(47vw, 75vh); padding: 3px 6px; }
+@media (max-height: 500px), (width < 600px) and (orientation: landscape) {
+  .lawn-card { --room: 0px; --small: min(10px, 2.8vh); margin-bottom: 3px; gap: 2px; width: min(47vw, 75vh); padding: 3px 6px; font-size: 12px; }
   .hint { font-size: clamp(10px, 3vh, 12px); line-height: 1.15; }
   .garment-card { display: grid; grid-template-columns: 1fr auto auto; gap: 0 4px; }
   .garment-card > div { display: contents; }
   .garment-card h2 { font-size: 13px; line-height: 1.05; }
   .garment-card ul { grid-area: 2 / 1 / 3 / 4; gap: 0 6px; font-size: var(--small); line-height: 1.1; }
-  .garment-card button { padding-inline: 6px; }
+  .garment-card button { height: min(var(--button), 8.2vh); padding-inline: 6px; font-size: var(--small); }
   .ledger .bar { height: 4px; }
   .ledger ul, .ledger .rained { gap: 0 2px; margin-top: 1px; font-size: var(--small); line-height: 1.1; }
   .ledger li i { width: 4px; height: 7px; margin-right: 2px; border-radius: 2px; }

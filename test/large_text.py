@@ -35,14 +35,14 @@ with open_garden() as tab:
         tab.resize(width, height)
         expect_the_bar_to_be_whole("Rain in 55 min", "6 of 13 dry")
 
-    # These windows have room for all that's asked, and the help has it in any.
+    # These windows have room for all that's asked, and the help, which scrolls, needs less.
     tab.run("one('[aria-label=\"How to play\"]').click()")
     tab.settle()
     everything = [".garment-card h2", ".garment-card li", ".ledger li", ".score", ".tools button"]
     for width, height, selectors in [
         (1920, 1080, everything),
         (1024, 1366, everything),
-        (480, 320, [".help p"]),
+        (683, 650, [".help p"]),
     ]:
         tab.resize(width, height)
         tab.set_font_size(16)

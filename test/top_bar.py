@@ -7,7 +7,10 @@ with open_garden() as tab:
     for moment in fullest_moments(tab):
         for screen in each_screen(tab):
             found, place = tab.run("[barFaults(), boxOf(one('.tools')).toJSON()]")
-            if places_of_tools.setdefault(screen, place) != place:
+            first = places_of_tools.setdefault(screen, place)
+
+            # Chromium shares a font among nearly equal sizes, so a word's width varies by a hair.
+            if any(abs(place[side] - first[side]) > 0.5 for side in place):
                 found.append("the row of buttons has moved")
             faults += [f"{moment}, {screen}: {fault}" for fault in found]
 

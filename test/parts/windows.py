@@ -23,6 +23,7 @@ def windows_to_try():
     heights = [320, 380, 420, 500, 501, 520, 620, 1080]
     windows = [(width, height) for width in widths for height in heights]
     windows += [(480, 360), (481, 360), (381, 380), (666, 500), (668, 500), (802, 501), (619, 619)]
+    windows += [(599, 501), (1604, 667)]
     rng = random.Random(1)
     for _ in range(int(sys.argv[1]) if len(sys.argv) > 1 else 30):
         windows.append((round(360 * 6 ** rng.random() ** 2), round(320 * 4 ** rng.random() ** 2)))
