@@ -1,5 +1,5 @@
 // Tests of the table, as it's laid out in windows of different shapes.
-import test_tabs { BrowserTab, TestColor, becomes_true, css, role, wait }
+import test_tabs { BoundingBox, BrowserTab, TestColor, becomes_true, css, role, wait }
 import ../looking { is_blue, is_green, is_red, is_within, look, open_garden, open_on, windows }
 import ../rules/week { Weekday }
 
@@ -71,6 +71,59 @@ test "in any window, the table fills the room between the bar and the card, and 
 
     // The wood is drawn that far, and no garment reaches over its edge toward the bar.
     expect is_bare(tab, table.x + 30.0, table.width - 60.0, table.y + 3.0)
+  }
+}
+
+// How many pixels tall the garment is that's drawn in this place. Its shadow is only darker wood.
+fn height_drawn_in(tab: BrowserTab, place: BoundingBox) -> Int {
+  middle = place.x + place.width / 2.0
+  List
+    .filled_by(place.height.to_int_clamped(0, 500), k => place.y + F64(k) + 0.5)
+    .count(y => not is_bare(tab, middle, 4.0, y) or not is_bare(tab, middle - 2.0, 4.0, y))
+}
+
+fn has_a_ring_in(tab: BrowserTab, place: BoundingBox) -> Bool {
+  side = min(place.width, place.height).to_int_clamped(1, 60)
+  (left, top) =
+    (place.x + (place.width - F64(side)) / 2.0, place.y + (place.height - F64(side)) / 2.0)
+  List.filled_by(side * side, k => k).any(k => {
+    seen = tab.color_at(css("canvas"), left + F64(k % side), top + F64(side - 1 - k / side))
+    seen.r > 225 and seen.g < 150 and seen.b < 150
+  })
+}
+
+// Turns the wheel over the table.
+fn scroll(tab: BrowserTab, pixels: F64) {
+  tab.scroll_by(css("main"), 0.0, pixels)
+  wait(400ms)
+  look(tab)
+}
+
+test "in the smallest windows, each of Friday's garments can be seen over its whole label" {
+  set_time_limit(20m)
+  tab = inspected(:friday)
+  expect tab.count(css(".verdict b", text: "Left out in the rain")) == 6
+  expect tab.count(css(".verdict b", text: "Wet all over")) == 12
+  for (width, height) in [(480, 320), (360, 380), (393, 400)] {
+    tab.resize(width, height)
+    wait(2s)
+    scroll(tab, -1000.0)
+    table = tab.bounding_box(css(".verdicts"))
+    for number in 1..=18 {
+      (place, label) =
+        (".verdicts li:nth-child({number}) .place", "li:nth-child({number}) .verdict")
+      if not is_within(tab.bounding_box(css(label)), table) {
+        scroll(tab, tab.bounding_box(css(place)).y - table.y - 4.0)
+      }
+
+      (above, words) = (tab.bounding_box(css(place)), tab.bounding_box(css(label)))
+      expect is_within(above, table) and is_within(words, table)
+      expect tab.bounding_boxes(css(".verdict, .pane")).count(box => box.overlaps(words)) == 1
+      expect height_drawn_in(tab, above) >= 12 and has_a_ring_in(tab, above)
+    }
+
+    for label in ["Try again", "On to Monday"] { tab.hover(label) }
+    expect tab.bounding_boxes(css(".stars li")).all(it => it.y + it.height <= F64(height))
   }
 }
 
