@@ -38,6 +38,16 @@ test "a garment keeps within its place, and so does a ring on any cell" (
   }
 }
 
+test "any garment is twelve pixels tall in a place that's thirty or more each way" (
+  item: Item,
+  wider: u8,
+  taller: u8,
+) {
+  place = Area { center: vec2(40, -7), size: vec2(F32(wider), F32(taller)) + 30 }
+  pose = Finding { item, verdict: :dry, rings: [] }.pose_in(place)
+  expect F32(item.kind.height) * pose.scale >= 12
+}
+
 test "the verdicts come one at a time" {
   var review = Review.of(Day.new(:monday, [:red_shirt, :odd_sock, :blue_jeans]))
   expect review.checked() == 0

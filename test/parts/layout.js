@@ -81,3 +81,24 @@ function cardFaults(usual) {
   const coversMore = couldCoverWashing(boxOf(card)) && !isWithin(boxOf(card), usual);
   return [...paneFaults([card]), ...(coversMore ? ["the card covers more washing"] : [])];
 }
+
+// Each garment has room above its label, and the two can be brought into view together.
+// review.tests shows that any garment is 12 px tall in a place that's 30 px square.
+function tableFaults() {
+  const table = one(".verdicts");
+  const faults = paneFaults(all(".top-bar > *, .lawn-card"));
+  for (const item of table.children) {
+    const label = item.querySelector(".verdict");
+    if (getComputedStyle(table).overflowY === "auto") item.scrollIntoView({ block: "nearest" });
+    const [place, words] = [boxOf(item.querySelector(".place")), boxOf(label)];
+    if (Math.min(place.width, place.height) < 30) faults.push(`${nameOf(label)} has no room`);
+    if (place.bottom > words.top + 0.1 || !isWithin(words, boxOf(item))) {
+      faults.push(`${nameOf(label)} isn't in its place`);
+    }
+    if (!isWithin(boxOf(item), boxOf(table))) faults.push(`${nameOf(label)} can't be seen`);
+    if (!linesIn(label).every(line => isWithin(line.box, words))) {
+      faults.push(`${nameOf(label)} is cut off`);
+    }
+  }
+  return faults;
+}
