@@ -183,7 +183,8 @@ canvas.is-pressed { cursor: grabbing; }
 .ledger .ground { background: #5c9a32; }
 .ledger .away { background: #d3c9b6; }
 
-/* The table, which has all the room between the bar and the card */
+/* The table, which has all the room between the bar and the card. Its rows share that out, and if
+   it isn't enough for every garment and label, it scrolls. */
 
 .verdicts {
   position: relative;
@@ -197,13 +198,19 @@ canvas.is-pressed { cursor: grabbing; }
   list-style: none;
   font-size: clamp(10px, 6px + 1.1vmin, 20px);
   line-height: 1.15;
-  pointer-events: none;
+  overflow: hidden auto;
+  scrollbar-color: auto;
+  scrollbar-width: auto;
 }
 
-.verdicts li { container-type: size; display: flex; flex-direction: column; margin: 0; padding: 1px; }
-.verdicts .place { flex: 1; }
+/* A scroll bar that's styled stays in view on a phone. */
+.verdicts::-webkit-scrollbar { width: 8px; }
+.verdicts::-webkit-scrollbar-thumb { border-radius: 4px; background: #fffaf0; }
 
-/* Room is kept for a label before it comes. One that needs more takes it from its own garment. */
+.verdicts li { container-type: inline-size; display: flex; flex-direction: column; min-width: 5em; margin: 0; padding: 1px; }
+.verdicts .place { flex: 1; min-height: 32px; }
+
+/* Room is kept for a label before it comes. */
 .verdicts .below { min-height: 2.6em; }
 @container (width < 9.5em) { .verdicts .below { min-height: 3.75em; } }
 
@@ -232,8 +239,10 @@ canvas.is-pressed { cursor: grabbing; }
 .star svg { width: 1.2em; height: 1.2em; }
 .star.is-earned svg { color: #a86a00; fill: #ffc61a; }
 
+@media (max-height: 500px) { .stars { font-size: 11px; } }
+
 /* Where there's more width than height, the stars go beside the score, and leave the table its room. */
-@media (min-width: 520px) and (orientation: landscape) {
+@media (min-width: 480px) and (orientation: landscape) {
   .verdicts + .lawn-card { grid-template-columns: auto 1fr; align-items: center; column-gap: 2vw; width: min(100vw - 20px, 820px); }
   .stars { grid-row: span 2; min-width: 17em; font-size: clamp(10px, min(3.2vh, 1.8vw), 15px); }
 }

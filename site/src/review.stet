@@ -18,8 +18,9 @@ const seconds_for_each: F32 = 0.55
 // Garments are fitted as if they were at least this large, so that a sock stays small.
 const usual_size = vec2(18, 18)
 
-// Where the page has left room for the table, and for each garment above its label.
-pub data Plan { top: Area, places: List<Area> }
+// Where the page has left room for the table, and for each garment above its label. If the places
+// don't all fit, they run on past the bottom of the table, and are `scrolled` up by some way.
+pub data Plan { top: Area, places: List<Area>, scrolled: F32? = none }
 
 pub data Finding { item: Item, verdict: Verdict, rings: List<Cell> }
 
@@ -62,7 +63,7 @@ pub fn Review.of(day: Day) -> Review {
 
 // How many garments go in each row of a table of this shape, for places a little taller than wide.
 pub fn columns_for(count: Int, size: Vec2) -> Int {
-  rows = (F32(count) * size.y / size.x * 0.8).sqrt().round().to_int_clamped(1, count)
+  rows = (F32(count) * size.y / size.x * 0.77).sqrt().round().to_int_clamped(1, count)
   count.ceil_div(rows)
 }
 

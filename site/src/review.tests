@@ -17,6 +17,7 @@ test "the verdict names the one wet cell, whichever layer it's in" {
 test columns_for {
   18, vec2(1260, 640) => 6
   18, vec2(660, 250)  => 9
+  18, vec2(474, 209)  => 9
   18, vec2(350, 520)  => 4
   13, vec2(350, 520)  => 4
 }
@@ -92,4 +93,13 @@ test "they're left out, and the other seven are never hung" {
     expect found(world, item).0
       == if six.has(item) { "Left out in the rain" } else { "Wet all over" }
   }
+}
+
+test "Gran's Friday ends with all but the Beach towel and the Work jeans dry" {
+  set_time_limit(1m)
+  var world = World.new(:friday)
+  while world.review is none { world.step(0.25) }
+  expect world.day.weekday.washing().count(item => found(world, item).0 == "Dry") == 16
+  expect found(world, :beach_towel).0 == "Wet along a seam"
+  expect found(world, :work_jeans).0 == "Wet at the hem"
 }

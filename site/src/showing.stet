@@ -9,6 +9,7 @@ import ./picture/scene { Scene }
 import ./picture/staging
 import ./picture/table { Ring, Table }
 import ./picture/tag { Tag }
+import ./review { Plan }
 import ./rules/inspection { is_dry_through }
 import ./rules/wanted { is_in_time }
 import ./world { World }
@@ -52,7 +53,8 @@ fn table_for(world: World) -> Table? {
     }
   }
 
-  Table { top: (try review.plan).top, seconds: review.seconds, rings, glass: review.glass }
+  Plan { top, scrolled, .. } = try review.plan
+  Table { top, scrolled, seconds: review.seconds, rings, glass: review.glass }
 }
 
 fn carrying(world: World) -> Carrying? {

@@ -19,8 +19,9 @@ pub data Area { center: Vec2, size: Vec2 }
 // `scale` is that of the garment that it's on.
 pub data Ring { at: Vec2, scale: F32 }
 
+// `scrolled` is how far up everything on it has been moved, if there's too much to show at once.
 // `seconds` is how long the inspection has been going on.
-pub data Table { top: Area, seconds: F32, rings: List<Ring>, glass: Vec2 }
+pub data Table { top: Area, scrolled: F32?, seconds: F32, rings: List<Ring>, glass: Vec2 }
 
 pub fn Table.draw(self, edit pass: RenderPass, outdoors: Scene, damp: Texture, cloths: [Cloth]) {
   scene = Scene {
@@ -35,6 +36,11 @@ pub fn Table.draw(self, edit pass: RenderPass, outdoors: Scene, damp: Texture, c
     top => Quad.rectangle(top.center, top.size + 6, 0),
     (pixel, top) => planks(scene, pixel.position_2d() - top.center, top.size / 2, opacity),
   )
+  if @scrolled is some(distance) {
+    confine(edit pass, scene, @top)
+    pass.camera.top_left.y += distance
+  }
+
   washing.draw(edit pass, scene, damp, cloths)
   pass.draw_quads(
     Buffer.of(@rings),
@@ -48,6 +54,15 @@ pub fn Table.draw(self, edit pass: RenderPass, outdoors: Scene, damp: Texture, c
     lens => Quad.square(lens, 10),
     (pixel, lens) => glass(scene, pixel.position_2d() - lens),
   )
+}
+
+// Keeps whatever is drawn next between the top and the bottom of this area.
+fn confine(edit pass: RenderPass, scene: Scene, area: Area) {
+  whole = scene.view.size / scene.pixel
+  (width, height) = (whole.x.round().to_int_clamped(), whole.y.round().to_int_clamped())
+  above = area.center.y - area.size.y / 2 - scene.view.top_left.y
+  top = (above / scene.pixel).to_int_clamped(0, height)
+  pass.set_scissor(0, top, width, (area.size.y / scene.pixel).to_int_clamped(0, height - top))
 }
 
 fn planks(scene: Scene, at: Vec2, half_size: Vec2, opacity: F32) -> Rgba {

@@ -1,6 +1,7 @@
 // The inspection's verdicts, each under its garment, and the score for the day.
+import browser
 import page { Rect }
-import shading { vec2 }
+import shading { Vec2, vec2 }
 import ../picture/scene
 import ../picture/table { Area }
 import ../play
@@ -12,18 +13,25 @@ import ../status { Status }
 pub view Verdicts(findings: [Finding], count: Size) {
   var columns = 1
 
-  task measure {
+  fn measure(list: HTMLUListElement) {
     loop {
       _ = await Window.next_frame()
-      plan = measure_table(count) else continue
+      plan = measure_table(list, count) else continue
       @columns = columns_for(count, plan.top.size)
       play.send(:lay_table(plan))
     }
   }
 
-  <ul class="verdicts" aria-label="Inspection">
+  // The arrows are kept from the page's shortcuts, so that they scroll it.
+  <ul
+    class="verdicts"
+    aria-label="Inspection"
+    tabindex="0"
+    on.mount={await measure(element)}
+    on.keydown={if event.key is "ArrowUp" | "ArrowDown" { event.stop_propagation() }}
+  >
     for number in 0..count {
-      <li style.width="{share(@columns)}%" style.height="{share(count.ceil_div(@columns))}%">
+      <li style.width="{share(@columns)}%">
         <div class="place"></div>
         <div class="below">
           if findings.get(number) is some(finding) {
@@ -41,18 +49,25 @@ pub view Verdicts(findings: [Finding], count: Size) {
 // This percentage is rounded down, so that a row never overflows.
 fn share(parts: Int) -> F64 { F64(10_000 / parts) / 100.0 }
 
-fn measure_table(count: Size) -> Plan? {
+// The places are given as they'd be with no scrolling, so that the garments don't trail behind it.
+fn measure_table(list: HTMLUListElement, count: Size) -> Plan? {
   canvas = try page.rect("canvas")
+  whole = vec2(F32(max(canvas.width, 1.0)), F32(max(canvas.height, 1.0)))
   var places = List<Area>()
   for number in 1..=count {
-    places.push(area_of(try page.rect(".verdicts li:nth-child({number}) .place"), canvas))
+    box = try page.rect(".verdicts li:nth-child({number}) .place")
+    places.push(area_of(Rect { ..box, y: box.y + list.scroll_top }, whole))
   }
 
-  Plan { top: area_of(try page.rect(".verdicts"), canvas), places }
+  scrolled = F32(list.scroll_top) * scene.pixel_size(whole)
+  Plan {
+    top: area_of(try page.rect(".verdicts"), whole),
+    places,
+    scrolled: if list.scroll_height > list.client_height { scrolled } else { none },
+  }
 }
 
-fn area_of(box: Rect, canvas: Rect) -> Area {
-  whole = vec2(F32(max(canvas.width, 1.0)), F32(max(canvas.height, 1.0)))
+fn area_of(box: Rect, whole: Vec2) -> Area {
   size = vec2(F32(box.width), F32(box.height))
   center = scene.in_garden(vec2(F32(box.x), F32(box.y)) + size / 2, whole)
   Area { center, size: size * scene.pixel_size(whole) }

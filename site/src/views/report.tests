@@ -87,14 +87,14 @@ fn has_a_ring_in(tab: BrowserTab, place: BoundingBox) -> Bool {
   (left, top) =
     (place.x + (place.width - F64(side)) / 2.0, place.y + (place.height - F64(side)) / 2.0)
   List.filled_by(side * side, k => k).any(k => {
-    seen = tab.color_at(css("canvas"), left + F64(k % side), top + F64(side - 1 - k / side))
+    seen = tab.color_at(css("canvas"), left + F64(k % side), top + F64(k / side))
     seen.r > 225 and seen.g < 150 and seen.b < 150
   })
 }
 
 // Turns the wheel over the table.
 fn scroll(tab: BrowserTab, pixels: F64) {
-  tab.scroll_by(css("main"), 0.0, pixels)
+  tab.scroll_by(css(".verdicts"), 0.0, pixels)
   wait(400ms)
   look(tab)
 }
@@ -125,6 +125,29 @@ test "in the smallest windows, each of Friday's garments can be seen over its wh
     for label in ["Try again", "On to Monday"] { tab.hover(label) }
     expect tab.bounding_boxes(css(".stars li")).all(it => it.y + it.height <= F64(height))
   }
+}
+
+test "a table that scrolls takes the arrow keys, and draws no garment beyond its edges" {
+  set_time_limit(8m)
+  tab = inspected(:friday)
+  tab.resize(360, 380)
+  wait(2s)
+  table = tab.bounding_box(css(".verdicts"))
+  margins = [table.y - 12.0, table.y + table.height + 12.0]
+  tab.press("p")
+  look(tab)
+  unscrolled = margins.map(y => colors_across(tab, y))
+  first = tab.bounding_boxes(css(".place"))[0]
+
+  tab.press_in(css(".verdicts"), "down")
+  expect becomes_true(10s, () => tab.bounding_boxes(css(".place"))[0].y < first.y - 30.0)
+  wait(1s)
+  look(tab)
+  expect margins.map(y => colors_across(tab, y)) == unscrolled
+}
+
+fn colors_across(tab: BrowserTab, y: F64) -> List<TestColor> {
+  List.filled_by(90, k => tab.color_at(css("canvas"), F64(k) * 4.0, y))
 }
 
 // What part of a garment's middle has a color that passes this test, in percent.
