@@ -56,6 +56,7 @@ canvas.is-pressed { cursor: grabbing; }
 .tools { display: flex; align-items: center; gap: 2px; padding: var(--rim); pointer-events: auto; }
 .tools button { height: var(--button); min-height: 0; font-size: inherit; }
 .tools .icon { width: var(--button); min-width: 0; }
+.tools svg { max-width: calc(0.6 * var(--button)); }
 .tools [aria-pressed="true"] { background: var(--primary); color: var(--primary-foreground); }
 
 /* This button has its words wherever there's room for them. */
