@@ -145,6 +145,7 @@ canvas.is-pressed { cursor: grabbing; }
 .lawn-card {
   --room: calc(1.8 * var(--unit));
   --rem: min(1rem, max(16px, var(--room)));
+  --depth: 10;
   --button: calc(1.625 * var(--rem));
   position: relative;
   display: grid;
@@ -158,7 +159,7 @@ canvas.is-pressed { cursor: grabbing; }
 .lawn-card button { height: var(--button); min-height: 0; font-size: calc(0.814 * var(--rem)); }
 
 @media (pointer: coarse) {
-  .lawn-card { --button: calc(2.25 * var(--rem)); font-size: var(--rem); }
+  .lawn-card { --depth: 14; --button: calc(2.25 * var(--rem)); font-size: var(--rem); }
   .lawn-card button { font-size: 0.875em; }
 }
 
@@ -323,14 +324,15 @@ canvas.is-pressed { cursor: grabbing; }
   .entry b { flex-wrap: wrap; justify-content: center; white-space: normal; }
 }
 
-/* A tall window has lawn below the baskets, so the card goes right across. */
+/* A tall window has lawn below the baskets, so the card goes right across. At its wordiest, it's
+   --depth times --rem deep. */
 @media (max-aspect-ratio: 1) {
   .ledger ul, .ledger .rained { font-size: min(0.78 * var(--rem), 2.8vw); }
-  .lawn-card { --room: min(4.8vw, (42vh - 33.6 * var(--unit)) / 10); width: min(100vw - 20px, 38 * var(--rem)); }
+  .lawn-card { --room: min(4.8vw, (42vh - 33.6 * var(--unit)) / var(--depth)); width: min(100vw - 20px, 38 * var(--rem)); }
 }
 
 /* Where the lawn is small, so is the card's type, and it all still fits below the washing. */
-@media (max-height: 500px), (width < 600px) and (orientation: landscape) {
+@media (max-height: 500px), (width < 620px) and (orientation: landscape) {
   .lawn-card { --room: 0px; --small: min(10px, 2.8vh); margin-bottom: 3px; gap: 2px; width: min(47vw, 75vh); padding: 3px 6px; font-size: 12px; }
   .hint { font-size: clamp(10px, 3vh, 12px); line-height: 1.15; }
   .garment-card { display: grid; grid-template-columns: 1fr auto auto; gap: 0 4px; }
@@ -341,4 +343,11 @@ canvas.is-pressed { cursor: grabbing; }
   .ledger .bar { height: 4px; }
   .ledger ul, .ledger .rained { gap: 0 2px; margin-top: 1px; font-size: var(--small); line-height: 1.1; }
   .ledger li i { width: 4px; height: 7px; margin-right: 2px; border-radius: 2px; }
+}
+
+/* The narrowest card only just has room for the longest name beside its buttons. */
+@media (max-height: 500px) and (max-width: 430px) {
+  .garment-card h2 { font-size: 12px; }
+  .garment-card button { padding-inline: 4px; }
+  .garment-card button svg { display: none; }
 }

@@ -23,7 +23,7 @@ def windows_to_try():
     heights = [320, 380, 420, 500, 501, 520, 620, 1080]
     windows = [(width, height) for width in widths for height in heights]
     windows += [(480, 360), (481, 360), (381, 380), (666, 500), (668, 500), (802, 501), (619, 619)]
-    windows += [(599, 501), (1604, 667)]
+    windows += [(619, 501), (620, 501), (360, 626), (397, 757), (1604, 667)]
     rng = random.Random(1)
     for _ in range(int(sys.argv[1]) if len(sys.argv) > 1 else 30):
         windows.append((round(360 * 6 ** rng.random() ** 2), round(320 * 4 ** rng.random() ** 2)))
@@ -61,10 +61,16 @@ def fullest_moments(tab):
     assert tab.run("!!one('.grans')")
     yield "Gran's Thursday at 1:45"
     start(tab, "Wednesday")
-    tab.press(*"no" * 15, "n", "f")
+    tab.press(*"no" * 15, *"nnnnf")
     run_to(tab, "3:35")
     yield "Wednesday at 3:35"
     run_to(tab, "4:10")
+
+    # No one day has the longest words for every layer on the card, so they're written in.
+    tab.run(
+        "all('.garment-card li')"
+        ".forEach(it => it.innerText = it.innerText.replace(/:.*/, ': a damp spot'))"
+    )
     yield "Wednesday at 4:10"
     start(tab, "Friday")
     run_to(tab, "3:05")
