@@ -1,5 +1,8 @@
 # Reviews
 
+Nothing below is still open. The four bugs and the buttons over the high line have been mended, and
+the other questions are under "Settled as things stand" in README.md.
+
 ## 2027-01-09, after Undo
 
 **Tried,** on the built page in Chromium, with a GPU drawn in software:
