@@ -17,8 +17,11 @@ pub view Verdicts(findings: [Finding], count: Size) {
     loop {
       _ = await Window.next_frame()
       plan = measure_table(list, count) else continue
-      @columns = columns_for(count, plan.top.size)
-      play.send(:lay_table(plan))
+
+      // Until the columns suit the table, the places may be far below it.
+      suitable = columns_for(count, plan.top.size)
+      if @columns == suitable { play.send(:lay_table(plan)) }
+      @columns = suitable
     }
   }
 
