@@ -6,7 +6,7 @@ import ../rules/inspection { Feel }
 import ../status { Chosen }
 
 pub view GarmentCard(chosen: Chosen) {
-  <div class="garment-card">
+  <div class="card-row garment-card">
     <div>
       <h2>{chosen.item.label}</h2>
       <ul aria-label="Layers">

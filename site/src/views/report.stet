@@ -77,7 +77,7 @@ fn area_of(box: Rect, whole: Vec2) -> Area {
 }
 
 pub view Score(status: Status, checked: Size) {
-  <div class="garment-card">
+  <div class="card-row">
     <div>
       <h2 role="status">
         if checked < status.garments {

@@ -41,7 +41,7 @@ fn expect_all_to_be_legible(tab: BrowserTab, weekday: Weekday, width: Int, heigh
 
   // The finish time and the three stars are on the card, clear of all else that's there.
   lines = tab.bounding_boxes(css(".finish, .stars li"))
-  on_card = lines + tab.bounding_boxes(css(".garment-card h2, .garment-card button, .ledger"))
+  on_card = lines + tab.bounding_boxes(css(".card-row h2, .card-row button, .ledger"))
   card = tab.bounding_box(css(".lawn-card"))
   expect lines.size == 4 and lines.all(line => line.height >= 11.0)
   expect on_card.all(
