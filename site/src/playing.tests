@@ -1,7 +1,9 @@
 // Helpers for the tests that play a World as a player would, by its keys and its pointer.
-import shading { Vec2 }
+import shading { Vec2, vec2 }
 import ./controls { Settings }
 import ./handling { Handling }
+import ./picture/table { Area }
+import ./review { Plan }
 import ./rules/garment { Fold, Garment }
 import ./rules/gran
 import ./rules/shapes { Kind }
@@ -11,15 +13,7 @@ import ./rules/week { Weekday }
 import ./showing
 import ./world { World }
 
-// Paused at nine, with Gran sent away and her six garments back in the wash.
-pub fn clear_start(weekday: Weekday) -> World {
-  var world = World.new(weekday, Settings { is_gran_helping: false, is_paused: true })
-  for item in weekday.washing() {
-    if garment_of(world, item).is_hung() { handle(edit world, item, :put_in_wash) }
-  }
-
-  world
-}
+// ## Finding a garment
 
 pub fn number_of(world: World, item: Item) -> Size {
   world.day.garments.find_where(it => it.item == item) else panic("it's in the wash")
@@ -29,10 +23,28 @@ pub fn garment_of(world: World, item: Item) -> Garment {
   world.day.garments[number_of(world, item)]
 }
 
+pub fn is_chosen(world: World, item: Item) -> Bool { world.chosen == number_of(world, item) }
+
+pub fn is_dry(world: World, item: Item) -> Bool { world.day.is_dry(number_of(world, item)) }
+
+// ## Playing
+
 pub fn handle(edit world: World, item: Item, how: Handling) {
-  while world.chosen != number_of(world, item) { world.hear(:command(:choose_next)) }
+  while not is_chosen(world, item) { world.hear(:command(:choose_next)) }
   world.hear(:command(:handle(how)))
 }
+
+pub fn handle_all(edit world: World, how: Handling) {
+  for item in world.day.weekday.washing() { handle(edit world, item, how) }
+}
+
+// These are real seconds, at four frames to each.
+pub fn run_for(edit world: World, seconds: Int) {
+  for _ in 0..seconds * 4 { world.step(0.25) }
+}
+
+// Waits for whatever has been moved to come to rest in the picture.
+pub fn settle(edit world: World) { run_for(edit world, 2) }
 
 // Lets the day run, and pauses as the clock comes to this time.
 pub fn run_to(edit world: World, hour: Int, minute: Int) {
@@ -47,14 +59,54 @@ pub fn run_to(edit world: World, hour: Int, minute: Int) {
 
 // Presses a part of the garment that shows, once it has settled, and pulls it to this point.
 pub fn drag(edit world: World, item: Item, to: Vec2) {
-  for _ in 0..8 { world.step(0.25) }
+  settle(edit world)
   number = number_of(world, item)
   at = List
-    .filled_by(400, k => world.poses[number].at + shading.vec2(F32(k % 40) - 20, F32(k / 40)) / 4)
+    .filled_by(400, k => world.poses[number].at + vec2(F32(k % 40) - 20, F32(k / 40)) / 4)
     .first_where(at => showing.garment_at(world, at) == number)
   world.hear(:press(at else panic("some of it shows"), 0.1))
   world.hear(:point(to))
 }
+
+// Goes on until every verdict has been given, and the washing has settled on the table.
+pub fn finish(edit world: World) {
+  world.step(220)
+  places =
+    List.filled_by(18, k => Area { center: vec2(F32(k % 6), F32(k / 6)) * 22, size: vec2(20, 18) })
+  world.hear(:lay_table(Plan { top: Area { center: vec2(55, 22), size: vec2(132, 66) }, places }))
+  for _ in 0..12 { world.step(1) }
+}
+
+// ## Days to start from
+
+// Paused at nine, with Gran sent away and her six garments back in the wash.
+fn clear_start(weekday: Weekday) -> World {
+  var world = World.new(weekday, Settings { is_gran_helping: false, is_paused: true })
+  for item in weekday.washing() {
+    if garment_of(world, item).is_hung() { handle(edit world, item, :put_in_wash) }
+  }
+
+  world
+}
+
+pub fn red_shirt_alone_until(hour: Int, minute: Int) -> World {
+  var world = clear_start(:monday)
+  handle(edit world, :red_shirt, :peg_out)
+  run_to(edit world, hour, minute)
+  world
+}
+
+// Gran is sent away at nine, and the six garments that she hung are brought in at this time.
+pub fn monday_brought_in_at(hour: Int, minute: Int) -> World {
+  var world = World.new(:monday, Settings { is_gran_helping: false })
+  run_to(edit world, hour, minute)
+  world.hear(:command(:pause))
+  world.hear(:command(:bring_all_in))
+  finish(edit world)
+  world
+}
+
+// ## Whole days, move by move
 
 // One key for one garment, and the minute that it was pressed in.
 pub data Move { minute: Int, item: Item, how: Handling }
@@ -86,7 +138,7 @@ pub fn owners_moves(weekday: Weekday) -> List<Move> {
     run_to(edit world, 0, minute)
     for item in order {
       is_out = garment_of(world, item).place != :brought_in
-      if is_out and world.day.is_dry(number_of(world, item)) {
+      if is_out and is_dry(world, item) {
         make(edit world, edit moves, item, :bring_in)
       }
     }

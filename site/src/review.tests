@@ -1,7 +1,8 @@
 import ./rules/cut { Layer }
 import ./rules/day { with_one_wet_cell }
 import ./controls { Settings }
-import ./world { World, finish, monday_brought_in_at }
+import ./playing { finish, monday_brought_in_at }
+import ./world { World }
 
 test "the verdict names the one wet cell, whichever layer it's in" {
   (layer, verdict) = each(

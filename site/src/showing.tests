@@ -6,27 +6,28 @@ import ./picture/cloth { is_painted_at }
 import ./picture/robin { is_robin_at }
 import ./picture/tag { is_tag_at }
 import ./picture/washing { is_peg_at }
-import ./playing { handle, number_of, run_to }
+import ./playing {
+  handle, handle_all, is_dry, monday_brought_in_at, number_of, red_shirt_alone_until, run_to,
+  settle,
+}
 import ./rules/garden { Line }
 import ./rules/garment { Fold }
 import ./rules/wardrobe { Item }
 import ./rules/week { Weekday }
-import ./world { monday_brought_in_at, red_shirt_alone_until }
 
 test "the garment that was moved last is drawn last, and is the one that's picked up" {
   var world = World.new(:monday)
-  (first, second) = each((0, 1), (1, 0))
+  shirts = each([Item.sailor_shirt, Item.red_shirt], [Item.red_shirt, Item.sailor_shirt])
   world.hear(:command(:pause))
-  for number in [first, second] {
-    while world.chosen != number { world.hear(:command(:choose_next)) }
-    world.hear(:command(:handle(:hang_on(:low))))
-    for _ in 0..30 { world.hear(:command(:handle(:slide(3)))) }
+  for shirt in shirts {
+    handle(edit world, shirt, :hang_on(:low))
+    for _ in 0..30 { handle(edit world, shirt, :slide(3)) }
   }
 
-  for _ in 0..8 { world.step(0.25) }
+  settle(edit world)
   hung = back_to_front(world).filter(number => world.day.garments[number].is_hung())
-  expect hung[hung.size - 2..] == [first, second]
-  expect garment_at(world, vec2(103, 48)) == second
+  expect hung[hung.size - 2..] == shirts.map(shirt => number_of(world, shirt))
+  expect garment_at(world, vec2(103, 48)) == number_of(world, shirts[1])
 }
 
 // Points of a garment that can be seen over the rims of the baskets. Sixteen make a square unit.
@@ -50,7 +51,7 @@ fn seen_in_baskets(world: World) -> List<List<Vec2>> {
 
 test "Thursday's odd sock can be seen in the basket, and picked out of it" {
   world = World.new(:thursday)
-  sock = world.day.garments.find_where(it => it.item == :odd_sock) else panic("it's in the wash")
+  sock = number_of(world, :odd_sock)
   expect seen_in_baskets(world)[sock].any(at => garment_at(world, at) == sock)
 }
 
@@ -64,7 +65,7 @@ fn expect_all_to_show(weekday: Weekday, packings: [Packing]) {
     for _ in 1..packing.fold.panels { world.hear(:command(:handle(:fold))) }
   }
 
-  for _ in 0..8 { world.step(1) }
+  settle(edit world)
   for number, points in seen_in_baskets(world) {
     if world.day.garments[number].is_hung() { continue }
     expect points.size >= 16 and points.any(at => garment_at(world, at) == number)
@@ -96,7 +97,7 @@ test "the fullest basket shows everything, whichever garment is folded" {
 
 // The rings that are drawn on a garment, in cells from the top left corner of its picture.
 fn rings_on(world: World, item: Item) -> List<Vec2> {
-  number = world.day.garments.find_where(it => it.item == item) else panic("it's in the wash")
+  number = number_of(world, item)
   table = table_for(world) else panic("the day is over")
   cloth = cloth_of(world, number)
   table.rings
@@ -157,7 +158,7 @@ test "a wanted garment wears a tag until it's ticked or missed" {
 test "a wanted sock that hangs behind a sheet can be picked out by its tag" {
   var world = World.new(:monday, Settings { is_paused: true })
   for item in [Item.right_sock, Item.flowered_sheet] { handle(edit world, item, :hang_on(:low)) }
-  for _ in 0..8 { world.step(1) }
+  settle(edit world)
   expect garment_at(world, vec2(18.5, 46.5)) == number_of(world, :right_sock)
   expect garment_at(world, vec2(19.5, 41.5)) == number_of(world, :flowered_sheet)
 }
@@ -174,7 +175,7 @@ fn glimpse_a_muddled_day(weekday: Weekday, glimpse: fn(World, edit Rng)) {
   var world = World.new(weekday, Settings { is_gran_helping: false })
   var rng = random.new(Int(weekday))
   items = weekday.washing()
-  for item in items { handle(edit world, item, :peg_out) }
+  handle_all(edit world, :peg_out)
   while world.review is none {
     item = items[rng.below(items.size)]
     match rng.below(5) {
@@ -231,7 +232,7 @@ test "in any wind, a press on cloth takes the garment that's seen there, unless 
 
 test "a press beside a garment takes it from two units away, and not from three, as it's blown" {
   var world = World.new(:thursday, Settings { is_gran_helping: false })
-  for item in world.day.weekday.washing() { handle(edit world, item, :put_in_wash) }
+  handle_all(edit world, :put_in_wash)
   handle(edit world, :beach_towel, :hang_on(:high))
   for _ in 0..each(8, 20, 200, 500) { world.step(0.25) }
   sight = Sight.of(world)
@@ -275,11 +276,11 @@ test "a dry shirt in front of a damp sheet twinkles all the time, and the sheet 
   world.hear(:press(vec2(44, 24), 0.125))
   world.hear(:point(vec2(72, 24)))
   world.hear(:release)
-  for _ in 0..8 { world.step(0.25) }
+  settle(edit world)
   world.hear(:command(:pause))
 
   // The sheet has only a few minutes' drying to do.
-  while not world.day.is_dry(number_of(world, :white_sheet)) {
+  while not is_dry(world, :white_sheet) {
     seen = under_twinkles(world)
     expect not seen.has(number_of(world, :white_sheet))
     expect seen.count(number => number == number_of(world, :sailor_shirt)) >= 3

@@ -1,8 +1,7 @@
 import shading { vec2 }
 import ./controls { Command }
-import ./playing { drag, garment_of, handle, run_to }
+import ./playing { drag, finish, garment_of, handle, red_shirt_alone_until, run_to }
 import ./rules/water { Patch }
-import ./world { finish, red_shirt_alone_until }
 
 expect clock_time(9 * 60 + 5) == "9:05" and clock_time(12 * 60) == "12:00"
 expect clock_time(16 * 60 + 20) == "4:20"

@@ -2,10 +2,11 @@
 import shading { Vec2, vec2 }
 import ./controls { Command, Input, Settings }
 import ./handling { Handling }
-import ./playing { drag, garment_of, handle, number_of, owners_moves, played, run_to }
-import ./rules/arrangement { Arrangement }
+import ./playing {
+  drag, garment_of, handle, number_of, owners_moves, played, red_shirt_alone_until, run_to,
+}
 import ./rules/wardrobe { Item }
-import ./world { World, red_shirt_alone_until }
+import ./world { World }
 
 // Paused at nine, with Gran sent away and her six garments hanging.
 fn monday() -> World {

@@ -1,7 +1,7 @@
 // These play whole days, by the same keys and frames as the page does.
 import shading { vec2 }
 import ../controls { Settings }
-import ../playing { drag, handle, held_back, owners_moves, played, run_to }
+import ../playing { drag, handle, handle_all, held_back, owners_moves, played, run_to }
 import ../world { World }
 
 fn at_the_end(take world: World) -> Outcome {
@@ -63,7 +63,7 @@ test "each star is earned without the others" {
 
 test "wet washing that's all brought in has no finish time, and no star" {
   var world = World.new(:monday)
-  for item in Weekday.monday.washing() { handle(edit world, item, :bring_in) }
+  handle_all(edit world, :bring_in)
   expect at_the_end(world) is Outcome { earned: [], finished_at: none, .. }
 }
 
