@@ -1,8 +1,9 @@
 import test_tabs { BrowserTab, becomes_true, css, open_tab, wait }
-import ./looking {
-  brightness, color, is_blue, is_green, is_red, look, open_garden, open_on, point, run_until, scan,
-  tap,
+import ./browsing {
+  chosen_by_tap, chosen_name, open_garden, open_on, open_with_full_lines, point, press_at_once,
+  run_until, settle, tap,
 }
+import ./looking { brightness, color, is_blue, is_green, is_red, look, scan }
 import ./rules/week { Weekday }
 
 with test_tabs
@@ -179,15 +180,15 @@ test "a damp sheet doesn't twinkle for the dry shirt that it hides" {
   tab.pointer_down()
   point(tab, 47.0, 24.0)
   tab.pointer_up()
-  wait(2s)
+  settle()
   look(tab)
   expect tab.texts(css(".garment-card h2, .garment-card li"))
     == ["White sheet", "Front: a damp spot"]
   expect not twinkles_within(tab, (36.0, 17.0), (58.0, 31.0))
   expect twinkles_within(tab, (42.0, 41.0), (60.0, 61.0))  // This is the Spotted dress.
 
-  for key in ["z", "escape"] { tab.press(key) }
-  wait(2s)
+  press_at_once(tab, "z escape")
+  settle()
   look(tab)
   expect twinkles_within(tab, (36.0, 17.0), (54.0, 31.0))
 }
@@ -204,9 +205,8 @@ test "the Red shirt's tag shows over its basket and on a line, until the shirt i
   expect has_a_tag_along(tab, 2.0, 8.0, 63.6) and not has_a_tag_along(tab, 88.0, 92.0, 46.6)
 
   tab.click("Red shirt by 12:00")
-  tab.press("down")
-  for _ in 0..24 { tab.press("right") }
-  wait(2s)
+  press_at_once(tab, "down" + " right".repeat(24))
+  settle()
   look(tab)
   expect has_a_tag_along(tab, 88.0, 92.0, 46.6)
   run_until(tab, 12, 1)
@@ -215,12 +215,8 @@ test "the Red shirt's tag shows over its basket and on a line, until the shirt i
 }
 
 // Everything is pegged out at nine, and the day is paused at this time.
-fn with_full_lines(weekday: Weekday, hour: Int, minute: Int) -> BrowserTab {
-  tab = open_on(weekday)
-  for _ in weekday.washing() {
-    for key in ["n", "o"] { tab.press(key) }
-  }
-
+fn look_at_full_lines(weekday: Weekday, hour: Int, minute: Int) -> BrowserTab {
+  tab = open_with_full_lines(weekday)
   tab.press("escape")
   run_until(tab, hour, minute)
   wait(1s)
@@ -235,12 +231,6 @@ fn edge_of_pink(tab: BrowserTab, middle: F64, y: F64, way: F64) -> F64 {
   x
 }
 
-fn chosen_by_tap(tab: BrowserTab, x: F64, y: F64) -> List<Text> {
-  tab.press("escape")
-  tap(tab, x, y)
-  tab.texts(css(".garment-card h2"))
-}
-
 test "in the wind, a press four pixels from the Pink towel's edge takes what's drawn there" {
   set_time_limit(8m)
   (weekday, hour, minute, middle, y, way, neighbor) = each(
@@ -248,15 +238,15 @@ test "in the wind, a press four pixels from the Pink towel's edge takes what's d
     (Weekday.thursday, 13, 0, 96.0, 56.0, 1.0, "Beach towel"),
     (Weekday.friday, 15, 30, 107.0, 51.0, -1.0, "Green shirt"),
   )
-  tab = with_full_lines(weekday, hour, minute)
+  tab = look_at_full_lines(weekday, hour, minute)
   edge = edge_of_pink(tab, middle, y, way)
-  expect chosen_by_tap(tab, edge - way / 2.0, y) == ["Pink towel"]
-  expect chosen_by_tap(tab, edge + way / 2.0, y) == [neighbor]
+  expect chosen_by_tap(tab, edge - way / 2.0, y) == "Pink towel"
+  expect chosen_by_tap(tab, edge + way / 2.0, y) == neighbor
 
   tab.pointer_down()
   point(tab, 110.0, 70.0)
   tab.pointer_up()
   wait(200ms)
-  expect tab.texts(css(".garment-card h2")) == [neighbor] and tab.is_visible("Peg out")
-  expect chosen_by_tap(tab, middle, y) == ["Pink towel"] and tab.is_visible("Bring in")
+  expect chosen_name(tab) == neighbor and tab.is_visible("Peg out")
+  expect chosen_by_tap(tab, middle, y) == "Pink towel" and tab.is_visible("Bring in")
 }

@@ -1,7 +1,7 @@
 // Tests of what's kept, in which whole days are played on the page.
-import test_tabs { BrowserTab, becomes_true, css, open_blank_tab, wait }
+import test_tabs { BrowserTab, becomes_true, css, wait }
+import ./browsing { minute_shown, open_page, press_at_once, read_board }
 import ./handling { Handling }
-import ./looking { minute_shown, read_board }
 import ./playing { Move, held_back, owners_moves }
 import ./rules/week { Weekday }
 
@@ -12,18 +12,8 @@ const frame = 250ms
 
 // The page is paused before its first tick, with Gran sent away.
 fn open_paused(saved: Str? = none) -> BrowserTab {
-  tab = open_blank_tab()
-  tab.add_gpu()
-  tab.resize(1024, 640)
-  tab.set_frame_rate(4)
-  tab.set_gpu_drawing(false)
-  tab.visit("/")
-  if saved is some(text) {
-    tab.store(:local, "bests", text)
-    tab.reload()
-  }
-
-  for key in ["p", "g", "h"] { tab.press(key) }
+  tab = open_page(frame_rate: 4, saved: saved)
+  press_at_once(tab, "p g h")
   wait(frame * 2)
   tab
 }

@@ -1,9 +1,10 @@
 // Tests of the page's text and controls.
 import test_tabs { BoundingBox, BrowserTab, becomes_true, css, role, wait }
+import ./browsing { chosen_name, open_garden, open_on, open_with_gran, point, press, tap }
 import ./controls { Settings }
-import ./looking { in_window, open_garden, open_on, open_with_gran, point, tap, windows }
 import ./status { Accounts, Status }
 import ./views/help
+import ./windows { in_window, usual_windows }
 import ./world { World }
 
 with test_tabs
@@ -58,7 +59,7 @@ test "a chosen garment's card gives each layer, and its buttons fold it and brin
   tab = open_garden()
   tab.click("Hurry")
   tap(tab, 49.0, 52.0)
-  expect tab.texts(css(".garment-card h2")) == ["Spotted dress"]
+  expect chosen_name(tab) == "Spotted dress"
   expect becomes_true(30s, () => tab.is_visible("Front: a damp spot"))
   expect tab.texts(css(".garment-card li")).map(line => line.starts_with("Pockets: "))
     == [false, true, false]
@@ -75,13 +76,11 @@ test "a chosen garment's card gives each layer, and its buttons fold it and brin
 test "the keys choose a garment and hang it, and the help lists them" {
   set_time_limit(8m)
   tab = open_garden()
-  for key in ["p", "n", "n"] { tab.press(key) }
-  wait(200ms)
-  expect tab.texts(css(".garment-card h2")) == ["Red shirt"] and tab.is_visible("Peg out")
+  press(tab, "p n n")
+  expect chosen_name(tab) == "Red shirt" and tab.is_visible("Peg out")
   expect tab.texts(css(".garment-card li"))
     == ["Front: 95% wet", "Pockets: 95% wet", "Back: 95% wet"]
-  tab.press("up")
-  wait(200ms)
+  press(tab, "up")
   expect tab.is_visible("Bring in")
   tab.click("How to play")
   expect tab.is_visible("Hang it high")
@@ -150,7 +149,7 @@ const icon_buttons: List<Text> = ["Show the water", "Pause", "Hurry", "The week"
 // Where the day's buttons are in each window, where nothing may be covered or cut off.
 fn places_of_tools(tab: BrowserTab) -> List<BoundingBox> {
   var places = List<BoundingBox>()
-  for (width, height) in windows {
+  for (width, height) in usual_windows {
     tab.resize(width, height)
     wait(200ms)
     boxes = tab.bounding_boxes(css(".pane, .rush"))
@@ -224,11 +223,9 @@ test "a key that's held acts once, though N goes on through the garments" {
 test "someone with only a keyboard can put a garment's card away, and read the forecast again" {
   set_time_limit(8m)
   tab = open_with_gran()
-  tab.press("n")
-  wait(200ms)
+  press(tab, "n")
   expect tab.is_visible("Sailor shirt") and tab.count(css(".hint")) == 0
-  tab.press("escape")
-  wait(200ms)
+  press(tab, "escape")
   expect tab.is_visible("Fair, with a steady breeze from the left.")
 }
 
@@ -250,7 +247,7 @@ fn is_a_tap(tab: BrowserTab, width: Int, height: Int, across: F64, down: F64) ->
   tab.finger_move(css("canvas"), x + across, y + down)
   tab.finger_up()
   wait(200ms)
-  expect tab.texts(css(".garment-card h2")) == ["White sheet"]
+  expect chosen_name(tab) == "White sheet"
   tab.attribute("Gran", "aria-pressed") == "true"
 }
 
@@ -265,7 +262,7 @@ test "in any window, a tap may slip ten pixels any way, and a press that goes tw
   set_time_limit(8m)
   tab = open_with_gran()
   tab.press("p")
-  for (width, height) in windows {
+  for (width, height) in usual_windows {
     for (across, down) in [(10.0, 0.0), (0.0, -10.0), (-6.0, 8.0)] {
       expect is_a_tap(tab, width, height, across, down)
     }
@@ -332,7 +329,7 @@ test "no window leaves out any of the card's words, or has the card over the low
     tab.resize(1280, 800)
     wait(200ms)
     in_full = tab.texts(css(".lawn-card *"))
-    for (width, height) in windows {
+    for (width, height) in usual_windows {
       tab.resize(width, height)
       wait(200ms)
       expect tab.texts(css(".lawn-card *")) == in_full

@@ -138,9 +138,7 @@ pub fn owners_moves(weekday: Weekday) -> List<Move> {
     run_to(edit world, 0, minute)
     for item in order {
       is_out = garment_of(world, item).place != :brought_in
-      if is_out and is_dry(world, item) {
-        make(edit world, edit moves, item, :bring_in)
-      }
+      if is_out and is_dry(world, item) { make(edit world, edit moves, item, :bring_in) }
     }
 
     for item in order.filter(item => garment_of(world, item).place == :basket) {

@@ -21,7 +21,8 @@ function inGarden(left, top, right, bottom) {
 }
 
 // Washing can be on the lines, from the pegs down and as far as it's blown, or stand in a basket
-// under its tag.
+// under its tag. The card stands between the baskets, so each has its own box here. The page tests'
+// `could_cover_washing` has the same box for the lines, and only judges the bar.
 const couldCoverWashing = box =>
   [inGarden(9.5, 12.5, 118.5, 63.6), inGarden(2.5, 60.5, 33.5, 73), inGarden(94.5, 60.5, 125.5, 73)]
     .some(washing => overlap(box, washing));

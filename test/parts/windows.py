@@ -10,7 +10,8 @@ from . import chromium
 Screen = collections.namedtuple("Screen", "width height pointer font_size")
 
 
-def is_supported(width, height):
+def is_promised(width, height):
+    """Whether README.md promises a good layout in this window."""
     return (width >= 480 and height >= 320) or (width >= 360 and height >= 380)
 
 
@@ -27,7 +28,7 @@ def windows_to_try():
     rng = random.Random(1)
     for _ in range(int(sys.argv[1]) if len(sys.argv) > 1 else 30):
         windows.append((round(360 * 6 ** rng.random() ** 2), round(320 * 4 ** rng.random() ** 2)))
-    return [window for window in windows if is_supported(*window)]
+    return [window for window in windows if is_promised(*window)]
 
 
 def open_garden():

@@ -1,14 +1,16 @@
 // Tests of the table, as it's laid out in windows of different shapes.
 import test_tabs { BoundingBox, BrowserTab, TestColor, becomes_true, css, role, wait }
-import ../looking { is_blue, is_green, is_red, is_within, look, open_garden, open_on, windows }
+import ../browsing { open_garden, open_on, press_at_once, settle }
+import ../looking { is_blue, is_green, is_red, look }
 import ../rules/week { Weekday }
+import ../windows { is_within, usual_windows }
 
 with test_tabs
 
 // Gran is sent away at nine, and nothing is touched.
 fn inspected(weekday: Weekday) -> BrowserTab {
   tab = open_on(weekday)
-  for key in ["p", "h"] { tab.press(key) }
+  press_at_once(tab, "p h")
   expect becomes_true(90s, () => tab.is_visible("0 dry, and {weekday.washing().size} still wet."))
   tab
 }
@@ -23,7 +25,7 @@ fn is_bare(tab: BrowserTab, left: F64, width: F64, y: F64) -> Bool {
 
 fn expect_all_to_be_legible(tab: BrowserTab, weekday: Weekday, width: Int, height: Int) {
   tab.resize(width, height)
-  wait(2s)
+  settle()
   look(tab)
   labels = tab.bounding_boxes(css(".verdict"))
   boxes = labels + tab.bounding_boxes(css(".pane"))
@@ -62,7 +64,7 @@ test "in any window, the table fills the room between the bar and the card, and 
   set_time_limit(20m)
   weekday = each(Weekday.monday, Weekday.wednesday)
   tab = inspected(weekday)
-  for (width, height) in windows {
+  for (width, height) in usual_windows {
     expect_all_to_be_legible(tab, weekday, width, height)
     table = tab.bounding_box(css(".verdicts"))
     (bar, card) = (tab.bounding_box(css(".top-bar")), tab.bounding_box(css(".lawn-card")))
@@ -106,7 +108,7 @@ test "in the smallest windows, each of Friday's garments can be seen over its wh
   expect tab.count(css(".verdict b", text: "Wet all over")) == 12
   for (width, height) in [(480, 320), (360, 380), (393, 400)] {
     tab.resize(width, height)
-    wait(2s)
+    settle()
     scroll(tab, -1000.0)
     table = tab.bounding_box(css(".verdicts"))
     for number in 1..=18 {
@@ -131,7 +133,7 @@ test "a table that scrolls takes the arrow keys, and draws no garment beyond its
   set_time_limit(8m)
   tab = inspected(:friday)
   tab.resize(360, 380)
-  wait(2s)
+  settle()
   table = tab.bounding_box(css(".verdicts"))
   margins = [table.y - 12.0, table.y + table.height + 12.0]
   tab.press("p")
@@ -200,10 +202,10 @@ test "jeans brought in at five to twelve are drawn with rings on the right, and 
   expect becomes_true(30s, () => tab.texts(role(:timer)) == ["11:50"])
   tab.click("Hurry")
   expect becomes_true(10s, () => tab.texts(role(:timer)) == ["11:55"])
-  for key in ["a", "h"] { tab.press(key) }
+  press_at_once(tab, "a h")
   expect becomes_true(60s, () => tab.is_visible("2 dry, and 11 still wet."))
   expect tab.texts(css(".verdict"))[7] == "Blue jeans: Wet in a pocket"
-  wait(2s)
+  settle()
   look(tab)
   expect rings_jeans_at(tab, 9.0, 4.0) and rings_jeans_at(tab, 7.0, 22.0)
   expect not rings_jeans_at(tab, 2.0, 4.0) and not rings_jeans_at(tab, 4.0, 22.0)

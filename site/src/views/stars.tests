@@ -1,5 +1,5 @@
 import test_tabs { becomes_true, css, wait }
-import ../looking { open_garden, open_with_gran, read_board, run_until }
+import ../browsing { open_garden, open_with_gran, press_at_once, read_board, run_until }
 
 with test_tabs
 
@@ -14,7 +14,7 @@ test "the page calls Gran's Monday hers from 11:44 on, and it ends with her one 
   run_until(tab, 13, 31)
   expect tab.texts(css(".entry")) == ["Red shirt Missed", "Right sock Done", "Pink towel Missed"]
 
-  for key in ["p", "h"] { tab.press(key) }
+  press_at_once(tab, "p h")
   expect becomes_true(60s, () => tab.is_visible("Inspecting…"))
   expect tab.is_visible("Gran's day") and tab.count(css(".is-earned")) == 0
   expect becomes_true(10s, () => tab.is_visible("Finished at 3:24"))

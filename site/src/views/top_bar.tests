@@ -1,43 +1,31 @@
-import test_tabs { BoundingBox, BrowserTab, becomes_true, css, role, wait }
-import ../looking {
-  could_cover_washing, in_window, is_within, open_garden, open_on, point, run_until, tap,
-  tight_windows, windows,
+import test_tabs { becomes_true, css, role, wait }
+import ../browsing { chosen_by_tap, chosen_name, open_garden, open_on, point, press, run_until }
+import ../windows {
+  could_cover_washing, in_window, is_on_screen, tight_windows, undo_windows, unpromised_windows,
+  usual_windows,
 }
 
 with test_tabs
 
-fn press(tab: BrowserTab, keys: [Text]) {
-  for key in keys { tab.press(key) }
-  wait(200ms)
-}
-
-// The garment at this point, once the washing has settled.
-fn found_at(tab: BrowserTab, x: F64, y: F64) -> List<Text> {
-  press(tab, ["escape"])
-  wait(2s)
-  tap(tab, x, y)
-  tab.texts(css(".garment-card h2"))
-}
-
 test "Undo takes back a drag, and is disabled before it and after" {
   set_time_limit(8m)
   tab = open_garden()
-  press(tab, ["p", "z"])
-  expect tab.is_disabled("Undo") and found_at(tab, 44.0, 22.0) == ["Sailor shirt"]
+  press(tab, "p z")
+  expect tab.is_disabled("Undo") and chosen_by_tap(tab, 44.0, 22.0) == "Sailor shirt"
 
   tab.pointer_down()
   point(tab, 95.0, 48.0)
   tab.pointer_up()
-  expect found_at(tab, 95.0, 48.0) == ["Sailor shirt"] and found_at(tab, 44.0, 22.0).is_empty()
+  expect chosen_by_tap(tab, 95.0, 48.0) == "Sailor shirt" and chosen_by_tap(tab, 44.0, 22.0) is none
   tab.click("Undo")
   wait(200ms)
   expect tab.is_disabled("Undo")
 
   // The keys are still heard, though the button that has the focus is disabled.
-  press(tab, ["n"])
-  expect tab.texts(css(".garment-card h2")) == ["Sailor shirt"]
-  press(tab, ["z"])
-  expect found_at(tab, 44.0, 22.0) == ["Sailor shirt"] and found_at(tab, 95.0, 48.0).is_empty()
+  press(tab, "n")
+  expect chosen_name(tab) == "Sailor shirt"
+  press(tab, "z")
+  expect chosen_by_tap(tab, 44.0, 22.0) == "Sailor shirt" and chosen_by_tap(tab, 95.0, 48.0) is none
 }
 
 test "Z is heard during a drag, and letting go then does nothing" {
@@ -46,11 +34,11 @@ test "Z is heard during a drag, and letting go then does nothing" {
   point(tab, 72.0, 25.0)
   tab.pointer_down()
   point(tab, 90.0, 50.0)
-  press(tab, ["f"])
+  press(tab, "f")
   expect tab.is_visible("Fold again") and not tab.is_disabled("Undo")
-  press(tab, ["z"])
+  press(tab, "z")
   tab.pointer_up()
-  expect found_at(tab, 90.0, 50.0).is_empty() and found_at(tab, 84.0, 25.0) == ["White sheet"]
+  expect chosen_by_tap(tab, 90.0, 50.0) is none and chosen_by_tap(tab, 84.0, 25.0) == "White sheet"
   expect tab.is_visible("Fold") and tab.is_disabled("Undo")
 }
 
@@ -65,20 +53,20 @@ test "a second finger can press Undo during a drag" {
   wait(200ms)
   expect tab.is_disabled("Undo")
   tab.finger_up()
-  expect found_at(tab, 90.0, 50.0).is_empty() and found_at(tab, 72.0, 25.0) == ["White sheet"]
+  expect chosen_by_tap(tab, 90.0, 50.0) is none and chosen_by_tap(tab, 72.0, 25.0) == "White sheet"
 }
 
 test "Z hangs everything out again, and changes neither the clock nor the ledger" {
   set_time_limit(8m)
   tab = open_garden()
-  press(tab, ["p", "n"])
+  press(tab, "p n")
   run_until(tab, 10, 0)
   layers = tab.texts(css(".garment-card li"))
-  press(tab, ["a"])
+  press(tab, "a")
   run_until(tab, 10, 30)
   expect tab.is_visible("Peg out")
   ledger = tab.texts(css(".ledger li"))
-  press(tab, ["z"])
+  press(tab, "z")
   expect tab.is_visible("Bring in") and tab.texts(css(".garment-card li")) == layers
   expect tab.texts(role(:timer)) == ["10:30"] and tab.texts(css(".ledger li")) == ledger
 }
@@ -86,33 +74,29 @@ test "Z hangs everything out again, and changes neither the clock nor the ledger
 test "Undo is disabled once Gran has moved something, and on a new day, and gone at the inspection" {
   set_time_limit(8m)
   tab = open_garden()
-  press(tab, ["p", "n", "f", "g"])
+  press(tab, "p n f g")
   expect not tab.is_disabled("Undo")
   run_until(tab, 9, 4)
-  press(tab, ["z"])
+  press(tab, "z")
   expect tab.is_disabled("Undo") and tab.is_visible("Fold again")
   expect tab.attribute("Gran", "aria-pressed") == "true"
 
-  press(tab, ["f", "d"])
+  press(tab, "f d")
   tab.click("Tuesday")
-  press(tab, ["p"])
+  press(tab, "p")
   expect tab.is_disabled("Undo")
 
   // On its line, the shirt would be "Left out in the rain".
   run_until(tab, 16, 19)
-  press(tab, ["n", "i"])
+  press(tab, "n i")
   expect not tab.is_disabled("Undo")
-  press(tab, ["p"])
+  press(tab, "p")
   expect becomes_true(10s, () => tab.is_visible("Inspecting…"))
-  press(tab, ["z"])
+  press(tab, "z")
   expect becomes_true(30s, () => tab.count(css(".verdict")) == 13)
   expect tab.texts(css(".verdict"))[0] == "Sailor shirt: Wet in a pocket"
   expect not tab.is_visible("Undo")
 }
-
-const more_windows = [
-  (320, 480), (320, 568), (400, 420), (412, 550), (480, 320), (861, 600), (1280, 800),
-]
 
 test "in any window, Undo can be pressed, and covers no washing, entry or button" {
   set_time_limit(32m)
@@ -120,12 +104,12 @@ test "in any window, Undo can be pressed, and covers no washing, entry or button
 
   // From three, it shares the sky with Bring it all in.
   run_until(tab, 15, 10)
-  for (width, height) in windows[..] + tight_windows + more_windows {
+  for (width, height) in usual_windows[..] + tight_windows + undo_windows + unpromised_windows {
     tab.resize(width, height)
-    for keys in [["escape", "n", "f"], ["n", "f", "escape"]] {
-      press(tab, keys.map(key => Text(key)))
+    for keys in ["escape n f", "n f escape"] {
+      press(tab, keys)
       undo = tab.bounding_box("Undo")
-      expect is_within(undo, BoundingBox { x: 0.0, y: 0.0, width: F64(width), height: F64(height) })
+      expect is_on_screen(undo, width, height)
       expect undo.width >= 23.0 and not tab.overflows_horizontally("Undo")
       expect not could_cover_washing(undo, width, height)
       expect tab.bounding_boxes(css(".pane, button")).count(box => box.overlaps(undo)) == 1
@@ -140,18 +124,18 @@ test "in any window, Undo can be pressed, and covers no washing, entry or button
 test "on a small phone, no button covers a sock that hangs against the high line's post" {
   set_time_limit(8m)
   tab = open_on(:monday)
-  while tab.texts(css(".garment-card h2")) != ["Left sock"] { press(tab, ["n"]) }
-  press(tab, List.filled(32, Text("right")) + ["up", "escape"])
+  while chosen_name(tab) != "Left sock" { press(tab, "n") }
+  press(tab, "right ".repeat(32) + "up escape")
   run_until(tab, 15, 5)
   for (width, height) in [(568, 320), (667, 375), (533, 320), (480, 320), (412, 420)] {
     tab.resize(width, height)
-    press(tab, ["escape"])
+    press(tab, "escape")
     (x, y) = in_window(width, height, 109.5, 19.0)
     tab.point_at(css("canvas"), x, y)
     tab.pointer_down()
     tab.pointer_up()
     wait(200ms)
-    expect tab.texts(css(".garment-card h2")) == ["Left sock"]
+    expect chosen_name(tab) == "Left sock"
     expect tab.is_visible("Fold") and tab.is_visible("Bring in")
 
     buttons = tab.bounding_boxes(css(".top-bar button, .undo"))

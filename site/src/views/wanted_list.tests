@@ -1,23 +1,18 @@
-import test_tabs { BoundingBox, BrowserTab, becomes_true, css, wait }
-import ../looking {
-  could_cover_washing, is_within, open_garden, open_on, open_with_gran, run_until, tight_windows,
-  windows,
+import test_tabs { BrowserTab, becomes_true, css, wait }
+import ../browsing {
+  chosen_name, open_garden, open_with_full_lines, open_with_gran, press, press_at_once, run_until,
 }
 import ../rules/week { Weekday }
+import ../windows { could_cover_washing, is_on_screen, is_within, tight_windows, usual_windows }
 
 with test_tabs
 
 // Monday is paused, with the Red shirt chosen and first on the high line.
 fn with_the_red_shirt_out() -> BrowserTab {
   tab = open_garden()
-  tab.press("p")
-  for _ in 0..13 {
-    for key in ["n", "b"] { tab.press(key) }
-  }
-
+  press_at_once(tab, "p" + " n b".repeat(13))
   tab.click("Red shirt by 12:00")
-  tab.press("o")
-  wait(200ms)
+  press(tab, "o")
   tab
 }
 
@@ -30,7 +25,7 @@ test "an entry chooses its garment, and says it's done once that's in, as the ca
   // A second tap on the garment itself would fold it.
   for _ in 0..2 { tab.click("Pink towel by 1:30") }
   wait(200ms)
-  expect tab.texts(css(".garment-card h2")) == ["Pink towel"] and tab.is_visible("Fold")
+  expect chosen_name(tab) == "Pink towel" and tab.is_visible("Fold")
 
   run_until(tab, 12, 0)
   tab.click("Red shirt by 12:00")
@@ -49,8 +44,7 @@ test "an entry turns urgent and is then missed, and the list stays until the ins
   run_until(tab, 11, 31)
   expect tab.texts(css(".entry.is-urgent")) == ["Red shirt by 12:00"]
   run_until(tab, 12, 1)
-  for key in ["i", "p", "h"] { tab.press(key) }
-  wait(200ms)
+  press(tab, "i p h")
   expect tab.texts(css(".entry"))[0] == "Red shirt Missed" and tab.is_visible("Peg out")
 
   expect becomes_true(60s, () => tab.is_visible("It's raining!"))
@@ -63,7 +57,7 @@ fn expect_the_list_to_be_clear(tab: BrowserTab, width: Int, height: Int) {
   tab.resize(width, height)
   wait(200ms)
   list = tab.bounding_box(css(".wanted"))
-  expect is_within(list, BoundingBox { x: 0.0, y: 0.0, width: F64(width), height: F64(height) })
+  expect is_on_screen(list, width, height)
   expect tab.bounding_boxes(css(".pane, .rush")).count(box => box.overlaps(list)) == 1
   expect not could_cover_washing(list, width, height)
 
@@ -78,14 +72,14 @@ fn expect_the_list_to_be_clear(tab: BrowserTab, width: Int, height: Int) {
 test "in any window, the list can be read, and covers no washing and no button" {
   set_time_limit(8m)
   tab = open_with_gran()
-  for key in ["p", "n"] { tab.press(key) }
+  press_at_once(tab, "p n")
 
   // It's fullest with an urgent entry on Gran's day, and from three it shares the sky with a
   // button.
   for (hour, minute) in [(11, 50), (15, 10)] {
     run_until(tab, hour, minute)
     expect tab.is_visible("Gran's day")
-    for (width, height) in windows[..] + tight_windows {
+    for (width, height) in usual_windows[..] + tight_windows {
       expect_the_list_to_be_clear(tab, width, height)
     }
   }
@@ -94,14 +88,10 @@ test "in any window, the list can be read, and covers no washing and no button" 
 test "so can the longest lists, with both lines full and a garment chosen" {
   set_time_limit(8m)
   weekday = each(Weekday.wednesday, Weekday.thursday, Weekday.friday)
-  tab = open_on(weekday)
-  for _ in weekday.washing() {
-    for key in ["n", "o"] { tab.press(key) }
-  }
-
+  tab = open_with_full_lines(weekday)
   for (hour, minute) in [(11, 19), (15, 10)] {
     run_until(tab, hour, minute)
-    for (width, height) in windows[..] + tight_windows + [(1280, 800)] {
+    for (width, height) in usual_windows[..] + tight_windows + [(1280, 800)] {
       expect_the_list_to_be_clear(tab, width, height)
       expect not tab.overflows_horizontally(css(".clock, .top-bar"))
     }

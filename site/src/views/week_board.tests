@@ -1,8 +1,9 @@
 import json
-import test_tabs { BoundingBox, css, role, wait }
-import ../looking { is_within, open_garden, point, read_board, tap, windows }
+import test_tabs { css, role, wait }
+import ../browsing { open_garden, point, press, read_board, tap }
 import ../playing { owners_moves, played, run_to }
 import ../rules/stars { Outcome }
+import ../windows { is_on_screen, is_within, usual_windows }
 
 with test_tabs
 
@@ -16,8 +17,7 @@ test "the day waits for the board, and a day that's chosen there starts at nine"
   expect tab.texts(css(".week td:nth-child(2)"))
     == Weekday.all.map(weekday => "{weekday.forecast()}")
   wait(10s)
-  tab.press("escape")
-  wait(200ms)
+  press(tab, "escape")
   expect tab.count(css(".week")) == 0 and tab.texts(role(:timer)) == ["10:00"]
 
   tab.press("d")
@@ -53,8 +53,7 @@ test "D during a drag puts the garment back, and the pointer works again once th
   point(tab, 72.0, 25.0)
   tab.pointer_down()
   point(tab, 100.0, 70.0)
-  tab.press("d")
-  wait(200ms)
+  press(tab, "d")
   tab.pointer_up()
   tab.click("Close")
   wait(1s)
@@ -66,11 +65,11 @@ test "the whole board fits any window" {
   set_time_limit(8m)
   tab = open_garden()
   tab.press("d")
-  for (width, height) in windows {
+  for (width, height) in usual_windows {
     tab.resize(width, height)
     wait(400ms)
     board = tab.bounding_box(css(".week"))
-    expect is_within(board, BoundingBox { x: 0.0, y: 0.0, width: F64(width), height: F64(height) })
+    expect is_on_screen(board, width, height)
     expect tab.bounding_boxes(css(".week td, .week p")).all(box => is_within(box, board))
   }
 }
