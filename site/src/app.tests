@@ -1,3 +1,4 @@
+// Tests of the picture that the page draws.
 import test_tabs { BrowserTab, becomes_true, css, open_tab, wait }
 import ./browsing {
   chosen_by_tap, chosen_name, open_garden, open_on, open_with_full_lines, point, press_at_once,

@@ -4,6 +4,7 @@ import icons { Icon }
 import ../play
 import ../rules/weather
 import ../status { Status, clock_time, rain_warning }
+import ./undo_button { UndoButton }
 import ./wanted_list { WantedList }
 
 pub view TopBar(status: Status, on.help) {
@@ -75,19 +76,7 @@ pub view TopBar(status: Status, on.help) {
     </div>
     if status.findings is none { <WantedList status={status}/> }
   </header>
-  if status.findings is none {
-    // A finger makes no click while another is dragging. If it does make one, the second undo does
-    // nothing.
-    <button
-      class="undo"
-      disabled={not status.can_undo}
-      on.click={play.command(:undo)}
-      on.pointerup={if event.touch { play.command(:undo) }}
-    >
-      <Icon name={icons.undo_2}/>
-      "Undo"
-    </button>
-  }
+  if status.findings is none { <UndoButton can_undo={status.can_undo}/> }
 }
 
 view Toggle(label: Str, icon: icons.Drawing, is_on: Bool, ...button) {

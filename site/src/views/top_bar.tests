@@ -1,123 +1,77 @@
-import test_tabs { becomes_true, css, role, wait }
-import ../browsing { chosen_by_tap, chosen_name, open_garden, open_on, point, press, run_until }
-import ../windows {
-  could_cover_washing, in_window, is_on_screen, tight_windows, undo_windows, unpromised_windows,
-  usual_windows,
-}
+import test_tabs { BoundingBox, BrowserTab, becomes_true, css, role, wait }
+import ../browsing { chosen_name, open_garden, open_on, open_with_gran, press, run_until }
+import ../windows { could_cover_washing, in_window, usual_windows }
 
 with test_tabs
 
-test "Undo takes back a drag, and is disabled before it and after" {
+test "in the last hour, one button brings everything in" {
   set_time_limit(8m)
   tab = open_garden()
-  press(tab, "p z")
-  expect tab.is_disabled("Undo") and chosen_by_tap(tab, 44.0, 22.0) == "Sailor shirt"
-
-  tab.pointer_down()
-  point(tab, 95.0, 48.0)
-  tab.pointer_up()
-  expect chosen_by_tap(tab, 95.0, 48.0) == "Sailor shirt" and chosen_by_tap(tab, 44.0, 22.0) is none
-  tab.click("Undo")
+  tab.click("Hurry")
+  expect becomes_true(60s, () => tab.is_visible("Bring it all in"))
+  expect tab.texts(role(:timer))[0].starts_with("3:0")
+  tab.click("Bring it all in")
   wait(200ms)
-  expect tab.is_disabled("Undo")
-
-  // The keys are still heard, though the button that has the focus is disabled.
-  press(tab, "n")
-  expect chosen_name(tab) == "Sailor shirt"
-  press(tab, "z")
-  expect chosen_by_tap(tab, 44.0, 22.0) == "Sailor shirt" and chosen_by_tap(tab, 95.0, 48.0) is none
+  expect not tab.is_visible("Bring it all in")
+  expect becomes_true(30s, () => tab.is_visible("6 dry, and 7 still wet."))
 }
 
-test "Z is heard during a drag, and letting go then does nothing" {
+test "the clock, the buttons and the card fit a phone, and keep clear of each other" {
   set_time_limit(8m)
   tab = open_garden()
-  point(tab, 72.0, 25.0)
-  tab.pointer_down()
-  point(tab, 90.0, 50.0)
-  press(tab, "f")
-  expect tab.is_visible("Fold again") and not tab.is_disabled("Undo")
-  press(tab, "z")
-  tab.pointer_up()
-  expect chosen_by_tap(tab, 90.0, 50.0) is none and chosen_by_tap(tab, 84.0, 25.0) == "White sheet"
-  expect tab.is_visible("Fold") and tab.is_disabled("Undo")
-}
-
-test "a second finger can press Undo during a drag" {
-  set_time_limit(8m)
-  tab = open_garden()
-  tab.finger_down(css("canvas"), 576.0, 200.0)
-  tab.finger_move(css("canvas"), 720.0, 400.0)
-  wait(200ms)
-  tab.finger_down("Undo", 20.0, 20.0, finger: 2)
-  tab.finger_up(finger: 2)
-  wait(200ms)
-  expect tab.is_disabled("Undo")
-  tab.finger_up()
-  expect chosen_by_tap(tab, 90.0, 50.0) is none and chosen_by_tap(tab, 72.0, 25.0) == "White sheet"
-}
-
-test "Z hangs everything out again, and changes neither the clock nor the ledger" {
-  set_time_limit(8m)
-  tab = open_garden()
-  press(tab, "p n")
-  run_until(tab, 10, 0)
-  layers = tab.texts(css(".garment-card li"))
-  press(tab, "a")
-  run_until(tab, 10, 30)
-  expect tab.is_visible("Peg out")
-  ledger = tab.texts(css(".ledger li"))
-  press(tab, "z")
-  expect tab.is_visible("Bring in") and tab.texts(css(".garment-card li")) == layers
-  expect tab.texts(role(:timer)) == ["10:30"] and tab.texts(css(".ledger li")) == ledger
-}
-
-test "Undo is disabled once Gran has moved something, and on a new day, and gone at the inspection" {
-  set_time_limit(8m)
-  tab = open_garden()
-  press(tab, "p n f g")
-  expect not tab.is_disabled("Undo")
-  run_until(tab, 9, 4)
-  press(tab, "z")
-  expect tab.is_disabled("Undo") and tab.is_visible("Fold again")
-  expect tab.attribute("Gran", "aria-pressed") == "true"
-
-  press(tab, "f d")
-  tab.click("Tuesday")
-  press(tab, "p")
-  expect tab.is_disabled("Undo")
-
-  // On its line, the shirt would be "Left out in the rain".
-  run_until(tab, 16, 19)
-  press(tab, "n i")
-  expect not tab.is_disabled("Undo")
-  press(tab, "p")
-  expect becomes_true(10s, () => tab.is_visible("Inspecting…"))
-  press(tab, "z")
-  expect becomes_true(30s, () => tab.count(css(".verdict")) == 13)
-  expect tab.texts(css(".verdict"))[0] == "Sailor shirt: Wet in a pocket"
-  expect not tab.is_visible("Undo")
-}
-
-test "in any window, Undo can be pressed, and covers no washing, entry or button" {
-  set_time_limit(32m)
-  tab = open_on(:wednesday)
-
-  // From three, it shares the sky with Bring it all in.
-  run_until(tab, 15, 10)
-  for (width, height) in usual_windows[..] + tight_windows + undo_windows + unpromised_windows {
+  tab.press("n")
+  for (width, height) in [(360, 740), (800, 390)] {
     tab.resize(width, height)
-    for keys in ["escape n f", "n f escape"] {
-      press(tab, keys)
-      undo = tab.bounding_box("Undo")
-      expect is_on_screen(undo, width, height)
-      expect undo.width >= 23.0 and not tab.overflows_horizontally("Undo")
-      expect not could_cover_washing(undo, width, height)
-      expect tab.bounding_boxes(css(".pane, button")).count(box => box.overlaps(undo)) == 1
+    wait(200ms)
+    panes = tab.bounding_boxes(css(".pane"))
+    expect panes.size == 4 and not tab.overflows_horizontally(css(".clock"))
+    expect panes.all(pane => pane.x >= 0.0 and pane.x + pane.width <= F64(width))
+    expect panes.all(pane => panes.count(other => other.overlaps(pane)) == 1)
+  }
+}
 
-      tab.click("Undo")
-      wait(200ms)
-      expect tab.is_disabled("Undo") and tab.is_visible("Bring it all in")
-    }
+test "on a phone held sideways, Bring it all in doesn't take the place of Hurry" {
+  set_time_limit(8m)
+  tab = open_garden()
+  tab.resize(667, 375)
+  tab.click("Hurry")
+  hurry = tab.bounding_box("Hurry")
+  expect becomes_true(60s, () => tab.is_visible("Bring it all in"))
+  expect not tab.bounding_box("Bring it all in").overlaps(hurry)
+}
+
+const icon_buttons: List<Text> = ["Show the water", "Pause", "Hurry", "The week", "How to play"]
+
+// Where the day's buttons are in each window, where nothing may be covered or cut off.
+fn places_of_tools(tab: BrowserTab) -> List<BoundingBox> {
+  var places = List<BoundingBox>()
+  for (width, height) in usual_windows {
+    tab.resize(width, height)
+    wait(200ms)
+    boxes = tab.bounding_boxes(css(".pane, .rush"))
+    expect boxes.all(box => box.x >= 0.0 and box.x + box.width <= F64(width))
+    expect boxes.all(box => boxes.count(other => other.overlaps(box)) == 1)
+    expect not tab.overflows_horizontally(css(".clock"))
+
+    // This fails if anything else would get the click, even something that can't be seen.
+    for label in tab.texts(css("button:not(.icon)")) + icon_buttons { tab.hover(label) }
+    places.push(tab.bounding_box(css(".tools")))
+  }
+
+  places
+}
+
+test "the day's buttons stay put and in reach from morning to the inspection, in any window" {
+  set_time_limit(32m)
+  tab = open_with_gran()
+  in_the_morning = places_of_tools(tab)
+  tab.click("Gran")
+  tab.click("Hurry")
+  for text in ["Bring it all in", "It's raining!", "Try again"] {
+    expect becomes_true(60s, () => tab.is_visible(text))
+    tab.press("p")
+    expect places_of_tools(tab) == in_the_morning
+    tab.press("p")
   }
 }
 

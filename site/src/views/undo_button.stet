@@ -1,0 +1,17 @@
+// The tab on the window's right edge that takes back the last move.
+import icons { Icon }
+import ../play
+
+pub view UndoButton(can_undo: Bool) {
+  // A finger makes no click while another is dragging. If it does make one, the second undo does
+  // nothing.
+  <button
+    class="undo"
+    disabled={not can_undo}
+    on.click={play.command(:undo)}
+    on.pointerup={if event.touch { play.command(:undo) }}
+  >
+    <Icon name={icons.undo_2}/>
+    "Undo"
+  </button>
+}
