@@ -1,6 +1,8 @@
 // Tests of the keys and the pointer, on the page.
 import test_tabs { BrowserTab, css, wait }
-import ./browsing { chosen_name, open_garden, open_with_gran, point, press, tap }
+import ./browsing {
+  chosen_by_tap, chosen_name, open_garden, open_on, open_with_gran, point, press, tap,
+}
 import ./views/help
 import ./windows { in_window, usual_windows }
 
@@ -126,4 +128,41 @@ test "in any window, a tap may slip ten pixels any way, and a press that goes tw
     tab.press("g")
     wait(2s)
   }
+}
+
+test "N goes through Monday's thirteen garments, and then starts again" {
+  set_time_limit(8m)
+  tab = open_on(:monday)
+  press(tab, "n ".repeat(13))
+  expect chosen_name(tab) == "Flowered sheet"
+  press(tab, "n")
+  expect chosen_name(tab) == "Sailor shirt"
+}
+
+test "an arrow hangs a garment from either basket at the nearer end of the line, in front" {
+  set_time_limit(8m)
+  tab = open_on(:monday)
+  expect chosen_by_tap(tab, 25.0, 24.0) == "Blue jeans"
+  tab.click("Red shirt by 12:00")
+  press(tab, "up")
+  tab.click("Pink towel by 1:30")
+  press(tab, "i down")
+  expect chosen_by_tap(tab, 25.0, 24.0) == "Red shirt"
+  expect chosen_by_tap(tab, 111.0, 45.0) == "Pink towel"
+}
+
+test "while one finger drags the sheet, a second can't take the shirt" {
+  set_time_limit(8m)
+  tab = open_on(:monday)
+  tab.finger_down(css("canvas"), 576.0, 200.0)
+  tab.finger_move(css("canvas"), 720.0, 400.0)
+  tab.finger_down(css("canvas"), 352.0, 176.0, finger: 2)
+  tab.finger_move(css("canvas"), 880.0, 560.0, finger: 2)
+  tab.finger_up(finger: 2)
+  wait(200ms)
+  tab.finger_up()
+  wait(200ms)
+  expect chosen_name(tab) == "White sheet" and tab.is_visible("Bring in")
+  expect chosen_by_tap(tab, 90.0, 50.0) == "White sheet" and chosen_by_tap(tab, 72.0, 25.0) is none
+  expect chosen_by_tap(tab, 44.0, 22.0) == "Sailor shirt"
 }

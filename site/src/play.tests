@@ -1,6 +1,6 @@
 // Tests of when the day runs on the page, and when it waits.
 import test_tabs { becomes_true, css, role, wait }
-import ./browsing { open_garden, open_with_gran }
+import ./browsing { open_garden, open_on, open_with_gran, press }
 
 with test_tabs
 
@@ -41,4 +41,16 @@ test "Pause keeps the verdicts up when Gran would go on to the next day" {
   tab.click("Pause")
   wait(20s)
   expect tab.is_visible("Dry to the last pocket!") and tab.count(css(".verdict")) == 13
+}
+
+test "Gran leaves Friday's verdicts up for nine seconds, and then starts Monday" {
+  set_time_limit(8m)
+  tab = open_on(:friday)
+  press(tab, "g h p")
+  expect becomes_true(90s, () => tab.is_visible("16 dry, and 2 still wet."))
+  wait(8s)
+  expect tab.texts(css(".clock h1")) == ["Friday"]
+  wait(2s)
+  expect tab.texts(css(".clock h1")) == ["Monday"]
+    and tab.attribute("Gran", "aria-pressed") == "true"
 }

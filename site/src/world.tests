@@ -203,3 +203,11 @@ test "a shirt that Gran brings in while it's pressed is ticked, and then can't b
   world.hear(:release)
   expect garment_of(world, :red_shirt).place == :brought_in and not world.settings.is_gran_helping
 }
+
+test "from a basket, the Red shirt and the Pink towel are hung right against the posts" {
+  var world = World.new(:monday)
+  handle(edit world, :red_shirt, :hang_on(:high))
+  for how in [Handling.bring_in, Handling.hang_on(:low)] { handle(edit world, :pink_towel, how) }
+  expect garment_of(world, :red_shirt).place == :hung(:high, 16)
+  expect garment_of(world, :pink_towel).place == :hung(:low, 112 - 12)
+}

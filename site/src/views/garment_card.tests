@@ -1,5 +1,5 @@
 import test_tabs { becomes_true, css, wait }
-import ../browsing { chosen_name, open_garden, tap }
+import ../browsing { chosen_by_tap, chosen_name, open_garden, open_on, tap }
 
 with test_tabs
 
@@ -20,4 +20,21 @@ test "a chosen garment's card gives each layer, and its buttons fold it and brin
   tab.click("Bring in")
   wait(200ms)
   expect tab.is_visible("Fold again") and tab.is_visible("Peg out")
+}
+
+test "a tap on the sky puts the card away, and the folding button goes round the three folds" {
+  set_time_limit(8m)
+  tab = open_on(:monday)
+  expect chosen_by_tap(tab, 44.0, 22.0) == "Sailor shirt"
+  tap(tab, 100.0, 25.0)
+  expect chosen_name(tab) is none and tab.is_visible("Fair, with a steady breeze from the left.")
+  expect tab.is_disabled("Undo")
+
+  tap(tab, 44.0, 22.0)
+  for label in ["Fold", "Fold again", "Unfold"] {
+    tab.click(label)
+    wait(200ms)
+  }
+
+  expect tab.is_visible("Fold")
 }

@@ -1,5 +1,5 @@
 import test_tabs { css, wait }
-import ../browsing { open_garden, open_with_gran }
+import ../browsing { chosen_by_tap, open_garden, open_on, open_with_gran, point, press }
 
 with test_tabs
 
@@ -18,4 +18,18 @@ test "in a short window, the help opens at its top" {
   tab.click("How to play")
   wait(1s)
   expect tab.bounding_box(css(".help h2")).y > tab.bounding_box(css(".help")).y
+}
+
+test "a drag goes on behind the help, and the keys wait until it's closed" {
+  set_time_limit(8m)
+  tab = open_on(:monday)
+  point(tab, 72.0, 25.0)
+  tab.pointer_down()
+  point(tab, 90.0, 50.0)
+  tab.press_in("How to play", "enter")
+  press(tab, "d")
+  expect tab.is_visible(css(".help")) and not tab.is_visible(css(".week"))
+  press(tab, "escape")
+  tab.pointer_up()
+  expect chosen_by_tap(tab, 90.0, 50.0) == "White sheet"
 }

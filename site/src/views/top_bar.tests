@@ -99,3 +99,18 @@ test "on a small phone, no button covers a sock that hangs against the high line
     for label in ["Bring it all in", "Undo"] + tab.texts(css(".entry")) { tab.hover(label) }
   }
 }
+
+test "the rain's warning counts down from 3:00, when the red button comes, and is red from 3:30" {
+  set_time_limit(8m)
+  tab = open_on(:monday)
+  for (hour, minute, warning, has_button, is_red) in [
+    (14, 59, "Rain at four", false, false),
+    (15, 0, "Rain in 60 min", true, false),
+    (15, 29, "Rain in 31 min", true, false),
+    (15, 30, "Rain in 30 min", true, true),
+  ] {
+    run_until(tab, hour, minute)
+    expect tab.texts(css(".rain")) == [warning] and tab.is_visible("Bring it all in") == has_button
+    expect tab.is_visible(css(".is-urgent .rain")) == is_red
+  }
+}

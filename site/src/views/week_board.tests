@@ -1,6 +1,6 @@
 import json
 import test_tabs { css, role, wait }
-import ../browsing { open_garden, point, press, read_board, tap }
+import ../browsing { open_garden, open_on, point, press, read_board, tap }
 import ../playing { owners_moves, played, run_to }
 import ../rules/stars { Outcome }
 import ../windows { is_on_screen, is_within, usual_windows }
@@ -72,4 +72,15 @@ test "the whole board fits any window" {
     expect is_on_screen(board, width, height)
     expect tab.bounding_boxes(css(".week td, .week p")).all(box => is_within(box, board))
   }
+}
+
+test "a day that's chosen on the board keeps the settings, but isn't paused" {
+  set_time_limit(8m)
+  tab = open_on(:monday)
+  press(tab, "h w d")
+  tab.click("Thursday")
+  wait(200ms)
+  expect tab.texts(css(".clock h1")) == ["Thursday"]
+  expect ["Hurry", "Show the water", "Gran", "Pause"].map(it => tab.attribute(it, "aria-pressed"))
+    == ["true", "true", "false", "false"]
 }
