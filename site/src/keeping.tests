@@ -10,7 +10,7 @@ with test_tabs
 // At four frames a second, a hurried frame is exactly two and a half minutes.
 const frame = 250ms
 
-// The page is paused before its first tick, with Gran sent away.
+// The page is paused before its first step, with Gran sent away.
 fn open_paused(saved: Str? = none) -> BrowserTab {
   tab = open_page(frame_rate: 4, saved: saved)
   press_at_once(tab, "p g h")

@@ -66,7 +66,7 @@ task run_world {
     if @has_gpu != true { continue }
     graphics.resize_to_display(canvas)
     was_in_play = world.review is none
-    if not @shows_help and not @shows_week { world.step(seconds) }
+    if not @shows_help and not @shows_week { world.advance(seconds) }
     if was_in_play and world.review is not none {
       @is_new_best = keeping.count(Outcome.of(world.day))
     }

@@ -40,7 +40,7 @@ pub fn handle_all(edit world: World, how: Handling) {
 
 // These are real seconds, at four frames to each.
 pub fn run_for(edit world: World, seconds: Int) {
-  for _ in 0..seconds * 4 { world.step(0.25) }
+  for _ in 0..seconds * 4 { world.advance(0.25) }
 }
 
 // Waits for whatever has been moved to come to rest in the picture.
@@ -51,7 +51,9 @@ pub fn run_to(edit world: World, hour: Int, minute: Int) {
   if world.settings.is_paused { world.hear(:command(:pause)) }
   while world.day.minute() < hour * 60 + minute {
     // A racing day needs shorter frames, or it would skip a minute.
-    world.step(if world.day.garments.all(it => it.place == :brought_in) { 1.0 / 32 } else { 0.25 })
+    world.advance(
+      if world.day.garments.all(it => it.place == :brought_in) { 1.0 / 32 } else { 0.25 }
+    )
   }
 
   world.hear(:command(:pause))
@@ -70,11 +72,11 @@ pub fn drag(edit world: World, item: Item, to: Vec2) {
 
 // Goes on until every verdict has been given, and the washing has settled on the table.
 pub fn finish(edit world: World) {
-  world.step(220)
+  world.advance(220)
   places =
     List.filled_by(18, k => Area { center: vec2(F32(k % 6), F32(k / 6)) * 22, size: vec2(20, 18) })
   world.hear(:lay_table(Plan { top: Area { center: vec2(55, 22), size: vec2(132, 66) }, places }))
-  for _ in 0..12 { world.step(1) }
+  for _ in 0..12 { world.advance(1) }
 }
 
 // ## Days to start from

@@ -69,7 +69,7 @@ pub fn columns_for(count: Int, size: Vec2) -> Int {
 
 pub fn Review.follow(edit self, take plan: Plan) { @plan = plan }
 
-pub fn Review.step(edit self, seconds: F32) {
+pub fn Review.advance(edit self, seconds: F32) {
   @seconds += seconds
   goal = @next_stop() else vec2(garden.width + 90, 50)
   @glass = @glass.mix(goal, 1 - (-seconds * 10).exp())

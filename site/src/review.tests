@@ -53,9 +53,9 @@ test "any garment is twelve pixels tall in a place that's thirty or more each wa
 test "the verdicts come one at a time" {
   var review = Review.of(Day.new(:monday, [:red_shirt, :odd_sock, :blue_jeans]))
   expect review.checked() == 0
-  review.step(2.2)
+  review.advance(2.2)
   expect review.checked() == 2 and review.seconds_since_done() < 0
-  review.step(60)
+  review.advance(60)
   expect review.checked() == 3 and review.seconds_since_done() > 0
 }
 
@@ -99,7 +99,7 @@ test "they're left out, and the other seven are never hung" {
 test "Gran's Friday ends with all but the Beach towel and the Work jeans dry" {
   set_time_limit(1m)
   var world = World.new(:friday)
-  while world.review is none { world.step(0.25) }
+  while world.review is none { world.advance(0.25) }
   expect world.day.weekday.washing().count(item => found(world, item).0 == "Dry") == 16
   expect found(world, :beach_towel).0 == "Wet along a seam"
   expect found(world, :work_jeans).0 == "Wet at the hem"

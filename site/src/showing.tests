@@ -189,10 +189,10 @@ fn glimpse_a_muddled_day(weekday: Weekday, glimpse: fn(World, edit Rng)) {
       }
     }
 
-    world.step(F32(rng.float()) * 0.6)
+    world.advance(F32(rng.float()) * 0.6)
     if world.review is none { glimpse(world, edit rng) }
     world.hear(:release)
-    world.step(2)
+    world.advance(2)
   }
 }
 
@@ -234,7 +234,7 @@ test "a press beside a garment takes it from two units away, and not from three,
   var world = World.new(:thursday, Settings { is_gran_helping: false })
   handle_all(edit world, :put_in_wash)
   handle(edit world, :beach_towel, :hang_on(:high))
-  for _ in 0..each(8, 20, 200, 500) { world.step(0.25) }
+  for _ in 0..each(8, 20, 200, 500) { world.advance(0.25) }
   sight = Sight.of(world)
   across = List
     .filled_by(400, k => F32(k) / 10)
@@ -284,7 +284,7 @@ test "a dry shirt in front of a damp sheet twinkles all the time, and the sheet 
     seen = under_twinkles(world)
     expect not seen.has(number_of(world, :white_sheet))
     expect seen.count(number => number == number_of(world, :sailor_shirt)) >= 3
-    world.step(0.05)
+    world.advance(0.05)
   }
 
   expect world.day.minute() >= 12 * 60

@@ -85,7 +85,7 @@ test "a running day goes on, and a garment keeps the drying that it did meanwhil
   water = copy world.day.water
   undo(edit world)
   expect garment_of(world, :green_shirt).place == :basket and world.day.water == water
-  world.step(1)
+  world.advance(1)
   expect world.day.minute() == 11 * 60 + 2
 }
 

@@ -16,12 +16,12 @@ import ./rules/week { Weekday }
 import ./showing
 
 // At the usual speed, an hour passes in half a minute.
-const ticks_per_second: F32 = 12
+const steps_per_second: F32 = 12
 
 // When Gran is in charge, she leaves the verdicts up for this long before she starts the next day.
 const seconds_to_read: F32 = 9
 
-// `chosen` is the garment that was last touched. `unspent` is the part of a tick that has passed
+// `chosen` is the garment that was last touched. `unspent` is the part of a step that has passed
 // since the last one. `before_move` is how things were before the player's last move, or before the
 // drag that's going on.
 pub type World {
@@ -230,7 +230,7 @@ fn World.release(edit self) {
   @chosen = number
 }
 
-pub fn World.step(edit self, seconds: F32) {
+pub fn World.advance(edit self, seconds: F32) {
   // Nothing dries, spreads or gets rained on in the hand.
   claim if old @hand.carried() is some(number) {
     holds_the_same(old @day.garments[number], @day.water, old @day.water)
@@ -258,7 +258,7 @@ fn World.inspect(edit self, seconds: F32) {
   proved require @day.is_over()
 
   if edit @review is some(review) {
-    review.step(seconds)
+    review.advance(seconds)
     if @settings.is_gran_helping
         and not @settings.is_paused
         and review.seconds_since_done() > seconds_to_read {
@@ -296,10 +296,10 @@ fn World.pass_time(edit self, seconds: F32) {
   shown = seconds * min(@speed(), 1.8)
   @time += shown
   @travel += @day.weather().wind * shown * 14
-  @robin.step(@day, @hand.at, shown)
-  @unspent += seconds * @speed() * ticks_per_second
+  @robin.advance(@day, @hand.at, shown)
+  @unspent += seconds * @speed() * steps_per_second
 
-  // After the last tick, the time is left to mount up, which keeps the clouds moving.
+  // After the last step, the time is left to mount up, which keeps the clouds moving.
   while @unspent >= 1 and not @day.is_over() {
     invariant if @hand.carried() is some(number) {
       identical(@day.garments, old @day.garments)

@@ -42,7 +42,7 @@ test "a garment in the hand stays as it is, and Gran can't be called until it's 
   held = copy world.day.garments[number].patches(world.day.water.cloth)
   world.hear(:command(:gran))
   run_for(edit world, 5)
-  expect not world.settings.is_gran_helping and world.day.tick == 120
+  expect not world.settings.is_gran_helping and world.day.steps == 120
   expect world.day.garments[number].patches(world.day.water.cloth) == held
 
   world.hear(:release)
@@ -55,12 +55,12 @@ test "a garment in the hand stays as it is, and Gran can't be called until it's 
 test "the day races to the rain once everything is in and dry" {
   set_time_limit(1m)
   var world = World.new(:monday)
-  while world.day.garments.any(garment => garment.place != :brought_in) { world.step(0.25) }
+  while world.day.garments.any(garment => garment.place != :brought_in) { world.advance(0.25) }
   all_in = world.day.minute()
   run_for(edit world, 1)
   expect world.day.minute() == all_in + 24
 
-  while world.day.minute() < weather.rain_starts { world.step(0.25) }
+  while world.day.minute() < weather.rain_starts { world.advance(0.25) }
   raining = world.day.minute()
   run_for(edit world, 1)
   expect world.day.minute() == raining + 2 < weather.day_ends
@@ -138,7 +138,7 @@ test "the Red shirt alone is dry at 11:13" {
   expect not is_dry(world, :red_shirt)
   run_to(edit world, 11, 13)
   world.hear(:command(:pause))
-  world.step(0.45)
+  world.advance(0.45)
   expect world.day.minute() == 11 * 60 + 13 and is_dry(world, :red_shirt)
 }
 

@@ -19,7 +19,7 @@ const full_puddle: F32 = 1_600_000
 // `fallen` runs from 0.0 at the hem to 1.0 where the drip lands, and on past that as it splashes.
 data Drip { from: Vec2, lands_at: F32, fallen: F32 }
 
-// The rules move a little water from a hem at every tick. The picture shows that as a drop now and
+// The rules move a little water from a hem at every step. The picture shows that as a drop now and
 // then, from the edges that are really dripping.
 fn drips_of(day: Day, scene: Scene) -> List<Drip> {
   day.layout.edges.filter_map(edge => {

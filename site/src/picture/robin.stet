@@ -23,7 +23,7 @@ pub data Robin {
   flights: u32 = 0,
 }
 
-pub fn Robin.step(edit self, day: Day, hand: Vec2, seconds: F32) {
+pub fn Robin.advance(edit self, day: Day, hand: Vec2, seconds: F32) {
   @patience -= seconds
   if day.weather().storm > 0.5 {
     @perch = far_away

@@ -1,7 +1,7 @@
 const nowhere = vec2(0, 0)
 
 fn Robin.fly_about(edit self, day: Day, hand: Vec2, seconds: Int) {
-  for _ in 0..seconds * 10 { @step(day, hand, 0.1) }
+  for _ in 0..seconds * 10 { @advance(day, hand, 0.1) }
 }
 
 test "the robin leaves its post when the hand comes near" {

@@ -4,7 +4,7 @@ import ./garden { air_columns, air_rows }
 import ./water { Share, Water }
 import ./weather { Weather }
 
-// The share of a cell's vapor that spreads to a neighbor at each tick, even in still air.
+// The share of a cell's vapor that spreads to a neighbor at each step, even in still air.
 const mixing: F32 = 0.035
 
 // The hedge shelters the bottom of the garden.
@@ -29,14 +29,14 @@ pub fn blow(edit water: Water, weather: Weather) {
 // This starts at the downwind edge, so that no vapor moves twice and each cell makes room for the
 // one behind it.
 fn blow_across(edit water: Water, wind: F32) {
-  (edge, step) = if wind >= 0 { (air_columns - 1, -1) } else { (0, 1) }
+  (edge, upwind) = if wind >= 0 { (air_columns - 1, -1) } else { (0, 1) }
   for row in 0..air_rows {
     share = to_share(abs(wind) * strength_at(F32(row * garden.air_scale)) * 0.9 + mixing)
     var cell = row * air_columns + edge
     water.blow_away(cell, share)
     for _ in 1..air_columns {
-      water.drift(cell + step, cell, share)
-      cell += step
+      water.drift(cell + upwind, cell, share)
+      cell += upwind
     }
   }
 }

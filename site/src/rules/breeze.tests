@@ -1,11 +1,11 @@
 import ./water { Patch, saturation }
 
 // One saturated cell of air halfway across the garden, after the wind has blown for a while.
-fn puff_after(ticks: Int, wind: F32, y: Size = 30) -> Water {
+fn puff_after(steps: Int, wind: F32, y: Size = 30) -> Water {
   var water =
     Water.new([Patch { water: saturation, capacity: saturation }], air_columns * air_rows, 1)
   water.evaporate(0, garden.air_cell_at(64, y), saturation)
-  for _ in 0..ticks { blow(edit water, Weather { ..Weather(:monday, 600), wind }) }
+  for _ in 0..steps { blow(edit water, Weather { ..Weather(:monday, 600), wind }) }
   water
 }
 

@@ -13,8 +13,9 @@ import ./week { Weekday }
 
 part lemmas/day
 
-pub const ticks_per_minute = 6
-const last_tick = (weather.day_ends - weather.day_starts) * ticks_per_minute
+// The clock goes in steps. A tick is only ever a mark on the day's list.
+pub const steps_per_minute = 6
+const last_step = (weather.day_ends - weather.day_starts) * steps_per_minute
 
 // A garment is known by its position in `garments`. `order` lists those from front to back.
 // `finished_at` is the minute since which everything has been in and dry, and `is_grans` is for a
@@ -25,7 +26,7 @@ pub type Day {
   pub readonly order: List<Size>,
   pub readonly water: Water,
   pub readonly layout: Layout,
-  pub readonly tick: Size = 0,
+  pub readonly steps: Size = 0,
   pub readonly finished_at: Int? = none,
   pub readonly is_grans: Bool = false,
 }
@@ -49,7 +50,7 @@ pub type Day {
       garment.is_hung() or holds_the_same(garment, @water, old @water)
     }
   }
-  // Between moves and between ticks alike, whatever has earned its tick has it.
+  // After each move and each step of the clock, whatever has earned its tick has it.
   claim every garment in @garments {
     if @earns_a_tick(garment) { garment.is_ticked }
   }
@@ -102,7 +103,7 @@ pub spec fn has_the_same_washing(now: Day, was: Day) -> Bool {
 
 // The washing may have been moved or folded, and nothing else has happened.
 pub spec fn is_only_rearranged(now: Day, was: Day) -> Bool {
-  has_the_same_washing(now, was) and identical(now.water, was.water) and now.tick == was.tick
+  has_the_same_washing(now, was) and identical(now.water, was.water) and now.steps == was.steps
 }
 
 pub spec fn holds_the_same(garment: Garment, now: Water, was: Water) -> Bool {
@@ -144,14 +145,14 @@ pub fn Day.new(weekday: Weekday, washing: [Item]) -> Day {
   }
 }
 
-pub fn Day.minute(self) -> Int { weather.day_starts + @tick / ticks_per_minute }
+pub fn Day.minute(self) -> Int { weather.day_starts + @steps / steps_per_minute }
 
-// `part` is how far the clock has gone toward the next tick, so that clouds can move smoothly.
+// `part` is how far the clock has gone toward the next step, so that clouds can move smoothly.
 pub fn Day.weather(self, part: F32 = 0) -> Weather {
-  Weather(@weekday, weather.day_starts + (F32(@tick) + part) / ticks_per_minute)
+  Weather(@weekday, weather.day_starts + (F32(@steps) + part) / steps_per_minute)
 }
 
-pub fn Day.is_over(self) -> Bool { @tick >= last_tick }
+pub fn Day.is_over(self) -> Bool { @steps >= last_step }
 
 pub fn Day.is_dry(self, number: Size) -> Bool {
   claim result == is_dry_through(@garments[number], @water.cloth)
@@ -232,7 +233,7 @@ pub fn Day.fold(edit self, number: Size, fold: Fold) {
 // Only what's on a line changes. Nothing dries in a heap, and what's brought in is under cover.
 pub fn Day.step(edit self) {
   claim identical(@garments, old @garments) and @order == old @order
-  claim if old @is_over() { identical(self, old self) } else { @tick == old @tick + 1 }
+  claim if old @is_over() { identical(self, old self) } else { @steps == old @steps + 1 }
 
   // No rain falls before four.
   claim if old @minute() < 16 * 60 { @water.rained == old @water.rained }
@@ -251,9 +252,9 @@ pub fn Day.step(edit self) {
   drying.seep(edit @water, @layout)
   drying.drip(edit @water, @layout)
   drying.evaporate(edit @water, @layout, now)
-  drying.rain(edit @water, @layout, now, @tick)
+  drying.rain(edit @water, @layout, now, @steps)
   breeze.blow(edit @water, now)
-  @tick += 1
+  @steps += 1
 
   prove every patch in 0..@water.cloth.size {
     layout.is_on_a_line(@garments, patch) or @water.cloth[patch] == (old @water).cloth[patch]

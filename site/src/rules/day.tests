@@ -9,7 +9,7 @@ fn pegged(weekday: Weekday, pegging: List<(Item, Int)>) -> Day {
 }
 
 fn Day.pass(edit self, minutes: Int) {
-  for _ in 0..minutes * ticks_per_minute { @step() }
+  for _ in 0..minutes * steps_per_minute { @step() }
 }
 
 fn minutes_to_dry(take day: Day, number: Size) -> Int {
@@ -61,7 +61,7 @@ test "when the wind is from the right, the garment on the right dries first" {
 test "the damp air turns around with Wednesday's wind" {
   (hour, is_blown_right) = each((10, true), (14, false))
   var day = pegged(:wednesday, [(:red_shirt, 55)])
-  day.tick = (hour - 9) * 60 * ticks_per_minute
+  day.steps = (hour - 9) * 60 * steps_per_minute
   day.pass(5)
   (left, right) =
     (day.water.air[garden.air_cell_at(45, 22)], day.water.air[garden.air_cell_at(83, 22)])
@@ -96,10 +96,10 @@ test "a wet towel on the high line drips on a dry sheet below it, and not on the
   expect not day.is_dry(0) and day.water.ground.sum() == 0
 }
 
-test "a tick dries the washing by that day's weather at that minute" (weekday: Weekday) {
+test "a step dries the washing by that day's weather at that minute" (weekday: Weekday) {
   hour = each(9, 12, 15)
   var day = pegged(weekday, [(:white_sheet, 40)])
-  day.tick = (hour - 9) * 60 * ticks_per_minute
+  day.steps = (hour - 9) * 60 * steps_per_minute
 
   // It's too dry to drip, so all that it loses goes into the air.
   cloth = day.water.cloth.map(patch => Patch { ..patch, water: patch.capacity / 2 })
@@ -161,7 +161,7 @@ test "a half-dry garment stays just as it is in either basket, in sun and in rai
   half_dry = copy day.garments[1].patches(day.water.cloth)
   day.pass(5)
   day.fold(1, :in_two)
-  day.tick = last_tick - 25 * ticks_per_minute
+  day.steps = last_step - 25 * steps_per_minute
   day.pass(25)
   expect day.water.rained > 0 and day.garments[1].patches(day.water.cloth) == half_dry
 }
@@ -181,7 +181,7 @@ type Move = put(Number, Place) | fold(Number, Fold) | wait
 
 test "whatever is moved or folded, the water adds up" (moves: List<Move>, is_raining: Bool) {
   var day = Day.new(:wednesday, [:blue_jeans, :odd_sock, :red_shirt])
-  if is_raining { day.tick = last_tick - 90 }
+  if is_raining { day.steps = last_step - 90 }
   for move in moves[..min(moves.size, 12)] {
     match move {
       :put(number, place) => day.move(number, place)
@@ -197,11 +197,11 @@ test "whatever is moved or folded, the water adds up" (moves: List<Move>, is_rai
   expect day.order.sorted() == [0, 1, 2]
 }
 
-test "a wanted garment is ticked up to the last tick of its minute, and not a tick later" {
-  (ticks_past_noon, is_ticked) = each((0, true), (5, true), (6, false))
+test "a wanted garment is ticked up to the last step of its minute, and not a step later" {
+  (steps_past_noon, is_ticked) = each((0, true), (5, true), (6, false))
   var day = pegged(:monday, [(:red_shirt, 16), (:green_shirt, 70)])
   day.pass(180)
-  for _ in 0..ticks_past_noon { day.step() }
+  for _ in 0..steps_past_noon { day.step() }
   for number in 0..2 { day.move(number, :brought_in) }
   expect day.is_dry(0) and day.garments[0].is_ticked == is_ticked
   expect day.is_dry(1) and not day.garments[1].is_ticked

@@ -1,4 +1,4 @@
-// What happens to the hanging cloth in one tick: water spreads, sinks, drips and evaporates.
+// What happens to the hanging cloth in one step: water spreads, sinks, drips and evaporates.
 import shading { abs, random }
 import ./breeze
 import ./cut { Part }
@@ -15,7 +15,7 @@ const contact_wicking: Share = 7
 // Water sinks until each row is this much wetter than the one above, in thousandths.
 const gravity = 42
 
-// The units that dry air lifts from one bare side of a patch in a tick.
+// The units that dry air lifts from one bare side of a patch in a step.
 const still_pull: F32 = 44
 const wind_pull: F32 = 120
 const sun_pull: F32 = 88
@@ -59,7 +59,7 @@ pub fn seep(edit water: Water, layout: Layout) {
   for contact in layout.contacts { water.wick(contact.front, contact.back, contact_wicking) }
 }
 
-// What a bottom edge lets go of in a tick, which is nothing until it's nearly full.
+// What a bottom edge lets go of in a step, which is nothing until it's nearly full.
 pub fn dripping(patch: Patch) -> Amount { max(patch.water - patch.capacity * 88 / 100, 0) / 12 }
 
 pub fn drip(edit water: Water, layout: Layout) {
@@ -122,7 +122,7 @@ pub fn evaporate(edit water: Water, layout: Layout, weather: Weather) {
 const raindrop: Amount = 45_000
 
 // The rain slants in, so it spots the whole front of the washing.
-pub fn rain(edit water: Water, layout: Layout, weather: Weather, tick: Size) {
+pub fn rain(edit water: Water, layout: Layout, weather: Weather, step: Size) {
   claim keeps_to(layout, water, old water)
   claim if weather.rain == 0 { identical(water, old water) }
 
@@ -133,12 +133,12 @@ pub fn rain(edit water: Water, layout: Layout, weather: Weather, tick: Size) {
 
   if weather.rain == 0 { return }
   for exposure in layout.exposures {
-    if exposure.is_in_front and random(tick * 20_000 + exposure.patch) < weather.rain * 0.012 {
+    if exposure.is_in_front and random(step * 20_000 + exposure.patch) < weather.rain * 0.012 {
       water.rain_on_cloth(exposure.patch, exposure.x, raindrop)
     }
   }
 
   for x in 0..garden.width {
-    if random(-(tick * garden.width + x)) < weather.rain * 0.3 { water.rain_on_ground(x, raindrop) }
+    if random(-(step * garden.width + x)) < weather.rain * 0.3 { water.rain_on_ground(x, raindrop) }
   }
 }

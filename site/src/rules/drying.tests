@@ -9,7 +9,7 @@ fn under_dry_air(cloth: List<Patch>) -> Water {
   Water.new(cloth, garden.air_columns * garden.air_rows, garden.width)
 }
 
-// What one tick lifts from a wet patch that gets this much of the breeze and of the sun.
+// What one step lifts from a wet patch that gets this much of the breeze and of the sun.
 fn lifted(weather: Weather, breeze: F32 = 2, sun: F32 = 1, y: Size = 0) -> Int {
   var water = under_dry_air([Patch { water: 9000, capacity: 9000 }])
   exposure = Exposure { patch: 0, x: 41, y, breeze, sun, is_in_front: true }
@@ -56,7 +56,7 @@ test "rain spots the cloth that's in front and the whole lawn, and nothing that'
   layout = Layout.of([sheet, towel], [1, 0])
   cloth = List.filled(sheet.cells.size + towel.cells.size, Patch { water: 0, capacity: 100_000 })
   var water = under_dry_air(cloth)
-  for tick in 0..1500 { rain(edit water, layout, sky(rain: 1), tick) }
+  for step in 0..1500 { rain(edit water, layout, sky(rain: 1), step) }
 
   // The towel covers the sheet's last six columns, and its own back.
   for k, patch in sheet.patches(water.cloth) {
@@ -76,9 +76,9 @@ test "rain runs off soaked cloth onto the ground straight below" {
   }
 
   var under_cloth = under_dry_air([Patch { water: 9000, capacity: 9000 }]), bare = under_dry_air([])
-  for tick in 0..1500 {
-    rain(edit under_cloth, layout, sky(rain: 1), tick)
-    rain(edit bare, Layout {}, sky(rain: 1), tick)
+  for step in 0..1500 {
+    rain(edit under_cloth, layout, sky(rain: 1), step)
+    rain(edit bare, Layout {}, sky(rain: 1), step)
   }
 
   for x, puddle in under_cloth.ground { expect (puddle > bare.ground[x]) == (x == 41) }

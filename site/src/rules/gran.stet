@@ -24,8 +24,8 @@ pub fn roomiest_spot(day: Day, number: Size, fold: Fold) -> Spot {
   span = fold.span(day.garments[number].item.kind)
   var best = Spot { place: :basket, overlap: Int.max_value() }
   for line in Line.all {
-    for step in 0..=garden.line_end - garden.line_start - span {
-      left = from_upwind(day, step, span)
+    for distance in 0..=garden.line_end - garden.line_start - span {
+      left = from_upwind(day, distance, span)
       overlap = overlap_at(day, number, line, left, span)
       if overlap < best.overlap { best = Spot { place: :hung(line, left), overlap } }
     }
@@ -53,7 +53,7 @@ spec fn brings_in_only_dry(now: Day, was: Day) -> Bool {
   }
 }
 
-// Call this after each tick. She does one thing every few minutes, and hurries before the rain.
+// Call this after each step. She does one thing every few minutes, and hurries before the rain.
 // Returns whether she moved or folded anything.
 pub fn potter(edit day: Day) -> Bool {
   claim result == not is_untouched(day, old day)
@@ -71,7 +71,7 @@ pub fn potter(edit day: Day) -> Bool {
   has_acted = if day.minute() >= last_call {
     bring_in_any(edit day)
   } else {
-    day.tick % 24 == 0 and (bring_in_dry(edit day) or peg_out(edit day) or open_out(edit day))
+    day.steps % 24 == 0 and (bring_in_dry(edit day) or peg_out(edit day) or open_out(edit day))
   }
 
   if has_acted and day.minute() >= hers_from { day.credit_gran() }

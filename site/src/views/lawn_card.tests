@@ -14,8 +14,8 @@ test "the ledger under the lines gives the water in each place" {
   wait(15s)
   var world = World.new(:monday, Settings { is_gran_helping: false })
 
-  // The page also ran for 0.4 s as it opened. One tick more or less can change a rounded figure.
-  world.step(15.4)
+  // The page also ran for 0.4 s as it opened. One step more or less can change a rounded figure.
+  world.advance(15.4)
   Accounts { cloth, air, ground, blown_away } = Status.of(world).accounts
   expect tab.texts(css(".ledger li")) == [
     "Cloth {cloth.to_fixed(2)} L",
