@@ -6,8 +6,8 @@ import widgets/tooltips { Tooltips }
 import ./picture/scene
 import ./play
 import ./views/help { Help }
+import ./views/inspection { Verdicts }
 import ./views/lawn_card { LawnCard }
-import ./views/report { Verdicts }
 import ./views/top_bar { TopBar }
 import ./views/week_board { WeekBoard }
 

@@ -1,7 +1,7 @@
 // What the player can tell the world.
 import shading { Vec2 }
 import ./handling { Handling }
-import ./review { Plan }
+import ./inspection { Plan }
 import ./rules/wardrobe { Item }
 import ./rules/week { Weekday }
 

@@ -65,9 +65,9 @@ task run_world {
     for input in replace(edit @inputs, []) { world.hear(input) }
     if @has_gpu != true { continue }
     graphics.resize_to_display(canvas)
-    was_in_play = world.review is none
+    was_in_play = world.inspection is none
     if not @shows_help and not @shows_week { world.advance(seconds) }
-    if was_in_play and world.review is not none {
+    if was_in_play and world.inspection is not none {
       @is_new_best = keeping.count(Outcome.of(world.day))
     }
 

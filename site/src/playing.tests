@@ -2,8 +2,8 @@
 import shading { Vec2, vec2 }
 import ./controls { Settings }
 import ./handling { Handling }
+import ./inspection { Plan }
 import ./picture/table { Area }
-import ./review { Plan }
 import ./rules/garment { Fold, Garment }
 import ./rules/gran
 import ./rules/shapes { Kind }

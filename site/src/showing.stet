@@ -2,6 +2,7 @@
 import browser
 import graphics { Frame }
 import shading { Vec2, vec2 }
+import ./inspection { Plan }
 import ./picture/cloth { Cloth, WaterLook }
 import ./picture/fabric { Fabric }
 import ./picture/picture { Carrying, Cast }
@@ -9,8 +10,7 @@ import ./picture/scene { Scene }
 import ./picture/staging
 import ./picture/table { Ring, Table }
 import ./picture/tag { Tag }
-import ./review { Plan }
-import ./rules/inspection { is_dry_through }
+import ./rules/dryness { is_dry_through }
 import ./rules/wanted { is_in_time }
 import ./world { World }
 
@@ -44,17 +44,17 @@ fn scene_of(world: World, canvas: Vec2 = vec2(1024, 640)) -> Scene {
 
 // The rings go by the garments' poses, so they keep to their cells as the window is resized.
 fn table_for(world: World) -> Table? {
-  review = try world.review
+  inspection = try world.inspection
   var rings = List<Ring>()
-  for number, finding in review.findings[..review.checked()] {
+  for number, finding in inspection.findings[..inspection.checked()] {
     pose = world.poses[number]
     for cell in finding.rings {
       rings.push(Ring { at: finding.focus(cell, pose), scale: pose.scale })
     }
   }
 
-  Plan { top, scrolled, .. } = try review.plan
-  Table { top, scrolled, seconds: review.seconds, rings, glass: review.glass }
+  Plan { top, scrolled, .. } = try inspection.plan
+  Table { top, scrolled, seconds: inspection.seconds, rings, glass: inspection.glass }
 }
 
 fn carrying(world: World) -> Carrying? {
@@ -101,8 +101,8 @@ fn cloth_of(world: World, number: Size) -> Cloth {
 
 // On the table, a garment's water is shown once it has had its verdict.
 fn water_look(world: World, number: Size) -> WaterLook {
-  review = world.review else return if world.settings.shows_water { :paint } else { :stain }
-  if world.settings.shows_water or number < review.checked() { :hatching } else { :stain }
+  inspection = world.inspection else return if world.settings.shows_water { :paint } else { :stain }
+  if world.settings.shows_water or number < inspection.checked() { :hatching } else { :stain }
 }
 
 // A tag is part of its garment. A near miss counts too, but only if nothing is right under the

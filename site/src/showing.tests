@@ -130,7 +130,7 @@ test "at five to twelve, the rings are on the right of the jeans and of the shee
 test "every ring is drawn on the cell that it stands for" {
   set_time_limit(1m)
   world = monday_brought_in_at(each(9, 10, 11, 12), 55)
-  for finding in world.review?.findings else panic("the day is over") {
+  for finding in world.inspection?.findings else panic("the day is over") {
     drawn = rings_on(world, finding.item)
     expect drawn.size == finding.rings.size
     for k, cell in finding.rings {
@@ -176,7 +176,7 @@ fn glimpse_a_muddled_day(weekday: Weekday, glimpse: fn(World, edit Rng)) {
   var rng = random.new(Int(weekday))
   items = weekday.washing()
   handle_all(edit world, :peg_out)
-  while world.review is none {
+  while world.inspection is none {
     item = items[rng.below(items.size)]
     match rng.below(5) {
       0 => handle(edit world, item, :fold)
@@ -190,7 +190,7 @@ fn glimpse_a_muddled_day(weekday: Weekday, glimpse: fn(World, edit Rng)) {
     }
 
     world.advance(F32(rng.float()) * 0.6)
-    if world.review is none { glimpse(world, edit rng) }
+    if world.inspection is none { glimpse(world, edit rng) }
     world.hear(:release)
     world.advance(2)
   }

@@ -1,8 +1,8 @@
 // What the page's text says about the world. It's small, so it can be compared at every frame.
 import ./controls { Settings }
-import ./review { Finding }
+import ./inspection { Finding }
+import ./rules/dryness { Feel, is_dry_through }
 import ./rules/garment { Fold, Garment }
-import ./rules/inspection { Feel, is_dry_through }
 import ./rules/stars { Outcome }
 import ./rules/wanted { Standing, Wanted, list_for }
 import ./rules/wardrobe { Item }
@@ -47,8 +47,8 @@ pub fn Status.of(world: World) -> Status {
   claim result.garments == world.day.garments.size
 
   // No verdict that has been given is left off the page.
-  claim if world.review is some(review) {
-    result.findings is some(shown) and shown.size == review.checked()
+  claim if world.inspection is some(inspection) {
+    result.findings is some(shown) and shown.size == inspection.checked()
   }
 
   // Each verdict that's shown is true of its own garment, and so is the card.
@@ -61,7 +61,7 @@ pub fn Status.of(world: World) -> Status {
   claim if world.chosen is some(number) {
     result.chosen is some(card)
       and card.item == world.day.garments[number].item
-      and identical(card.layers, inspection.feel(world.day.garments[number], world.day.water.cloth))
+      and identical(card.layers, dryness.feel(world.day.garments[number], world.day.water.cloth))
   }
 
   // The list is the day's own. An entry says "Done" or "Missed" just when that's so.
@@ -82,7 +82,8 @@ pub fn Status.of(world: World) -> Status {
   claim result.can_undo == world.can_undo()
 
   // The stars are the day's own, and come with the inspection.
-  claim (result.outcome is none) == (world.review is none) and result.is_grans == world.day.is_grans
+  claim (result.outcome is none) == (world.inspection is none)
+    and result.is_grans == world.day.is_grans
   claim if result.outcome is some(outcome) { outcome.is_true_of(world.day) }
 
   day = world.day
@@ -90,12 +91,13 @@ pub fn Status.of(world: World) -> Status {
     weekday: day.weekday,
     minute: day.minute(),
     garments: day.garments.size,
-    dry_garments: day.garments.count(garment => inspection.is_dry(garment, day.water.cloth)),
+    dry_garments: day.garments.count(garment => dryness.is_dry(garment, day.water.cloth)),
     hung_garments: day.garments.count(garment => garment.is_hung()),
     accounts: accounts_of(day.water),
     rained: if day.minute() < weather.rain_starts { none } else { liters(day.water.rained) },
     settings: world.settings,
-    is_over_garment: world.review is none and showing.garment_at(world, world.hand.at) is not none,
+    is_over_garment: world.inspection is none
+      and showing.garment_at(world, world.hand.at) is not none,
     chosen: world.chosen.map(number => describe(day.garments[number], day.water)),
     can_undo: world.can_undo(),
     entries: list_for(day.weekday).map(wanted => Entry {
@@ -103,13 +105,13 @@ pub fn Status.of(world: World) -> Status {
       standing: wanted.standing(day.is_ticked(wanted.item), day.minute()),
     }),
     is_grans: day.is_grans,
-    findings: world.review.map(review => copy review.findings[..review.checked()]),
-    outcome: world.review.map(_ => Outcome.of(day)),
+    findings: world.inspection.map(inspection => copy inspection.findings[..inspection.checked()]),
+    outcome: world.inspection.map(_ => Outcome.of(day)),
   }
 }
 
 fn describe(garment: Garment, water: Water) -> Chosen {
-  layers = inspection.feel(garment, water.cloth)
+  layers = dryness.feel(garment, water.cloth)
   Chosen {
     item: garment.item,
     fold: garment.fold,

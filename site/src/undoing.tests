@@ -210,7 +210,7 @@ test "a new day and the inspection both start with nothing to take back" {
   handle(edit world, :sailor_shirt, :fold)
   expect world.can_undo()
   run_to(edit world, 16, 20)
-  expect world.review is not none and has_nothing_to_undo(world)
+  expect world.inspection is not none and has_nothing_to_undo(world)
 }
 
 test "a move that ticks its only garment can't be taken back, and nor can the one before it" {

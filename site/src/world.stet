@@ -3,14 +3,14 @@ import shading { Vec2 }
 import ./controls { Command, Input, Settings }
 import ./hand { Hand }
 import ./handling { Handling }
+import ./inspection { Inspection, are_true }
 import ./picture/pose { Pose }
 import ./picture/robin { Robin }
 import ./picture/staging
-import ./review { Review, are_true }
 import ./rules/arrangement { Arrangement, are_placed_alike, placing_of }
 import ./rules/day { Day, changes_only, holds_the_same, is_only_rearranged }
+import ./rules/dryness { is_dry_through }
 import ./rules/gran { is_untouched }
-import ./rules/inspection { is_dry_through }
 import ./rules/weather
 import ./rules/week { Weekday }
 import ./showing
@@ -30,7 +30,7 @@ pub type World {
   pub readonly poses: List<Pose>,
   pub readonly hand: Hand = Hand(),
   pub readonly chosen: Size? = none,
-  pub readonly review: Review? = none,
+  pub readonly inspection: Inspection? = none,
   pub readonly robin: Robin = Robin {},
   pub readonly unspent: F32 = 0,
   pub readonly time: F64 = 0,
@@ -41,9 +41,11 @@ pub type World {
   claim @hand.agrees_with(@day)
   claim if @hand.carried() is not none { not @settings.is_gran_helping }
   // The verdicts are true for as long as they're shown, so the score always agrees with them.
-  claim if @review is some(review) { @day.is_over() and are_true(review.findings, @day) }
-  claim if @review is not none { @chosen is none and @hand.held() is none }
-  claim if @before_move is some(before) { before.suits(@day) and @review is none }
+  claim if @inspection is some(inspection) {
+    @day.is_over() and are_true(inspection.findings, @day)
+  }
+  claim if @inspection is not none { @chosen is none and @hand.held() is none }
+  claim if @before_move is some(before) { before.suits(@day) and @inspection is none }
 
 pub fn World.new(weekday: Weekday, settings: Settings = Settings {}) -> World {
   claim result.before_move is none
@@ -63,7 +65,7 @@ pub fn World.hear(edit self, input: Input) {
   claim if input is not :command(:undo | :start(_)) { @remembers_the_move(old self) }
 
   // Nothing can be picked up once it's on the table.
-  if @review is not none and input is not :command(_) | :lay_table(_) { return }
+  if @inspection is not none and input is not :command(_) | :lay_table(_) { return }
   (before, was_dragging) = (Arrangement.of(@day), @hand.carried() is not none)
   @act_on(input)
 
@@ -86,20 +88,20 @@ spec fn World.remembers_the_move(self, was: World) -> Bool {
 }
 
 fn World.act_on(edit self, input: Input) {
-  proved require @review is none or input is :command(_) | :lay_table(_)
+  proved require @inspection is none or input is :command(_) | :lay_table(_)
 
   match input {
     :point(at) => @point(at)
     :press(at, pixel) => @press(at, pixel)
     :release => @release()
     :cancel => @hand.put_back(edit @day)
-    :lay_table(plan) => if edit @review is some(review) { review.follow(plan) }
+    :lay_table(plan) => if edit @inspection is some(inspection) { inspection.follow(plan) }
     :command(command) => @obey(command)
   }
 }
 
 fn World.point(edit self, at: Vec2) {
-  proved require @review is none
+  proved require @inspection is none
 
   @hand.move(edit @day, at)
   if @hand.is_pulling() or @hand.carried() is not none { @settings.is_gran_helping = false }
@@ -111,13 +113,15 @@ fn World.obey(edit self, command: Command) {
     :pause => @settings.is_paused = not @settings.is_paused
     :hurry => @settings.is_hurrying = not @settings.is_hurrying
     :show_water => @settings.shows_water = not @settings.shows_water
-    :choose(item) => if @review is none {
+    :choose(item) => if @inspection is none {
       @chosen = @day.garments.find_where(it => it.item == item)
     }
-    :choose_next => if @review is none { @chosen = ((@chosen else -1) + 1) % @day.garments.size }
+    :choose_next => if @inspection is none {
+      @chosen = ((@chosen else -1) + 1) % @day.garments.size
+    }
     :choose_none => @chosen = none
     :handle(how) => @handle_chosen(how)
-    :bring_all_in => if @review is none { @bring_all_in() }
+    :bring_all_in => if @inspection is none { @bring_all_in() }
     :undo => @undo()
     // The page opens the board, and a drag can't go on behind it.
     :show_week => @hand.put_back(edit @day)
@@ -155,7 +159,7 @@ fn World.handle_chosen(edit self, how: Handling) {
 }
 
 fn World.bring_all_in(edit self) {
-  proved require @review is none
+  proved require @inspection is none
 
   // Nothing is left out for the rain, or in the hand.
   claim every garment in @day.garments { not garment.is_hung() }
@@ -210,7 +214,7 @@ fn World.undo(edit self) {
 }
 
 fn World.press(edit self, at: Vec2, pixel: F32) {
-  proved require @review is none
+  proved require @inspection is none
 
   @point(at)
   if showing.garment_at(self, at) is some(number) {
@@ -222,7 +226,7 @@ fn World.press(edit self, at: Vec2, pixel: F32) {
 
 // The first tap chooses a garment, and each one after that folds it.
 fn World.release(edit self) {
-  proved require @review is none
+  proved require @inspection is none
 
   number = @hand.held() else return
   is_tap = @hand.release(edit @day) is not none
@@ -257,16 +261,16 @@ pub fn World.advance(edit self, seconds: F32) {
 fn World.inspect(edit self, seconds: F32) {
   proved require @day.is_over()
 
-  if edit @review is some(review) {
-    review.advance(seconds)
+  if edit @inspection is some(inspection) {
+    inspection.advance(seconds)
     if @settings.is_gran_helping
         and not @settings.is_paused
-        and review.seconds_since_done() > seconds_to_read {
+        and inspection.seconds_since_done() > seconds_to_read {
       @start(@day.weekday.next())
     }
   } else {
     // What's in the hand goes straight to the table.
-    (@review, @chosen, @hand, @before_move) = (Review.of(@day), none, Hand(), none)
+    (@inspection, @chosen, @hand, @before_move) = (Inspection.of(@day), none, Hand(), none)
   }
 }
 
@@ -314,8 +318,8 @@ fn World.pass_time(edit self, seconds: F32) {
 
 fn World.ease_poses(edit self, seconds: F32) {
   for number, edit pose in @poses {
-    goal = if @review is some(review) and review.plan is some(plan) {
-      review.findings[number].pose_in(plan.places[number])
+    goal = if @inspection is some(inspection) and inspection.plan is some(plan) {
+      inspection.findings[number].pose_in(plan.places[number])
     } else if @hand.carried() == number {
       @hand.pose_of(@day.garments[number])
     } else {

@@ -7,10 +7,10 @@ import ./playing {
 test "left alone, Gran dries Monday's washing and goes on to Tuesday" {
   set_time_limit(1m)
   var world = World.new(:monday)
-  while world.review is none { run_for(edit world, 1) }
+  while world.inspection is none { run_for(edit world, 1) }
   expect world.day.order.all(number => world.day.is_dry(number))
   run_for(edit world, 20)
-  expect world.day.weekday == :tuesday and world.review is none
+  expect world.day.weekday == :tuesday and world.inspection is none
 }
 
 test "the inspection takes what's in the hand, and then nothing can be touched" {
@@ -19,9 +19,10 @@ test "the inspection takes what's in the hand, and then nothing can be touched" 
   world.hear(:press(vec2(70, 25), 0.1))
   world.hear(:point(vec2(60, 50)))
   run_for(edit world, 225)
-  expect world.review is not none and world.hand.carried() is none
-  expect world.review?.findings.any(it => it.item == :white_sheet and it.verdict == :wet_all_over)
-    == true
+  expect world.inspection is not none and world.hand.carried() is none
+  expect world.inspection?.findings.any(
+    it => it.item == :white_sheet and it.verdict == :wet_all_over
+  ) == true
 
   garments = copy world.day.garments
   inputs: List<Input> = [

@@ -84,7 +84,7 @@ function cardFaults(usual) {
 }
 
 // Each garment has room above its label, and the two can be brought into view together.
-// review.tests shows that any garment is 12 px tall in a place that's 30 px square.
+// inspection.tests shows that any garment is 12 px tall in a place that's 30 px square.
 function tableFaults() {
   const table = one(".verdicts");
   const faults = paneFaults(all(".top-bar > *, .lawn-card"));

@@ -1,8 +1,8 @@
 // Where in the picture a garment belongs, for each place that the rules can put it.
 import shading { modulo, vec2 }
 import ../rules/day { Day }
+import ../rules/dryness
 import ../rules/garment { Fold }
-import ../rules/inspection
 import ../rules/shapes { Kind }
 import ./baskets
 import ./pose { Pose }
@@ -14,7 +14,7 @@ pub fn resting_pose(day: Day, number: Size) -> Pose {
   :hung(line, left) = garment.place else return in_basket(day, number)
 
   // Wet cloth hangs heavily, and only flies once it's dry.
-  wetness = F32(inspection.feel(garment, day.water.cloth)[0].wetness) / 1000
+  wetness = F32(dryness.feel(garment, day.water.cloth)[0].wetness) / 1000
   at = vec2(F32(left) + F32(garment.span()) / 2, F32(line.y))
   Pose {
     ..Pose.of(garment.item.kind, garment.fold, at),

@@ -1,9 +1,9 @@
 // One wash day, from nine o'clock until the inspection, and the moves that can be made in it.
 import ./breeze
 import ./drying
+import ./dryness { is_dry_through }
 import ./garden
 import ./garment { Fold, Garment, Place }
-import ./inspection { is_dry_through }
 import ./layout { Layout }
 import ./wanted { is_in_time }
 import ./wardrobe { Item }
@@ -86,7 +86,7 @@ pub fn are_in_and_dry(garments: [Garment], cloth: [Patch]) -> Bool {
   claim result == every garment in garments { is_in_and_dry(garment, cloth) }
 
   garments.all(garment => garment.place == :brought_in)
-    and garments.all(garment => inspection.is_dry(garment, cloth))
+    and garments.all(garment => dryness.is_dry(garment, cloth))
 }
 
 spec fn Day.earns_a_tick(self, garment: Garment) -> Bool {
@@ -157,7 +157,7 @@ pub fn Day.is_over(self) -> Bool { @steps >= last_step }
 pub fn Day.is_dry(self, number: Size) -> Bool {
   claim result == is_dry_through(@garments[number], @water.cloth)
 
-  inspection.is_dry(@garments[number], @water.cloth)
+  dryness.is_dry(@garments[number], @water.cloth)
 }
 
 pub fn Day.is_ticked(self, item: Item) -> Bool {

@@ -1,9 +1,9 @@
 // Gran, who minds the washing when the player would rather watch. She makes the same moves that a
 // player can, by a few rules of thumb, and she doesn't always get everything dry.
 import ./day { Day, is_only_rearranged }
+import ./dryness { is_dry_through }
 import ./garden { Line }
 import ./garment { Fold, Garment, Place }
-import ./inspection { is_dry_through }
 import ./shapes { Kind }
 import ./weather
 

@@ -1,6 +1,6 @@
 // The three stars that a day can earn, each by itself.
 import ./day { Day }
-import ./inspection { is_dry_through }
+import ./dryness { is_dry_through }
 import ./wanted { list_for }
 import ./week { Weekday }
 
@@ -29,9 +29,7 @@ pub fn Outcome.of(day: Day) -> Outcome {
   claim if result.earned.has(:on_target) { result.earned.has(:all_dry) }
 
   var earned = List<Star>()
-  if day.garments.all(garment => inspection.is_dry(garment, day.water.cloth)) {
-    earned.push(:all_dry)
-  }
+  if day.garments.all(garment => dryness.is_dry(garment, day.water.cloth)) { earned.push(:all_dry) }
 
   if list_for(day.weekday).all(wanted => day.is_ticked(wanted.item)) { earned.push(:all_ticked) }
   if day.finished_at is some(minute) and minute <= day.weekday.target() { earned.push(:on_target) }

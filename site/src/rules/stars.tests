@@ -71,7 +71,7 @@ test "Gran's Monday is hers from 11:44, with one tick and one star, at any speed
   set_time_limit(2m)
   var world = World.new(:monday, Settings { is_hurrying: each(false, true) })
   seconds: F32 = each(0.016, 0.25)
-  while world.review is none {
+  while world.inspection is none {
     world.advance(seconds)
     expect world.day.is_grans == (world.day.minute() >= 11 * 60 + 44)
     expect world.day.is_ticked(:right_sock) == (world.day.minute() >= 13 * 60 + 8)

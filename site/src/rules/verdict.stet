@@ -1,7 +1,7 @@
-// What the inspection says of a garment at the end of the day.
-import ./cut { Part, Pocket }
+// What the inspection says of a garment at the end of the day, and which of its cells it rings.
+import ./cut { Cell, Part, Pocket }
+import ./dryness { is_dry_through, is_pocket_wet, is_wet_at }
 import ./garment { Garment }
-import ./inspection { is_dry_through, is_pocket_wet, is_wet_at }
 import ./water { Patch }
 
 pub type Verdict = dry | left_out | wet_all_over | wet(Part)
@@ -24,7 +24,7 @@ pub spec fn Verdict.is_true_of(self, garment: Garment, cloth: [Patch]) -> Bool {
 }
 
 spec fn is_wettest_in(part: Part, garment: Garment, cloth: [Patch]) -> Bool {
-  inspection.wet_spot(garment, cloth) is some(k)
+  dryness.wet_spot(garment, cloth) is some(k)
     and is_wet_at(garment, cloth, k)
     and garment.cells[k].part == part
 }
@@ -32,14 +32,14 @@ spec fn is_wettest_in(part: Part, garment: Garment, cloth: [Patch]) -> Bool {
 pub fn Verdict.of(garment: Garment, cloth: [Patch]) -> Verdict {
   claim result.is_true_of(garment, cloth)
 
-  wettest = inspection.wet_spot(garment, cloth) else return :dry
+  wettest = dryness.wet_spot(garment, cloth) else return :dry
   if garment.is_hung() { return :left_out }
   if garment.patches(cloth).count(patch => not patch.is_dry()) * 2 > garment.cells.size {
     return :wet_all_over
   }
 
   has_wet_pocket =
-    Pocket.all.any(pocket => not inspection.wet_cells_in(pocket, garment, cloth).is_empty())
+    Pocket.all.any(pocket => not dryness.wet_cells_in(pocket, garment, cloth).is_empty())
   :wet(if has_wet_pocket { :pocket } else { garment.cells[wettest].part })
 }
 
@@ -52,4 +52,42 @@ pub fn Verdict.words(self) -> Text {
     :wet_all_over => "Wet all over"
     :wet(part) => "Wet {part.words}"
   }
+}
+
+// No ring marks dry cloth, a garment that isn't dry has a ring, and each wet pocket has just one.
+// The first ring is on the wettest cell, and the rest are on pockets.
+pub spec fn are_ringed_rightly(rings: [Cell], garment: Garment, cloth: [Patch]) -> Bool {
+  (every ring in rings {
+    any k, cell in garment.cells { cell == ring and is_wet_at(garment, cloth, k) }
+  })
+    and rings.is_empty() == is_dry_through(garment, cloth)
+    and (if dryness.wet_spot(garment, cloth) is some(k) { rings.first() == garment.cells.get(k) })
+    and (every later in 1..rings.size { rings[later].layer == :pocket })
+    and every pocket: Pocket {
+      rings.count(ring => ring.pocket(garment.item.kind) == pocket)
+        == if is_pocket_wet(garment, cloth, pocket) { 1 } else { 0 }
+    }
+}
+
+// The cells that the inspection rings: the wettest, and then one in each other pocket that's wet.
+pub fn rings(garment: Garment, cloth: [Patch]) -> List<Cell> {
+  claim are_ringed_rightly(result, garment, cloth)
+
+  wettest = garment.cells[dryness.wet_spot(garment, cloth) else return []]
+  kind = garment.item.kind
+  var rings: List<Cell> = [wettest]
+  for pocket in Pocket.all {
+    if wettest.pocket(kind) == pocket { continue }
+
+    // The furthest in is plainly on that pocket. But one that's right under the wettest is better,
+    // since the two rings are then drawn as one.
+    best = dryness.wet_cells_in(pocket, garment, cloth).min_by(k => {
+      at = garment.cells[k].center()
+      (at != wettest.center(), kind.to_pocket(at))
+    })
+
+    if best is some(k) { rings.push(garment.cells[k]) }
+  }
+
+  rings
 }

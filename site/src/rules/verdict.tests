@@ -1,4 +1,5 @@
-import ./cut { Cell, Layer }
+import ./cut { Layer }
+import ./dryness { dry_cloth }
 import ./garment { Place }
 import ./wardrobe { Item }
 
@@ -41,4 +42,25 @@ test "the wettest part is named, unless a pocket is wet" {
   })
 
   expect verdict == if in_pockets == 50 { words } else { "Wet in a pocket" }
+}
+
+test "the wettest spot gets no second ring when it's in a pocket" {
+  dress = Garment.new(:lilac_dress, 3)
+  var cloth = dry_cloth(dress)
+  for k, cell in dress.cells {
+    if cell.layer == :pocket { cloth[3 + k].water = 100 + cell.column * 10 + cell.row }
+  }
+
+  expect rings(dress, cloth).map(cell => (cell.column, cell.row)) == [(13, 14), (5, 13)]
+}
+
+test "a pocket's ring goes under the wettest spot, when that's right in front of it" {
+  dress = Garment.new(:lilac_dress, 3)
+  var cloth = dry_cloth(dress)
+  for k, cell in dress.cells {
+    if cell.layer == :pocket { cloth[3 + k].water = 100 }
+    if cell.layer == :front and (cell.column, cell.row) == (4, 13) { cloth[3 + k].water = 500 }
+  }
+
+  expect rings(dress, cloth).map(cell => (cell.column, cell.row)) == [(4, 13), (4, 13), (12, 13)]
 }

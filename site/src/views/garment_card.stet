@@ -1,8 +1,8 @@
 // The chosen garment: how each of its layers feels, and what can be done with it.
 import icons { Icon }
 import ../play
+import ../rules/dryness { Feel }
 import ../rules/garment { Fold }
-import ../rules/inspection { Feel }
 import ../status { Chosen }
 
 pub view GarmentCard(chosen: Chosen) {

@@ -2,8 +2,8 @@
 import ../play
 import ../status { Status }
 import ./garment_card { GarmentCard }
+import ./inspection { Score }
 import ./ledger { Ledger }
-import ./report { Score }
 import ./stars { Stars }
 
 pub view LawnCard(status: Status) {

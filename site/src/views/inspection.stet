@@ -2,10 +2,10 @@
 import browser
 import page { Rect }
 import shading { Vec2, vec2 }
+import ../inspection { Finding, Plan, columns_for }
 import ../picture/scene
 import ../picture/table { Area }
 import ../play
-import ../review { Finding, Plan, columns_for }
 import ../status { Status }
 
 // The browser lays this list out between the top bar and the card, with an empty place above each

@@ -7,8 +7,7 @@ import ./rules/cut { Cell }
 import ./rules/day { Day }
 import ./rules/garden
 import ./rules/garment { Garment }
-import ./rules/inspection { are_ringed_rightly }
-import ./rules/verdict { Verdict }
+import ./rules/verdict { Verdict, are_ringed_rightly }
 import ./rules/wardrobe { Item }
 import ./rules/water { Patch }
 
@@ -25,7 +24,7 @@ pub data Plan { top: Area, places: List<Area>, scrolled: F32? = none }
 pub data Finding { item: Item, verdict: Verdict, rings: List<Cell> }
 
 // There's no `plan` for the first frame or two, until the page has laid out the labels.
-pub type Review {
+pub type Inspection {
   pub readonly findings: List<Finding>,
   pub readonly plan: Plan? = none,
   pub readonly seconds: F32 = 0,
@@ -46,7 +45,7 @@ pub spec fn are_true(findings: [Finding], day: Day) -> Bool {
   }
 }
 
-pub fn Review.of(day: Day) -> Review {
+pub fn Inspection.of(day: Day) -> Inspection {
   claim are_true(result.findings, day)
 
   findings = List.filled_by(day.garments.size, number => {
@@ -54,11 +53,11 @@ pub fn Review.of(day: Day) -> Review {
     Finding {
       item: garment.item,
       verdict: Verdict.of(garment, day.water.cloth),
-      rings: inspection.rings(garment, day.water.cloth),
+      rings: verdict.rings(garment, day.water.cloth),
     }
   })
 
-  Review { findings, glass: vec2(-40, 20) }
+  Inspection { findings, glass: vec2(-40, 20) }
 }
 
 // How many garments go in each row of a table of this shape, for places a little taller than wide.
@@ -67,28 +66,28 @@ pub fn columns_for(count: Int, size: Vec2) -> Int {
   count.ceil_div(rows)
 }
 
-pub fn Review.follow(edit self, take plan: Plan) { @plan = plan }
+pub fn Inspection.follow(edit self, take plan: Plan) { @plan = plan }
 
-pub fn Review.advance(edit self, seconds: F32) {
+pub fn Inspection.advance(edit self, seconds: F32) {
   @seconds += seconds
   goal = @next_stop() else vec2(garden.width + 90, 50)
   @glass = @glass.mix(goal, 1 - (-seconds * 10).exp())
 }
 
 // The glass goes to the next garment's wettest spot, or to the middle of one that has none.
-fn Review.next_stop(self) -> Vec2? {
+fn Inspection.next_stop(self) -> Vec2? {
   next = try @findings.get(@checked())
   place = (try @plan).places[@checked()]
   next.rings.first().map(cell => next.focus(cell, next.pose_in(place))) else place.center
 }
 
 // How many garments have had their verdict.
-pub fn Review.checked(self) -> Size {
+pub fn Inspection.checked(self) -> Size {
   ((@seconds - seconds_to_lay_out) / seconds_for_each).to_int_clamped(0, Int(@findings.size))
 }
 
 // This is negative until the last verdict has been given.
-pub fn Review.seconds_since_done(self) -> F32 {
+pub fn Inspection.seconds_since_done(self) -> F32 {
   @seconds - seconds_to_lay_out - F32(@findings.size) * seconds_for_each
 }
 

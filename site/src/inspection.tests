@@ -1,7 +1,7 @@
-import ./rules/cut { Layer }
-import ./rules/day { with_one_wet_cell }
 import ./controls { Settings }
 import ./playing { finish, monday_brought_in_at }
+import ./rules/cut { Layer }
+import ./rules/day { with_one_wet_cell }
 import ./world { World }
 
 test "the verdict names the one wet cell, whichever layer it's in" {
@@ -10,7 +10,7 @@ test "the verdict names the one wet cell, whichever layer it's in" {
     (Layer.pocket, "Wet in a pocket"),
     (Layer.back, "Wet at the hem"),
   )
-  findings = Review.of(with_one_wet_cell(layer)).findings
+  findings = Inspection.of(with_one_wet_cell(layer)).findings
   expect findings.map(finding => finding.verdict.words()) == ["Dry", verdict, "Dry"]
   expect findings[1].rings.map(cell => cell.layer) == [layer]
 }
@@ -51,18 +51,18 @@ test "any garment is twelve pixels tall in a place that's thirty or more each wa
 }
 
 test "the verdicts come one at a time" {
-  var review = Review.of(Day.new(:monday, [:red_shirt, :odd_sock, :blue_jeans]))
-  expect review.checked() == 0
-  review.advance(2.2)
-  expect review.checked() == 2 and review.seconds_since_done() < 0
-  review.advance(60)
-  expect review.checked() == 3 and review.seconds_since_done() > 0
+  var inspection = Inspection.of(Day.new(:monday, [:red_shirt, :odd_sock, :blue_jeans]))
+  expect inspection.checked() == 0
+  inspection.advance(2.2)
+  expect inspection.checked() == 2 and inspection.seconds_since_done() < 0
+  inspection.advance(60)
+  expect inspection.checked() == 3 and inspection.seconds_since_done() > 0
 }
 
 // A garment's verdict, and the parts of it that are ringed.
 fn found(world: World, item: Item) -> (Text, Text) {
   finding =
-    world.review?.findings.first_where(it => it.item == item) else panic("it's on the table")
+    world.inspection?.findings.first_where(it => it.item == item) else panic("it's on the table")
   (finding.verdict.words(), finding.rings.map(cell => cell.part.name).join(" "))
 }
 
@@ -99,7 +99,7 @@ test "they're left out, and the other seven are never hung" {
 test "Gran's Friday ends with all but the Beach towel and the Work jeans dry" {
   set_time_limit(1m)
   var world = World.new(:friday)
-  while world.review is none { world.advance(0.25) }
+  while world.inspection is none { world.advance(0.25) }
   expect world.day.weekday.washing().count(item => found(world, item).0 == "Dry") == 16
   expect found(world, :beach_towel).0 == "Wet along a seam"
   expect found(world, :work_jeans).0 == "Wet at the hem"

@@ -1,4 +1,4 @@
-// Decides whether a garment is dry, and finds the place where it isn't.
+// Decides whether a garment is dry, at any time of day, and finds the place where it isn't.
 import ./cut { Cell, Layer, Pocket }
 import ./garment { Garment }
 import ./water { Patch, Share }
@@ -19,21 +19,6 @@ pub spec fn is_pocket_wet(garment: Garment, cloth: [Patch], pocket: Pocket) -> B
   any k, cell in garment.cells {
     cell.pocket(garment.item.kind) == pocket and is_wet_at(garment, cloth, k)
   }
-}
-
-// No ring marks dry cloth, a garment that isn't dry has a ring, and each wet pocket has just one.
-// The first ring is on the wettest cell, and the rest are on pockets.
-pub spec fn are_ringed_rightly(rings: [Cell], garment: Garment, cloth: [Patch]) -> Bool {
-  (every ring in rings {
-    any k, cell in garment.cells { cell == ring and is_wet_at(garment, cloth, k) }
-  })
-    and rings.is_empty() == is_dry_through(garment, cloth)
-    and (if wet_spot(garment, cloth) is some(k) { rings.first() == garment.cells.get(k) })
-    and (every later in 1..rings.size { rings[later].layer == :pocket })
-    and every pocket: Pocket {
-      rings.count(ring => ring.pocket(garment.item.kind) == pocket)
-        == if is_pocket_wet(garment, cloth, pocket) { 1 } else { 0 }
-    }
 }
 
 pub fn is_layer_dry(cells: [Cell], patches: [Patch], layer: Layer) -> Bool {
@@ -87,29 +72,6 @@ pub fn wet_spot(garment: Garment, cloth: [Patch]) -> Size? {
   }
 
   found
-}
-
-// The cells that the inspection rings: the wettest, and then one in each other pocket that's wet.
-pub fn rings(garment: Garment, cloth: [Patch]) -> List<Cell> {
-  claim are_ringed_rightly(result, garment, cloth)
-
-  wettest = garment.cells[wet_spot(garment, cloth) else return []]
-  kind = garment.item.kind
-  var rings: List<Cell> = [wettest]
-  for pocket in Pocket.all {
-    if wettest.pocket(kind) == pocket { continue }
-
-    // The furthest in is plainly on that pocket. But one that's right under the wettest is better,
-    // since the two rings are then drawn as one.
-    best = wet_cells_in(pocket, garment, cloth).min_by(k => {
-      at = garment.cells[k].center()
-      (at != wettest.center(), kind.to_pocket(at))
-    })
-
-    if best is some(k) { rings.push(garment.cells[k]) }
-  }
-
-  rings
 }
 
 pub fn wet_cells_in(pocket: Pocket, garment: Garment, cloth: [Patch]) -> List<Int> {

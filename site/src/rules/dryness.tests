@@ -1,5 +1,5 @@
 // Cloth that's bone dry, after three wet patches that belong to some other garment.
-fn dry_cloth(garment: Garment) -> List<Patch> {
+pub fn dry_cloth(garment: Garment) -> List<Patch> {
   List.filled(3, Patch { water: 1000, capacity: 1000 })
     + List.filled(garment.cells.size, Patch { water: 0, capacity: 1000 })
 }
@@ -16,7 +16,7 @@ test "one wet cell in a pocket fails jeans that feel dry on both sides" {
     == [(Layer.front, true), (Layer.pocket, false), (Layer.back, true)]
 }
 
-test "the inspection points to the wettest of several wet cells" {
+test "the wet spot is the wettest of several wet cells" {
   towel = Garment.new(:pink_towel, 3)
   var cloth = dry_cloth(towel)
   cloth[3 + 10].water = 200
@@ -29,25 +29,4 @@ test "a sheet has one layer to feel, which gives its average" {
   sheet = Garment.new(:white_sheet, 0)
   cloth = List.filled_by(sheet.cells.size, k => Patch { water: k % 2 * 600, capacity: 1000 })
   expect feel(sheet, cloth) == [Feel { layer: :front, wetness: 300, is_dry: false }]
-}
-
-test "the wettest spot gets no second ring when it's in a pocket" {
-  dress = Garment.new(:lilac_dress, 3)
-  var cloth = dry_cloth(dress)
-  for k, cell in dress.cells {
-    if cell.layer == :pocket { cloth[3 + k].water = 100 + cell.column * 10 + cell.row }
-  }
-
-  expect rings(dress, cloth).map(cell => (cell.column, cell.row)) == [(13, 14), (5, 13)]
-}
-
-test "a pocket's ring goes under the wettest spot, when that's right in front of it" {
-  dress = Garment.new(:lilac_dress, 3)
-  var cloth = dry_cloth(dress)
-  for k, cell in dress.cells {
-    if cell.layer == :pocket { cloth[3 + k].water = 100 }
-    if cell.layer == :front and (cell.column, cell.row) == (4, 13) { cloth[3 + k].water = 500 }
-  }
-
-  expect rings(dress, cloth).map(cell => (cell.column, cell.row)) == [(4, 13), (4, 13), (12, 13)]
 }
