@@ -25,22 +25,26 @@ view Page() {
   <main
     class="light"
     on.keydown={
-      command = @listener.press(event, help.keys) else return
-      if not event.repeat or command.repeats() { play.command(command) }
+      shortcut = @listener.press(event, help.keys) else return
+      if event.repeat and not shortcut.repeats() { return }
+      match shortcut {
+        :send(input) => play.send(input)
+        :open(overlay) => play.open(overlay)
+      }
     }
   >
     <Garden/>
     if play.has_gpu == false {
       <p class="no-gpu">"This page needs WebGPU."</p>
     } else if play.shown is some(status) {
-      <TopBar status={status} on.help={play.show_help(true)}/>
+      <TopBar status={status}/>
       if status.findings is some(findings) {
         <Verdicts findings={findings} count={status.garments}/>
       }
       <LawnCard status={status}/>
     }
-    if play.shows_help { <Help on.close={play.show_help(false)}/> }
-    if play.shows_week { <WeekBoard on.close={play.close_week()}/> }
+    if play.overlay == :help { <Help on.close={play.close_overlay()}/> }
+    if play.overlay == :week { <WeekBoard on.close={play.close_overlay()}/> }
     <Tooltips/>
   </main>
 }
@@ -58,20 +62,22 @@ view Garden() {
     on.pointerdown={
       if @pressed is none and event.button == 0 {
         @pressed = event.id
-        play.send(:press(in_garden(event), scene.pixel_size(canvas_size(event))))
+        play.send(:act(:press(in_garden(event), scene.pixel_size(canvas_size(event)))))
       }
     }
-    on.pointermove={if (@pressed else event.id) == event.id { play.send(:point(in_garden(event))) }}
+    on.pointermove={
+      if (@pressed else event.id) == event.id { play.send(:act(:point(in_garden(event)))) }
+    }
     on.pointerup={
       if @pressed == event.id {
         @pressed = none
-        play.send(:release)
+        play.send(:act(:release))
       }
     }
     on.pointercancel={
       if @pressed == event.id {
         @pressed = none
-        play.send(:cancel)
+        play.send(:act(:cancel))
       }
     }
   ></canvas>

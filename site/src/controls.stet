@@ -1,37 +1,26 @@
-// What the player can tell the world.
+// What the player can tell the world, and the page around it.
 import shading { Vec2 }
 import ./handling { Handling }
 import ./inspection { Plan }
 import ./rules/wardrobe { Item }
 import ./rules/week { Weekday }
 
-// Points are in the garden's units, and so is `pixel`, which is the size of one of the page's.
-pub type Input =
+pub type Input = act(Act) | undo | toggle(Setting) | start(Weekday) | lay_table(Plan)
+
+// Whatever may choose, move or fold a garment. Points are in the garden's units, and so is `pixel`,
+// which is the size of one of the page's.
+pub type Act =
   | point(Vec2)
   | press(at: Vec2, pixel: F32)
   | release
   | cancel
-  | lay_table(Plan)
-  | command(Command)
-
-pub type Command =
-  | gran
-  | pause
-  | hurry
-  | show_water
   | choose(Item)
   | choose_next
   | choose_none
   | handle(Handling)
   | bring_all_in
-  | undo
-  | show_week
-  | start(Weekday)
 
-// Whether holding its key down does it again and again.
-pub fn Command.repeats(self) -> Bool { self is :choose_next | :handle(:slide(_)) }
-
-expect Command.handle(:slide(3)).repeats() and not Command.handle(:fold).repeats()
+pub type Setting = gran | pause | hurry | show_water
 
 // Gran helps until the player picks something up, so that there's something to watch.
 pub data Settings {
@@ -40,3 +29,18 @@ pub data Settings {
   is_hurrying: Bool = false,
   shows_water: Bool = false,
 }
+
+// A dialog over the garden. The day waits while one is open.
+pub table Overlay | cancels_a_drag: Bool {
+  help            | false
+  week            | true
+}
+
+// What a key does.
+pub type Shortcut = send(Input) | open(Overlay)
+
+// Whether holding its key down does it again and again.
+pub fn Shortcut.repeats(self) -> Bool { self is :send(:act(:choose_next | :handle(:slide(_)))) }
+
+expect Shortcut.send(:act(:handle(:slide(3)))).repeats()
+expect not Shortcut.send(:act(:handle(:fold))).repeats()

@@ -36,7 +36,7 @@ test "a key that's held acts once, though N goes on through the garments" {
   tab = open_with_gran()
 
   // Pause goes first, so that only the keys change what's shown.
-  for command in help.keys.sorted_by(it => it.id != :pause) {
+  for command in help.keys.sorted_by(it => it.id != :send(:toggle(:pause))) {
     tab.press("n")
     (_, unshifted) = command.keys.cut('+')
     key = unshifted else command.keys
@@ -48,7 +48,7 @@ test "a key that's held acts once, though N goes on through the garments" {
     tab.key_up(key)
     if unshifted is not none { tab.key_up("shift") }
     wait(200ms)
-    expect (tab.screen() == pressed) == (command.id != :choose_next)
+    expect (tab.screen() == pressed) == (command.id != :send(:act(:choose_next)))
   }
 }
 

@@ -2,7 +2,11 @@ import ./rules/garment { Fold }
 import ./views/help
 
 fn handlings_with_keys() -> List<Handling> {
-  help.keys.filter_map(key => if key.id is :handle(handling) { handling } else { none })
+  help.keys.filter_map(key => if key.id is :send(:act(:handle(handling))) {
+    handling
+  } else {
+    none
+  })
 }
 
 fn after(handlings: List<Handling>) -> Place {

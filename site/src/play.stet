@@ -2,7 +2,7 @@
 import browser
 import gpu
 import graphics
-import ./controls { Command, Input }
+import ./controls { Input, Overlay }
 import ./keeping
 import ./rules/stars { Outcome }
 import ./showing
@@ -15,9 +15,7 @@ pub var shown: Status? = none
 // Whether the latest day to be inspected was a new best.
 pub var is_new_best = false
 
-// The day waits while the help or the week's board is being read.
-pub var shows_help = false
-pub var shows_week = false
+pub var overlay: Overlay? = none
 
 var screen: HTMLCanvasElement? = none
 var inputs: List<Input> = []
@@ -27,14 +25,12 @@ pub fn draw_on(canvas: HTMLCanvasElement) { @screen = canvas }
 // The world hears of it at the next frame.
 pub fn send(input: Input) { @inputs.push(input) }
 
-pub fn command(command: Command) {
-  if command == :show_week { @shows_week = true }
-  send(:command(command))
+pub fn open(overlay: Overlay) {
+  @overlay = overlay
+  if overlay.cancels_a_drag { send(:act(:cancel)) }
 }
 
-pub fn close_week() { @shows_week = false }
-
-pub fn show_help(is_shown: Bool) { @shows_help = is_shown }
+pub fn close_overlay() { @overlay = none }
 
 // A browser may take its GPU away, as after a long sleep, and then have none for a while.
 task find_gpu {
@@ -66,7 +62,7 @@ task run_world {
     if @has_gpu != true { continue }
     graphics.resize_to_display(canvas)
     was_in_play = world.inspection is none
-    if not @shows_help and not @shows_week { world.advance(seconds) }
+    if @overlay is none { world.advance(seconds) }
     if was_in_play and world.inspection is not none {
       @is_new_best = keeping.count(Outcome.of(world.day))
     }

@@ -30,8 +30,8 @@ pub fn is_dry(world: World, item: Item) -> Bool { world.day.is_dry(number_of(wor
 // ## Playing
 
 pub fn handle(edit world: World, item: Item, how: Handling) {
-  while not is_chosen(world, item) { world.hear(:command(:choose_next)) }
-  world.hear(:command(:handle(how)))
+  while not is_chosen(world, item) { world.hear(:act(:choose_next)) }
+  world.hear(:act(:handle(how)))
 }
 
 pub fn handle_all(edit world: World, how: Handling) {
@@ -48,7 +48,7 @@ pub fn settle(edit world: World) { run_for(edit world, 2) }
 
 // Lets the day run, and pauses as the clock comes to this time.
 pub fn run_to(edit world: World, hour: Int, minute: Int) {
-  if world.settings.is_paused { world.hear(:command(:pause)) }
+  if world.settings.is_paused { world.hear(:toggle(:pause)) }
   while world.day.minute() < hour * 60 + minute {
     // A racing day needs shorter frames, or it would skip a minute.
     world.advance(
@@ -56,7 +56,7 @@ pub fn run_to(edit world: World, hour: Int, minute: Int) {
     )
   }
 
-  world.hear(:command(:pause))
+  world.hear(:toggle(:pause))
 }
 
 // Presses a part of the garment that shows, once it has settled, and pulls it to this point.
@@ -66,8 +66,8 @@ pub fn drag(edit world: World, item: Item, to: Vec2) {
   at = List
     .filled_by(400, k => world.poses[number].at + vec2(F32(k % 40) - 20, F32(k / 40)) / 4)
     .first_where(at => showing.garment_at(world, at) == number)
-  world.hear(:press(at else panic("some of it shows"), 0.1))
-  world.hear(:point(to))
+  world.hear(:act(:press(at else panic("some of it shows"), 0.1)))
+  world.hear(:act(:point(to)))
 }
 
 // Goes on until every verdict has been given, and the washing has settled on the table.
@@ -102,8 +102,8 @@ pub fn red_shirt_alone_until(hour: Int, minute: Int) -> World {
 pub fn monday_brought_in_at(hour: Int, minute: Int) -> World {
   var world = World.new(:monday, Settings { is_gran_helping: false })
   run_to(edit world, hour, minute)
-  world.hear(:command(:pause))
-  world.hear(:command(:bring_all_in))
+  world.hear(:toggle(:pause))
+  world.hear(:act(:bring_all_in))
   finish(edit world)
   world
 }

@@ -18,7 +18,7 @@ import ./rules/week { Weekday }
 test "the garment that was moved last is drawn last, and is the one that's picked up" {
   var world = World.new(:monday)
   shirts = each([Item.sailor_shirt, Item.red_shirt], [Item.red_shirt, Item.sailor_shirt])
-  world.hear(:command(:pause))
+  world.hear(:toggle(:pause))
   for shirt in shirts {
     handle(edit world, shirt, :hang_on(:low))
     for _ in 0..30 { handle(edit world, shirt, :slide(3)) }
@@ -60,9 +60,9 @@ data Packing { fold: Fold, is_brought_in: Bool }
 fn expect_all_to_show(weekday: Weekday, packings: [Packing]) {
   var world = World.new(weekday, Settings { is_paused: true })
   for packing in packings[..world.day.garments.size] {
-    world.hear(:command(:choose_next))
-    if packing.is_brought_in { world.hear(:command(:handle(:bring_in))) }
-    for _ in 1..packing.fold.panels { world.hear(:command(:handle(:fold))) }
+    world.hear(:act(:choose_next))
+    if packing.is_brought_in { world.hear(:act(:handle(:bring_in))) }
+    for _ in 1..packing.fold.panels { world.hear(:act(:handle(:fold))) }
   }
 
   settle(edit world)
@@ -184,14 +184,14 @@ fn glimpse_a_muddled_day(weekday: Weekday, glimpse: fn(World, edit Rng)) {
       2 => handle(edit world, item, :slide(i8(rng.between(-30, 30))))
       3 => handle(edit world, item, if rng.chance(0.3) { :put_in_wash } else { :peg_out })
       else => {
-        world.hear(:press(anywhere(edit rng), 0.1))
-        world.hear(:point(anywhere(edit rng)))
+        world.hear(:act(:press(anywhere(edit rng), 0.1)))
+        world.hear(:act(:point(anywhere(edit rng))))
       }
     }
 
     world.advance(F32(rng.float()) * 0.6)
     if world.inspection is none { glimpse(world, edit rng) }
-    world.hear(:release)
+    world.hear(:act(:release))
     world.advance(2)
   }
 }
@@ -273,11 +273,11 @@ test "the middle of every twinkle is on cloth that shows, of a garment that's dr
 test "a dry shirt in front of a damp sheet twinkles all the time, and the sheet never does" {
   var world = World.new(:monday, Settings { is_gran_helping: false })
   run_to(edit world, 11, 55)
-  world.hear(:press(vec2(44, 24), 0.125))
-  world.hear(:point(vec2(72, 24)))
-  world.hear(:release)
+  world.hear(:act(:press(vec2(44, 24), 0.125)))
+  world.hear(:act(:point(vec2(72, 24))))
+  world.hear(:act(:release))
   settle(edit world)
-  world.hear(:command(:pause))
+  world.hear(:toggle(:pause))
 
   // The sheet has only a few minutes' drying to do.
   while not is_dry(world, :white_sheet) {

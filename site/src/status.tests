@@ -1,5 +1,5 @@
 import shading { vec2 }
-import ./controls { Command }
+import ./controls { Act }
 import ./playing { drag, finish, garment_of, handle, red_shirt_alone_until, run_to }
 import ./rules/water { Patch }
 
@@ -22,8 +22,8 @@ test "the card is the chosen garment's, and what's in either basket isn't counte
   var world = World.new(:monday, Settings { is_gran_helping: false })
   expect Status.of(world).hung_garments == 6 and Status.of(world).chosen is none
 
-  commands: List<Command> = [:choose_next, :handle(:bring_in), :choose_next, :handle(:fold)]
-  for command in commands { world.hear(:command(command)) }
+  acts: List<Act> = [:choose_next, :handle(:bring_in), :choose_next, :handle(:fold)]
+  for act in acts { world.hear(:act(act)) }
   status = Status.of(world)
   expect status.hung_garments == 5 and status.dry_garments == 0
   expect status.chosen is some(Chosen { item: :red_shirt, fold: :in_two, is_hung: false, .. })
@@ -53,10 +53,10 @@ test "a dry shirt that isn't in at 12:01 is missed for good, though its verdict 
   run_to(edit world, 12, 1)
   expect standing_of_red_shirt(world) == :missed
 
-  world.hear(if whereabouts == :hand { :release } else { :command(:handle(:bring_in)) })
+  world.hear(:act(if whereabouts == :hand { :release } else { :handle(:bring_in) }))
   expect garment_of(world, :red_shirt).place == :brought_in
   expect standing_of_red_shirt(world) == :missed
-  world.hear(:command(:pause))
+  world.hear(:toggle(:pause))
   finish(edit world)
   expect Status.of(world).findings is some([_, Finding { item: :red_shirt, verdict: :dry, .. }, ..])
 }

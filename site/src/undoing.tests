@@ -1,6 +1,6 @@
 // Taking a move back, by the same inputs as the page sends.
 import shading { Vec2, vec2 }
-import ./controls { Command, Input, Settings }
+import ./controls { Act, Settings }
 import ./handling { Handling }
 import ./playing {
   drag, garment_of, handle, number_of, owners_moves, played, red_shirt_alone_until, run_to,
@@ -13,11 +13,11 @@ fn monday() -> World {
   World.new(:monday, Settings { is_gran_helping: false, is_paused: true })
 }
 
-fn undo(edit world: World) { world.hear(:command(:undo)) }
+fn undo(edit world: World) { world.hear(:undo) }
 
 fn drop_at(edit world: World, item: Item, at: Vec2) {
   drag(edit world, item, at)
-  world.hear(:release)
+  world.hear(:act(:release))
 }
 
 fn has_nothing_to_undo(world: World) -> Bool {
@@ -68,7 +68,7 @@ test "Bring it all in is taken back half an hour later, with the clock and the w
   var world = monday()
   run_to(edit world, 10, 0)
   at_ten = copy world.day
-  world.hear(:command(:bring_all_in))
+  world.hear(:act(:bring_all_in))
   run_to(edit world, 10, 30)
   water = copy world.day.water
   undo(edit world)
@@ -81,7 +81,7 @@ test "a running day goes on, and a garment keeps the drying that it did meanwhil
   var world = monday()
   handle(edit world, :green_shirt, :peg_out)
   run_to(edit world, 11, 0)
-  world.hear(:command(:pause))
+  world.hear(:toggle(:pause))
   water = copy world.day.water
   undo(edit world)
   expect garment_of(world, :green_shirt).place == :basket and world.day.water == water
@@ -94,24 +94,17 @@ test "a drag and the folding done in it are one move, however it ends" {
   handle(edit world, :sailor_shirt, :fold)
   was = copy world.day
   drag(edit world, :white_sheet, vec2(80, 42))
-  world.hear(:command(:handle(:fold)))
-  world.hear(
-    each(
-      Input.release,
-      Input.cancel,
-      Input.point(vec2(90, 50)),
-      Input.command(:show_week),
-      Input.command(:handle(:bring_in)),
-      Input.command(:bring_all_in),
-    )
-  )
+  world.hear(:act(:handle(:fold)))
+  ending =
+    each(Act.release, Act.cancel, Act.point(vec2(90, 50)), Act.handle(:bring_in), Act.bring_all_in)
+  world.hear(:act(ending))
   expect garment_of(world, :white_sheet).fold == :in_two
   undo(edit world)
   expect world.day == was and world.hand.held() is none and has_nothing_to_undo(world)
 
   // If the pointer was still down, moving it and letting go do nothing.
-  world.hear(:point(vec2(60, 50)))
-  world.hear(:release)
+  world.hear(:act(:point(vec2(60, 50))))
+  world.hear(:act(:release))
   expect world.day == was and has_nothing_to_undo(world)
 }
 
@@ -121,7 +114,7 @@ test "a drag out of the wash can be taken back before it has changed anything" {
   was = copy world.day
   drag(edit world, :green_shirt, vec2(80, 42))
   undo(edit world)
-  world.hear(:release)
+  world.hear(:act(:release))
   expect world.day == was
 }
 
@@ -137,15 +130,15 @@ test "a tap that folds is a move, and a press that's under way can't fold it aga
   was = copy world.day
   for _ in 0..2 {
     expect has_nothing_to_undo(world)
-    world.hear(:press(vec2(72, 25), 0.1))
-    world.hear(:release)
+    world.hear(:act(:press(vec2(72, 25), 0.1)))
+    world.hear(:act(:release))
   }
 
   expect garment_of(world, :white_sheet).fold == :in_two
-  world.hear(:press(vec2(66, 25), 0.1))
+  world.hear(:act(:press(vec2(66, 25), 0.1)))
   expect world.hand.held() == number_of(world, :white_sheet)
   undo(edit world)
-  world.hear(:release)
+  world.hear(:act(:release))
   expect world.day == was
 }
 
@@ -180,7 +173,7 @@ test "a key that only brings a garment in front of another is a move" {
 fn with_a_fold_and_gran() -> World {
   var world = monday()
   handle(edit world, :sailor_shirt, :fold)
-  world.hear(:command(:gran))
+  world.hear(:toggle(:gran))
   world
 }
 
@@ -202,10 +195,10 @@ test "a new day and the inspection both start with nothing to take back" {
   set_time_limit(1m)
   var world = monday()
   handle(edit world, :sailor_shirt, :fold)
-  world.hear(:command(:start(:tuesday)))
+  world.hear(:start(:tuesday))
   expect has_nothing_to_undo(world)
 
-  world.hear(:command(:gran))
+  world.hear(:toggle(:gran))
   run_to(edit world, 16, 19)
   handle(edit world, :sailor_shirt, :fold)
   expect world.can_undo()
@@ -229,7 +222,7 @@ test "when Bring it all in is taken back, the shirt that it ticked stays in" {
   var world = red_shirt_alone_until(12, 0)
   handle(edit world, :pink_towel, :peg_out)
   towel = garment_of(world, :pink_towel)
-  world.hear(:command(:bring_all_in))
+  world.hear(:act(:bring_all_in))
   shirt = garment_of(world, :red_shirt)
   undo(edit world)
   expect shirt.is_ticked and garment_of(world, :red_shirt) == shirt
@@ -272,7 +265,7 @@ test "all eighteen of Friday's garments go back, however they were folded and ov
   }
 
   was = copy world.day
-  world.hear(:command(:bring_all_in))
+  world.hear(:act(:bring_all_in))
   undo(edit world)
   expect world.day == was and was.garments.count(garment => garment.is_hung()) == 18
 }

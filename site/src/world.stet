@@ -1,6 +1,6 @@
 // A wash day as it's played: the rules' Day, the player's hand, and the real time that passes.
 import shading { Vec2 }
-import ./controls { Command, Input, Settings }
+import ./controls { Act, Input, Setting, Settings }
 import ./hand { Hand }
 import ./handling { Handling }
 import ./inspection { Inspection, are_true }
@@ -60,17 +60,50 @@ pub fn World.new(weekday: Weekday, settings: Settings = Settings {}) -> World {
 }
 
 pub fn World.hear(edit self, input: Input) {
-  claim if input is :command(:undo) { @is_undone(old self) }
-  claim if input is :command(:start(_)) { @before_move is none }
-  claim if input is not :command(:undo | :start(_)) { @remembers_the_move(old self) }
+  claim match input {
+    :undo => @is_undone(old self)
+    :start(_) => @before_move is none
+    else => @remembers_the_move(old self)
+  }
 
-  // Nothing can be picked up once it's on the table.
-  if @inspection is not none and input is not :command(_) | :lay_table(_) { return }
+  claim if old @inspection is not none and input is :act(_) | :undo { identical(self, old self) }
+
+  match input {
+    // Nothing can be touched once it's on the table.
+    :act(_) | :undo if @inspection is not none => return
+    :act(act) => @act(act)
+    :undo => @undo()
+    :toggle(setting) => @toggle(setting)
+    :start(weekday) => @start(weekday)
+    :lay_table(plan) => if edit @inspection is some(inspection) { inspection.follow(plan) }
+  }
+}
+
+fn World.toggle(edit self, setting: Setting) {
+  match setting {
+    :gran => @settings.is_gran_helping = not @settings.is_gran_helping and @hand.carried() is none
+    :pause => @settings.is_paused = not @settings.is_paused
+    :hurry => @settings.is_hurrying = not @settings.is_hurrying
+    :show_water => @settings.shows_water = not @settings.shows_water
+  }
+}
+
+fn World.start(edit self, weekday: Weekday) {
+  self = World.new(weekday, Settings { ..@settings, is_paused: false })
+}
+
+// ## The player's acts
+
+// If this begins a move, how things were is kept for Undo.
+fn World.act(edit self, act: Act) {
+  proved require @inspection is none
+  claim @remembers_the_move(old self)
+
   (before, was_dragging) = (Arrangement.of(@day), @hand.carried() is not none)
-  @act_on(input)
+  @carry_out(act)
 
   // A drag is one move, from the lift to whatever ends it.
-  if was_dragging or input is :command(:undo | :start(_)) { return }
+  if was_dragging { return }
   if @hand.carried() is not none or not before.changed(@day).is_empty() { @before_move = before }
 }
 
@@ -87,16 +120,19 @@ spec fn World.remembers_the_move(self, was: World) -> Bool {
   }
 }
 
-fn World.act_on(edit self, input: Input) {
-  proved require @inspection is none or input is :command(_) | :lay_table(_)
+fn World.carry_out(edit self, act: Act) {
+  proved require @inspection is none
 
-  match input {
+  match act {
     :point(at) => @point(at)
     :press(at, pixel) => @press(at, pixel)
     :release => @release()
     :cancel => @hand.put_back(edit @day)
-    :lay_table(plan) => if edit @inspection is some(inspection) { inspection.follow(plan) }
-    :command(command) => @obey(command)
+    :choose(item) => @chosen = @day.garments.find_where(it => it.item == item)
+    :choose_next => @chosen = ((@chosen else -1) + 1) % @day.garments.size
+    :choose_none => @chosen = none
+    :handle(how) => @handle_chosen(how)
+    :bring_all_in => @bring_all_in()
   }
 }
 
@@ -107,33 +143,30 @@ fn World.point(edit self, at: Vec2) {
   if @hand.is_pulling() or @hand.carried() is not none { @settings.is_gran_helping = false }
 }
 
-fn World.obey(edit self, command: Command) {
-  match command {
-    :gran => @settings.is_gran_helping = not @settings.is_gran_helping and @hand.carried() is none
-    :pause => @settings.is_paused = not @settings.is_paused
-    :hurry => @settings.is_hurrying = not @settings.is_hurrying
-    :show_water => @settings.shows_water = not @settings.shows_water
-    :choose(item) => if @inspection is none {
-      @chosen = @day.garments.find_where(it => it.item == item)
-    }
-    :choose_next => if @inspection is none {
-      @chosen = ((@chosen else -1) + 1) % @day.garments.size
-    }
-    :choose_none => @chosen = none
-    :handle(how) => @handle_chosen(how)
-    :bring_all_in => if @inspection is none { @bring_all_in() }
-    :undo => @undo()
-    // The page opens the board, and a drag can't go on behind it.
-    :show_week => @hand.put_back(edit @day)
-    :start(weekday) => @start(weekday)
+fn World.press(edit self, at: Vec2, pixel: F32) {
+  proved require @inspection is none
+
+  @point(at)
+  if showing.garment_at(self, at) is some(number) {
+    @hand.grasp(@day, number, @poses[number], pixel)
+  } else {
+    @chosen = none
   }
 }
 
-fn World.start(edit self, weekday: Weekday) {
-  self = World.new(weekday, Settings { ..@settings, is_paused: false })
+// The first tap chooses a garment, and each one after that folds it.
+fn World.release(edit self) {
+  proved require @inspection is none
+
+  number = @hand.held() else return
+  is_tap = @hand.release(edit @day) is not none
+  if is_tap and @chosen == number { @handle_chosen(:fold) }
+  @chosen = number
 }
 
 fn World.handle_chosen(edit self, how: Handling) {
+  proved require @inspection is none
+
   // While a garment is in the hand, no key moves or folds any other.
   claim if old @hand.held() is some(number) {
     changes_only(number, @day.garments, old @day.garments)
@@ -172,6 +205,8 @@ fn World.bring_all_in(edit self) {
 
   @settings.is_gran_helping = false
 }
+
+// ## Undo
 
 // A tick is for good, so a move that only brought in what it ticked leaves nothing to take back.
 pub fn World.can_undo(self) -> Bool {
@@ -213,26 +248,7 @@ fn World.undo(edit self) {
   }
 }
 
-fn World.press(edit self, at: Vec2, pixel: F32) {
-  proved require @inspection is none
-
-  @point(at)
-  if showing.garment_at(self, at) is some(number) {
-    @hand.grasp(@day, number, @poses[number], pixel)
-  } else {
-    @chosen = none
-  }
-}
-
-// The first tap chooses a garment, and each one after that folds it.
-fn World.release(edit self) {
-  proved require @inspection is none
-
-  number = @hand.held() else return
-  is_tap = @hand.release(edit @day) is not none
-  if is_tap and @chosen == number { @handle_chosen(:fold) }
-  @chosen = number
-}
+// ## Time
 
 pub fn World.advance(edit self, seconds: F32) {
   // Nothing dries, spreads or gets rained on in the hand.

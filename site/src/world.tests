@@ -16,8 +16,8 @@ test "left alone, Gran dries Monday's washing and goes on to Tuesday" {
 test "the inspection takes what's in the hand, and then nothing can be touched" {
   set_time_limit(1m)
   var world = World.new(:monday)
-  world.hear(:press(vec2(70, 25), 0.1))
-  world.hear(:point(vec2(60, 50)))
+  world.hear(:act(:press(vec2(70, 25), 0.1)))
+  world.hear(:act(:point(vec2(60, 50))))
   run_for(edit world, 225)
   expect world.inspection is not none and world.hand.carried() is none
   expect world.inspection?.findings.any(
@@ -25,11 +25,11 @@ test "the inspection takes what's in the hand, and then nothing can be touched" 
   ) == true
 
   garments = copy world.day.garments
-  inputs: List<Input> = [
-    :release, :press(vec2(24, 16), 0.1), :point(vec2(60, 50)), :release, :command(:choose_next),
-    :command(:handle(:bring_in)),
+  acts: List<Act> = [
+    :release, :press(vec2(24, 16), 0.1), :point(vec2(60, 50)), :release, :choose_next,
+    :handle(:bring_in),
   ]
-  for input in inputs { world.hear(input) }
+  for act in acts { world.hear(:act(act)) }
   run_for(edit world, 30)
   expect world.day.garments == garments and world.day.weekday == :monday
 }
@@ -37,17 +37,17 @@ test "the inspection takes what's in the hand, and then nothing can be touched" 
 test "a garment in the hand stays as it is, and Gran can't be called until it's put down" {
   var world = World.new(:monday)
   run_for(edit world, 5)
-  world.hear(:press(vec2(70, 25), 0.1))
-  world.hear(:point(vec2(60, 50)))
+  world.hear(:act(:press(vec2(70, 25), 0.1)))
+  world.hear(:act(:point(vec2(60, 50))))
   number = world.hand.carried() else panic("the sheet hangs there")
   held = copy world.day.garments[number].patches(world.day.water.cloth)
-  world.hear(:command(:gran))
+  world.hear(:toggle(:gran))
   run_for(edit world, 5)
   expect not world.settings.is_gran_helping and world.day.steps == 120
   expect world.day.garments[number].patches(world.day.water.cloth) == held
 
-  world.hear(:release)
-  world.hear(:command(:gran))
+  world.hear(:act(:release))
+  world.hear(:toggle(:gran))
   run_for(edit world, 1)
   expect world.settings.is_gran_helping
   expect world.day.garments[number].patches(world.day.water.cloth) != held
@@ -69,13 +69,13 @@ test "the day races to the rain once everything is in and dry" {
 
 test "the clock keeps its usual pace when everything is brought in wet" {
   var world = World.new(:monday, Settings { is_gran_helping: false })
-  world.hear(:command(:pause))
+  world.hear(:toggle(:pause))
   handle_all(edit world, :bring_in)
-  world.hear(:command(:pause))
+  world.hear(:toggle(:pause))
   run_for(edit world, 5)
   expect world.day.minute() == 9 * 60 + 10
 
-  world.hear(:command(:hurry))
+  world.hear(:toggle(:hurry))
   run_for(edit world, 2)
   expect world.day.minute() == 9 * 60 + 30
 }
@@ -83,20 +83,20 @@ test "the clock keeps its usual pace when everything is brought in wet" {
 // The Sailor shirt is chosen, and the White sheet is being dragged.
 fn dragging_the_sheet() -> World {
   var world = World.new(:monday)
-  world.hear(:command(:choose_next))
-  world.hear(:press(vec2(72, 25), 0.1))
-  world.hear(:point(vec2(76, 30)))
+  world.hear(:act(:choose_next))
+  world.hear(:act(:press(vec2(72, 25), 0.1)))
+  world.hear(:act(:point(vec2(76, 30))))
   world
 }
 
 test "F folds the sheet that's being dragged, and the drag goes on" {
   var world = dragging_the_sheet()
   shirt = garment_of(world, :sailor_shirt)
-  world.hear(:command(:handle(:fold)))
+  world.hear(:act(:handle(:fold)))
   expect world.hand.carried() == number_of(world, :white_sheet)
 
-  world.hear(:point(vec2(90.5, 50)))
-  world.hear(:release)
+  world.hear(:act(:point(vec2(90.5, 50))))
+  world.hear(:act(:release))
   expect garment_of(world, :white_sheet).place == :hung(:low, 83)
   expect garment_of(world, :white_sheet).fold == :in_two and is_chosen(world, :white_sheet)
   expect garment_of(world, :sailor_shirt) == shirt
@@ -104,9 +104,9 @@ test "F folds the sheet that's being dragged, and the drag goes on" {
 
 test "F folds what's in the hand when nothing is chosen, and letting go doesn't fold it again" {
   var world = World.new(:monday)
-  world.hear(:press(vec2(85, 25), 0.1))
-  world.hear(:command(:handle(:fold)))
-  world.hear(:release)
+  world.hear(:act(:press(vec2(85, 25), 0.1)))
+  world.hear(:act(:handle(:fold)))
+  world.hear(:act(:release))
   expect garment_of(world, :white_sheet).fold == :in_two and is_chosen(world, :white_sheet)
   expect not world.settings.is_gran_helping
 
@@ -116,8 +116,8 @@ test "F folds what's in the hand when nothing is chosen, and letting go doesn't 
 
 test "a key that puts a garment somewhere puts the one that's being dragged" {
   var world = dragging_the_sheet()
-  world.hear(:command(:handle(:bring_in)))
-  world.hear(:release)
+  world.hear(:act(:handle(:bring_in)))
+  world.hear(:act(:release))
   expect garment_of(world, :white_sheet).place == :brought_in and is_chosen(world, :white_sheet)
   expect garment_of(world, :sailor_shirt).is_hung()
 }
@@ -126,9 +126,9 @@ test "a tap that slips on a phone chooses the sheet, and neither moves it nor br
   var world = World.new(:monday)
   (garments, order) = (copy world.day.garments, copy world.day.order)
   pixel: F32 = 128.0 / 390
-  world.hear(:press(vec2(72, 25), pixel))
-  world.hear(:point(vec2(72 + 8 * pixel, 25)))
-  world.hear(:release)
+  world.hear(:act(:press(vec2(72, 25), pixel)))
+  world.hear(:act(:point(vec2(72 + 8 * pixel, 25))))
+  world.hear(:act(:release))
   expect is_chosen(world, :white_sheet)
     and world.day.garments == garments
     and world.day.order == order
@@ -138,7 +138,7 @@ test "the Red shirt alone is dry at 11:13" {
   var world = red_shirt_alone_until(11, 12)
   expect not is_dry(world, :red_shirt)
   run_to(edit world, 11, 13)
-  world.hear(:command(:pause))
+  world.hear(:toggle(:pause))
   world.advance(0.45)
   expect world.day.minute() == 11 * 60 + 13 and is_dry(world, :red_shirt)
 }
@@ -159,11 +159,11 @@ test "paused at noon, the dry Red shirt is ticked at once, however it's brought 
   if way == :from_the_wash { handle(edit world, :red_shirt, :put_in_wash) }
   if way is :drag | :key_in_a_drag { drag(edit world, :red_shirt, vec2(110, 70)) }
   expect not garment_of(world, :red_shirt).is_ticked
-  world.hear(match way {
+  world.hear(:act(match way {
     :drag => :release
-    :all_in => :command(:bring_all_in)
-    else => :command(:handle(:bring_in))
-  })
+    :all_in => :bring_all_in
+    else => :handle(:bring_in)
+  }))
 
   expect garment_of(world, :red_shirt).is_ticked
 }
@@ -171,15 +171,15 @@ test "paused at noon, the dry Red shirt is ticked at once, however it's brought 
 test "a ticked shirt can be chosen, but no drag, tap or key moves or folds it" {
   var world = red_shirt_alone_until(12, 0)
   handle(edit world, :red_shirt, :bring_in)
-  world.hear(:command(:choose_none))
+  world.hear(:act(:choose_none))
   (garments, order) = (copy world.day.garments, copy world.day.order)
 
   // The second time it's already chosen, so letting go would fold any other.
   for _ in 0..2 {
     drag(edit world, :red_shirt, vec2(60, 25))
-    world.hear(:command(:handle(:fold)))
+    world.hear(:act(:handle(:fold)))
     expect world.hand.carried() is none
-    world.hear(:release)
+    world.hear(:act(:release))
     expect is_chosen(world, :red_shirt)
   }
 
@@ -193,15 +193,15 @@ test "a ticked shirt can be chosen, but no drag, tap or key moves or folds it" {
 test "a shirt that Gran brings in while it's pressed is ticked, and then can't be pulled out" {
   var world = red_shirt_alone_until(11, 30)
   settle(edit world)
-  world.hear(:press(vec2(25, 22), 0.1))
-  for command in [Command.gran, Command.pause] { world.hear(:command(command)) }
+  world.hear(:act(:press(vec2(25, 22), 0.1)))
+  for setting in [Setting.gran, Setting.pause] { world.hear(:toggle(setting)) }
   run_for(edit world, 2)
   expect world.hand.held() == number_of(world, :red_shirt)
     and garment_of(world, :red_shirt).is_ticked
 
   // Trying to move it sends her away, as trying to move anything does.
-  world.hear(:point(vec2(60, 25)))
-  world.hear(:release)
+  world.hear(:act(:point(vec2(60, 25))))
+  world.hear(:act(:release))
   expect garment_of(world, :red_shirt).place == :brought_in and not world.settings.is_gran_helping
 }
 

@@ -42,7 +42,7 @@ test "lifting a garment out breaks the finish, and bringing in or folding one th
   drag(edit world, :white_sheet, vec2(105, 66))
   expect at_the_end(world) is Outcome { earned: [:all_dry, :all_ticked], finished_at: none, .. }
 
-  world.hear(:release)
+  world.hear(:act(:release))
   outcome = at_the_end(world)
   expect outcome.earned == [:all_dry, :all_ticked] and outcome.finished_at == 15 * 60 + 20
 }
@@ -86,11 +86,11 @@ test "the day is the player's if Gran is sent away at 10:30, and hers if she's c
   set_time_limit(2m)
   var world = World.new(:monday)
   run_to(edit world, 10, 30)
-  world.hear(:command(:gran))
+  world.hear(:toggle(:gran))
   expect not at_the_end(world).is_grans
 
   // By then all that she does is to bring things in, dry or not.
   run_to(edit world, 16, 10)
-  world.hear(:command(:gran))
+  world.hear(:toggle(:gran))
   expect at_the_end(world).is_grans
 }

@@ -18,13 +18,13 @@ pub view GarmentCard(chosen: Chosen) {
     if chosen.is_ticked {
       <p class="done"><Icon name={icons.check}/>"It's done"</p>
     } else {
-      <button class="small" on.click={play.command(:handle(:fold))}>
+      <button class="small" on.click={play.send(:act(:handle(:fold)))}>
         <Icon name={icons.fold_horizontal}/>
         {fold_label(chosen.fold.next())}
       </button>
       <button
         class="small primary"
-        on.click={play.command(:handle(if chosen.is_hung { :bring_in } else { :peg_out }))}
+        on.click={play.send(:act(:handle(if chosen.is_hung { :bring_in } else { :peg_out })))}
       >
         if chosen.is_hung { "Bring in" } else { "Peg out" }
       </button>

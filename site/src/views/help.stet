@@ -1,29 +1,37 @@
 // How to play, and the keys.
 import widgets/dialog { Dialog }
 import widgets/shortcuts
-import ../controls { Command }
+import ../controls { Act, Shortcut }
 
-pub const keys: List<shortcuts.Command<Command>> = [
-  shortcuts.Command { id: :choose_next, label: "Choose the next garment", keys: "n" },
-  shortcuts.Command { id: :choose_none, label: "Put its card away", keys: "escape" },
-  shortcuts.Command { id: :handle(:peg_out), label: "Peg it in the best gap", keys: "o" },
-  shortcuts.Command { id: :handle(:slide(-3)), label: "Slide it left", keys: "left" },
-  shortcuts.Command { id: :handle(:slide(3)), label: "Slide it right", keys: "right" },
-  shortcuts.Command { id: :handle(:slide(-1)), label: "Nudge it left", keys: "shift+left" },
-  shortcuts.Command { id: :handle(:slide(1)), label: "Nudge it right", keys: "shift+right" },
-  shortcuts.Command { id: :handle(:hang_on(:high)), label: "Hang it high", keys: "up" },
-  shortcuts.Command { id: :handle(:hang_on(:low)), label: "Hang it low", keys: "down" },
-  shortcuts.Command { id: :handle(:fold), label: "Fold it", keys: "f" },
-  shortcuts.Command { id: :handle(:bring_in), label: "Bring it in", keys: "i" },
-  shortcuts.Command { id: :handle(:put_in_wash), label: "Put it back with the wash", keys: "b" },
-  shortcuts.Command { id: :bring_all_in, label: "Bring it all in", keys: "a" },
-  shortcuts.Command { id: :undo, label: "Undo your last move", keys: "z" },
-  shortcuts.Command { id: :gran, label: "Let Gran help", keys: "g" },
-  shortcuts.Command { id: :show_water, label: "Show the water", keys: "w" },
-  shortcuts.Command { id: :pause, label: "Pause", keys: "p" },
-  shortcuts.Command { id: :hurry, label: "Hurry", keys: "h" },
-  shortcuts.Command { id: :show_week, label: "The week", keys: "d" },
+pub const keys: List<shortcuts.Command<Shortcut>> = [
+  act_key("n", "Choose the next garment", :choose_next),
+  act_key("escape", "Put its card away", :choose_none),
+  act_key("o", "Peg it in the best gap", :handle(:peg_out)),
+  act_key("left", "Slide it left", :handle(:slide(-3))),
+  act_key("right", "Slide it right", :handle(:slide(3))),
+  act_key("shift+left", "Nudge it left", :handle(:slide(-1))),
+  act_key("shift+right", "Nudge it right", :handle(:slide(1))),
+  act_key("up", "Hang it high", :handle(:hang_on(:high))),
+  act_key("down", "Hang it low", :handle(:hang_on(:low))),
+  act_key("f", "Fold it", :handle(:fold)),
+  act_key("i", "Bring it in", :handle(:bring_in)),
+  act_key("b", "Put it back with the wash", :handle(:put_in_wash)),
+  act_key("a", "Bring it all in", :bring_all_in),
+  key("z", "Undo your last move", :send(:undo)),
+  key("g", "Let Gran help", :send(:toggle(:gran))),
+  key("w", "Show the water", :send(:toggle(:show_water))),
+  key("p", "Pause", :send(:toggle(:pause))),
+  key("h", "Hurry", :send(:toggle(:hurry))),
+  key("d", "The week", :open(:week)),
 ]
+
+fn key(name: shortcuts.Keys, label: Str, shortcut: Shortcut) -> shortcuts.Command<Shortcut> {
+  shortcuts.Command { id: shortcut, label, keys: name }
+}
+
+fn act_key(name: shortcuts.Keys, label: Str, act: Act) -> shortcuts.Command<Shortcut> {
+  key(name, label, :send(:act(act)))
+}
 
 pub view Help(on.close) {
   <Dialog class="help" aria-label="How to play" on.close={on.close()}>

@@ -87,8 +87,8 @@ pub view Score(status: Status, checked: Size) {
         }
       </h2>
     </div>
-    <button class="small" on.click={play.command(:start(status.weekday))}>"Try again"</button>
-    <button class="small primary" on.click={play.command(:start(status.weekday.next()))}>
+    <button class="small" on.click={play.send(:start(status.weekday))}>"Try again"</button>
+    <button class="small primary" on.click={play.send(:start(status.weekday.next()))}>
       "On to {status.weekday.next().label}"
     </button>
   </div>

@@ -7,7 +7,7 @@ import ../status { Status, clock_time, rain_warning }
 import ./undo_button { UndoButton }
 import ./wanted_list { WantedList }
 
-pub view TopBar(status: Status, on.help) {
+pub view TopBar(status: Status) {
   <header class="top-bar">
     <div class="pane clock" class.is-urgent={status.minute >= weather.rain_starts - 30}>
       <h1>{status.weekday.label}</h1>
@@ -23,7 +23,7 @@ pub view TopBar(status: Status, on.help) {
       ></progress>
     </div>
     if status.hung_garments > 0 and weather.rain_starts - 60 <= status.minute < weather.day_ends {
-      <button class="danger rush" on.click={play.command(:bring_all_in)}>
+      <button class="danger rush" on.click={play.send(:act(:bring_all_in))}>
         <Icon name={icons.umbrella}/>
         "Bring it all in"
       </button>
@@ -33,7 +33,7 @@ pub view TopBar(status: Status, on.help) {
         class="ghost"
         aria-pressed={status.settings.is_gran_helping}
         data-tip="Let Gran mind the washing"
-        on.click={play.command(:gran)}
+        on.click={play.send(:toggle(:gran))}
       >
         <Icon name={icons.glasses}/>
         "Gran"
@@ -42,25 +42,25 @@ pub view TopBar(status: Status, on.help) {
         label="Show the water"
         icon={icons.droplets}
         is_on={status.settings.shows_water}
-        on.click={play.command(:show_water)}
+        on.click={play.send(:toggle(:show_water))}
       />
       <Toggle
         label="Pause"
         icon={icons.pause}
         is_on={status.settings.is_paused}
-        on.click={play.command(:pause)}
+        on.click={play.send(:toggle(:pause))}
       />
       <Toggle
         label="Hurry"
         icon={icons.fast_forward}
         is_on={status.settings.is_hurrying}
-        on.click={play.command(:hurry)}
+        on.click={play.send(:toggle(:hurry))}
       />
       <button
         class="ghost icon week-button"
         aria-label="The week"
         data-tip="The week"
-        on.click={play.command(:show_week)}
+        on.click={play.open(:week)}
       >
         <Icon name={icons.calendar_days}/>
         <span>"The week"</span>
@@ -69,7 +69,7 @@ pub view TopBar(status: Status, on.help) {
         class="ghost icon"
         aria-label="How to play"
         data-tip="How to play"
-        on.click={on.help()}
+        on.click={play.open(:help)}
       >
         <Icon name={icons.circle_question_mark}/>
       </button>

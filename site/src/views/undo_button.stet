@@ -8,8 +8,8 @@ pub view UndoButton(can_undo: Bool) {
   <button
     class="undo"
     disabled={not can_undo}
-    on.click={play.command(:undo)}
-    on.pointerup={if event.touch { play.command(:undo) }}
+    on.click={play.send(:undo)}
+    on.pointerup={if event.touch { play.send(:undo) }}
   >
     <Icon name={icons.undo_2}/>
     "Undo"

@@ -18,7 +18,7 @@ pub view WantedList(status: Status) {
 view EntryButton(entry: Entry) {
   <button
     class="plain entry is-{entry.standing.name}"
-    on.click={play.command(:choose(entry.wanted.item))}
+    on.click={play.send(:act(:choose(entry.wanted.item)))}
   >
     <span>"{entry.wanted.item.label} "</span>
     <b>

@@ -44,7 +44,7 @@ pub view WeekBoard(on.close) {
           "weekday" => <button
             class="plain row-link"
             on.click={
-              play.command(:start(row.weekday))
+              play.send(:start(row.weekday))
               on.close()
             }
           >
