@@ -22,13 +22,16 @@ pub type Act =
 
 pub type Setting = gran | pause | hurry | show_water
 
-// Gran helps until the player picks something up, so that there's something to watch.
+// Gran helps at first, so that there's something to watch.
 pub data Settings {
   is_gran_helping: Bool = true,
   is_paused: Bool = false,
   is_hurrying: Bool = false,
   shows_water: Bool = false,
 }
+
+// She goes as soon as the player moves or folds anything, tries to, or takes a move back.
+pub fn Settings.send_gran_away(edit self) { @is_gran_helping = false }
 
 // A dialog over the garden. The day waits while one is open.
 pub table Overlay | cancels_a_drag: Bool {

@@ -18,6 +18,12 @@ import ./showing
 // At the usual speed, an hour passes in half a minute.
 const steps_per_second: F32 = 12
 
+// These are multiples of the usual speed. The cloth and the mist never move as fast as a hurried
+// clock, or they'd be a blur.
+const hurried_speed: F32 = 5
+const racing_speed: F32 = 12
+const fastest_shown: F32 = 1.8
+
 // When Gran is in charge, she leaves the verdicts up for this long before she starts the next day.
 const seconds_to_read: F32 = 9
 
@@ -140,7 +146,7 @@ fn World.point(edit self, at: Vec2) {
   proved require @inspection is none
 
   @hand.move(edit @day, at)
-  if @hand.is_pulling() or @hand.carried() is not none { @settings.is_gran_helping = false }
+  if @hand.is_pulling() or @hand.carried() is not none { @settings.send_gran_away() }
 }
 
 fn World.press(edit self, at: Vec2, pixel: F32) {
@@ -182,7 +188,7 @@ fn World.handle_chosen(edit self, how: Handling) {
 
   if @hand.held() is some(number) { @chosen = number }
   number = @chosen else return
-  @settings.is_gran_helping = false
+  @settings.send_gran_away()
   if how == :fold and @hand.held() is not none {
     @hand.fold(edit @day)
   } else {
@@ -203,7 +209,7 @@ fn World.bring_all_in(edit self) {
     if @day.garments[number].is_hung() { @day.move(number, :brought_in) }
   }
 
-  @settings.is_gran_helping = false
+  @settings.send_gran_away()
 }
 
 // ## Undo
@@ -244,7 +250,7 @@ fn World.undo(edit self) {
   if @can_undo() and @before_move.take() is some(before) {
     @hand.let_go()
     before.restore(edit @day)
-    @settings.is_gran_helping = false
+    @settings.send_gran_away()
   }
 }
 
@@ -296,6 +302,7 @@ fn World.speed(self) -> F32 {
     garment.place == :brought_in and is_dry_through(garment, @day.water.cloth)
   }
 
+  // The claims spell the speeds out, so that they don't share a slip in the constants.
   claim (result == 12) == (is_all_done and @day.minute() < 16 * 60 and not @settings.is_paused)
 
   // While anything is wet, no drying time is lost that the player didn't ask to hurry through.
@@ -305,15 +312,14 @@ fn World.speed(self) -> F32 {
 
   if @settings.is_paused { return 0 }
   if @day.minute() < weather.rain_starts and day.are_in_and_dry(@day.garments, @day.water.cloth) {
-    return 12
+    return racing_speed
   }
 
-  if @settings.is_hurrying { 5 } else { 1 }
+  if @settings.is_hurrying { hurried_speed } else { 1 }
 }
 
-// When the day is hurried, the cloth and the mist only move a little faster, or they'd be a blur.
 fn World.pass_time(edit self, seconds: F32) {
-  shown = seconds * min(@speed(), 1.8)
+  shown = seconds * min(@speed(), fastest_shown)
   @time += shown
   @travel += @day.weather().wind * shown * 14
   @robin.advance(@day, @hand.at, shown)
