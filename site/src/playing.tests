@@ -4,13 +4,13 @@ import ./controls { Settings }
 import ./handling { Handling }
 import ./inspection { Plan }
 import ./picture/table { Area }
+import ./pointing
 import ./rules/garment { Fold, Garment }
 import ./rules/gran
 import ./rules/shapes { Kind }
 import ./rules/wanted { list_for }
 import ./rules/wardrobe { Item }
 import ./rules/week { Weekday }
-import ./showing
 import ./world { World }
 
 // ## Finding a garment
@@ -65,7 +65,7 @@ pub fn drag(edit world: World, item: Item, to: Vec2) {
   number = number_of(world, item)
   at = List
     .filled_by(400, k => world.poses[number].at + vec2(F32(k % 40) - 20, F32(k / 40)) / 4)
-    .first_where(at => showing.garment_at(world, at) == number)
+    .first_where(at => pointing.garment_at(world, at) == number)
   world.hear(:act(:press(at else panic("some of it shows"), 0.1)))
   world.hear(:act(:point(to)))
 }

@@ -1,4 +1,4 @@
-// Turns the world into a picture, and a point of the picture back into a garment.
+// Turns the world into a picture.
 import browser
 import graphics { Frame }
 import shading { Vec2, vec2 }
@@ -6,7 +6,7 @@ import ./inspection { Plan }
 import ./picture/cloth { Cloth, WaterLook }
 import ./picture/fabric { Fabric }
 import ./picture/picture { Carrying, Cast }
-import ./picture/scene { Scene }
+import ./picture/scene { Scene, Wind }
 import ./picture/staging
 import ./picture/table { Ring, Table }
 import ./picture/tag { Tag }
@@ -16,7 +16,7 @@ import ./world { World }
 
 pub fn draw(world: World, canvas: HTMLCanvasElement) {
   frame = Frame.new(canvas)
-  now = scene_of(world, canvas: vec2(F32(frame.width), F32(frame.height)))
+  now = scene_of(world, vec2(F32(frame.width), F32(frame.height)))
   picture.draw(frame, now, world.day, cast_of(world))
 }
 
@@ -31,15 +31,20 @@ fn cast_of(world: World) -> Cast {
   }
 }
 
-// The canvas is this many pixels across and down. Its size makes no difference to the washing.
-fn scene_of(world: World, canvas: Vec2 = vec2(1024, 640)) -> Scene {
+// The canvas is this many pixels across and down.
+fn scene_of(world: World, canvas: Vec2) -> Scene {
   Scene {
     view: scene.view_for(canvas.x / canvas.y),
     pixel: scene.pixel_size(canvas),
     weather: world.day.weather(world.unspent),
     time: F32(world.time),
-    travel: F32(world.travel),
+    wind: wind_of(world),
   }
+}
+
+pub fn wind_of(world: World) -> Wind {
+  strength = world.day.weather(world.unspent).wind
+  Wind { strength, time: F32(world.time), travel: F32(world.travel) }
 }
 
 // The rings go by the garments' poses, so they keep to their cells as the window is resized.
@@ -66,26 +71,26 @@ fn carrying(world: World) -> Carrying? {
 }
 
 // The garments that are still wanted: on the list, and neither ticked nor missed.
-fn tagged(world: World) -> List<Size> {
+pub fn tagged(world: World) -> List<Size> {
   world.day.order.reversed().filter(number => {
     garment = world.day.garments[number]
     not garment.is_ticked and is_in_time(world.day.weekday, garment.item, world.day.minute())
   })
 }
 
-fn tag_on(world: World, number: Size) -> Tag {
+pub fn tag_on(world: World, number: Size) -> Tag {
   Tag.on(world.day.garments[number].item.kind, world.poses[number], F32(world.time))
 }
 
 // The garments that are at rest. Those on the lines are behind those in the baskets.
-fn back_to_front(world: World) -> List<Size> {
+pub fn back_to_front(world: World) -> List<Size> {
   hung = world.day.order.reversed().filter(number => world.day.garments[number].is_hung())
   in_baskets =
     staging.packing_order(world.day).filter(number => not world.day.garments[number].is_hung())
   hung + in_baskets.filter(number => world.hand.carried() != number)
 }
 
-fn cloth_of(world: World, number: Size) -> Cloth {
+pub fn cloth_of(world: World, number: Size) -> Cloth {
   // This is what makes a garment twinkle.
   claim result.is_dry == is_dry_through(world.day.garments[number], world.day.water.cloth)
 
@@ -103,20 +108,4 @@ fn cloth_of(world: World, number: Size) -> Cloth {
 fn water_look(world: World, number: Size) -> WaterLook {
   inspection = world.inspection else return if world.settings.shows_water { :paint } else { :stain }
   if world.settings.shows_water or number < inspection.checked() { :hatching } else { :stain }
-}
-
-// A tag is part of its garment. A near miss counts too, but only if nothing is right under the
-// point.
-pub fn garment_at(world: World, at: Vec2) -> Size? {
-  if tagged(world).last_where(number => tag_on(world, number).distance_to(at) < 0.3)
-      is some(number) {
-    return number
-  }
-
-  now = scene_of(world)
-  distances =
-    back_to_front(world).map(number => (number, cloth_of(world, number).distance_to(now, at)))
-  if distances.last_where(((_, distance)) => distance < 0) is some((number, _)) { return number }
-  (nearest, gap) = try distances.min_by(((_, distance)) => distance)
-  if gap < 2.5 { nearest } else { none }
 }

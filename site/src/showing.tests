@@ -1,3 +1,4 @@
+// Tests of what the picture is made from, and that a press finds the same garments in it.
 import random { Rng }
 import shading { vec2 }
 import ./controls { Settings }
@@ -10,6 +11,7 @@ import ./playing {
   handle, handle_all, is_dry, monday_brought_in_at, number_of, red_shirt_alone_until, run_to,
   settle,
 }
+import ./pointing { garment_at }
 import ./rules/garden { Line }
 import ./rules/garment { Fold }
 import ./rules/wardrobe { Item }
@@ -34,13 +36,13 @@ test "the garment that was moved last is drawn last, and is the one that's picke
 fn seen_in_baskets(world: World) -> List<List<Vec2>> {
   order = back_to_front(world).filter(number => not world.day.garments[number].is_hung())
   cloths = order.map(number => cloth_of(world, number))
-  now = scene_of(world)
+  wind = wind_of(world)
   var seen = List.filled(world.day.garments.size, List<Vec2>())
   for rim in [baskets.wet_rim, baskets.dry_rim] {
     for across in -60..=60 {
       for up in 0..26 {
         at = rim + vec2(F32(across), F32(-up)) / 4
-        front = cloths.find_last_where(cloth => cloth.distance_to(now, at) < 0) else continue
+        front = cloths.find_last_where(cloth => cloth.distance_to(wind, at) < 0) else continue
         seen[order[front]].push(at)
       }
     }
@@ -75,7 +77,7 @@ fn expect_all_to_show(weekday: Weekday, packings: [Packing]) {
   for number in tagged(world) {
     tag = tag_on(world, number)
     under_pin = back_to_front(world)
-      .last_where(it => cloth_of(world, it).distance_to(scene_of(world), tag.pin) < 0)
+      .last_where(it => cloth_of(world, it).distance_to(wind_of(world), tag.pin) < 0)
     expect under_pin == number
     around = List.filled_by(400, k => tag.eye + vec2(F32(k % 20) - 10, F32(k / 20) - 10) / 2)
     expect around.any(at => tag.distance_to(at) < 0 and garment_at(world, at) == number)
@@ -101,7 +103,7 @@ fn rings_on(world: World, item: Item) -> List<Vec2> {
   table = table_for(world) else panic("the day is over")
   cloth = cloth_of(world, number)
   table.rings
-    .filter(ring => cloth.distance_to(scene_of(world), ring.at) < 0.5)
+    .filter(ring => cloth.distance_to(wind_of(world), ring.at) < 0.5)
     .map(ring => cloth.pose.to_cloth(ring.at))
 }
 
@@ -201,7 +203,11 @@ data Sight { scene: Scene, numbers: List<Size>, cloths: List<Cloth> }
 
 fn Sight.of(world: World) -> Sight {
   numbers = back_to_front(world)
-  Sight { scene: scene_of(world), numbers, cloths: numbers.map(number => cloth_of(world, number)) }
+  Sight {
+    scene: scene_of(world, vec2(1024, 640)),
+    numbers,
+    cloths: numbers.map(number => cloth_of(world, number)),
+  }
 }
 
 // The garment that's painted last at a point, unless that's at an edge. The margin is two pixels in

@@ -1,6 +1,7 @@
 // What the page's text says about the world. It's small, so it can be compared at every frame.
 import ./controls { Settings }
 import ./inspection { Finding }
+import ./pointing
 import ./rules/dryness { Feel, is_dry_through }
 import ./rules/garment { Fold, Garment }
 import ./rules/stars { Outcome }
@@ -9,7 +10,6 @@ import ./rules/wardrobe { Item }
 import ./rules/water { Water, units_per_liter }
 import ./rules/weather
 import ./rules/week { Weekday }
-import ./showing
 import ./world { World }
 
 // Where the water is, in liters.
@@ -97,7 +97,7 @@ pub fn Status.of(world: World) -> Status {
     rained: if day.minute() < weather.rain_starts { none } else { liters(day.water.rained) },
     settings: world.settings,
     is_over_garment: world.inspection is none
-      and showing.garment_at(world, world.hand.at) is not none,
+      and pointing.garment_at(world, world.hand.at) is not none,
     chosen: world.chosen.map(number => describe(day.garments[number], day.water)),
     can_undo: world.can_undo(),
     entries: list_for(day.weekday).map(wanted => Entry {

@@ -7,13 +7,13 @@ import ./inspection { Inspection, are_true }
 import ./picture/pose { Pose }
 import ./picture/robin { Robin }
 import ./picture/staging
+import ./pointing
 import ./rules/arrangement { Arrangement, are_placed_alike, placing_of }
 import ./rules/day { Day, changes_only, holds_the_same, is_only_rearranged }
 import ./rules/dryness { is_dry_through }
 import ./rules/gran { is_untouched }
 import ./rules/weather
 import ./rules/week { Weekday }
-import ./showing
 
 // At the usual speed, an hour passes in half a minute.
 const steps_per_second: F32 = 12
@@ -153,7 +153,7 @@ fn World.press(edit self, at: Vec2, pixel: F32) {
   proved require @inspection is none
 
   @point(at)
-  if showing.garment_at(self, at) is some(number) {
+  if pointing.garment_at(self, at) is some(number) {
     @hand.grasp(@day, number, @poses[number], pixel)
   } else {
     @chosen = none

@@ -8,8 +8,11 @@ import ./damp_map
 import ./fabric { Fabric }
 import ./lines
 import ./pose { Pose }
-import ./scene { Scene, mottle, over }
+import ./scene { Scene, Wind, mottle, over }
 import ./stain
+
+// The chosen garment's golden edge has faded out this far from its cloth.
+const halo_reach: F32 = 0.6
 
 // A stain is what the eye would see. The other two show the water in all the layers, in blue.
 pub type WaterLook = stain | paint | hatching
@@ -32,20 +35,20 @@ pub fn Cloth.quad(self) -> Quad {
 }
 
 // How far a point of the garden is from the garment as it's drawn, wherever the wind has blown it.
-pub fn Cloth.distance_to(self, scene: Scene, point: Vec2) -> F32 {
-  @outside(@unblown(scene, @locate(point)).0) * @pose.scale
+pub fn Cloth.distance_to(self, wind: Wind, point: Vec2) -> F32 {
+  @outside(@unblown(wind, @locate(point)).0) * @pose.scale
 }
 
 // Whether it's in front of what's behind it at this point, counting the golden edge that it may
 // have.
-pub fn Cloth.hides(self, scene: Scene, point: Vec2) -> Bool { @distance_to(scene, point) < 0.6 }
+pub fn Cloth.hides(self, wind: Wind, point: Vec2) -> Bool { @distance_to(wind, point) < halo_reach }
 
 fn Cloth.locate(self, point: Vec2) -> Vec2 {
   @pose.to_cloth(point - vec2(0, lines.sag(point.x) * @pose.hanging))
 }
 
 pub fn Cloth.color_at(self, scene: Scene, damp: Texture, point: Vec2) -> Rgba? {
-  (at, slope) = @unblown(scene, @locate(point))
+  (at, slope) = @unblown(scene.wind, @locate(point))
   panel = @panel_at(at)
   if panel.outside > 1.2 { return none }
 
@@ -68,13 +71,13 @@ fn Cloth.halo(self, outside: F32) -> Rgba {
 
 // Undoes the wind, to find which point of the hanging cloth has been blown to this one. The second
 // result is the slope of the ripples there.
-fn Cloth.unblown(self, scene: Scene, at: Vec2) -> (Vec2, F32) {
+fn Cloth.unblown(self, wind: Wind, at: Vec2) -> (Vec2, F32) {
   down = max(at.y, 0) / 20
   x = @pose.at.x + at.x
   freedom = @pose.hanging * @pose.lightness
-  gust = scene.gust(@pose.at.x + at.x * 0.3 - @pose.span() * 0.15) * freedom
+  gust = wind.gust(@pose.at.x + at.x * 0.3 - @pose.span() * 0.15) * freedom
   wave =
-    (x - scene.travel * 1.1) * 0.5 - at.y * 0.16 * gust + @number * 2.4 + sin(x * 0.21 + scene.time)
+    (x - wind.travel * 1.1) * 0.5 - at.y * 0.16 * gust + @number * 2.4 + sin(x * 0.21 + wind.time)
   sway = gust * (down * 1.6 + down * down * 1.9 + sin(wave) * down * 0.5)
   lift = gust * gust * down * 0.9 + (cos(wave) * 0.55 + 0.3) * abs(gust) * down * 1.4
   (vec2(at.x - sway, at.y + lift), sin(wave) * (0.25 + abs(gust)) * saturate(down * 1.4 + 0.1))

@@ -3,5 +3,5 @@
 pub fn is_painted_at(cloth: Cloth, scene: Scene, point: Vec2) -> Bool {
   quad = cloth.quad()
   [quad.across, quad.down].all(side => abs((point - quad.center).dot(side)) < side.length_squared())
-    and cloth.panel_at(cloth.unblown(scene, cloth.locate(point)).0).outside < 0
+    and cloth.panel_at(cloth.unblown(scene.wind, cloth.locate(point)).0).outside < 0
 }

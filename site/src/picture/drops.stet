@@ -88,7 +88,8 @@ fn puddle_at(scene: Scene, puddles: Texture, at: Vec2) -> Rgba {
   // The lawn is uneven, so the water gathers in its hollows.
   hollow = noise(at * vec2(0.16, 0.7) + 40)
   outside = abs(at.y) + 0.1 - depth * (hollow * hollow * 5.5 + 0.1)
-  ripple = smoothstep(0.6, 0.9, noise(at * vec2(0.7, 4) + vec2(-scene.travel * 0.1, scene.time)))
+  ripple =
+    smoothstep(0.6, 0.9, noise(at * vec2(0.7, 4) + vec2(-scene.wind.travel * 0.1, scene.time)))
   mirrored = sky.horizon_color(scene) * (0.45 + smoothstep(0, -0.6, outside) * 0.45) + ripple * 0.2
   mirrored.with_alpha(scene.inside(outside) * 0.9)
 }

@@ -6,7 +6,7 @@ fn drips_now(day: Day) -> List<Drip> {
     pixel: 0.1,
     weather: day.weather(),
     time: 3,
-    travel: 0,
+    wind: scene.Wind { strength: day.weather().wind, time: 3, travel: 0 },
   })
 }
 

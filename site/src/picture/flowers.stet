@@ -48,7 +48,7 @@ pub fn draw(edit pass: RenderPass, scene: Scene) {
 }
 
 fn Flower.color_at(self, scene: Scene, from_root: Vec2) -> Rgba {
-  lean = scene.gust(@root.x) * 0.2 + cos(@root.x * 40) * 0.1
+  lean = scene.wind.gust(@root.x) * 0.2 + cos(@root.x * 40) * 0.1
   at = vec2(from_root.x - lean * from_root.y * from_root.y / @height, from_root.y)
   stem = to_line(at, Vec2.zero(), vec2(0, -@height)) - 0.06
   leaves = to_line(vec2(abs(at.x), at.y), Vec2.zero(), vec2(0.7, -@height * 0.35))

@@ -48,7 +48,7 @@ fn fields(at: Vec2, near: F32) -> Rgb {
 
 // Three rows of rounded bushes, each lit from above.
 fn hedge(scene: Scene, at: Vec2, behind: Rgb) -> Rgb {
-  rustle = scene.gust(at.x) * (hedge_foot - at.y) * 0.03
+  rustle = scene.wind.gust(at.x) * (hedge_foot - at.y) * 0.03
   leaves = mottle(vec2(at.x - rustle, at.y * 1.2) * 1.3)
   var color = behind
   for row in 0..3 {

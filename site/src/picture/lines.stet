@@ -77,7 +77,7 @@ fn rope(scene: Scene, at: Vec2) -> Rgba {
 
 // It hangs straight down in a calm, and stands out level in a gale.
 fn windsock(scene: Scene, at: Vec2) -> Rgba {
-  gust = scene.gust(left_post)
+  gust = scene.wind.gust(left_post)
   axis = direction(1.57 - sign(gust) * mix(0, 1.45, saturate(abs(gust)).sqrt()))
   along = (at.dot(axis) - 1.2) / 7.5
   across = at.cross(axis) + sin(along * 6 - scene.time * 9) * along * 0.35 * gust

@@ -31,7 +31,7 @@ pub fn draw_haze(edit pass: RenderPass, scene: Scene, air: Texture) {
 }
 
 fn haze(scene: Scene, air: Texture, at: Vec2) -> Rgba {
-  carried = vec2(at.x - scene.travel * 0.8, at.y)
+  carried = vec2(at.x - scene.wind.travel * 0.8, at.y)
   curl = noise(carried * 0.09 + vec2(0, scene.time * 0.15)) - 0.5
   humidity = humidity_at(air, at + vec2(0, curl * 4))
   strands = noise(vec2(carried.x * 0.055, at.y * 0.42 + curl * 4.5))
@@ -79,7 +79,7 @@ fn mote_quad(scene: Scene, mote: Int) -> Quad {
   (along, level) = (random(mote), random(mote + 3000) * garden.lawn)
   size = 0.3 + random(mote + 6000) * 0.3
   range = garden.width + margin * 2
-  x = modulo(along * range + scene.travel * breeze.strength_at(level) * (0.6 + size), range)
+  x = modulo(along * range + scene.wind.travel * breeze.strength_at(level) * (0.6 + size), range)
     - margin
   phase = x * 0.14 + level * 0.3 - scene.time * 0.6
   stretch = 1 + abs(scene.weather.wind) * 6

@@ -34,7 +34,7 @@ pub data Cast {
 pub fn Cast.twinkles(self, scene: Scene) -> List<Quad> {
   washing.twinkles_on(scene, @cloths, at => {
     baskets.is_under_umbrella(scene, at)
-      or (@carrying is some(carried) and carried.cloth.hides(scene, at))
+      or (@carrying is some(carried) and carried.cloth.hides(scene.wind, at))
       or @tags.any(tag => tag.distance_to(at) < 1.5)
       or @robin.is_near(scene, at)
   })

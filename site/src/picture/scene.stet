@@ -4,9 +4,13 @@ import shading { Camera2d, Rgb, Rgba, Vec2, noise, rgb, saturate, sin, smoothste
 import ../rules/garden
 import ../rules/weather { Weather }
 
-// `time` is in real seconds, and `travel` is how far the wind has carried things in that time.
-// `pixel` is the size of one of the screen's pixels, in the garden's units.
-pub data Scene { view: Camera2d, pixel: F32, weather: Weather, time: F32, travel: F32 }
+// `time` is in real seconds. `pixel` is the size of one of the screen's pixels, in the garden's
+// units.
+pub data Scene { view: Camera2d, pixel: F32, weather: Weather, time: F32, wind: Wind }
+
+// All that decides where things have been blown to, on a canvas of any size. `strength` is the
+// weather's wind, and `travel` is how far it has carried things in `time`.
+pub data Wind { strength: F32, time: F32, travel: F32 }
 
 // The smallest view of this shape that holds the whole garden. A tall window gets more sky.
 pub fn view_for(aspect: F32) -> Camera2d {
@@ -35,9 +39,9 @@ pub fn Scene.light(self) -> Rgb {
 }
 
 // The wind's push at a place. Gusts travel across the garden, so neighbors move one after another.
-pub fn Scene.gust(self, x: F32) -> F32 {
+pub fn Wind.gust(self, x: F32) -> F32 {
   swell = noise(vec2((x - @travel * 2) * 0.035, @time * 0.35))
-  @weather.wind * (0.25 + swell * 1.2) + sin(@time * 1.3 + x * 0.11) * 0.08
+  @strength * (0.25 + swell * 1.2) + sin(@time * 1.3 + x * 0.11) * 0.08
 }
 
 // Noise at two scales, from 0.0 to 1.0. The second is turned, to hide the grid.

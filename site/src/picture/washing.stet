@@ -34,8 +34,8 @@ pub fn twinkles_on(scene: Scene, cloths: [Cloth], is_hidden: fn(Vec2) -> Bool) -
       // Each one swells and fades, and then starts again somewhere else.
       turn = scene.time * 0.7 + F32(k) / 5 + cloth.number * 0.37
       middle = spots_around(cloth, turn.to_int_clamped(0, 1_000_000) * 5 + k).first_where(at => {
-        cloth.distance_to(scene, at) < -0.3
-          and not cloths[depth + 1..].any(other => other.hides(scene, at))
+        cloth.distance_to(scene.wind, at) < -0.3
+          and not cloths[depth + 1..].any(other => other.hides(scene.wind, at))
           and not is_hidden(at)
       })
 
@@ -112,7 +112,7 @@ fn shadow_quad(scene: Scene, cloth: Cloth) -> Quad {
   Quad {
     center: vec2(cloth.pose.at.x, garden.lawn + 0.5) + slant * above_lawn,
     across: vec2(cloth.pose.span() / 2 + 1, 0),
-    down: (slant - vec2(scene.gust(cloth.pose.at.x) * 0.1, 0)) * -(half_height + 1),
+    down: (slant - vec2(scene.wind.gust(cloth.pose.at.x) * 0.1, 0)) * -(half_height + 1),
   }
 }
 
