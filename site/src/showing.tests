@@ -6,6 +6,7 @@ import ./picture/baskets { is_umbrella_at }
 import ./picture/cloth { is_painted_at }
 import ./picture/robin { is_robin_at }
 import ./picture/tag { is_tag_at }
+import ./picture/twinkles
 import ./picture/washing { is_peg_at }
 import ./playing {
   handle, handle_all, is_dry, monday_brought_in_at, number_of, red_shirt_alone_until, run_to,
@@ -254,7 +255,7 @@ test "a press beside a garment takes it from two units away, and not from three,
 // The garment under the middle of each twinkle. That has to be cloth, with nothing in front of it.
 fn under_twinkles(world: World) -> List<Size> {
   (sight, cast) = (Sight.of(world), cast_of(world))
-  cast.twinkles(sight.scene).map(twinkle => {
+  twinkles.quads(sight.scene, cast).map(twinkle => {
     (now, at) = (sight.scene, twinkle.center)
     expect not is_tag_at(cast.tags, now, at) and not is_peg_at(cast.cloths, now, at)
     expect not is_umbrella_at(now, at) and not is_robin_at(cast.robin, now, at)
@@ -265,15 +266,15 @@ fn under_twinkles(world: World) -> List<Size> {
 
 test "the middle of every twinkle is on cloth that shows, of a garment that's dry" {
   set_time_limit(2m)
-  var twinkles = 0
+  var count = 0
   glimpse_a_muddled_day(each(Weekday.all), (world, edit _) => {
     for number in under_twinkles(world) {
       expect world.day.is_dry(number)
-      twinkles += 1
+      count += 1
     }
   })
 
-  expect twinkles > 300
+  expect count > 300
 }
 
 test "a dry shirt in front of a damp sheet twinkles all the time, and the sheet never does" {

@@ -13,6 +13,10 @@ pub const wet_rim = vec2(18, 72)
 pub const dry_rim = vec2(110, 72)
 pub const half_width: F32 = 15
 
+// The box around an open umbrella, and how far its middle is above the rim.
+const umbrella_size = vec2(38, 16)
+const umbrella_rise: F32 = 7.5
+
 data Basket { rim: Vec2, color: Rgb }
 
 fn both() -> Buffer<Basket> {
@@ -76,8 +80,11 @@ fn openness(scene: Scene) -> F32 { smoothstep(0.75, 0.95, scene.weather.storm) }
 
 // This takes in all that an umbrella will cover, from the moment that it starts to open.
 pub fn is_under_umbrella(scene: Scene, point: Vec2) -> Bool {
+  half = umbrella_size / 2
   openness(scene) > 0
-    and [wet_rim, dry_rim].any(rim => abs(point.x - rim.x) < 19 and point.y > rim.y - 15.5)
+    and [wet_rim, dry_rim].any(
+      rim => abs(point.x - rim.x) < half.x and point.y > rim.y - umbrella_rise - half.y
+    )
 }
 
 pub fn draw_umbrellas(edit pass: RenderPass, scene: Scene) {
@@ -86,8 +93,12 @@ pub fn draw_umbrellas(edit pass: RenderPass, scene: Scene) {
   pass.draw_quads(
     Buffer.of([wet_rim, dry_rim]),
     :alpha,
-    rim => Quad.rectangle(rim - vec2(0, 7.5 * opened), vec2(38 * opened, 16) * opened, 0),
-    (pixel, _) => umbrella(scene, (pixel.uv - vec2(0.5, 0.5)) * vec2(38, 16)),
+    rim => Quad.rectangle(
+      rim - vec2(0, umbrella_rise * opened),
+      umbrella_size * vec2(opened, 1) * opened,
+      0,
+    ),
+    (pixel, _) => umbrella(scene, (pixel.uv - vec2(0.5, 0.5)) * umbrella_size),
   )
 }
 

@@ -1,6 +1,6 @@
 // Puts the whole picture together, from far to near.
 import graphics { Frame, RenderPass, Texture }
-import shading { Quad, black }
+import shading { black }
 import ../rules/day { Day }
 import ../rules/garment { Place }
 import ./baskets
@@ -15,6 +15,7 @@ import ./robin { Robin }
 import ./scene { Scene }
 import ./table { Table }
 import ./tag { Tag }
+import ./twinkles
 import ./washing
 
 // The garment that's in the player's hand, and where it would go if it were let go.
@@ -28,16 +29,6 @@ pub data Cast {
   table: Table?,
   robin: Robin,
   shows_water: Bool,
-}
-
-// None goes under anything solid that's drawn after them. A tag's margin takes in its pin.
-pub fn Cast.twinkles(self, scene: Scene) -> List<Quad> {
-  washing.twinkles_on(scene, @cloths, at => {
-    baskets.is_under_umbrella(scene, at)
-      or (@carrying is some(carried) and carried.cloth.hides(scene.wind, at))
-      or @tags.any(tag => tag.distance_to(at) < 1.5)
-      or @robin.is_near(scene, at)
-  })
 }
 
 pub fn draw(take frame: Frame, scene: Scene, day: Day, cast: Cast) {
@@ -70,7 +61,7 @@ pub fn draw(take frame: Frame, scene: Scene, day: Day, cast: Cast) {
 fn draw_washing(edit pass: RenderPass, scene: Scene, damp: Texture, cast: Cast) {
   baskets.draw_backs(edit pass, scene)
   washing.draw(edit pass, scene, damp, cast.cloths)
-  washing.draw_twinkles(edit pass, cast.twinkles(scene))
+  twinkles.draw(edit pass, scene, cast)
   baskets.draw_umbrellas(edit pass, scene)
   baskets.draw_fronts(edit pass, scene)
 

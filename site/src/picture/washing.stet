@@ -1,7 +1,7 @@
 // Draws the garments in order, with their pegs and the shadows that they cast on the lawn.
 import gpu { Buffer }
 import graphics { RenderPass, Texture }
-import shading { Quad, Rgb, Rgba, Vec2, abs, fract, random, rgb, smoothstep, vec2, white }
+import shading { Quad, Rgb, Rgba, Vec2, abs, rgb, smoothstep, vec2, white }
 import ../rules/garden
 import ../rules/shapes { to_box }
 import ./cloth { Cloth }
@@ -21,54 +21,6 @@ pub fn draw(edit pass: RenderPass, scene: Scene, damp: Texture, cloths: [Cloth])
     :alpha,
     peg => Quad.rectangle(peg.at, vec2(1.6, 3.4) * peg.size, peg.lean),
     (pixel, peg) => peg.color_at(scene, (pixel.uv - 0.5) * vec2(1.6, 3.4)),
-  )
-}
-
-// A garment on a line twinkles once every one of its layers is dry, but only where its own cloth
-// shows. `is_hidden` says where there's something in front of all these cloths.
-pub fn twinkles_on(scene: Scene, cloths: [Cloth], is_hidden: fn(Vec2) -> Bool) -> List<Quad> {
-  var twinkles = List<Quad>()
-  for depth, cloth in cloths {
-    if not cloth.is_dry or cloth.pose.hanging <= 0.9 { continue }
-    for k in 0..5 {
-      // Each one swells and fades, and then starts again somewhere else.
-      turn = scene.time * 0.7 + F32(k) / 5 + cloth.number * 0.37
-      middle = spots_around(cloth, turn.to_int_clamped(0, 1_000_000) * 5 + k).first_where(at => {
-        cloth.distance_to(scene.wind, at) < -0.3
-          and not cloths[depth + 1..].any(other => other.hides(scene.wind, at))
-          and not is_hidden(at)
-      })
-
-      if middle is some(at) {
-        twinkles.push(Quad.square(at, (fract(turn) * 3.14).sin() * 1.7))
-      }
-    }
-  }
-
-  twinkles
-}
-
-// Some places to try for a twinkle, picked at random below the pegs.
-fn spots_around(cloth: Cloth, seed: Int) -> List<Vec2> {
-  size = vec2(cloth.pose.span(), F32(cloth.fabric.kind.height) - 2.2)
-  List.filled_by(12, k => {
-    part = vec2(random(seed * 24 + k * 2) - 0.5, random(seed * 24 + k * 2 + 1))
-    cloth.pose.at + vec2(0, 2.2) + part * size
-  })
-}
-
-pub fn draw_twinkles(edit pass: RenderPass, twinkles: [Quad]) {
-  pass.draw_quads(
-    Buffer.of(twinkles),
-    :alpha,
-    twinkle => twinkle,
-    (pixel, _) => {
-      at = (pixel.uv * 2 - 1).abs()
-      outside = at.x.sqrt() + at.y.sqrt() - 1
-      rgb(1, 0.72, 0.1)
-        .mix(white, smoothstep(-0.1, -0.45, outside))
-        .with_alpha(smoothstep(0.04, -0.06, outside))
-    },
   )
 }
 
