@@ -59,10 +59,7 @@ pub fn Arrangement.changed(self, day: Day) -> List<Size> {
 }
 
 fn overlap(a: Garment, b: Garment) -> Bool {
-  a.place is :hung(line, left)
-    and b.place is :hung(its_line, its_left)
-    and line == its_line
-    and max(left, its_left) < min(left + a.span(), its_left + b.span())
+  a.place is :hung(line, left) and b.overlap_with(line, left, a.span()) > 0
 }
 
 fn is_in_front(order: [Size], number: Size, other: Size) -> Bool {

@@ -10,9 +10,9 @@ pub const lawn = 68
 pub const line_start = 16
 pub const line_end = 112
 
-pub table Line | y: Size | words: Str {
-  high         | 15      | "the high line"
-  low          | 40      | "the low line"
+pub table Line | y: Size {
+  high         | 15
+  low          | 40
 }
 
 // A cell of air is this many cells of cloth on a side.

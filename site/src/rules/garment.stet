@@ -6,10 +6,10 @@ import ./shapes { Kind }
 import ./wardrobe { Item }
 import ./water { Patch }
 
-pub table Fold | panels: Size | words: Str {
-  open         | 1            | "spread out"
-  in_two       | 2            | "folded in two"
-  in_three     | 3            | "folded in three"
+pub table Fold | panels: Size {
+  open         | 1
+  in_two       | 2
+  in_three     | 3
 }
 
 pub table Fold.next(self) -> Fold {
@@ -81,6 +81,13 @@ pub fn Garment.is_hung(self) -> Bool {
 }
 
 pub fn Garment.span(self) -> Int { @fold.span(@item.kind) }
+
+// How much of this stretch of a line it hangs over.
+pub fn Garment.overlap_with(self, line: Line, left: Int, span: Int) -> Int {
+  :hung(own_line, own_left) = @place else return 0
+  if own_line != line { return 0 }
+  max(min(left + span, own_left + @span()) - max(left, own_left), 0)
+}
 
 // Where the next garment's patches start.
 pub spec fn Garment.end_patch(self) -> Int { @first_patch + @cells.size }

@@ -19,3 +19,11 @@ test "a garment that's opened out by the post slides back along the line" {
 test "every cell comes out of the wash wet" (item: Item) {
   expect Garment.new(item, 0).washed_patches().all(patch => patch.wetness() > 950)
 }
+
+test "a garment overlaps only the stretch of its own line that it hangs over" {
+  var towel = Garment.new(:pink_towel, 0)
+  expect towel.overlap_with(:high, 16, 96) == 0
+  towel.move_to(:hung(:high, 40))
+  expect [30, 31, 41, 51, 52].map(left => towel.overlap_with(:high, left, 10)) == [0, 1, 10, 1, 0]
+  expect towel.overlap_with(:high, 16, 96) == 12 and towel.overlap_with(:low, 16, 96) == 0
+}

@@ -37,9 +37,7 @@ pub fn roomiest_spot(day: Day, number: Size, fold: Fold) -> Spot {
 fn overlap_at(day: Day, number: Size, line: Line, left: Int, span: Int) -> Int {
   var overlap = 0
   for other, garment in day.garments {
-    if other != number and garment.place is :hung(its_line, its_left) and its_line == line {
-      overlap += max(min(left + span, its_left + garment.span()) - max(left, its_left), 0)
-    }
+    if other != number { overlap += garment.overlap_with(line, left, span) }
   }
 
   overlap
