@@ -42,18 +42,10 @@ pub fn wet_spot(garment: Garment, cloth: [Patch]) -> Size? {
   claim (result is none) == every layer: Layer { is_layer_dry(garment.cells, patches, layer) }
   claim (result is none) == is_dry_through(garment, cloth)
 
-  // Nothing is passed that has a cell more than a twentieth full, and nothing is failed unfairly.
-  claim if result is none {
-    every patch in patches { patch.water * 20 <= patch.capacity }
-  }
-
+  // The cell that's reported is one of its own and is wet, and no wet cell is wetter.
   claim if result is some(k) {
-    k < patches.size and patches[k].water * 20 > patches[k].capacity
-  }
-
-  // No wet cell is wetter than the one that's reported.
-  claim if result is some(k) {
-    is_wet_at(garment, cloth, k)
+    k < patches.size
+      and is_wet_at(garment, cloth, k)
       and every patch in patches { patch.is_dry() or patch.wetness() <= patches[k].wetness() }
   }
 
