@@ -1,6 +1,7 @@
 import test_tabs { BrowserTab, becomes_true, css, wait }
 import ../browsing {
-  chosen_name, open_garden, open_with_full_lines, open_with_gran, press, press_at_once, run_until,
+  chosen_by_tap, chosen_name, open_garden, open_with_full_lines, open_with_gran, press,
+  press_at_once, run_until,
 }
 import ../rules/week { Weekday }
 import ../windows { could_cover_washing, is_on_screen, is_within, tight_windows, usual_windows }
@@ -96,4 +97,27 @@ test "so can the longest lists, with both lines full and a garment chosen" {
       expect not tab.overflows_horizontally(css(".clock, .top-bar"))
     }
   }
+}
+
+test "README.md's example gets the Red shirt ticked, even for someone who takes their time" {
+  set_time_limit(8m)
+  hesitation = each(0s, 5s)
+  tab = open_with_gran()
+  wait(hesitation)
+  press(tab, "g d")
+  tab.click("Monday")
+  wait(hesitation)
+  press(tab, "p")
+  expect chosen_by_tap(tab, 25.0, 20.0) == "Blue jeans"
+  press(tab, "b")
+  tab.click("Red shirt by 12:00")
+  press(tab, "up p")
+
+  wait(60s)
+  all_dry: List<Text> = ["Front: dry", "Pockets: dry", "Back: dry"]
+  expect tab.texts(css(".garment-card li")) != all_dry
+  expect becomes_true(15s, () => tab.texts(css(".garment-card li")) == all_dry)
+  wait(hesitation)
+  press(tab, "i")
+  expect tab.texts(css(".entry"))[0] == "Red shirt Done"
 }
